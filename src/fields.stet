@@ -1,0 +1,10 @@
+// What several routes read or send.
+import json { Json }
+import sql { Row }
+import unicode
+
+pub type Name = Text
+  where it.char_count() <= 200 and not unicode.trim(it).is_empty(), "must have 1 to 200 characters"
+
+// The reply to a request that adds a row.
+pub data Added is Json, Row { id: Int }
