@@ -38,3 +38,15 @@ test "only admins hand out tokens, and a new token ends the last one" {
     expect eva.post("/accounts/2/token", "").status() == 401
   })
 }
+
+// ## Calendars
+
+test "a date converts both ways, unless its calendar doesn't have it" {
+  with_server(() => {
+    both = `{"julian":"1700-02-29","gregorian":"1700-03-11"}`
+    expect admin().get("/conversion?date=1700-02-29&calendar=julian").body == both
+    expect admin().get("/conversion?date=1700-03-11&calendar=gregorian").body == both
+    expect admin().get("/conversion?date=1700-02-29&calendar=gregorian").status() == 400
+    expect admin().get("/conversion?date=1700-02-32&calendar=julian").status() == 400
+  })
+}
