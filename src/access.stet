@@ -7,6 +7,7 @@ import sql { Row }
 import server/auth
 import server/http { Staff }
 import server/tables
+import server/verbs
 
 // ## Callers
 
@@ -15,6 +16,13 @@ import server/tables
 pub type Role = reader | translator | editor | admin
 pub Role is Json
 pub Role is Row
+
+// A type needs its rank as a plain number.
+const editor_rank = 2
+
+expect editor_rank == Int(Role.editor)
+
+pub type Editor = verbs.HasRole<Text, editor_rank>
 
 // The first migration adds this account.
 const admin_id: Str = "1"
@@ -49,3 +57,11 @@ Accounts is tables.OfMember {
 pub fn accounts_for(admin: Staff<Text>) -> sql.Writable<Accounts, sql.Everyone> {
   Accounts.whole().for_staff(admin)
 }
+
+// ### The gazetteer, which everyone reads and editors write
+
+pub type Territories {}
+Territories is tables.Shared { name = "territory" }
+
+pub fn territories() -> sql.Rows<Territories> { Territories.rows().read_only() }
+pub fn territories_for(_: Editor) -> sql.Writable<Territories, sql.Everyone> { Territories.rows() }

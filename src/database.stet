@@ -23,5 +23,17 @@ pub Migrations is db.Schema {
         insert into account (name, role) values ('admin', 'admin')
         """,
     ),
+    // Dates are kept as text, since Postgres has no Julian 1700-02-29.
+    db.step(
+      "create_territory",
+      """
+        create table territory (
+          id bigserial primary key,
+          name text not null unique,
+          last_julian text,
+          first_gregorian text,
+          check ((last_julian is null) = (first_gregorian is null)))
+        """,
+    ),
   ]
 }

@@ -13,10 +13,12 @@ import ./access { Role }
 import ./accounts
 import ./conversions
 import ./database
+import ./territories
 
 fn add_routes(edit router: http.Router<Text>) {
   accounts.add_routes(edit router)
   conversions.add_routes(edit router)
+  territories.add_routes(edit router)
   router.health("/healthz", () => true)
 }
 

@@ -50,3 +50,38 @@ test "a date converts both ways, unless its calendar doesn't have it" {
     expect admin().get("/conversion?date=1700-02-32&calendar=julian").status() == 400
   })
 }
+
+// ## The gazetteer
+
+fn territory_body(name: Str, last_julian: Str, first_gregorian: Str) -> Text {
+  switch = json.object().put("last_julian", last_julian).put("first_gregorian", first_gregorian)
+  json.object().put("name", name).object("switch", switch).finish()
+}
+
+test "editors record and correct a territory's switch" {
+  with_server(() => {
+    (eva, tom) = (add_account("eva", :editor), add_account("tom", :translator))
+    saxony = territory_body("Saxony", "1700-02-18", "1700-03-01")
+    expect tom.post("/territories", saxony).status() == 403
+
+    id = eva.post("/territories", `{"name":"Saxony"}`).int_at("id")
+    expect eva.post("/territories", saxony).status() == 409
+    expect eva.put("/territories/{id}", saxony).status() == 204
+    expect eva.put("/territories/{id + 9}", saxony).status() == 404
+    expect tom.get("/territories").text_at("items.0.switch.last_julian") == "1700-02-18"
+  })
+}
+
+test "a switch that can't have happened is refused" {
+  with_server(() => {
+    for (last_julian, first_gregorian) in [
+      ("1700-02-17", "1700-03-01"),  // A day would have no calendar.
+      ("1700-02-18", "1700-02-29"),
+      ("1699-02-29", "1699-03-01"),
+      ("1582-10-03", "1582-10-14"),
+    ] {
+      reply = admin().post("/territories", territory_body("Saxony", last_julian, first_gregorian))
+      expect reply.status() == 400 and reply.text_at("field") == "switch"
+    }
+  })
+}
