@@ -65,3 +65,21 @@ Territories is tables.Shared { name = "territory" }
 
 pub fn territories() -> sql.Rows<Territories> { Territories.rows().read_only() }
 pub fn territories_for(_: Editor) -> sql.Writable<Territories, sql.Everyone> { Territories.rows() }
+
+pub type Places {}
+Places is tables.Shared { name = "place" }
+
+pub fn places() -> sql.Rows<Places> { Places.rows().read_only() }
+pub fn places_for(_: Editor) -> sql.Writable<Places, sql.Everyone> { Places.rows() }
+
+pub type PlaceNames {}
+PlaceNames is tables.Shared { name = "place_name" }
+
+pub fn place_names() -> sql.Rows<PlaceNames> { PlaceNames.rows().read_only() }
+pub fn place_names_for(_: Editor) -> sql.Writable<PlaceNames, sql.Everyone> { PlaceNames.rows() }
+
+pub type Control {}
+Control is tables.Shared { name = "control" }
+
+pub fn control() -> sql.Rows<Control> { Control.rows().read_only() }
+pub fn control_for(_: Editor) -> sql.Writable<Control, sql.Everyone> { Control.rows() }

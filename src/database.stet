@@ -23,7 +23,7 @@ pub Migrations is db.Schema {
         insert into account (name, role) values ('admin', 'admin')
         """,
     ),
-    // Dates are kept as text, since Postgres has no Julian 1700-02-29.
+    // These dates are kept as text, since Postgres has no Julian 1700-02-29.
     db.step(
       "create_territory",
       """
@@ -33,6 +33,28 @@ pub Migrations is db.Schema {
           last_julian text,
           first_gregorian text,
           check ((last_julian is null) = (first_gregorian is null)))
+        """,
+    ),
+    db.step(
+      "create_place",
+      """
+        create table place (id bigserial primary key, label text not null unique);
+        create table place_name (
+          id bigserial primary key,
+          place_id bigint not null references place on delete cascade,
+          name text not null,
+          name_key text not null,
+          first_day date,
+          last_day date check (first_day <= last_day));
+        create index place_name_by_place on place_name (place_id);
+        create index place_name_by_key on place_name (name_key);
+        create table control (
+          id bigserial primary key,
+          place_id bigint not null references place on delete cascade,
+          territory_id bigint not null references territory,
+          first_day date,
+          last_day date check (first_day <= last_day));
+        create index control_by_place on control (place_id)
         """,
     ),
   ]

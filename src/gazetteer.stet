@@ -1,5 +1,6 @@
 // What the editors know: which calendar a territory used, and when.
 import json { Json }
+import unicode
 import ./calendar { Calendar, Date, first_day, last_day, reform_day }
 import ./span { Span }
 
@@ -24,3 +25,15 @@ pub fn Switch.is_possible(self) -> Bool {
 
 // With no switch, nobody has recorded which calendar it used.
 pub data Territory is Json { id: Int, name: Text, switch: Switch? }
+
+// Two spellings of a place's name match if they differ only in case, spacing and punctuation.
+pub fn name_key(name: Str) -> Text {
+  unicode
+    .split_where(unicode.name_key(name), c => c.is_space() or unicode.is_punctuation_or_symbol(c))
+    .filter(word => not word.is_empty())
+    .join(" ")
+}
+
+expect name_key(" Franckfurt a./M. ") == name_key("FRANCKFURT\u{a0}a M")
+expect name_key("Preßburg") == name_key("Preſsburg")
+expect name_key("Münster") != name_key("Munster")

@@ -13,12 +13,14 @@ import ./access { Role }
 import ./accounts
 import ./conversions
 import ./database
+import ./places
 import ./territories
 
 fn add_routes(edit router: http.Router<Text>) {
   accounts.add_routes(edit router)
   conversions.add_routes(edit router)
   territories.add_routes(edit router)
+  places.add_routes(edit router)
   router.health("/healthz", () => true)
 }
 

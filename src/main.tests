@@ -85,3 +85,40 @@ test "a switch that can't have happened is refused" {
     }
   })
 }
+
+test "editors record a place's names and who held it, and take them back" {
+  with_server(() => {
+    eva = add_account("eva", :editor)
+    expect eva.post("/territories", `{"name":"France"}`).int_at("id") == 1
+    expect eva.post("/places", `{"label":"Strasbourg"}`).int_at("id") == 1
+    name = eva.post("/places/1/names", `{"name":"Straßburg"}`).int_at("id")
+    held = eva.post("/places/1/control", `{"territory_id":1,"during":{"first":"1681-09-30"}}`)
+      .int_at("id")
+
+    expect eva.get("/places/1").text_at("names.0.name") == "Straßburg"
+    expect eva.get("/places/1").json_at("control.0.during") == `{"first":"1681-09-30"}`
+
+    expect eva.delete("/places/2/names/{name}").status() == 404
+    expect eva.delete("/places/1/names/{name}").status() == 204
+    expect eva.delete("/places/1/control/{held}").status() == 204
+    expect eva.get("/places/1").body == `{"id":1,"label":"Strasbourg","names":[],"control":[]}`
+    expect eva.delete("/places/1").status() == 204
+    expect eva.get("/places").int_at("items.size") == 0
+  })
+}
+
+test "a name or a period of control has to make sense" {
+  with_server(() => {
+    expect admin().post("/places", `{"label":"Ulm"}`).int_at("id") == 1
+    for body in [
+      `{"name":"..."}`,
+      `{"name":"Ulm","during":{"first":"1700-02-29"}}`,
+      `{"name":"Ulm","during":{"first":"1700-01-02","last":"1700-01-01"}}`,
+    ] {
+      expect admin().post("/places/1/names", body).status() == 400
+    }
+
+    expect admin().post("/places/2/names", `{"name":"Ulm"}`).status() == 404
+    expect admin().post("/places/1/control", `{"territory_id":1}`).status() == 400
+  })
+}
