@@ -1,10 +1,12 @@
 // Who is calling, and which rows they may reach. A statement takes each table from one of these
 // functions, and a table can only be written by showing a caller who may write it.
 
+import error
 import json { Json }
 import keys
 import sql { Row }
 import server/auth
+import server/db { Tx }
 import server/http { Staff }
 import server/tables
 import server/verbs
@@ -18,10 +20,12 @@ pub Role is Json
 pub Role is Row
 
 // A type needs its rank as a plain number.
+const translator_rank = 1
 const editor_rank = 2
 
-expect editor_rank == Int(Role.editor)
+expect translator_rank == Int(Role.translator) and editor_rank == Int(Role.editor)
 
+pub type Translator = verbs.HasRole<Text, translator_rank>
 pub type Editor = verbs.HasRole<Text, editor_rank>
 
 // The first migration adds this account.
@@ -43,6 +47,10 @@ pub fn sign_in(request: http.SignInRequest, admin_token: keys.Key) -> auth.SignI
     owner = Accounts.whole().find_by_token<TokenOwner>("token_hash", hash) else return :unknown
     :found("{owner.id}", Int(owner.role))
   })
+}
+
+pub fn account_id(translator: Translator) -> Int {
+  translator.caller.id.to_int() else panic("sign_in names each caller by their account's number")
 }
 
 // ## Tables
@@ -83,3 +91,45 @@ Control is tables.Shared { name = "control" }
 
 pub fn control() -> sql.Rows<Control> { Control.rows().read_only() }
 pub fn control_for(_: Editor) -> sql.Writable<Control, sql.Everyone> { Control.rows() }
+
+// ### Correspondences, which everyone reads, and their own translators or editors write
+
+pub type Correspondences {}
+
+Correspondences is tables.Shared {
+  name = "correspondence"
+  fixed = ["translator_id"]
+}
+
+pub fn correspondences() -> sql.Rows<Correspondences> { Correspondences.rows().read_only() }
+
+pub fn correspondences_for(translator: Translator) -> sql.Writable<Correspondences, sql.Everyone> {
+  Correspondences.rows().restrict_to("translator_id = {account_id(translator)}")
+}
+
+// Shows that the caller may change one correspondence's letters.
+pub check Permit { correspondence_id: Int }
+
+pub fn permit(edit tx: Tx, translator: Translator, correspondence_id: Int) -> Permit {
+  owner = error.found(
+    tx.one<Int>("select translator_id from {correspondences()} where id = {correspondence_id}")
+  )
+  if owner != account_id(translator) and translator.caller.role < editor_rank {
+    fail error.forbidden("That is another translator's correspondence.")
+  }
+
+  Permit { correspondence_id }
+}
+
+pub type Letters {}
+
+Letters is tables.Shared {
+  name = "letter"
+  fixed = ["correspondence_id"]
+}
+
+pub fn letters() -> sql.Rows<Letters> { Letters.rows().read_only() }
+
+pub fn letters_for(held: Permit) -> sql.Writable<Letters, sql.Everyone> {
+  Letters.rows().restrict_to("correspondence_id = {held.correspondence_id}")
+}

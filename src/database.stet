@@ -1,5 +1,6 @@
 // The tables.
 import server/db
+import server/db_rules
 import server/idempotency_sql
 
 pub type Migrations {}
@@ -56,6 +57,30 @@ pub Migrations is db.Schema {
           last_day date check (first_day <= last_day));
         create index control_by_place on control (place_id)
         """,
+    ),
+    db.step(
+      "create_letter",
+      """
+        create table correspondence (
+          id bigserial primary key,
+          title text not null,
+          translator_id bigint not null references account);
+        create table letter (
+          id bigserial primary key,
+          correspondence_id bigint not null references correspondence,
+          written_date text not null,
+          written_place text not null,
+          sender text,
+          recipient text,
+          date_readings text[] not null default '\{}',
+          place_readings text[] not null default '\{}',
+          unique (correspondence_id, id))
+        """,
+    ),
+    db_rules.on_update(
+      "wording_is_kept",
+      "letter",
+      "new.written_date = old.written_date and new.written_place = old.written_place",
     ),
   ]
 }

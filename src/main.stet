@@ -12,7 +12,9 @@ import server/http
 import ./access { Role }
 import ./accounts
 import ./conversions
+import ./correspondences
 import ./database
+import ./letters
 import ./places
 import ./territories
 
@@ -21,6 +23,8 @@ fn add_routes(edit router: http.Router<Text>) {
   conversions.add_routes(edit router)
   territories.add_routes(edit router)
   places.add_routes(edit router)
+  correspondences.add_routes(edit router)
+  letters.add_routes(edit router)
   router.health("/healthz", () => true)
 }
 

@@ -1,8 +1,9 @@
 // These tests run the real server beside an empty database, on a simulated network and clock.
 import json
 import keys { FakeKeys }
+import tasks
 import server/db { Schema }
-import server/scenarios { TestClient, anonymous, as_user }
+import server/scenarios { Reply, TestClient, anonymous, as_user, kill, start }
 import server/test_db
 
 with scenarios
@@ -120,5 +121,101 @@ test "a name or a period of control has to make sense" {
 
     expect admin().post("/places/2/names", `{"name":"Ulm"}`).status() == 404
     expect admin().post("/places/1/control", `{"territory_id":1}`).status() == 400
+  })
+}
+
+// ## Letters
+
+// Returns the translator of a new correspondence. In each test, the first has the id 1.
+fn begin_correspondence(name: Str) -> TestClient {
+  translator = add_account(name, :translator)
+  expect translator.post("/correspondences", json.object().put("title", name).finish()).status()
+    == 201
+  translator
+}
+
+fn enter(client: TestClient, date: Str, place: Str, notes: Str = `{}`) -> Reply {
+  original = json.object().put("date", date).put("place", place).finish()
+  client.post("/correspondences/1/letters", "\{\"original\":{original},\"notes\":{notes}}")
+}
+
+test "the original wording comes back exactly, after a revision and a restart" {
+  with_server(() => {
+    tom = begin_correspondence("tom")
+    (date, place) =
+      ("  d\u{304} 3ᵗᵉⁿ  Auguſti\r\n1699\t", "Mu\u{364}nſter \"i. W.\" \\ Mu\u{308} Mü ")
+    expect enter(tom, date, place, `{"sender":"Anna"}`).int_at("id") == 1
+    expect tom.patch("/letters/1/notes", `{"date_readings":["NULL","{\"a\", b}",""]}`).status()
+      == 204
+    expect tom.patch("/letters/1/notes", `{"original":{"date":"1700"}}`).status() == 400
+
+    kill()
+    start([])
+    letter = tom.get("/letters/1")
+    expect letter.text_at("original.date") == date and letter.text_at("original.place") == place
+    expect letter.json_at("notes.date_readings") == `["NULL","{\"a\", b}",""]`
+    expect letter.text_at("notes.sender") == "Anna"
+  })
+}
+
+test "wording that can't be kept exactly is refused" {
+  with_server(() => {
+    tom = begin_correspondence("tom")
+    expect enter(tom, "1699\u{0}", "Ulm").status() == 400
+    expect enter(tom, "1699", "ü".repeat(201)).status() == 400
+  })
+}
+
+test "the database itself refuses to change the wording" {
+  with_server(() => {
+    tom = begin_correspondence("tom")
+    _ = enter(tom, "1699", "Ulm")
+    with db.Pool = db.new_pool(), Db = test_db.of_scene() {
+      db.transaction(tx => tx.execute("update letter set sender = 'Anna'"))
+      expect db.transaction(tx => tx.execute("update letter set written_date = '1700'")) fails _
+      expect db.transaction(tx => tx.execute("update letter set written_place = 'ULM'")) fails _
+    }
+
+    expect tom.get("/letters/1").json_at("original") == `{"date":"1699","place":"Ulm"}`
+  })
+}
+
+test "a letter is changed only by its own translator or an editor" {
+  with_server(() => {
+    (tom, una) = (begin_correspondence("tom"), begin_correspondence("una"))
+    _ = enter(tom, "1699", "Ulm")
+    for other in [una, add_account("rolf", :reader)] {
+      expect other.get("/letters/1").status() == 200
+      expect enter(other, "1700", "Ulm").status() == 403
+      expect other.patch("/letters/1/notes", `{}`).status() == 403
+      expect other.delete("/letters/1").status() == 403
+    }
+
+    expect add_account("eva", :editor).delete("/letters/1").status() == 204
+    expect tom.get("/letters/1").status() == 404
+  })
+}
+
+test "a retry doesn't enter a letter twice, even if a reply is lost" {
+  with_server(() => {
+    tom = begin_correspondence("tom").with_header("idempotency-key", "k")
+    _ = simulate(only: [:lost_reply], () => enter(tom, "1699", "Ulm"))
+    expect enter(tom, "1699", "Ulm").status() == 201
+    expect test_db.rows("select id from letter").size == 1
+  })
+}
+
+test "when two people enter the last letter that fits, only one gets in" {
+  with_server(() => {
+    clients = [begin_correspondence("tom"), admin()]
+    with db.Pool = db.new_pool(), Db = test_db.of_scene() {
+      db.transaction(tx => tx.execute("""
+        insert into letter (correspondence_id, written_date, written_place)
+        select 1, '1699', 'Ulm' from generate_series(1, 1999)
+        """))
+    }
+
+    statuses = tasks.map_index(2, i => enter(clients[i], "1699", "Ulm").status())
+    expect statuses.has(201) and statuses.has(409)
   })
 }

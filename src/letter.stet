@@ -1,0 +1,28 @@
+// A letter, as a translator has entered it.
+import json { Json }
+import sql { Row }
+import ./fields { Name }
+
+pub type Wording = Text where it.char_count() <= 200
+
+// The date and the place as the writer put them. Either is empty if the letter has none.
+pub data Original { date: Wording, place: Wording }
+pub Original is Json
+
+pub Original is Row {
+  date as "written_date"
+  place as "written_place"
+}
+
+pub type Readings = List<Wording> where it.size <= 5
+
+// What the translator makes of a letter, and may revise. Readings are for wording that's illegible,
+// mistaken or beyond the parser. They're interpreted in its place, each as an alternative.
+pub data Notes is Json, Row {
+  sender: Name? = none,
+  recipient: Name? = none,
+  date_readings: Readings = [],
+  place_readings: Readings = [],
+}
+
+pub data Letter is Json, Row { id: Int, correspondence_id: Int, original: Original, notes: Notes }
