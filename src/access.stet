@@ -108,7 +108,7 @@ pub fn correspondences_for(translator: Translator) -> sql.Writable<Correspondenc
 }
 
 // Shows that the caller may change one correspondence's letters.
-pub check Permit { correspondence_id: Int }
+pub check Permit { pub readonly correspondence_id: Int }
 
 pub fn permit(edit tx: Tx, translator: Translator, correspondence_id: Int) -> Permit {
   owner = error.found(
@@ -132,4 +132,13 @@ pub fn letters() -> sql.Rows<Letters> { Letters.rows().read_only() }
 
 pub fn letters_for(held: Permit) -> sql.Writable<Letters, sql.Everyone> {
   Letters.rows().restrict_to("correspondence_id = {held.correspondence_id}")
+}
+
+pub type References {}
+References is tables.Shared { name = "reference" }
+
+pub fn references() -> sql.Rows<References> { References.rows().read_only() }
+
+pub fn references_for(held: Permit) -> sql.Writable<References, sql.Everyone> {
+  References.rows().restrict_to("correspondence_id = {held.correspondence_id}")
 }

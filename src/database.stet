@@ -82,5 +82,20 @@ pub Migrations is db.Schema {
       "letter",
       "new.written_date = old.written_date and new.written_place = old.written_place",
     ),
+    db.step(
+      "create_reference",
+      """
+        create table reference (
+          correspondence_id bigint not null,
+          letter_id bigint not null,
+          kind text not null check (kind in ('answers', 'mentions')),
+          earlier_id bigint not null check (earlier_id <> letter_id),
+          primary key (correspondence_id, letter_id, kind, earlier_id),
+          foreign key (correspondence_id, letter_id)
+            references letter (correspondence_id, id) on delete cascade,
+          foreign key (correspondence_id, earlier_id) references letter (correspondence_id, id));
+        create index reference_by_earlier on reference (correspondence_id, earlier_id)
+        """,
+    ),
   ]
 }

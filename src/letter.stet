@@ -15,6 +15,7 @@ pub Original is Row {
 }
 
 pub type Readings = List<Wording> where it.size <= 5
+pub type LetterIds = List<Int> where it.size <= 20
 
 // What the translator makes of a letter, and may revise. Readings are for wording that's illegible,
 // mistaken or beyond the parser. They're interpreted in its place, each as an alternative.
@@ -23,6 +24,8 @@ pub data Notes is Json, Row {
   recipient: Name? = none,
   date_readings: Readings = [],
   place_readings: Readings = [],
+  answers: LetterIds = [],
+  mentions: LetterIds = [],  // as already written
 }
 
 pub data Letter is Json, Row { id: Int, correspondence_id: Int, original: Original, notes: Notes }

@@ -1,6 +1,7 @@
 // Translators enter letters and revise their notes. The original wording is never changed.
 import error
 import json { Json }
+import sql { Row }
 import server/db { Page, Tx }
 import server/http { Created, Patch, SignedIn }
 import server/row
@@ -19,8 +20,35 @@ pub fn add_routes(edit router: http.Router<Text>) {
   router.change("DELETE /letters/:id", delete_letter)
 }
 
+type ReferenceKind = answers | mentions
+ReferenceKind is Row
+
+data Reference is Row {
+  correspondence_id: Int,
+  letter_id: Int,
+  kind: ReferenceKind,
+  earlier_id: Int,
+}
+
+fn with_references() -> sql.Rows<Letter> {
+  """
+    select letter.*,
+      array(
+        select earlier_id from {access.references()}
+        where reference.correspondence_id = letter.correspondence_id
+          and letter_id = letter.id and kind = 'answers'
+        order by earlier_id) as answers,
+      array(
+        select earlier_id from {access.references()}
+        where reference.correspondence_id = letter.correspondence_id
+          and letter_id = letter.id and kind = 'mentions'
+        order by earlier_id) as mentions
+    from {access.letters()}
+    """
+}
+
 fn find_letter(edit tx: Tx, id: Int) -> Letter {
-  error.found(tx.find<Letter>(access.letters(), id))
+  error.found(tx.find<Letter>(with_references(), id))
 }
 
 fn show_letter(_: SignedIn<Text>, edit tx: Tx, id: Int) -> Letter { find_letter(edit tx, id) }
@@ -58,8 +86,37 @@ fn save_notes(edit tx: Tx, permit: access.Permit, id: Int, notes: Notes) {
       place_readings = {notes.place_readings}::text[]
     where id = {id}
     """)
+  save_references(edit tx, permit, id, :answers, notes.answers)
+  save_references(edit tx, permit, id, :mentions, notes.mentions)
 }
 
+// References that contradict the dates, or each other, are kept. The chronology flags them.
+fn save_references(
+  edit tx: Tx,
+  permit: access.Permit,
+  id: Int,
+  kind: ReferenceKind,
+  earlier: [Int],
+) {
+  letters = access.letters_for(permit)
+  others = tx.all<Int>("select id from {letters} where id = any({earlier}) and id <> {id}")
+  if not earlier.all(wanted => others.has(wanted)) {
+    refusal = error.bad_request("A letter can only refer to other letters of its correspondence.")
+    fail error.with_field(refusal, kind.name)
+  }
+
+  references = access.references_for(permit)
+  tx.execute("delete from {references} where letter_id = {id} and kind = {kind}")
+  correspondence_id = permit.correspondence_id
+  _ = tx.insert_all(references, others.map(earlier_id => Reference {
+    correspondence_id,
+    letter_id: id,
+    kind,
+    earlier_id,
+  }))
+}
+
+// The foreign key refuses this while another letter refers to it.
 fn delete_letter(translator: Translator, edit tx: Tx, id: Int) {
   permit = access.permit(edit tx, translator, find_letter(edit tx, id).correspondence_id)
   tx.must_change("delete from {access.letters_for(permit)} where id = {id}")

@@ -219,3 +219,37 @@ test "when two people enter the last letter that fits, only one gets in" {
     expect statuses.has(201) and statuses.has(409)
   })
 }
+
+test "a letter refers to others of its correspondence, which then can't be deleted" {
+  with_server(() => {
+    (tom, una) = (begin_correspondence("tom"), begin_correspondence("una"))
+    _ = enter(tom, "1699", "Ulm")
+    _ = una.post("/correspondences/2/letters", `{"original":{"date":"","place":""}}`)
+    expect enter(tom, "1699", "Ulm", `{"answers":[1,1]}`).int_at("id") == 3
+    for refused in [`{"answers":[2]}`, `{"answers":[3]}`, `{"answers":[],"mentions":[1,4]}`] {
+      expect tom.patch("/letters/3/notes", refused).status() == 400
+    }
+
+    expect tom.get("/letters/3").json_at("notes.answers") == "[1]"
+    expect tom.patch("/letters/3/notes", `{"answers":[],"mentions":[1]}`).status() == 204
+    expect tom.get("/letters/3").json_at("notes.answers") == "[]"
+    expect tom.get("/letters/3").json_at("notes.mentions") == "[1]"
+
+    expect tom.delete("/letters/1").status() == 409
+    expect tom.delete("/letters/3").status() == 204
+    expect tom.delete("/letters/1").status() == 204
+  })
+}
+
+test "two people who revise different notes at once both have their way" {
+  with_server(() => {
+    clients = [begin_correspondence("tom"), admin()]
+    for _ in 0..2 { _ = enter(clients[0], "1699", "Ulm") }
+
+    patches = [`{"answers":[1]}`, `{"sender":"Anna"}`]
+    statuses = tasks.map_index(2, i => clients[i].patch("/letters/2/notes", patches[i]).status())
+    expect statuses == [204, 204]
+    letter = admin().get("/letters/2")
+    expect letter.json_at("notes.answers") == "[1]" and letter.text_at("notes.sender") == "Anna"
+  })
+}
