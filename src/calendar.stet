@@ -123,3 +123,16 @@ pub proof fn converts_back(date: Date, from: Calendar, to: Calendar) {
 
 // Every day that the service shows or is given is Gregorian, unless it's named as Julian.
 pub fn gregorian(day: Day) -> Date { Calendar.gregorian.date_of(day) }
+
+// The week ran on unbroken through every switch, so a day's weekday is the same in both calendars.
+pub table Weekday | title: Str {
+  monday          | "Monday"
+  tuesday         | "Tuesday"
+  wednesday       | "Wednesday"
+  thursday        | "Thursday"
+  friday          | "Friday"
+  saturday        | "Saturday"
+  sunday          | "Sunday"
+}
+
+pub fn weekday_of(day: Day) -> Weekday { Weekday.all[day % 7] }

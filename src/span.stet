@@ -1,12 +1,22 @@
 // Runs of consecutive days.
 import json { Json }
 import sql { Row }
-import ./calendar { Calendar, Date, Day, first_day, last_day }
+import ./calendar { Calendar, Date, Day, first_day, gregorian, last_day }
 
 // Both ends are included. One that's at the end of Day's range stands for no limit.
 pub data Span { first: Day, last: Day } where first <= last
 
 pub const all_time = Span { first: first_day, last: last_day }
+
+pub Span is Shown {
+  fn text(self) -> Text {
+    if @first == @last {
+      "{gregorian(@first)}"
+    } else {
+      "{gregorian(@first)} to {gregorian(@last)}"
+    }
+  }
+}
 
 // Returns none if there are no such days.
 pub fn Span.of(first: Day, last: Day) -> Span? {

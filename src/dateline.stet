@@ -1,0 +1,125 @@
+// What a written date says, and which days it could mean before the place is considered.
+import ./calendar { Calendar, Date, Day, Month, Weekday, Year, weekday_of }
+import ./span { Span }
+import ./vocabulary { Token }
+
+// The numbers as written, which needn't make a date in either calendar.
+data Numbers { year: Int, month: Int, day: Int }
+Numbers is Ordered
+
+type When =
+  | year(Year)
+  | month(Year, Month)
+  | day(Numbers)
+  | double(julian: Numbers, gregorian: Numbers)  // as in "10./20. März"
+
+pub type Dateline { when: When, style: Calendar?, weekday: Weekday? }
+
+// Returns none for wording that isn't understood in full.
+pub fn parse(wording: Str) -> Dateline? {
+  var style: Calendar? = none, weekday: Weekday? = none, rest = List<Token>()
+  for token in try vocabulary.tokens_of(wording) {
+    match token {
+      :style(named) if style is none => style = named
+      :weekday(named) if weekday is none => weekday = named
+      else => rest.push(token)
+    }
+  }
+
+  when: When = match rest {
+    [:year(year)] if weekday is none => :year(year)
+    [:month(month), :year(year)] if weekday is none => :month(year, month)
+    else => if rest.find(:slash) is some(at) {
+      try double_date(rest[..at], rest[at + 1..])
+    } else {
+      :day(try full_date(rest))
+    }
+  }
+
+  Dateline { when, style, weekday }
+}
+
+fn full_date(tokens: [Token]) -> Numbers? {
+  match tokens {
+    [:number(day), :number(month), :year(year)] => Numbers { year, month, day }
+    [:number(day), :month(month), :year(year)] => Numbers { year, month, day }
+    [:year(year), :number(day), :month(month)] => Numbers { year, month, day }
+    [:year(year), :month(month), :number(day)] => Numbers { year, month, day }
+    else => none
+  }
+}
+
+// The first half takes what it leaves out from the second. Either may be the Julian one.
+fn double_date(first_half: [Token], second_half: [Token]) -> When? {
+  second = try full_date(second_half)
+  first = match first_half {
+    [:number(day)] => Numbers { ..second, day }
+    [:number(day), :month(12)] if second.month == 1 => Numbers {
+      year: second.year - 1,
+      month: 12,
+      day,
+    }
+    [:number(day), :month(1)] if second.month == 12 => Numbers {
+      year: second.year + 1,
+      month: 1,
+      day,
+    }
+    [:number(day), :month(month)] => Numbers { year: second.year, month, day }
+    else => try full_date(first_half)
+  }
+
+  if first < second { :double(first, second) } else { :double(second, first) }
+}
+
+// Why a date can't have been meant in some calendar, wherever it was written.
+pub type Flaw = no_such_date | wrong_weekday(actual: Weekday) | halves_differ
+
+// The date, taken in one calendar. It has no days if there's no such date.
+pub data Meaning { calendar: Calendar, days: Span?, flaw: Flaw? }
+
+// Whether the writer said which calendar they meant.
+pub fn Dateline.names_calendar(self) -> Bool { @style is not none or @when is :double(_, _) }
+
+pub fn Dateline.meanings(self) -> List<Meaning> {
+  if @when is :double(_, _) {
+    (julian, gregorian) = (@meaning_in(:julian), @meaning_in(:gregorian))
+    if julian.days == gregorian.days { return [gregorian] }
+    return [julian, gregorian].map(half => Meaning { ..half, flaw: half.flaw else :halves_differ })
+  }
+
+  Calendar.all
+    .filter(calendar => @style is none or @style == calendar)
+    .map(calendar => @meaning_in(calendar))
+}
+
+fn Dateline.meaning_in(self, calendar: Calendar) -> Meaning {
+  days = @when.days_in(calendar) else return Meaning { calendar, days: none, flaw: :no_such_date }
+  actual = weekday_of(days.first)
+  Meaning {
+    calendar,
+    days,
+    flaw: if @weekday is none or @weekday == actual { none } else { :wrong_weekday(actual) },
+  }
+}
+
+fn When.days_in(self, calendar: Calendar) -> Span? {
+  (first, last) = match self {
+    :year(year) => (Numbers { year, month: 1, day: 1 }, Numbers { year, month: 12, day: 31 })
+    :month(year, month) => (
+      Numbers { year, month, day: 1 },
+      Numbers { year, month, day: calendar.month_size(year, month) },
+    )
+    :day(numbers) => (numbers, numbers)
+    :double(julian, gregorian) => if calendar == :julian {
+      (julian, julian)
+    } else {
+      (gregorian, gregorian)
+    }
+  }
+
+  Span { first: try first.day_in(calendar), last: try last.day_in(calendar) }
+}
+
+fn Numbers.day_in(self, calendar: Calendar) -> Day? {
+  calendar.day_of(try Date.of(@year, @month, @day))
+}

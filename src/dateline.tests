@@ -1,0 +1,89 @@
+// Each meaning's calendar and Gregorian days, and its flaw if it has one.
+fn meant(wording: Str) -> Text {
+  dateline = parse(wording) else return "unreadable"
+  dateline.meanings()
+    .map(meaning => {
+      var text = "{meaning.calendar.name}"
+      if meaning.days is some(days) { text.add(" {days}") }
+      if meaning.flaw is some(flaw) { text.add(" {flaw}") }
+      text
+    })
+    .join("; ")
+}
+
+test "a plain date has a meaning in each calendar, however it's spelled" {
+  wording = each(
+    "3. März 1699",
+    "den 3ten Martij Anno 1699.",
+    "d. 3ᵗᵉⁿ Ma\u{364}rtz ao. 1699",
+    "3. MA\u{308}RZ 1699",
+    "Anno 1699, den 3. Martii",
+    "1699 März 3",
+    "3.3.1699",
+    "1699-03-03",
+  )
+  expect meant(wording) == "julian 1699-03-13; gregorian 1699-03-03"
+}
+
+test "a month that's written with a numeral is the one of that Latin name" {
+  expect meant("12. 7bris 1650 st. n.") == "gregorian 1650-09-12"
+  expect meant("12. Xbris 1650 st. n.") == "gregorian 1650-12-12"
+}
+
+test "a writer can name the calendar" {
+  expect meant("3. May 1699 " + each("st. v.", "(stylo vetere)", "alten Styls"))
+    == "julian 1699-05-13"
+  expect meant("3. Auguſti " + each("st.n.", "n. St.") + " 1699") == "gregorian 1699-08-03"
+}
+
+test "a double date is one day" {
+  expect meant(each("10./20. März 1699", "20/10 März 1699")) == "gregorian 1699-03-20"
+  expect meant("28. Hornung/10. März 1699") == "gregorian 1699-03-10"
+  expect meant(each("25. Dec. 1699/4. Jan. 1700", "25. Dec./4. Jan. 1700", "4. Jan./25. Dec. 1699"))
+    == "gregorian 1700-01-04"
+}
+
+test "a double date whose writer missed the eleventh day keeps both halves in view" {
+  expect meant("10./20. März 1701")
+    == "julian 1701-03-21 halves_differ; gregorian 1701-03-20 halves_differ"
+}
+
+test "a weekday tells the calendars apart" {
+  expect meant("Sonnabend, den 14. October 1648")
+    == "julian 1648-10-24; gregorian 1648-10-14 wrong_weekday(wednesday)"
+}
+
+test "a month or a year is all of its days" {
+  expect meant("im Februar 1700")
+    == "julian 1700-02-11 to 1700-03-11; gregorian 1700-02-01 to 1700-02-28"
+  expect meant("1699 st. v.") == "julian 1699-01-11 to 1700-01-10"
+}
+
+test "a date may exist in one calendar, or in neither" {
+  expect meant("29. Febr. 1700") == "julian 1700-03-11; gregorian no_such_date"
+  expect meant(each("30. Febr. 1700", "32. Mai 1700", "0.1.1700", "1.13.1700"))
+    == "julian no_such_date; gregorian no_such_date"
+}
+
+test "nothing is guessed" {
+  wording = each(
+    "",
+    "3. Mai",
+    "3. Mai 99",
+    "3.-5. Mai 1699",
+    "1[3]. Mai 1699",
+    "3. Mai 1699?",
+    "vor dem 3. Mai 1699",
+    "Montag nach dem 3. Mai 1699",
+    "3. Wintermonat 1699",  // That was November, December or January, by region.
+    "Montag im Mai 1699",
+    "3. Mai 1699 st. v. st. n.",
+    "10. Febr. 1699/1700",
+  )
+  expect meant(wording) == "unreadable"
+}
+
+test "any wording has a meaning or is unreadable" (picks: List<u8>, noise: Text) {
+  words = ["1", "31", "0001", "9999", "1700", "Jan", "Dec", "/", "Montag", "st. v.", noise[..]]
+  expect not meant(picks.map(pick => words[pick % words.size]).join(" ")).is_empty()
+}
