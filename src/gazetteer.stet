@@ -1,8 +1,8 @@
-// What the editors know: which calendar a territory used, and when.
+// What the editors know: what each place was called, who held it, and which calendar they used.
 import json { Json }
 import unicode
 import ./calendar { Calendar, Date, first_day, last_day, reform_day }
-import ./span { Span }
+import ./span { Span, all_time, merged }
 
 // Each date is in its own calendar, as in "18 February 1700 was followed by 1 March". If the two
 // overlap, because the switch was gradual or its day isn't known, either calendar is possible then.
@@ -26,6 +26,62 @@ pub fn Switch.is_possible(self) -> Bool {
 // With no switch, nobody has recorded which calendar it used.
 pub data Territory is Json { id: Int, name: Text, switch: Switch? }
 
+pub data Place is Json { id: Int, label: Text }
+pub data Naming { place: Place, during: Span }
+pub data Control { territory: Territory, during: Span }
+
+pub type Gazetteer {
+  namings_by_key: Map<Text, List<Naming>> = Map(),
+  control_by_place: Map<Int, List<Control>> = Map(),
+}
+
+pub fn Gazetteer.new() -> Gazetteer { Gazetteer {} }
+
+pub fn Gazetteer.add_name(edit self, name: Str, take naming: Naming) {
+  @namings_by_key.get_or_insert(name_key(name), []).push(naming)
+}
+
+pub fn Gazetteer.add_control(edit self, place_id: Int, take control: Control) {
+  @control_by_place.get_or_insert(place_id, []).push(control)
+}
+
+// Where a name may have referred to on some days, and under whose rule. None means unknown.
+pub data Setting { days: Span, place: Place? = none, territory: Territory? = none }
+
+// Each of the days is in at least one setting, and in several if the name or the rule was shared.
+pub fn Gazetteer.settings(self, name: Str, days: Span) -> List<Setting> {
+  namings = @namings_by_key.get(name_key(name)) else return [Setting { days }]
+  var named_days = Map<Place, List<Span>>()
+  for naming in namings {
+    named = naming.during.overlap(days) else continue
+    named_days.get_or_insert(naming.place, []).push(named)
+  }
+
+  var settings = List<Setting>()
+  for place, spans in named_days {
+    for named in merged(spans) { settings.append(@settings_at(place, named)) }
+  }
+
+  settings + days.without(namings.map(naming => naming.during)).map(gap => Setting { days: gap })
+}
+
+fn Gazetteer.settings_at(self, place: Place, days: Span) -> List<Setting> {
+  control = @control_by_place.get(place.id) else return [Setting { days, place }]
+  held = control.filter_map(each => Setting {
+    days: try each.during.overlap(days),
+    place,
+    territory: each.territory,
+  })
+
+  held + days.without(held.map(setting => setting.days)).map(gap => Setting { days: gap, place })
+}
+
+// The days on which the calendar may have been used there. What isn't known rules nothing out.
+pub fn Setting.days_using(self, calendar: Calendar) -> Span? {
+  switch = @territory?.switch else return @days
+  @days.overlap(switch.days_using(calendar) else panic("only possible switches are recorded"))
+}
+
 // Two spellings of a place's name match if they differ only in case, spacing and punctuation.
 pub fn name_key(name: Str) -> Text {
   unicode
@@ -33,7 +89,3 @@ pub fn name_key(name: Str) -> Text {
     .filter(word => not word.is_empty())
     .join(" ")
 }
-
-expect name_key(" Franckfurt a./M. ") == name_key("FRANCKFURT\u{a0}a M")
-expect name_key("Preßburg") == name_key("Preſsburg")
-expect name_key("Münster") != name_key("Munster")

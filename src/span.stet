@@ -27,6 +27,32 @@ pub fn Span.overlap(self, other: Span) -> Span? {
   Span.of(max(@first, other.first), min(@last, other.last))
 }
 
+// The same days, in order and in as few spans as possible.
+pub fn merged(spans: [Span]) -> List<Span> {
+  var runs = List<Span>()
+  for span in spans.sorted_by(each => each.first) {
+    if runs.last() is some(run) and span.first <= run.last + 1 {
+      runs[runs.size - 1] = Span { first: run.first, last: max(run.last, span.last) }
+    } else {
+      runs.push(span)
+    }
+  }
+
+  runs
+}
+
+// The days that are in none of the others.
+pub fn Span.without(self, others: [Span]) -> List<Span> {
+  var gaps = List<Span>(), next: Int = @first
+  for taken in merged(others.filter_map(other => @overlap(other))) {
+    if next < taken.first { gaps.push(Span { first: next, last: taken.first - 1 }) }
+    next = taken.last + 1
+  }
+
+  if next <= @last { gaps.push(Span { first: next, last: @last }) }
+  gaps
+}
+
 pub type GregorianDate = Date
   where Calendar.gregorian.day_of(it) is not none, "must be a day of the Gregorian calendar"
 
@@ -41,4 +67,8 @@ pub Period is Json
 pub Period is Row {
   first as "first_day"
   last as "last_day"
+}
+
+pub fn Period.span(self) -> Span {
+  Span { first: day_of(@first) else first_day, last: day_of(@last) else last_day }
 }

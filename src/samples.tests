@@ -1,0 +1,48 @@
+// A small gazetteer for tests. It's simplified, and is no source for historians.
+import ./calendar { Date }
+import ./gazetteer { Control, Gazetteer, Naming, Place, Switch, Territory }
+import ./span { Period, Span, all_time }
+
+fn date(text: Str) -> Date { Date.read(text) else panic("the test's date is well formed") }
+
+// From one Gregorian date to another.
+pub fn days(first: Str = "0001-01-01", last: Str = "9999-12-31") -> Span {
+  Period { first: date(first), last: date(last) }.span()
+}
+
+fn switched(id: Int, name: Str, last_julian: Str, first_gregorian: Str) -> Territory {
+  switch = Switch { last_julian: date(last_julian), first_gregorian: date(first_gregorian) }
+  Territory { id, name, switch }
+}
+
+pub fn empire() -> Gazetteer {
+  var known = Gazetteer()
+  for (id, label, name, during) in [
+    (1, "Leipzig", "Leipzig", all_time),
+    (2, "Munich", "München", all_time),
+    (3, "Strasbourg", "Straßburg", all_time),
+    (4, "Frankfurt am Main", "Franckfurt", all_time),
+    (5, "Frankfurt an der Oder", "Franckfurt", all_time),
+    (6, "Erfurt", "Erfurt", all_time),
+    (7, "Bad Karlshafen", "Carlshaven", days(first: "1717-01-01")),
+  ] {
+    known.add_name(name, Naming { place: Place { id, label }, during })
+  }
+
+  saxony = switched(1, "Saxony", "1700-02-18", "1700-03-01")
+  strasbourg = switched(3, "Free City of Strasbourg", "1700-02-18", "1700-03-01")
+  for (place_id, territory, during) in [
+    (1, saxony, all_time),
+    (2, switched(2, "Bavaria", "1583-10-05", "1583-10-16"), all_time),
+    (3, strasbourg, days(last: "1681-09-29")),
+    (3, switched(4, "French Alsace", "1682-02-05", "1681-09-30"), days(first: "1681-09-30")),
+    (4, switched(5, "Free City of Frankfurt", "1700-02-18", "1700-03-01"), all_time),
+    (6, switched(6, "Mainz", "1583-11-11", "1583-11-22"), all_time),
+    (6, saxony, all_time),
+    (7, Territory { id: 7, name: "Hesse", switch: none }, all_time),
+  ] {
+    known.add_control(place_id, Control { territory, during })
+  }
+
+  known
+}
