@@ -1,5 +1,6 @@
 // What the editors know: what each place was called, who held it, and which calendar they used.
 import json { Json }
+import sql { Row }
 import unicode
 import ./calendar { Calendar, Date, first_day, last_day, reform_day }
 import ./span { Span, all_time, merged }
@@ -26,7 +27,9 @@ pub fn Switch.is_possible(self) -> Bool {
 // With no switch, nobody has recorded which calendar it used.
 pub data Territory is Json { id: Int, name: Text, switch: Switch? }
 
-pub data Place is Json { id: Int, label: Text }
+// The label tells readers which place is meant. Letters are matched by its dated names alone.
+pub data Place is Json, Row { id: Int, label: Text }
+
 pub data Naming { place: Place, during: Span }
 pub data Control { territory: Territory, during: Span }
 

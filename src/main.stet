@@ -14,6 +14,7 @@ import ./accounts
 import ./conversions
 import ./correspondences
 import ./database
+import ./dating
 import ./letters
 import ./places
 import ./territories
@@ -25,6 +26,7 @@ fn add_routes(edit router: http.Router<Text>) {
   places.add_routes(edit router)
   correspondences.add_routes(edit router)
   letters.add_routes(edit router)
+  dating.add_routes(edit router)
   router.health("/healthz", () => true)
 }
 

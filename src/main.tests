@@ -253,3 +253,28 @@ test "two people who revise different notes at once both have their way" {
     expect letter.json_at("notes.answers") == "[1]" and letter.text_at("notes.sender") == "Anna"
   })
 }
+
+// ## Dating
+
+fn add_town(name: Str, territory: Str) {
+  territory_id = admin().post("/territories", territory).int_at("id")
+  id = admin().post("/places", json.object().put("label", name).finish()).int_at("id")
+  _ = admin().post("/places/{id}/names", json.object().put("name", name).finish())
+  _ = admin().post("/places/{id}/control", json.object().put("territory_id", territory_id).finish())
+}
+
+fn add_leipzig_and_passau() {
+  add_town("Leipzig", territory_body("Saxony", "1700-02-18", "1700-03-01"))
+  add_town("Passau", territory_body("Bishopric of Passau", "1583-10-05", "1583-10-16"))
+}
+
+test "a wording is interpreted by what the editors have recorded" {
+  with_server(() => {
+    add_leipzig_and_passau()
+    reply = admin().get("/interpretation?date=3.+Mai+1699&place=LEIPZIG,")
+    expect reply.json_at("possible_days") == `[{"first":"1699-05-13","last":"1699-05-13"}]`
+    expect reply.text_at("alternatives.0.place.label") == "Leipzig"
+    expect reply.text_at("alternatives.1.ruled_out.explanation")
+      == "Saxony wasn't using the Gregorian calendar then."
+  })
+}

@@ -8,8 +8,9 @@ import server/row
 import server/verbs { Verbs }
 import ./access { Editor }
 import ./fields { Added, Name, Paging }
-import ./gazetteer
-import ./span { GregorianDate, Period }
+import ./gazetteer { Control, Gazetteer, Naming, Place }
+import ./span { Period }
+import ./territories
 
 pub fn add_routes(edit router: http.Router<Text>) {
   router.read("GET /places", list_places)
@@ -22,13 +23,11 @@ pub fn add_routes(edit router: http.Router<Text>) {
   router.change("DELETE /places/:place_id/control/:id", delete_control)
 }
 
-// The label tells readers which place is meant. Letters are matched by its dated names alone.
-data PlaceRow is Json, Row { id: Int, label: Text }
 data NameRow is Json, Row { id: Int, name: Text, during: Period }
 data ControlRow is Json, Row { id: Int, territory_id: Int, during: Period }
 
-fn list_places(_: SignedIn<Text>, paging: Paging) -> Page<PlaceRow> {
-  db.page<PlaceRow>(access.places(), "id", paging.page())
+fn list_places(_: SignedIn<Text>, paging: Paging) -> Page<Place> {
+  db.page<Place>(access.places(), "id", paging.page())
 }
 
 data NewPlace is Json { label: Name }
@@ -43,9 +42,7 @@ fn add_place(editor: Editor, edit tx: Tx, new: NewPlace) -> Created<Added> {
   )
 }
 
-fn find_place(edit tx: Tx, id: Int) -> PlaceRow {
-  error.found(tx.find<PlaceRow>(access.places(), id))
-}
+fn find_place(edit tx: Tx, id: Int) -> Place { error.found(tx.find<Place>(access.places(), id)) }
 
 data PlaceView is Json { id: Int, label: Text, names: List<NameRow>, control: List<ControlRow> }
 
@@ -98,4 +95,35 @@ fn delete_control(editor: Editor, edit tx: Tx, place_id: Int, id: Int) {
   tx.must_change(
     "delete from {access.control_for(editor)} where id = {id} and place_id = {place_id}"
   )
+}
+
+data PlaceWithName is Row { place: Place, name: Text, during: Period }
+data PlaceWithControl is Row { place_id: Int, territory_id: Int, during: Period }
+
+// Loads all that's known of the places that have ever had one of these names.
+pub fn load_gazetteer(edit tx: Tx, names: [Text]) -> Gazetteer {
+  keys = Set.of(names.map(name => gazetteer.name_key(name))).keys()
+  named = tx.all<PlaceWithName>("""
+    select place.id, label, name, first_day, last_day
+    from {access.place_names()} join {access.places()} on place.id = place_id
+    where name_key = any({keys}) order by place_name.id
+    """)
+
+  place_ids = named.map(each => each.place.id)
+  held = tx.all<PlaceWithControl>(
+    "select * from {access.control()} where place_id = any({place_ids}) order by id"
+  )
+  rulers = territories.load(edit tx, held.map(each => each.territory_id))
+
+  var known = Gazetteer()
+  for each in named {
+    known.add_name(each.name, Naming { place: each.place, during: each.during.span() })
+  }
+
+  for each in held {
+    territory = rulers.get(each.territory_id) else panic("a foreign key keeps the territory")
+    known.add_control(each.place_id, Control { territory, during: each.during.span() })
+  }
+
+  known
 }

@@ -72,3 +72,16 @@ pub Period is Row {
 pub fn Period.span(self) -> Span {
   Span { first: day_of(@first) else first_day, last: day_of(@last) else last_day }
 }
+
+pub Span is StandIn {
+  fn stand_in(self) -> Period {
+    Period {
+      first: if @first == first_day { none } else { gregorian(@first) },
+      last: if @last == last_day { none } else { gregorian(@last) },
+    }
+  }
+
+  fn from_stand_in(take period: Period) -> Span? { period.span() }
+}
+
+pub Span is Json

@@ -26,6 +26,11 @@ fn TerritoryRow.territory(self) -> Territory {
   Territory { id: @id, name: @name, switch: @switch() }
 }
 
+pub fn load(edit tx: Tx, ids: [Int]) -> Map<Int, Territory> {
+  rows = tx.all<TerritoryRow>("select * from {access.territories()} where id = any({ids})")
+  Map.of(rows, found => (found.id, found.territory()))
+}
+
 fn list_territories(_: SignedIn<Text>, paging: Paging) -> Page<Territory> {
   page = db.page<TerritoryRow>(access.territories(), "id", paging.page())
   Page { items: page.items.map(found => found.territory()), next: page.next }

@@ -1,0 +1,113 @@
+// Every way to understand a written date at a written place. Those that can't be right are kept,
+// with the reason.
+import json { Json }
+import ./calendar { Calendar, reform_day }
+import ./dateline { Dateline, Flaw, Meaning }
+import ./gazetteer { Gazetteer, Place, Setting, Territory }
+import ./span { Span, all_time, merged }
+
+pub type Reason = no_such_date | wrong_weekday | halves_differ | calendar_not_in_use
+pub data Objection { reason: Reason, explanation: Text }
+
+// One wording of the date, in one calendar, at one place and under one ruler.
+pub data Alternative {
+  date_wording: Text,
+  place_wording: Text,
+  calendar: Calendar,
+  is_calendar_stated: Bool,
+  days: Span? = none,
+  place: Place? = none,
+  territory: Territory? = none,
+  ruled_out: Objection? = none,
+}
+
+pub Alternative is Json
+
+pub fn Alternative.open_days(self) -> Span? {
+  if @ruled_out is none { @days } else { none }
+}
+
+pub data Interpretation { alternatives: List<Alternative> = [], unreadable: List<Text> = [] }
+
+// A date that couldn't be read might mean any day. If there are no days, the date is impossible.
+pub fn Interpretation.days(self) -> List<Span> {
+  if not @unreadable.is_empty() { return [all_time] }
+  merged(@alternatives.filter_map(alternative => alternative.open_days()))
+}
+
+pub fn interpret(known: Gazetteer, dates: [Text], places: [Text]) -> Interpretation {
+  var found = Interpretation {}
+  for date_wording in dates {
+    written = dateline.parse(date_wording) else {
+      found.unreadable.push(date_wording)
+      continue
+    }
+
+    for meaning in written.meanings() {
+      for place_wording in places {
+        unplaced = Alternative {
+          date_wording,
+          place_wording,
+          calendar: meaning.calendar,
+          is_calendar_stated: written.names_calendar(),
+          days: meaning.days,
+          ruled_out: meaning.flaw.map(flaw => objection_to(flaw, meaning.calendar)),
+        }
+
+        found.alternatives.append(unplaced.in_each_setting(known))
+      }
+    }
+  }
+
+  found
+}
+
+fn objection_to(flaw: Flaw, calendar: Calendar) -> Objection {
+  match flaw {
+    :no_such_date => Objection {
+      reason: :no_such_date,
+      explanation: "The {calendar.title} calendar has no such date.",
+    }
+    :wrong_weekday(actual) => Objection {
+      reason: :wrong_weekday,
+      explanation: "In the {calendar.title} calendar, that date is a {actual.title}.",
+    }
+    :halves_differ => Objection {
+      reason: :halves_differ,
+      explanation: "The two halves of the double date aren't the same day.",
+    }
+  }
+}
+
+// Divides its days by place, by ruler, and by whether its calendar was in use.
+fn Alternative.in_each_setting(self, known: Gazetteer) -> List<Alternative> {
+  open_days = @open_days() else return [self]
+  var parts = List<Alternative>()
+  for setting in known.settings(@place_wording, open_days) {
+    placed = Alternative { ..self, place: setting.place, territory: setting.territory }
+    usable = @usable_days(setting)
+    for days in usable { parts.push(Alternative { ..placed, days }) }
+    for days in setting.days.without(usable) {
+      parts.push(Alternative { ..placed, days, ruled_out: placed.not_in_use(days) })
+    }
+  }
+
+  parts
+}
+
+// A writer who names the calendar is believed over the local custom, once that calendar exists.
+fn Alternative.usable_days(self, setting: Setting) -> List<Span> {
+  existing = if @calendar == :gregorian { Span { ..all_time, first: reform_day } } else { all_time }
+  customary = if @is_calendar_stated { some(setting.days) } else { setting.days_using(@calendar) }
+  if customary?.overlap(existing) is some(days) { [days] } else { [] }
+}
+
+fn Alternative.not_in_use(self, days: Span) -> Objection {
+  explanation: Text = if @territory is some(ruler) and days.last >= reform_day {
+    "{ruler.name} wasn't using the {@calendar.title} calendar then."
+  } else {
+    "The Gregorian calendar didn't exist before 1582-10-15."
+  }
+
+  Objection { reason: :calendar_not_in_use, explanation }
+}

@@ -1,0 +1,58 @@
+import ./samples { empire }
+
+fn days_of(date: Str, place: Str) -> Text {
+  interpret(empire(), [date], [place]).days().map(days => "{days}").join(", ")
+}
+
+test "one date is different days in neighboring territories" {
+  expect days_of("3. Mai 1699", "Leipzig") == "1699-05-13"
+  expect days_of("3. Mai 1699", "München") == "1699-05-03"
+  expect days_of("3. Mai 1700", "Leipzig") == "1700-05-03"
+}
+
+test "the dates that a switch skipped never happened there" {
+  expect days_of("18. Febr. 1700", "Leipzig") == "1700-02-28"
+  expect days_of("{each(19..=29)}. Febr. 1700", "Leipzig") == ""
+  expect days_of("1. März 1700", "Leipzig") == "1700-03-01"
+  expect days_of("Februar 1700", "Leipzig") == "1700-02-11 to 1700-02-28"
+  expect days_of("1700", "Leipzig") == "1700-01-11 to 1700-12-31"
+}
+
+test "a new ruler brings another calendar, and both are possible while the switch lasts" {
+  expect days_of("1. August 1681", "Straßburg") == "1681-08-11"
+  expect days_of("1. Dec. 1681", "Straßburg") == "1681-12-01, 1681-12-11"
+  expect days_of("1. März 1682", "Straßburg") == "1682-03-01"
+}
+
+test "both calendars stay open where the place, its ruler or the switch is in doubt" {
+  expect days_of("3. Mai 1699", each("Franckfurt", "Erfurt", "Atlantis", ""))
+    == "1699-05-03, 1699-05-13"
+  expect days_of("3. Mai 1720", "Carlshaven") == "1720-05-03, 1720-05-14"
+}
+
+test "a stated calendar outranks the local one, but a weekday has to agree with it" {
+  expect days_of("3. Mai 1699 st. n.", "Leipzig") == "1699-05-03"
+  expect days_of("Mittwoch, 3. Mai 1699", "Erfurt") == "1699-05-13"
+  expect days_of("Sonntag, 3. Mai 1699", "Leipzig") == ""
+}
+
+test "nobody used the Gregorian calendar before there was one" {
+  expect days_of("3. Mai 1570", "Atlantis") == "1570-05-13"
+  expect days_of("3. Mai 1570 st. n.", "Atlantis") == ""
+}
+
+test "each of a translator's readings adds its days" {
+  found = interpret(empire(), ["3. Mai 1699", "8. Mai 1699"], ["Leipzig", "München"])
+  expect found.alternatives.size == 8 and found.days().size == 4
+  expect interpret(empire(), ["3. Mai 1699", "im Lenz"], ["Leipzig"]).days() == [all_time]
+}
+
+type NearReform = Int where reform_day - 1_000 <= it <= reform_day + 60_000
+
+test "a date that's written by the local calendar comes back as just its day" (day: NearReform) {
+  first_of_march_1700 = 2_342_032
+  local: Calendar = if day < first_of_march_1700 { :julian } else { :gregorian }
+  date = local.date_of(day)
+  found = interpret(empire(), ["{date.day}.{date.month}.{date.year}"], ["Leipzig"])
+  expect found.days() == [Span { first: day, last: day }]
+}
