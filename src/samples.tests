@@ -1,6 +1,7 @@
-// A small gazetteer for tests. It's simplified, and is no source for historians.
-import ./calendar { Date }
+// Samples for tests. The gazetteer is simplified, and is no source for historians.
+import ./calendar { Date, Day, reform_day }
 import ./gazetteer { Control, Gazetteer, Naming, Place, Switch, Territory }
+import ./narrowing { Node }
 import ./span { Period, Span, all_time }
 
 fn date(text: Str) -> Date { Date.read(text) else panic("the test's date is well formed") }
@@ -45,4 +46,11 @@ pub fn empire() -> Gazetteer {
   }
 
   known
+}
+
+// Days are counted from an arbitrary one, where only their order matters.
+pub fn nth_day(n: Int) -> Day { reform_day + n }
+
+pub fn node(offsets: [Int], earlier: [Size] = []) -> Node {
+  Node { days: offsets.map(n => Span { first: nth_day(n), last: nth_day(n) }), earlier }
 }
