@@ -16,14 +16,14 @@ spec fn allows(spans: [Span], day: Int) -> Bool {
 
 // A history is one way that things could have happened. It gives each letter a day that its date
 // allows, and no letter a day before one that it refers to.
-spec fn is_history(nodes: [Node], days: [Day]) -> Bool {
+pub spec fn is_history(nodes: [Node], days: [Day]) -> Bool {
   days.size == nodes.size and every at in 0..nodes.size {
     allows(nodes[at].days, days[at])
       and every before in nodes[at].earlier { before < at and days[before] <= days[at] }
   }
 }
 
-fn first_from(spans: [Span], floor: Day) -> Day? {
+pub fn first_from(spans: [Span], floor: Day) -> Day? {
   claim if result is some(day) { day >= floor and allows(spans, day) }
   claim every day: Int {
     if day >= floor and allows(spans, day) { result is some(first) and first <= day }
