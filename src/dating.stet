@@ -4,13 +4,16 @@ import json { Json }
 import server/db { Tx }
 import server/http { SignedIn }
 import server/verbs { Verbs }
+import ./chronology { Chronology }
 import ./interpretation { Alternative, interpret }
 import ./letter { Wording }
+import ./letters
 import ./places
 import ./span { Span }
 
 pub fn add_routes(edit router: http.Router<Text>) {
   router.query("GET /interpretation", show_interpretation)
+  router.read("GET /correspondences/:id/chronology", show_chronology)
 }
 
 data Question is http.Query { date: Wording, place: Wording = "" }
@@ -21,4 +24,14 @@ fn show_interpretation(_: SignedIn<Text>, edit tx: Tx, question: Question) -> An
   known = places.load_gazetteer(edit tx, [question.place])
   found = interpret(known, [question.date], [question.place])
   Answer { possible_days: found.days(), alternatives: found.alternatives }
+}
+
+// The snapshot ends first, so that a long computation doesn't hold a database connection.
+fn show_chronology(_: SignedIn<Text>, request: http.Request, id: Int) -> Chronology {
+  (known, exchange) = db.snapshot(tx => {
+    loaded = letters.load(edit tx, id)
+    (places.load_gazetteer(edit tx, loaded.flat_map(letter => letter.places())), loaded)
+  })
+
+  request.compute(() => chronology.arrange(known, exchange))
 }

@@ -6,7 +6,14 @@ import ./dateline { Dateline, Flaw, Meaning }
 import ./gazetteer { Gazetteer, Place, Setting, Territory }
 import ./span { Span, all_time, merged }
 
-pub type Reason = no_such_date | wrong_weekday | halves_differ | calendar_not_in_use
+pub type Reason =
+  | no_such_date
+  | wrong_weekday
+  | halves_differ
+  | calendar_not_in_use
+  | too_early
+  | too_late
+
 pub data Objection { reason: Reason, explanation: Text }
 
 // One wording of the date, in one calendar, at one place and under one ruler.
@@ -33,6 +40,24 @@ pub data Interpretation { alternatives: List<Alternative> = [], unreadable: List
 pub fn Interpretation.days(self) -> List<Span> {
   if not @unreadable.is_empty() { return [all_time] }
   merged(@alternatives.filter_map(alternative => alternative.open_days()))
+}
+
+// Rules out every day outside `allowed`. An alternative that's partly inside is divided.
+pub fn Interpretation.restrict(edit self, allowed: Span, objection: Objection) {
+  for alternative in replace(edit @alternatives, []) {
+    open_days = alternative.open_days() else {
+      @alternatives.push(alternative)
+      continue
+    }
+
+    if open_days.overlap(allowed) is some(days) {
+      @alternatives.push(Alternative { ..alternative, days })
+    }
+
+    for days in open_days.without([allowed]) {
+      @alternatives.push(Alternative { ..alternative, days, ruled_out: objection })
+    }
+  }
 }
 
 pub fn interpret(known: Gazetteer, dates: [Text], places: [Text]) -> Interpretation {

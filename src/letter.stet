@@ -29,3 +29,19 @@ pub data Notes is Json, Row {
 }
 
 pub data Letter is Json, Row { id: Int, correspondence_id: Int, original: Original, notes: Notes }
+
+// The wordings to interpret.
+pub fn Letter.dates(self) -> List<Text> { readings_or(@notes.date_readings, @original.date) }
+pub fn Letter.places(self) -> List<Text> { readings_or(@notes.place_readings, @original.place) }
+
+fn readings_or(readings: Readings, original: Str) -> List<Text> {
+  if readings.is_empty() { return [original] }
+  var distinct = List<Text>()
+  for reading in readings { distinct.push_unique(reading) }
+  distinct
+}
+
+// The ids of the letters that weren't written after this one.
+pub fn Letter.references(self) -> List<Int> {
+  Set.of(@notes.answers).union(Set.of(@notes.mentions)).keys()
+}

@@ -278,3 +278,27 @@ test "a wording is interpreted by what the editors have recorded" {
       == "Saxony wasn't using the Gregorian calendar then."
   })
 }
+
+test "a reply that seems too early is put right by the calendars, and flagged if they change" {
+  with_server(() => {
+    add_leipzig_and_passau()
+    (tom, rolf) = (begin_correspondence("tom"), add_account("rolf", :reader))
+    path = "/correspondences/1/chronology"
+    expect rolf.get(path).body == `{"entries":[],"unplaced":[]}`
+    expect rolf.get("/correspondences/2/chronology").status() == 404
+
+    _ = enter(tom, "den 7. Maij 1699", "Leipzig")
+    _ = enter(tom, "den 10. Maij 1699", "Paßaw", `{"place_readings":["Passau"]}`)
+    _ = tom.patch("/letters/1/notes", `{"answers":[2]}`)
+    ordered = rolf.get(path)
+    expect ordered.int_at("entries.1.letter.id") == 1 and ordered.json_at("entries.1.flags") == "[]"
+    expect ordered.text_at("entries.0.possible_days.0.last") == "1699-05-10"
+    expect ordered.text_at("entries.1.possible_days.0.first") == "1699-05-17"
+    expect ordered.text_at("entries.0.letter.original.place") == "Paßaw"
+
+    _ = admin().put("/territories/1", territory_body("Saxony", "1583-10-05", "1583-10-16"))
+    flagged = rolf.get(path)
+    expect flagged.int_at("entries.1.letter.id") == 1
+    expect flagged.text_at("entries.1.flags.0.kind") == "too_early"
+  })
+}
