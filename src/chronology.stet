@@ -1,19 +1,22 @@
 // Puts a correspondence in order, and says of each letter when it may have been written.
+import bitset { BitSet }
 import graph { Graph }
 import json { Json }
 import ./calendar { Day, gregorian }
 import ./contradictions { Settlement, settle }
+import ./doubt { Doubt }
+import ./flag { Flag }
 import ./gazetteer { Gazetteer }
 import ./interpretation { Alternative, Interpretation, Objection, interpret }
 import ./letter { Letter }
-import ./narrowing { Node, reading_order }
-import ./remarks { Flag }
+import ./narrowing { Bounds, Node, reading_order }
 import ./span { Span, all_time }
 
 pub data Entry {
   letter: Letter,
   possible_days: List<Span>,
   flags: List<Flag>,
+  doubts: List<Doubt>,
   alternatives: List<Alternative>,
 }
 
@@ -21,7 +24,12 @@ pub data Entry {
 pub data Chronology is Json { entries: List<Entry>, unplaced: List<Entry> }
 
 // A letter, and what has been found out about it so far.
-data Dossier { letter: Letter, found: Interpretation, flags: List<Flag> = [] }
+data Dossier {
+  letter: Letter,
+  found: Interpretation,
+  flags: List<Flag> = [],
+  order_doubts: List<Doubt> = [],
+}
 
 // Every letter that's referred to has to be among `letters`.
 pub fn arrange(known: Gazetteer, letters: [Letter]) -> Chronology {
@@ -35,7 +43,7 @@ pub fn arrange(known: Gazetteer, letters: [Letter]) -> Chronology {
       ordered.push(letters[at])
     } else {
       var dossier = Dossier(known, letters[at])
-      dossier.flags.push(remarks.circular(in_circle.map(to => letters[to].id)))
+      dossier.flags.push(flag.circular(in_circle.map(to => letters[to].id)))
       unplaced.push(dossier.entry(dossier.found.days()))
     }
   }
@@ -60,31 +68,57 @@ fn place(known: Gazetteer, letters: [Letter]) -> List<Entry> {
 
   Settlement { bounds, clashes } = settle(nodes)
   for clash in clashes {
-    dossiers[clash.later].flags.push(remarks.too_early(letters[clash.earlier].id))
-    dossiers[clash.earlier].flags.push(remarks.too_late(letters[clash.later].id))
+    dossiers[clash.later].flags.push(flag.too_early(letters[clash.earlier].id))
+    dossiers[clash.earlier].flags.push(flag.too_late(letters[clash.later].id))
   }
 
-  // An alternative that the order rules out names the letter that limits it most.
-  referrers = Graph.of_lists(referred).reversed()
-  for at, node in nodes {
-    if node.earlier.max_by(each => bounds.earliest[each]) is some(before) {
-      dossiers[at].follow(letters[before].id, bounds.earliest[before])
-    }
+  rule_out_by_order(edit dossiers, Graph.of_lists(referred), bounds)
+  order = reading_order(nodes, bounds.earliest)
+  doubt_order(edit dossiers, nodes, bounds, order)
 
-    if referrers.successors(at).min_by(each => bounds.latest[each]) is some(after) {
-      dossiers[at].precede(letters[after].id, bounds.latest[after])
-    }
-  }
-
-  reading_order(nodes, bounds.earliest).map(at => {
+  order.map(at => {
     window = Span { first: bounds.earliest[at], last: bounds.latest[at] }
     dossiers[at].entry(dossiers[at].trusted_days().filter_map(days => days.overlap(window)))
   })
 }
 
+// An alternative that the order rules out names the letter that limits it most.
+fn rule_out_by_order(edit dossiers: List<Dossier>, references: Graph, bounds: Bounds) {
+  referrers = references.reversed()
+  for at in 0..dossiers.size {
+    if references.successors(at).max_by(each => bounds.earliest[each]) is some(before) {
+      dossiers[at].follow(dossiers[before].letter.id, bounds.earliest[before])
+    }
+
+    if referrers.successors(at).min_by(each => bounds.latest[each]) is some(after) {
+      dossiers[at].precede(dossiers[after].letter.id, bounds.latest[after])
+    }
+  }
+}
+
+// Two letters could change places if their days allow it, and no chain of references forbids it.
+fn doubt_order(edit dossiers: List<Dossier>, nodes: [Node], bounds: Bounds, order: [Int]) {
+  var ancestors = List.filled(nodes.size, BitSet())
+  for position, at in order {
+    var follows = BitSet.of(nodes[at].earlier)
+    for before in nodes[at].earlier { follows.add_all(ancestors[before]) }
+    rivals = order[..position]
+      .filter(ahead => bounds.earliest[at] <= bounds.latest[ahead] and not follows.has(ahead))
+      .map(ahead => dossiers[ahead].letter.id)
+    if not rivals.is_empty() { dossiers[at].order_doubts.push(doubt.about_order(rivals)) }
+    ancestors[at] = follows
+
+    used = nodes[at].earlier.map(before => dossiers[before].letter.id)
+    unused = dossiers[at].letter.references().filter(id => not used.has(id))
+    if not unused.is_empty() {
+      dossiers[at].order_doubts.push(doubt.about_references(unused))
+    }
+  }
+}
+
 fn Dossier.new(known: Gazetteer, letter: Letter) -> Dossier {
   var dossier = Dossier { letter, found: interpret(known, letter.dates(), letter.places()) }
-  if dossier.found.days().is_empty() { dossier.flags.push(remarks.impossible_date()) }
+  if dossier.found.days().is_empty() { dossier.flags.push(flag.impossible_date()) }
   dossier
 }
 
@@ -109,5 +143,6 @@ fn Dossier.restrict(edit self, allowed: Span, objection: Objection) {
 }
 
 fn Dossier.entry(self, take possible_days: List<Span>) -> Entry {
-  Entry { letter: @letter, possible_days, flags: @flags, alternatives: @found.alternatives }
+  doubts = doubt.about(@found) + @order_doubts
+  Entry { letter: @letter, possible_days, flags: @flags, doubts, alternatives: @found.alternatives }
 }

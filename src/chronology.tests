@@ -7,7 +7,7 @@ fn written(id: Int, date: Str, place: Str, answers: [Int] = []) -> Letter {
 
 // The letter's id, its possible days and its flags.
 fn Entry.summary(self) -> Text {
-  flags = @flags.map(flag => " {flag.kind}{flag.letters}").join("")
+  flags = @flags.map(each => " {each.kind}{each.letters}").join("")
   "{@letter.id}: {@possible_days.map(span => "{span}").join(", ")}{flags}"
 }
 
@@ -67,4 +67,30 @@ test "letters that answer each other are flagged, and not placed" {
   expect summaries(letters) == ["3: 1699-05-09"]
   expect arrange(empire(), letters).unplaced.map(entry => entry.summary()).sorted()
     == ["1: 1699-05-03 circular[2]", "2: 1699-05-03 circular[1]"]
+}
+
+fn doubts_of(letters: [Letter]) -> List<Text> {
+  arrange(empire(), letters).entries
+    .map(entry => entry.doubts.map(each => "{each.kind}{each.letters}").join(" "))
+}
+
+test "the order is in doubt unless the days or the references fix it" {
+  expect doubts_of([
+    written(1, "3. Mai 1699", "Erfurt"),
+    written(2, "8. Mai 1699", "München"),
+    written(3, "8. Mai 1699", "München", [2]),
+    written(4, "8. Mai 1699", "München", [3]),
+    written(5, "14. Mai 1699", "München"),
+  ])
+    == [
+      "calendar_uncertain[]", "order_uncertain[1]", "order_uncertain[1]", "order_uncertain[1]", "",
+    ]
+}
+
+test "a reply to an unplaced letter says so" {
+  expect doubts_of([
+    written(1, "", "", [2]),
+    written(2, "", "", [1]),
+    written(3, "9. Mai 1699", "München", [2]),
+  ]) == ["reference_unused[2]"]
 }

@@ -5,6 +5,7 @@ import server/db { Tx }
 import server/http { SignedIn }
 import server/verbs { Verbs }
 import ./chronology { Chronology }
+import ./doubt { Doubt }
 import ./interpretation { Alternative, interpret }
 import ./letter { Wording }
 import ./letters
@@ -17,13 +18,22 @@ pub fn add_routes(edit router: http.Router<Text>) {
 }
 
 data Question is http.Query { date: Wording, place: Wording = "" }
-data Answer is Json { possible_days: List<Span>, alternatives: List<Alternative> }
+
+data Answer is Json {
+  possible_days: List<Span>,
+  doubts: List<Doubt>,
+  alternatives: List<Alternative>,
+}
 
 // Lets a translator try a wording without entering a letter.
 fn show_interpretation(_: SignedIn<Text>, edit tx: Tx, question: Question) -> Answer {
   known = places.load_gazetteer(edit tx, [question.place])
   found = interpret(known, [question.date], [question.place])
-  Answer { possible_days: found.days(), alternatives: found.alternatives }
+  Answer {
+    possible_days: found.days(),
+    doubts: doubt.about(found),
+    alternatives: found.alternatives,
+  }
 }
 
 // The snapshot ends first, so that a long computation doesn't hold a database connection.

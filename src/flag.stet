@@ -1,7 +1,6 @@
-// What a reader is told about a letter's date.
+// Tells a reader that something about a letter can't be true.
 import json { Json }
 
-// Something that can't be true.
 pub type FlagKind = impossible_date | too_early | too_late | circular
 
 // `letters` has the ids of the others that it concerns.

@@ -1,0 +1,38 @@
+import ./interpretation { interpret }
+import ./samples { empire }
+
+fn explained(dates: [Text], place: Str) -> Text {
+  about(interpret(empire(), dates, [place])).map(each => copy each.explanation).join(" ")
+}
+
+const either: Str = "The date may be Julian or Gregorian:"
+
+test "a known calendar leaves no doubt" {
+  expect explained(["3. Mai 1699"], "Leipzig") == ""
+  expect explained(["3./13. Mai 1699"], "Erfurt") == ""
+}
+
+test "an uncertain calendar is traced to its cause" {
+  expect explained(["3. Mai 1699"], "") == "It names no place. {either} the place isn't known."
+  expect explained(["3. Mai 1720"], "Carlshaven")
+    == "{either} nobody has recorded when Hesse switched."
+  expect explained(["3. Mai 1699"], "Carlshaven").contains("no known place was called “Carlshaven”")
+  expect explained(["3. Mai 1699"], "Erfurt")
+    == "{either} Saxony held Erfurt and had the Julian calendar in use; "
+      + "Mainz held Erfurt and had the Gregorian calendar in use."
+  expect explained(["3. Mai 1699"], "Franckfurt")
+    == "The place may be Frankfurt am Main or Frankfurt an der Oder. {either} "
+      + "Free City of Frankfurt held Frankfurt am Main and had the Julian calendar in use; "
+      + "nobody has recorded who held Frankfurt an der Oder then."
+}
+
+test "doubts about the wording quote it" {
+  expect explained([""], "Leipzig") == "It has no date."
+  expect explained(["im Lenz"], "Leipzig").starts_with("“im Lenz” wasn't understood")
+  expect explained(["Mai 1699"], "Leipzig") == "“Mai 1699” doesn't name a single day."
+}
+
+test "a reading that's ruled out is no longer a doubt" {
+  expect explained(["13. Febr. 1700", "18. Febr. 1700"], "Leipzig").starts_with("More than one")
+  expect explained(["13. Febr. 1700", "23. Febr. 1700"], "Leipzig") == ""
+}
