@@ -94,3 +94,128 @@ test "a reply to an unplaced letter says so" {
     written(3, "9. Mai 1699", "München", [2]),
   ]) == ["reference_unused[2]"]
 }
+
+// ## Against a model
+// The model tries every way of giving a few letters days in one week of May 1699. A letter may be
+// dated the 2nd to the 6th, so an undated one that can be on the 1st or the 7th has no limit there.
+
+type DayOfMay = Int where 2 <= it <= 6
+type Position = Int where 0 <= it < 4
+type FewDays = List<DayOfMay> where it.size <= 3
+type FewPositions = List<Position> where it.size <= 2
+
+// One with no days is undated.
+data Draft { days: FewDays, answers: FewPositions, mentions: Position? }
+
+type Drafts = List<Draft> where it.size <= 4
+
+// A letter's id is its position.
+fn letters_of(drafts: Drafts) -> List<Letter> {
+  List.filled_by(drafts.size, id => {
+    var letter = written(
+      id,
+      "",
+      "München",
+      drafts[id].answers.filter(to => to != id and to < drafts.size).map(to => Int(to)),
+    )
+    letter.notes.date_readings = drafts[id].days.map(day => "{day}. Mai 1699")
+    if drafts[id].mentions is some(to) and to != id and to < drafts.size {
+      letter.notes.mentions = [to]
+    }
+
+    letter
+  })
+}
+
+fn all_histories(drafts: Drafts) -> List<List<Int>> {
+  var histories: List<List<Int>> = [[]]
+  for draft in drafts {
+    var longer = List<List<Int>>()
+    for history in histories {
+      for day in 1..=7 {
+        if draft.days.is_empty() or draft.days.any(dated => dated == day) {
+          longer.push(history + [day])
+        }
+      }
+    }
+
+    histories = longer
+  }
+
+  for letter in letters_of(drafts) {
+    for other in letter.notes.answers + letter.notes.mentions {
+      histories.retain(history => history[other] <= history[letter.id])
+    }
+  }
+
+  histories
+}
+
+fn leads_to(letters: [Letter], from: Int, to: Int) -> Bool {
+  from == to
+    or (letters[from].notes.answers + letters[from].notes.mentions).any(
+      next => leads_to(letters, next, to)
+    )
+}
+
+fn has_day_of_may(spans: [Span], day: Int) -> Bool {
+  wanted = days("1699-05-0{day}").first
+  spans.any(span => span.first <= wanted <= span.last)
+}
+
+test "each letter is shown once, and a reply never ahead of what it answers" (drafts: Drafts) {
+  Chronology { entries, unplaced } = arrange(empire(), letters_of(drafts))
+  expect (entries + unplaced).map(entry => copy entry.letter).sorted_by(letter => letter.id)
+    == letters_of(drafts)
+  for at, reply in entries {
+    for id in reply.letter.notes.answers + reply.letter.notes.mentions {
+      answered = entries.find_where(entry => entry.letter.id == id) else continue
+      expect answered < at
+      expect entries[answered].possible_days[0].first <= reply.possible_days[0].first
+    }
+  }
+
+  for entry in entries + unplaced {
+    shown = entry.alternatives.filter_map(alternative => alternative.days)
+    expect drafts[entry.letter.id].days.all(day => has_day_of_may(shown, day))
+  }
+}
+
+test "flags, possible days and doubts about the order are just the model's" (drafts: Drafts) {
+  Chronology { entries, unplaced } = arrange(empire(), letters_of(drafts))
+
+  // Take away each letter whose references have all been taken. Only a circle leaves some over.
+  var left = letters_of(drafts)
+  for _ in drafts {
+    ids = left.map(letter => letter.id)
+    left.retain(letter => (letter.notes.answers + letter.notes.mentions).any(id => ids.has(id)))
+  }
+
+  expect unplaced.is_empty() == left.is_empty()
+  if not left.is_empty() { return }
+
+  histories = all_histories(drafts)
+  expect entries.any(entry => not entry.flags.is_empty()) == histories.is_empty()
+  if histories.is_empty() { return }
+
+  for at, entry in entries {
+    id = entry.letter.id
+    open = entry.alternatives.filter_map(alternative => alternative.open_days())
+    for day in 1..=7 {
+      is_possible = histories.any(history => history[id] == day)
+      expect has_day_of_may(entry.possible_days, day) == is_possible
+      expect drafts[id].days.is_empty() or has_day_of_may(open, day) == is_possible
+    }
+
+    if histories.any(history => history[id] != histories[0][id]) {
+      expect entry.doubts.any(each => each.kind != :order_uncertain)
+    }
+
+    // On one day either letter may be the first, unless one leads back to the other.
+    ahead = entries[..at]
+      .map(other => other.letter.id)
+      .filter(other => not leads_to(letters_of(drafts), id, other))
+    expect entry.doubts.flat_map(each => copy each.letters)
+      == ahead.filter(other => histories.any(history => history[id] <= history[other]))
+  }
+}
