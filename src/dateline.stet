@@ -1,5 +1,6 @@
 // What a written date says, and which days it could mean before the place is considered.
 import ./calendar { Calendar, Date, Day, Month, Weekday, Year, weekday_of }
+import ./feast { Feast, Shift }
 import ./span { Span }
 import ./vocabulary { Token }
 
@@ -12,6 +13,7 @@ type When =
   | month(Year, Month)
   | day(Numbers)
   | double(julian: Numbers, gregorian: Numbers)  // as in "10./20. März"
+  | feast(Year, Feast, Shift?)
 
 pub type Dateline { when: When, style: Calendar?, weekday: Weekday? }
 
@@ -29,6 +31,12 @@ pub fn parse(wording: Str) -> Dateline? {
   when: When = match rest {
     [:year(year)] if weekday is none => :year(year)
     [:month(month), :year(year)] if weekday is none => :month(year, month)
+    [:feast(named), :year(year)] => :feast(year, named, none)
+    [:shift(shift), :feast(named), :year(year)] => {
+      // A second weekday is part of the feast's name, as in "Dienstag nach Sonntag Laetare".
+      if weekday.take() is some(second) and not named.always_falls_on(second) { return none }
+      :feast(year, named, shift)
+    }
     else => if rest.find(:slash) is some(at) {
       try double_date(rest[..at], rest[at + 1..])
     } else {
@@ -82,27 +90,30 @@ pub fn Dateline.names_calendar(self) -> Bool { @style is not none or @when is :d
 
 pub fn Dateline.meanings(self) -> List<Meaning> {
   if @when is :double(_, _) {
-    (julian, gregorian) = (@meaning_in(:julian), @meaning_in(:gregorian))
-    if julian.days == gregorian.days { return [gregorian] }
-    return [julian, gregorian].map(half => Meaning { ..half, flaw: half.flaw else :halves_differ })
+    if @when.days_in(:julian) == @when.days_in(:gregorian) { return @meanings_in(:gregorian) }
+    halves = @meanings_in(:julian) + @meanings_in(:gregorian)
+    return halves.map(half => Meaning { ..half, flaw: half.flaw else :halves_differ })
   }
 
   Calendar.all
     .filter(calendar => @style is none or @style == calendar)
-    .map(calendar => @meaning_in(calendar))
+    .flat_map(calendar => @meanings_in(calendar))
 }
 
-fn Dateline.meaning_in(self, calendar: Calendar) -> Meaning {
-  days = @when.days_in(calendar) else return Meaning { calendar, days: none, flaw: :no_such_date }
-  actual = weekday_of(days.first)
-  Meaning {
-    calendar,
-    days,
-    flaw: if @weekday is none or @weekday == actual { none } else { :wrong_weekday(actual) },
+fn Dateline.meanings_in(self, calendar: Calendar) -> List<Meaning> {
+  spans = @when.days_in(calendar)
+  if spans.is_empty() {
+    return [Meaning { calendar, days: none, flaw: :no_such_date }]
   }
+
+  spans.map(days => Meaning { calendar, days, flaw: @weekday_flaw(weekday_of(days.first)) })
 }
 
-fn When.days_in(self, calendar: Calendar) -> Span? {
+fn Dateline.weekday_flaw(self, actual: Weekday) -> Flaw? {
+  if @weekday is none or @weekday == actual { none } else { :wrong_weekday(actual) }
+}
+
+fn When.days_in(self, calendar: Calendar) -> List<Span> {
   (first, last) = match self {
     :year(year) => (Numbers { year, month: 1, day: 1 }, Numbers { year, month: 12, day: 31 })
     :month(year, month) => (
@@ -115,9 +126,15 @@ fn When.days_in(self, calendar: Calendar) -> Span? {
     } else {
       (gregorian, gregorian)
     }
+    :feast(year, named, shift) => return named.days(calendar, year).filter_map(kept => {
+      day = if shift is some(by) { try by.from(kept) } else { kept }
+      Span { first: day, last: day }
+    })
   }
 
-  Span { first: try first.day_in(calendar), last: try last.day_in(calendar) }
+  first_day = first.day_in(calendar) else return []
+  last_day = last.day_in(calendar) else return []
+  [Span { first: first_day, last: last_day }]
 }
 
 fn Numbers.day_in(self, calendar: Calendar) -> Day? {

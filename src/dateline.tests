@@ -65,6 +65,36 @@ test "a date may exist in one calendar, or in neither" {
     == "julian no_such_date; gregorian no_such_date"
 }
 
+test "a fixed feast has its date in each calendar" {
+  expect meant("am Tage Michaelis 1650") == "julian 1650-10-09; gregorian 1650-09-29"
+  expect meant("Mariä Himmelfahrt 1650 st. n.") == "gregorian 1650-08-15"
+}
+
+test "each calendar has its own Easter" {
+  (year, julian, gregorian) = each(
+    (1583, "04-10", "04-10"),
+    (1584, "04-29", "04-01"),
+    (1666, "04-25", "04-25"),
+    (1818, "04-26", "03-22"),
+    (1954, "04-25", "04-18"),  // This and the next are the exceptions to Gauss's rule.
+    (1981, "04-26", "04-19"),
+    (2024, "05-05", "03-31"),
+  )
+  expect meant("Ostern {year}") == "julian {year}-{julian}; gregorian {year}-{gregorian}"
+}
+
+test "both Easters stay open in the years when the confessions differed" {
+  expect meant("Ostern 1724 st. n.") == "gregorian 1724-04-09; gregorian 1724-04-16"
+  expect meant("Ostermontag 1744 st. n.") == "gregorian 1744-03-30; gregorian 1744-04-06"
+}
+
+test "a weekday is counted from a feast" {
+  expect meant("Dinstags nach dem Sontag Lätare 1584") == "julian 1584-04-10; gregorian 1584-03-13"
+  expect meant("Freytag vor Pfingsten 1584 st. n.") == "gregorian 1584-05-18"
+  expect meant("Sonntag nach Ostern 1584 st. n.") == "gregorian 1584-04-08"
+  expect meant("Sonntag vor Ostern 1584 st. n.") == "gregorian 1584-03-25"
+}
+
 test "nothing is guessed" {
   wording = each(
     "",
@@ -76,6 +106,8 @@ test "nothing is guessed" {
     "vor dem 3. Mai 1699",
     "Montag nach dem 3. Mai 1699",
     "3. Wintermonat 1699",  // That was November, December or January, by region.
+    "nach Sonntag Laetare 1584",
+    "Dienstag nach Sonntag Michaelis 1584",
     "Montag im Mai 1699",
     "3. Mai 1699 st. v. st. n.",
     "10. Febr. 1699/1700",
@@ -84,6 +116,20 @@ test "nothing is guessed" {
 }
 
 test "any wording has a meaning or is unreadable" (picks: List<u8>, noise: Text) {
-  words = ["1", "31", "0001", "9999", "1700", "Jan", "Dec", "/", "Montag", "st. v.", noise[..]]
+  words = [
+    "1",
+    "31",
+    "0001",
+    "9999",
+    "1700",
+    "Jan",
+    "Dec",
+    "/",
+    "Montag",
+    "nach",
+    "Ostern",
+    "st. v.",
+    noise[..],
+  ]
   expect not meant(picks.map(pick => words[pick % words.size]).join(" ")).is_empty()
 }

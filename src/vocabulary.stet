@@ -1,6 +1,7 @@
 // The words of an old German or Latin date.
 import unicode
 import ./calendar { Calendar, Date, Month, Weekday, Year }
+import ./feast { Feast, Shift, feasts }
 
 pub type Token =
   | number(Int)
@@ -8,6 +9,8 @@ pub type Token =
   | month(Month)
   | weekday(Weekday)
   | style(Calendar)
+  | feast(Feast)
+  | shift(Shift)
   | slash
   | filler
 
@@ -43,7 +46,7 @@ table style_spellings(calendar: Calendar) -> Str {
 }
 
 const fillers: Str =
-  "den|d|dem|der|des|am|an|im|anno|ao|domini|jahr|jahre|tag|tage|monats|datum|geben|gegeben"
+  "den|d|dem|der|des|am|an|im|anno|ao|domini|jahr|jahre|tag|tage|monats|datum|geben|gegeben|sancti"
 
 const ordinal_endings: [Str] = ["t", "te", "ten", "ter", "ste", "sten", "ster", "en"]
 
@@ -58,6 +61,14 @@ fn all_phrases() -> Map<Text, Token> {
   }
 
   for style in Calendar.all { define(edit all, style_spellings(style), :style(style)) }
+  for (spellings, named) in feasts { define(edit all, spellings, :feast(named)) }
+  for weekday in Weekday.all {
+    for spelling in weekday_spellings(weekday).split('|') {
+      define(edit all, "{spelling} nach|{spelling} post", :shift(:after(weekday)))
+      define(edit all, "{spelling} vor|{spelling} ante", :shift(:before(weekday)))
+    }
+  }
+
   define(edit all, fillers, :filler)
   define(edit all, "/", :slash)
   all
