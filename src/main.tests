@@ -2,7 +2,9 @@
 import json
 import keys { FakeKeys }
 import tasks
+import server/access_test { Customer }
 import server/db { Schema }
+import server/request_search
 import server/scenarios { Reply, TestClient, anonymous, as_user, kill, start }
 import server/test_db
 
@@ -34,6 +36,7 @@ test "only admins hand out tokens, and a new token ends the last one" {
   with_server(() => {
     eva = add_account("eva", :editor)
     expect anonymous().post("/accounts/2/token", "").status() == 401
+    expect eva.post("/accounts", `{"name":"eve","role":"admin"}`).status() == 403
     expect eva.post("/accounts/2/token", "").status() == 403
     expect admin().post("/accounts/2/token", "").status() == 201
     expect eva.post("/accounts/2/token", "").status() == 401
@@ -301,4 +304,61 @@ test "a reply that seems too early is put right by the calendars, and flagged if
     expect flagged.int_at("entries.1.letter.id") == 1
     expect flagged.text_at("entries.1.flags.0.kind") == "too_early"
   })
+}
+
+// ## Every route
+
+fn set_up_team(name: Str) -> Customer {
+  editor = add_account("{name} editor", :editor)
+  territory_id =
+    editor.post("/territories", territory_body(name, "1700-02-18", "1700-03-01")).int_at("id")
+  place = "/places/{editor.post("/places", json.object().put("label", name).finish()).int_at("id")}"
+  _ = editor.post("{place}/names", json.object().put("name", name).finish())
+  _ = editor.post("{place}/control", json.object().put("territory_id", territory_id).finish())
+
+  translator = add_account("{name} translator", :translator)
+  id = translator.post("/correspondences", json.object().put("title", name).finish()).int_at("id")
+  var answers = List<Int>()
+  for date in ["3. Mai 1699", "Pfingsten 1699"] {
+    body = json
+      .object()
+      .object("original", json.object().put("date", date).put("place", name))
+      .object("notes", json.object().put("answers", answers))
+    answers.push(translator.post("/correspondences/{id}/letters", body.finish()).int_at("id"))
+  }
+
+  (colleague, reader) =
+    (add_account("{name} colleague", :translator), add_account("{name} reader", :reader))
+  _ = reader.get("/conversion?date=1699-05-03&calendar=julian")
+  Customer {
+    people: [editor, translator, colleague, reader],
+    never_changes: [
+      ([colleague], "select * from letter where correspondence_id = {id}"),
+      ([colleague], "select * from reference where correspondence_id = {id}"),
+    ],
+    refused: [
+      (translator, "POST PUT /territories/*"),
+      (translator, "POST DELETE /places/*"),
+      (reader, "POST PUT PATCH DELETE /*"),
+    ],
+  }
+}
+
+// This finds each route by itself, including any that's added later.
+test "each route keeps each role to its own work" {
+  set_time_limit(5m)
+  access_test.run(
+    with_server,
+    set_up_team,
+    [
+      :shared("/*"),
+      :untested("/accounts/*"),  // Only admins can call these, which the first test covers.
+    ],
+    read_rows: test_db.rows,
+  )
+}
+
+test "no request makes the server fail" (seed: request_search.Seed) {
+  set_time_limit(5m)
+  request_search.run(with_server, seed, set_up_team)
 }
