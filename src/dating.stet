@@ -4,8 +4,9 @@ import json { Json }
 import server/db { Tx }
 import server/http { SignedIn }
 import server/verbs { Verbs }
-import ./chronology { Chronology }
+import ./chronology { Chronology, Entry }
 import ./doubt { Doubt }
+import ./gazetteer { name_key }
 import ./interpretation { Alternative, interpret }
 import ./letter { Wording }
 import ./letters
@@ -27,7 +28,7 @@ data Answer is Json {
 
 // Lets a translator try a wording without entering a letter.
 fn show_interpretation(_: SignedIn<Text>, edit tx: Tx, question: Question) -> Answer {
-  known = places.load_gazetteer(edit tx, [question.place])
+  known = places.load_gazetteer(edit tx, [name_key(question.place)])
   found = interpret(known, [question.date], [question.place])
   Answer {
     possible_days: found.days(),
@@ -36,12 +37,38 @@ fn show_interpretation(_: SignedIn<Text>, edit tx: Tx, question: Question) -> An
   }
 }
 
-// The snapshot ends first, so that a long computation doesn't hold a database connection.
-fn show_chronology(_: SignedIn<Text>, request: http.Request, id: Int) -> Chronology {
-  (known, exchange) = db.snapshot(tx => {
-    loaded = letters.load(edit tx, id)
-    (places.load_gazetteer(edit tx, loaded.flat_map(letter => letter.places())), loaded)
-  })
+type PageSize = Int where 1 <= it <= 100
 
-  request.compute(() => chronology.arrange(known, exchange))
+data Wanted is http.Query { offset: Size = 0, limit: PageSize = 100 }
+
+// Pages count through the entries, and then on through the unplaced letters.
+data ChronologyPage is Json { entries: List<Entry>, unplaced: List<Entry>, next_offset: Int? }
+
+// Each snapshot ends before the long work begins, so that the work holds no database connection.
+fn show_chronology(
+  _: SignedIn<Text>,
+  request: http.Request,
+  id: Int,
+  wanted: Wanted,
+) -> ChronologyPage {
+  exchange = db.snapshot(tx => letters.load(edit tx, id))
+  keys = request.compute(
+    () => Set.of(exchange.flat_map(letter => letter.places())).map(name => name_key(name))
+  )
+  known = db.snapshot(tx => places.load_gazetteer(edit tx, keys))
+  request.compute(() => page_of(chronology.arrange(known, exchange), wanted))
+}
+
+fn page_of(whole: Chronology, wanted: Wanted) -> ChronologyPage {
+  (start, end, placed) = (wanted.offset, wanted.offset + wanted.limit, whole.entries.size)
+  ChronologyPage {
+    entries: part_of(whole.entries, start, end),
+    unplaced: part_of(whole.unplaced, start - placed, end - placed),
+    next_offset: if end < placed + whole.unplaced.size { end } else { none },
+  }
+}
+
+// The range may reach past either end of the list.
+fn part_of(entries: [Entry], start: Int, end: Int) -> [Entry] {
+  entries[start.clamp(0, entries.size)..end.clamp(0, entries.size)]
 }

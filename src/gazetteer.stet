@@ -30,8 +30,8 @@ pub data Territory is Json { id: Int, name: Text, switch: Switch? }
 // The label tells readers which place is meant. Letters are matched by its dated names alone.
 pub data Place is Json, Row { id: Int, label: Text }
 
-pub data Naming { place: Place, during: Span }
-pub data Control { territory: Territory, during: Span }
+pub data Naming { place: Frozen<Place>, during: Span }
+pub data Control { territory: Frozen<Territory>, during: Span }
 
 pub type Gazetteer {
   namings_by_key: Map<Text, List<Naming>> = Map(),
@@ -49,12 +49,15 @@ pub fn Gazetteer.add_control(edit self, place_id: Int, take control: Control) {
 }
 
 // Where a name may have referred to on some days, and under whose rule. None means unknown.
-pub data Setting { days: Span, place: Place? = none, territory: Territory? = none }
+pub data Setting { days: Span, place: Frozen<Place>? = none, territory: Frozen<Territory>? = none }
+
+pub fn Gazetteer.namings(self, name: Str) -> [Naming] {
+  @namings_by_key.get(name_key(name)) else []
+}
 
 // Each of the days is in at least one setting, and in several if the name or the rule was shared.
-pub fn Gazetteer.settings(self, name: Str, days: Span) -> List<Setting> {
-  namings = @namings_by_key.get(name_key(name)) else return [Setting { days }]
-  var named_days = Map<Place, List<Span>>()
+pub fn Gazetteer.settings(self, namings: [Naming], days: Span) -> List<Setting> {
+  var named_days = Map<Frozen<Place>, List<Span>>()
   for naming in namings {
     named = naming.during.overlap(days) else continue
     named_days.get_or_insert(naming.place, []).push(named)
@@ -68,7 +71,7 @@ pub fn Gazetteer.settings(self, name: Str, days: Span) -> List<Setting> {
   settings + days.without(namings.map(naming => naming.during)).map(gap => Setting { days: gap })
 }
 
-fn Gazetteer.settings_at(self, place: Place, days: Span) -> List<Setting> {
+fn Gazetteer.settings_at(self, place: Frozen<Place>, days: Span) -> List<Setting> {
   control = @control_by_place.get(place.id) else return [Setting { days, place }]
   held = control.filter_map(each => Setting {
     days: try each.during.overlap(days),

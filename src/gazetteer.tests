@@ -6,7 +6,7 @@ expect name_key("Münster") != name_key("Munster")
 
 fn settings(name: Str, first: Str, last: Str) -> List<Text> {
   empire()
-    .settings(name, days(first, last))
+    .settings(empire().namings(name), days(first, last))
     .map(
       setting => "{setting.days}: {setting.place?.label else "?"}, {setting.territory?.name else "?"}"
     )

@@ -3,7 +3,7 @@
 import json { Json }
 import ./calendar { Calendar, reform_day }
 import ./dateline { Dateline, Flaw, Meaning }
-import ./gazetteer { Gazetteer, Place, Setting, Territory }
+import ./gazetteer { Gazetteer, Naming, Place, Setting, Territory }
 import ./span { Span, all_time, merged }
 
 pub type Reason =
@@ -16,15 +16,16 @@ pub type Reason =
 
 pub data Objection { reason: Reason, explanation: Text }
 
-// One wording of the date, in one calendar, at one place and under one ruler.
+// One wording of the date, in one calendar, at one place and under one ruler. A correspondence
+// can have a great many of these, so they share their texts.
 pub data Alternative {
-  date_wording: Text,
-  place_wording: Text,
+  date_wording: Frozen<Text>,
+  place_wording: Frozen<Text>,
   calendar: Calendar,
   is_calendar_stated: Bool,
   days: Span? = none,
-  place: Place? = none,
-  territory: Territory? = none,
+  place: Frozen<Place>? = none,
+  territory: Frozen<Territory>? = none,
   ruled_out: Objection? = none,
 }
 
@@ -62,14 +63,16 @@ pub fn Interpretation.restrict(edit self, allowed: Span, objection: Objection) {
 
 pub fn interpret(known: Gazetteer, dates: [Text], places: [Text]) -> Interpretation {
   var found = Interpretation {}
-  for date_wording in dates {
-    written = dateline.parse(date_wording) else {
-      found.unreadable.push(date_wording)
+  looked_up = places.map(place => (Frozen.of(copy place), copy known.namings(place)))
+  for date in dates {
+    written = dateline.parse(date) else {
+      found.unreadable.push(date)
       continue
     }
 
+    date_wording = Frozen.of(copy date)
     for meaning in written.meanings() {
-      for place_wording in places {
+      for (place_wording, namings) in looked_up {
         unplaced = Alternative {
           date_wording,
           place_wording,
@@ -79,7 +82,7 @@ pub fn interpret(known: Gazetteer, dates: [Text], places: [Text]) -> Interpretat
           ruled_out: meaning.flaw.map(flaw => objection_to(flaw, meaning.calendar)),
         }
 
-        found.alternatives.append(unplaced.in_each_setting(known))
+        found.alternatives.append(unplaced.in_each_setting(known, namings))
       }
     }
   }
@@ -105,10 +108,10 @@ fn objection_to(flaw: Flaw, calendar: Calendar) -> Objection {
 }
 
 // Divides its days by place, by ruler, and by whether its calendar was in use.
-fn Alternative.in_each_setting(self, known: Gazetteer) -> List<Alternative> {
+fn Alternative.in_each_setting(self, known: Gazetteer, namings: [Naming]) -> List<Alternative> {
   open_days = @open_days() else return [self]
   var parts = List<Alternative>()
-  for setting in known.settings(@place_wording, open_days) {
+  for setting in known.settings(namings, open_days) {
     placed = Alternative { ..self, place: setting.place, territory: setting.territory }
     usable = @usable_days(setting)
     for days in usable { parts.push(Alternative { ..placed, days }) }

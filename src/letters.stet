@@ -10,7 +10,7 @@ import ./access { Translator }
 import ./fields { Added, Paging }
 import ./letter { Letter, Notes, Original }
 
-// A chronology is worked out whole, in one request.
+// A chronology is worked out whole, for each page of it.
 const max_letters = 2_000
 
 pub fn add_routes(edit router: http.Router<Text>) {

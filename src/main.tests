@@ -306,6 +306,25 @@ test "a reply that seems too early is put right by the calendars, and flagged if
   })
 }
 
+test "pages go through the entries, and then the unplaced letters" {
+  with_server(() => {
+    tom = begin_correspondence("tom")
+    for year in 1690..1695 { _ = enter(tom, "{year}", "Ulm") }
+    _ = tom.patch("/letters/1/notes", `{"answers":[2]}`)
+    _ = tom.patch("/letters/2/notes", `{"mentions":[1]}`)
+
+    path = "/correspondences/1/chronology?limit=2"
+    expect tom.get(path).int_at("next_offset") == 2
+    middle = tom.get("{path}&offset=2")
+    expect middle.int_at("entries.0.letter.id") == 5 and middle.int_at("unplaced.size") == 1
+    last = tom.get("{path}&offset=4")
+    expect last.text_at("unplaced.0.flags.0.kind") == "circular"
+      and not last.contains("next_offset")
+    expect last.int_at("unplaced.0.letter.id") != middle.int_at("unplaced.0.letter.id")
+    expect tom.get("{path}&offset=9").body == `{"entries":[],"unplaced":[]}`
+  })
+}
+
 // ## Every route
 
 fn set_up_team(name: Str) -> Customer {
@@ -360,5 +379,5 @@ test "each route keeps each role to its own work" {
 
 test "no request makes the server fail" (seed: request_search.Seed) {
   set_time_limit(5m)
-  request_search.run(with_server, seed, set_up_team)
+  request_search.run(with_server, seed, set_up_team, requests: 400)
 }

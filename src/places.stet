@@ -100,9 +100,8 @@ fn delete_control(editor: Editor, edit tx: Tx, place_id: Int, id: Int) {
 data PlaceWithName is Row { place: Place, name: Text, during: Period }
 data PlaceWithControl is Row { place_id: Int, territory_id: Int, during: Period }
 
-// Loads all that's known of the places that have ever had one of these names.
-pub fn load_gazetteer(edit tx: Tx, names: [Text]) -> Gazetteer {
-  keys = Set.of(names.map(name => gazetteer.name_key(name))).keys()
+// Loads all that's known of the places that have ever had a name with one of these keys.
+pub fn load_gazetteer(edit tx: Tx, keys: [Text]) -> Gazetteer {
   named = tx.all<PlaceWithName>("""
     select place.id, label, name, first_day, last_day
     from {access.place_names()} join {access.places()} on place.id = place_id
@@ -117,7 +116,7 @@ pub fn load_gazetteer(edit tx: Tx, names: [Text]) -> Gazetteer {
 
   var known = Gazetteer()
   for each in named {
-    known.add_name(each.name, Naming { place: each.place, during: each.during.span() })
+    known.add_name(each.name, Naming { place: Frozen.of(each.place), during: each.during.span() })
   }
 
   for each in held {

@@ -27,7 +27,7 @@ pub fn empire() -> Gazetteer {
     (6, "Erfurt", "Erfurt", all_time),
     (7, "Bad Karlshafen", "Carlshaven", days(first: "1717-01-01")),
   ] {
-    known.add_name(name, Naming { place: Place { id, label }, during })
+    known.add_name(name, Naming { place: Frozen.of(Place { id, label }), during })
   }
 
   saxony = switched(1, "Saxony", "1700-02-18", "1700-03-01")
@@ -42,7 +42,7 @@ pub fn empire() -> Gazetteer {
     (6, saxony, all_time),
     (7, Territory { id: 7, name: "Hesse", switch: none }, all_time),
   ] {
-    known.add_control(place_id, Control { territory, during })
+    known.add_control(place_id, Control { territory: Frozen.of(territory), during })
   }
 
   known

@@ -26,9 +26,9 @@ fn TerritoryRow.territory(self) -> Territory {
   Territory { id: @id, name: @name, switch: @switch() }
 }
 
-pub fn load(edit tx: Tx, ids: [Int]) -> Map<Int, Territory> {
+pub fn load(edit tx: Tx, ids: [Int]) -> Map<Int, Frozen<Territory>> {
   rows = tx.all<TerritoryRow>("select * from {access.territories()} where id = any({ids})")
-  Map.of(rows, found => (found.id, found.territory()))
+  Map.of(rows, found => (found.id, Frozen.of(found.territory())))
 }
 
 fn list_territories(_: SignedIn<Text>, paging: Paging) -> Page<Territory> {

@@ -1,0 +1,83 @@
+#!/usr/bin/env python3
+"""Gives the built server the largest correspondence that it allows, and checks the chronology."""
+import http.client
+import json
+import os
+import subprocess
+import time
+
+TOKEN = "the admin's token for this script"
+LETTERS, READINGS, REFERENCES, WORDING, PAGE = 2000, 5, 20, 200, 100
+
+
+def call(method, path, body=None, status=200):
+    connection = http.client.HTTPConnection("127.0.0.1", int(os.environ["PORT"]), timeout=60)
+    headers = {"Authorization": f"Bearer {TOKEN}", "Content-Type": "application/json"}
+    connection.request(method, path, None if body is None else json.dumps(body), headers)
+    reply = connection.getresponse()
+    text = reply.read()
+    connection.close()
+    assert reply.status == status, (method, path, reply.status, text[:300])
+    return text
+
+
+def add(path, body):
+    return json.loads(call("POST", path, body, status=201))["id"]
+
+
+def wait_until_ready():
+    for _ in range(300):
+        try:
+            return call("GET", "/healthz")
+        except ConnectionError:
+            time.sleep(0.1)
+    raise SystemExit("the server didn't start")
+
+
+def add_towns():
+    switch = {"last_julian": "1700-02-18", "first_gregorian": "1700-03-01"}
+    saxony = add("/territories", {"name": "Saxony", "switch": switch})
+    names = [f"Town {n}".ljust(WORDING, "ü") for n in range(READINGS)]
+    for name in names:
+        place = add("/places", {"label": name})
+        add(f"/places/{place}/names", {"name": name})
+        add(f"/places/{place}/control", {"territory_id": saxony})
+    return names
+
+
+def check_exchange(towns, year_of, is_possible):
+    path = f"/correspondences/{add('/correspondences', {'title': 'Largest'})}"
+    ids = []
+    for n in range(LETTERS):
+        dates = [f"{day + 1}. Mai {year_of(n)}".ljust(WORDING, ".") for day in range(READINGS)]
+        letter = {
+            "original": {"date": dates[0], "place": towns[0]},
+            "notes": {
+                "date_readings": dates,
+                "place_readings": towns,
+                "answers": ids[-REFERENCES:],
+                "mentions": ids[-2 * REFERENCES:-REFERENCES],
+            },
+        }
+        ids.append(add(f"{path}/letters", letter))
+    call("POST", f"{path}/letters", letter, status=409)
+
+    # Each page works the whole chronology out, so the first and the last will do.
+    for offset in (0, LETTERS - PAGE):
+        started = time.monotonic()
+        text = call("GET", f"{path}/chronology?offset={offset}")
+        print(f"a page of {len(text) / 1e6:.0f} MB took {time.monotonic() - started:.1f} s")
+        entries = json.loads(text)["entries"]
+        assert [entry["letter"]["id"] for entry in entries] == ids[offset:offset + PAGE]
+        assert all((entry["flags"] == []) == is_possible for entry in entries)
+
+
+server = subprocess.Popen([os.environ["PROGRAM"]], env={**os.environ, "ADMIN_TOKEN": TOKEN})
+try:
+    wait_until_ready()
+    towns = add_towns()
+    check_exchange(towns, lambda n: 1000 + n, is_possible=True)
+    check_exchange(towns, lambda n: 3000 - n, is_possible=False)
+finally:
+    server.terminate()
+    server.wait()
