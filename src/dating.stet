@@ -15,7 +15,11 @@ import ./span { Span }
 
 pub fn add_routes(edit router: http.Router<Text>) {
   router.query("GET /interpretation", show_interpretation)
-  router.read("GET /correspondences/:id/chronology", show_chronology)
+
+  // Each place that shares a name multiplies the alternatives of every letter from there.
+  router.with(http.Options { memory: 1 << 30 }, group => {
+    group.read("GET /correspondences/:id/chronology", show_chronology)
+  })
 }
 
 data Question is http.Query { date: Wording, place: Wording = "" }

@@ -34,12 +34,12 @@ def wait_until_ready():
     raise SystemExit("the server didn't start")
 
 
-def add_towns():
+def add_towns(namesakes):
     switch = {"last_julian": "1700-02-18", "first_gregorian": "1700-03-01"}
     saxony = add("/territories", {"name": "Saxony", "switch": switch})
     names = [f"Town {n}".ljust(WORDING, "ü") for n in range(READINGS)]
-    for name in names:
-        place = add("/places", {"label": name})
+    for n, name in enumerate(names * namesakes):
+        place = add("/places", {"label": f"Place {n}".ljust(WORDING, "ü")})
         add(f"/places/{place}/names", {"name": name})
         add(f"/places/{place}/control", {"territory_id": saxony})
     return names
@@ -75,7 +75,7 @@ def check_exchange(towns, year_of, is_possible):
 server = subprocess.Popen([os.environ["PROGRAM"]], env={**os.environ, "ADMIN_TOKEN": TOKEN})
 try:
     wait_until_ready()
-    towns = add_towns()
+    towns = add_towns(namesakes=8)
     check_exchange(towns, lambda n: 1000 + n, is_possible=True)
     check_exchange(towns, lambda n: 3000 - n, is_possible=False)
 finally:
