@@ -12,3 +12,24 @@
 4. No day on which a letter could have been written is dropped, and every alternative stays visible.
 5. A letter's original wording comes back exactly as it was entered, and never changes.
 6. Only editors change places and calendars, and no translator changes another's correspondence.
+
+## Other rules
+- A letter that's mentioned was already written, so a mention orders two letters just as an answer does.
+- A calendar that the writer names outranks the place's. A weekday doesn't: if it only fits a calendar that the place wasn't using, the date is flagged as impossible.
+- A double date is impossible if its halves aren't the same day.
+- Nothing is guessed. A date with an unknown word, a mark of doubt or no four-digit year is unreadable, and may mean any day. So an empty reading sets aside a date that's known to be wrong.
+- Gregorian feasts that hang on Easter have two possible days in 1724 and 1744, when the Protestant Easter was a week early.
+- A written place is matched against places' names, not their labels, ignoring case, spacing and punctuation. A name only counts during its period.
+- Where the place, its ruler or the ruler's switch isn't recorded, both calendars stay possible, though never the Gregorian before 1582-10-15.
+- Periods of control may overlap, and each ruler is then an alternative.
+- A territory has one switch. Its two dates may overlap, for a gradual or uncertain switch, but can't leave a day with no calendar. A return to the Julian calendar is recorded as control by another territory.
+- Territories' names and places' labels are unique.
+- References that contradict the dates, or go round in a circle, are accepted and flagged. One to the letter itself, or outside its correspondence, is refused.
+- When two letters' dates contradict their order, both are flagged. A flagged entry's own date narrows nothing, and its possible days come from its references alone. Its alternatives still show what its date says.
+- Entries are listed by their earliest possible day. One that has none goes with the first letter that refers to it, ahead of that one, or else at the end.
+- A doubt about the order counts all the letters listed ahead that this one may precede, and names the nearest ten.
+- Each page of a chronology is worked out afresh, so a change shows at once, and may move letters between pages.
+- To mend a mistyped original, enter the letter again and delete the old one. A letter can't be deleted while another refers to it.
+- A correspondence has at most 2,000 letters. A letter has at most 5 readings of its date and 5 of its place, answers at most 20 letters and mentions at most 20. A name or a wording has at most 200 characters, none of them NUL.
+- Nothing limits how many places share a name. A chronology gets 507 if its alternatives need over 1 GiB.
+- A date that reaches outside the Gregorian years 1 to 9999 counts as one that doesn't exist.
