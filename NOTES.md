@@ -25,6 +25,7 @@
 - A territory has one switch. Its two dates may overlap, for a gradual or uncertain switch, but can't leave a day with no calendar. A return to the Julian calendar is recorded as control by another territory.
 - Territories' names and places' labels are unique.
 - References that contradict the dates, or go round in a circle, are accepted and flagged. One to the letter itself, or outside its correspondence, is refused.
+- A reference to a letter in a circle neither narrows nor contradicts anything until the circle is mended. The letter that makes it gets a doubt that says so.
 - When two letters' dates contradict their order, both are flagged. A flagged entry's own date narrows nothing, and its possible days come from its references alone. Its alternatives still show what its date says.
 - Entries are listed by their earliest possible day. One that has none goes with the first letter that refers to it, ahead of that one, or else at the end.
 - A doubt about the order counts all the letters listed ahead that this one may precede, and names the nearest ten.

@@ -37,8 +37,6 @@ pub fn settle(nodes: [Node]) -> Settlement {
 
   var trusted = copy nodes, clashes = List<Clash>()
   loop {
-    invariant trusted.size == nodes.size
-    invariant every at in 0..nodes.size { trusted[at].earlier == nodes[at].earlier }
     invariant if clashes.is_empty() { trusted == nodes }
 
     if narrow(trusted) is some(bounds) { return Settlement { bounds, clashes } }

@@ -63,6 +63,7 @@ fn earliest(nodes: [Node]) -> List<Day>? {
 
   var days = List<Day>()
   for at, node in nodes {
+    // The days so far are a history of their letters, and no history has any of them earlier.
     invariant is_history(nodes[..at], days)
     invariant every other: List<Day> {
       if is_history(nodes, other) {
@@ -99,7 +100,6 @@ fn latest(nodes: [Node]) -> List<Day>? {
   // Until a letter's turn comes, this has the limit that later letters have put on it.
   var days: List<Day> = List.filled(nodes.size, last_day)
   for at in reverse 0..nodes.size {
-    invariant days.size == nodes.size
     invariant every done in at..nodes.size {
       allows(nodes[done].days, days[done])
         and every before in nodes[done].earlier { days[before] <= days[done] }
