@@ -328,6 +328,9 @@ test "pages go through the entries, and then the unplaced letters" {
 // ## Every route
 
 fn set_up_team(name: Str) -> Customer {
+  // The access test has the admin replace the first account's token, so nobody may depend on it.
+  _ = add_account("{name} spare", :reader)
+
   editor = add_account("{name} editor", :editor)
   territory_id =
     editor.post("/territories", territory_body(name, "1700-02-18", "1700-03-01")).int_at("id")
@@ -351,7 +354,13 @@ fn set_up_team(name: Str) -> Customer {
   _ = reader.get("/conversion?date=1699-05-03&calendar=julian")
   Customer {
     people: [editor, translator, colleague, reader],
+    staff: [admin()],
+    staff_only: ["/accounts/*"],
     never_changes: [
+      (
+        [editor, translator, colleague, reader],
+        "select id, name, role, token_hash::text from account",
+      ),
       ([colleague], "select * from letter where correspondence_id = {id}"),
       ([colleague], "select * from reference where correspondence_id = {id}"),
     ],
@@ -366,15 +375,7 @@ fn set_up_team(name: Str) -> Customer {
 // This finds each route by itself, including any that's added later.
 test "each route keeps each role to its own work" {
   set_time_limit(5m)
-  access_test.run(
-    with_server,
-    set_up_team,
-    [
-      :shared("/*"),
-      :untested("/accounts/*"),  // Only admins can call these, which the first test covers.
-    ],
-    read_rows: test_db.rows,
-  )
+  access_test.run(with_server, set_up_team, [:shared("/*")], read_rows: test_db.rows)
 }
 
 test "no request makes the server fail" (seed: request_search.Seed) {
