@@ -4,6 +4,7 @@
 - **How long does the post take?** The spec doesn't say, so no travel time is assumed: a reply may be written on the same day as the letter that it answers.
 - **Who may see and change what?** Everyone with an account reads everything. A correspondence is changed by the translator who began it, or by an editor.
 - **When does a year begin?** Always on 1 January. For a writer who began it at Christmas or on 25 March, the translator gives a reading with the modern year.
+- **Where does a reply to a letter in a circle go?** It can't go ahead of that letter, which has no place. So it's unplaced too, with its days and no flag, and so is all that follows it. One mistaken reference can move most of an exchange there until it's mended.
 
 ## Rules that must always hold
 1. Converting a valid date to the other calendar and back gives the same date, and both name the same day.
@@ -25,7 +26,8 @@
 - A territory has one switch. Its two dates may overlap, for a gradual or uncertain switch, but can't leave a day with no calendar. A return to the Julian calendar is recorded as control by another territory.
 - Territories' names and places' labels are unique.
 - References that contradict the dates, or go round in a circle, are accepted and flagged. One to the letter itself, or outside its correspondence, is refused.
-- A reference to a letter in a circle neither narrows nor contradicts anything until the circle is mended. The letter that makes it gets a doubt that says so.
+- A letter follows every letter that its references lead to, unless that one's lead back to it. So a chain through a circle narrows and contradicts like any other. The letters of a circle keep their own dates, and don't narrow or contradict each other.
+- Within a circle, a reply is still listed after the letter that it answers, unless the answers alone go round.
 - When two letters' dates contradict their order, both are flagged. A flagged entry's own date narrows nothing, and its possible days come from its references alone. Its alternatives still show what its date says.
 - Entries are listed by their earliest possible day. One that has none goes with the first letter that refers to it, ahead of that one, or else at the end.
 - A doubt about the order counts all the letters listed ahead that this one may precede, and names the nearest ten.

@@ -65,11 +65,11 @@ A letter's notes are `sender`, `recipient`, `answers` and `mentions` (lists of l
 
 ## The chronology
 
-`entries` has the letters in order. Those whose references go round in a circle follow in `unplaced`. If there are more, `next_offset` is the next page's `offset`. Beside each `letter` are:
+`entries` has the letters in order. Those whose references go round in a circle, or lead into one, follow in `unplaced`. If there are more, `next_offset` is the next page's `offset`. Beside each `letter` are:
 
 - `possible_days`: the periods in which it may have been written. `[{}]` means any day.
 - `flags`: what can't be true, as `impossible_date`, `too_early`, `too_late` or `circular`.
-- `doubts`: what's unsettled, as `date_missing`, `date_unreadable`, `date_imprecise`, `several_readings`, `place_unknown`, `place_ambiguous`, `calendar_uncertain`, `order_uncertain` or `reference_unused`. Like a flag, each has a `kind`, an `explanation` and the other `letters` concerned.
+- `doubts`: what's unsettled, as `date_missing`, `date_unreadable`, `date_imprecise`, `several_readings`, `place_unknown`, `place_ambiguous`, `calendar_uncertain`, `order_uncertain` or `reference_unplaced`. Like a flag, each has a `kind`, an `explanation` and the other `letters` concerned.
 - `alternatives`: each wording in each calendar, place and territory. One that can't be right has `ruled_out`, with the reason.
 
 ## What's proved and what's tested

@@ -10,6 +10,7 @@ import ./gazetteer { Gazetteer }
 import ./interpretation { Alternative, Interpretation, Objection, interpret }
 import ./letter { Letter }
 import ./narrowing { Bounds, Node, reading_order }
+import ./precedence { Link }
 import ./span { Span, all_time }
 
 pub data Entry {
@@ -20,7 +21,8 @@ pub data Entry {
   alternatives: List<Alternative>,
 }
 
-// Letters are `unplaced` if their references go round in a circle, since no order suits those.
+// Letters are `unplaced` if their references go round in a circle, since no order suits those, or
+// lead into one, since they can't be listed ahead of it.
 pub data Chronology is Json { entries: List<Entry>, unplaced: List<Entry> }
 
 // A letter, and what has been found out about it so far.
@@ -33,57 +35,41 @@ data Dossier {
 
 // Every letter that's referred to has to be among `letters`.
 pub fn arrange(known: Gazetteer, letters: [Letter]) -> Chronology {
-  references = Graph.of_lists(referred_positions(letters))
-  circles = references.strongly_connected_components()
-
-  var ordered = List<Letter>(), unplaced = List<Entry>()
-  for at in circles.order {  // This has each letter after those that it refers to.
-    in_circle = references.successors(at).filter(to => circles.labels[to] == circles.labels[at])
-    if in_circle.is_empty() {
-      ordered.push(letters[at])
-    } else {
-      var dossier = Dossier(known, letters[at])
-      dossier.flags.push(flag.circular(in_circle.map(to => letters[to].id)))
-      unplaced.push(dossier.entry(dossier.found.days()))
-    }
-  }
-
-  Chronology { entries: place(known, ordered), unplaced }
-}
-
-// For each letter, where in the list those that it refers to are, if they're in it.
-fn referred_positions(letters: [Letter]) -> List<List<Int>> {
-  positions = Map.of_pairs(List.filled_by(letters.size, at => (letters[at].id, Int(at))))
-  letters.map(letter => letter.references().filter_map(id => positions.get(id)))
-}
-
-// Each of these letters comes after those that it refers to.
-fn place(known: Gazetteer, letters: [Letter]) -> List<Entry> {
-  var dossiers = letters.map(letter => Dossier(known, letter))
-  referred = referred_positions(letters)
-  nodes = List.filled_by(letters.size, at => Node {
+  links = precedence.link(letters)
+  var dossiers = links.map(link => Dossier(known, link.letter))
+  nodes = List.filled_by(links.size, at => Node {
     days: dossiers[at].trusted_days(),
-    earlier: referred[at].map(before => Size(before)),
+    earlier: links[at].earlier,
   })
 
   Settlement { bounds, clashes } = settle(nodes)
   for clash in clashes {
-    dossiers[clash.later].flags.push(flag.too_early(letters[clash.earlier].id))
-    dossiers[clash.earlier].flags.push(flag.too_late(letters[clash.later].id))
+    dossiers[clash.later].flags.push(flag.too_early(links[clash.earlier].letter.id))
+    dossiers[clash.earlier].flags.push(flag.too_late(links[clash.later].letter.id))
   }
 
-  rule_out_by_order(edit dossiers, Graph.of_lists(referred), bounds)
-  order = reading_order(nodes, bounds.earliest)
+  rule_out_by_order(edit dossiers, nodes, bounds)
+  order = listing_order(links, bounds.earliest)
   doubt_order(edit dossiers, nodes, bounds, order)
 
-  order.map(at => {
+  var entries = order.map(at => {
     window = Span { first: bounds.earliest[at], last: bounds.latest[at] }
-    dossiers[at].entry(dossiers[at].trusted_days().filter_map(days => days.overlap(window)))
+    dossiers[at].entry(links[at], window)
   })
+
+  unplaced = entries.split_off(links.count(link => link.is_placed()))
+  Chronology { entries, unplaced }
+}
+
+// The placed letters, and then the unplaced.
+fn listing_order(links: [Link], earliest_days: [Day]) -> List<Int> {
+  order = reading_order(links.map(link => copy link.listed_after), earliest_days)
+  order.filter(at => links[at].is_placed()) + order.filter(at => not links[at].is_placed())
 }
 
 // An alternative that the order rules out names the letter that limits it most.
-fn rule_out_by_order(edit dossiers: List<Dossier>, references: Graph, bounds: Bounds) {
+fn rule_out_by_order(edit dossiers: List<Dossier>, nodes: [Node], bounds: Bounds) {
+  references = Graph.of_lists(nodes.map(node => node.earlier.map(before => Int(before))))
   referrers = references.reversed()
   for at in 0..dossiers.size {
     if references.successors(at).max_by(each => bounds.earliest[each]) is some(before) {
@@ -107,12 +93,6 @@ fn doubt_order(edit dossiers: List<Dossier>, nodes: [Node], bounds: Bounds, orde
       .map(ahead => dossiers[ahead].letter.id)
     if not rivals.is_empty() { dossiers[at].order_doubts.push(doubt.about_order(rivals)) }
     ancestors[at] = follows
-
-    used = nodes[at].earlier.map(before => dossiers[before].letter.id)
-    unused = dossiers[at].letter.references().filter(id => not used.has(id))
-    if not unused.is_empty() {
-      dossiers[at].order_doubts.push(doubt.about_references(unused))
-    }
   }
 }
 
@@ -142,7 +122,15 @@ fn Dossier.restrict(edit self, allowed: Span, objection: Objection) {
   if @flags.is_empty() { @found.restrict(allowed, objection) }
 }
 
-fn Dossier.entry(self, take possible_days: List<Span>) -> Entry {
-  doubts = doubt.about(@found) + @order_doubts
-  Entry { letter: @letter, possible_days, flags: @flags, doubts, alternatives: @found.alternatives }
+// A circle is a fault of the references, so its flag doesn't set the letter's date aside.
+fn Dossier.entry(self, link: Link, window: Span) -> Entry {
+  var flags = copy @flags, doubts = doubt.about(@found) + @order_doubts
+  if not link.in_circle.is_empty() {
+    flags.push(flag.circular(link.in_circle))
+  } else if not link.is_placed() {
+    doubts.push(doubt.about_references(link.unplaced))
+  }
+
+  possible_days = @trusted_days().filter_map(days => days.overlap(window))
+  Entry { letter: @letter, possible_days, flags, doubts, alternatives: @found.alternatives }
 }

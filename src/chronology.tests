@@ -58,20 +58,64 @@ test "a reply that's too early in every calendar is flagged, and still comes sec
     ]
 }
 
-test "letters that answer each other are flagged, and not placed" {
+fn unplaced_summaries(letters: [Letter]) -> List<Text> {
+  arrange(empire(), letters).unplaced.map(entry => entry.summary())
+}
+
+test "letters that answer each other are flagged and not placed, and a reply waits behind them" {
   letters = [
     written(1, "3. Mai 1699", "München", [2]),
     written(2, "3. Mai 1699", "München", [1]),
     written(3, "9. Mai 1699", "München", [2]),
+    written(4, "20. Mai 1699", "München"),
   ]
-  expect summaries(letters) == ["3: 1699-05-09"]
-  expect arrange(empire(), letters).unplaced.map(entry => entry.summary()).sorted()
+  expect summaries(letters) == ["4: 1699-05-20"]
+  expect unplaced_summaries(letters)[..2].sorted()
     == ["1: 1699-05-03 circular[2]", "2: 1699-05-03 circular[1]"]
+  expect unplaced_summaries(letters)[2..] == ["3: 1699-05-09"]
+}
+
+// Each of the four answers the one before, and the second also mentions the third.
+fn chain_through_circle(dates: [Str; 4]) -> List<Letter> {
+  var letters = [
+    written(1, dates[0], "München"),
+    written(2, dates[1], "München", [1]),
+    written(3, dates[2], "München", [2]),
+    written(4, dates[3], "München", [3]),
+  ]
+  letters[1].notes.mentions = [3]
+  if each(false, true) { letters.reversed() } else { letters }
+}
+
+test "a contradiction is found through a circle, whose answers keep their order" {
+  letters = chain_through_circle(["20. Mai 1699", "", "", "1. Mai 1699"])
+  expect summaries(letters) == ["1: {all_time} too_late[4]"]
+  expect unplaced_summaries(letters)
+    == ["2: {all_time} circular[3]", "3: {all_time} circular[2]", "4: {all_time} too_early[1]"]
+}
+
+test "days are narrowed through a circle" {
+  letters = chain_through_circle(["20. Mai 1699", "", "", "Mai 1699"])
+  expect summaries(letters) == ["1: 1699-05-20"]
+  expect unplaced_summaries(letters) == [
+    "2: 1699-05-20 to 1699-05-31 circular[3]",
+    "3: 1699-05-20 to 1699-05-31 circular[2]",
+    "4: 1699-05-20 to 1699-05-31",
+  ]
+}
+
+test "the letters of a circle keep their dates, which only other letters can contradict" {
+  dated = chain_through_circle(["1. Mai 1699", "5. Mai 1699", "9. Mai 1699", "7. Mai 1699"])
+  expect unplaced_summaries(dated) == [
+    "2: 1699-05-05 circular[3]",
+    "3: 1699-05-01 to 9999-12-31 too_late[4] circular[2]",
+    "4: 1699-05-05 to 9999-12-31 too_early[3]",
+  ]
 }
 
 fn doubts_of(letters: [Letter]) -> List<Text> {
-  arrange(empire(), letters).entries
-    .map(entry => entry.doubts.map(each => "{each.kind}{each.letters}").join(" "))
+  Chronology { entries, unplaced } = arrange(empire(), letters)
+  (entries + unplaced).map(entry => entry.doubts.map(each => "{each.kind}{each.letters}").join(" "))
 }
 
 test "the order is in doubt unless the days or the references fix it" {
@@ -92,7 +136,7 @@ test "a reply to an unplaced letter says so" {
     written(1, "", "", [2]),
     written(2, "", "", [1]),
     written(3, "9. Mai 1699", "München", [2]),
-  ]) == ["reference_unused[2]"]
+  ])[2] == "reference_unplaced[2]"
 }
 
 // ## Against a model
@@ -169,7 +213,7 @@ test "each letter is shown once, and a reply never ahead of what it answers" (dr
     == letters_of(drafts)
   for at, reply in entries {
     for id in reply.letter.notes.answers + reply.letter.notes.mentions {
-      answered = entries.find_where(entry => entry.letter.id == id) else continue
+      answered = entries.find_where(entry => entry.letter.id == id) else entries.size
       expect answered < at
       expect entries[answered].possible_days[0].first <= reply.possible_days[0].first
     }

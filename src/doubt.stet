@@ -12,7 +12,7 @@ pub type DoubtKind =
   | place_ambiguous
   | calendar_uncertain
   | order_uncertain
-  | reference_unused
+  | reference_unplaced
 
 // `letters` has the ids of the others that it concerns.
 pub data Doubt is Json { kind: DoubtKind, explanation: Text, letters: List<Int> = [] }
@@ -103,6 +103,6 @@ pub fn about_order(rivals: [Int]) -> Doubt {
 }
 
 pub fn about_references(take unplaced: List<Int>) -> Doubt {
-  explanation = "Some of the letters that it refers to are unplaced, so they don't narrow it."
-  Doubt { kind: :reference_unused, explanation, letters: unplaced }
+  explanation = "It has no place in the order until the letters that it refers to have one."
+  Doubt { kind: :reference_unplaced, explanation, letters: unplaced }
 }

@@ -144,24 +144,25 @@ pub fn narrow(nodes: [Node]) -> Bounds? {
 
 // The order in which to show the letters: by earliest day. A letter that has none goes just ahead
 // of the first that refers to it, or else at the end.
-pub fn reading_order(nodes: [Node], earliest_days: [Day]) -> List<Int> {
-  require refer_backward(nodes), earliest_days.size == nodes.size
-  claim is_permutation(result, range_list(0, nodes.size))
+pub fn reading_order(earlier: [List<Size>], earliest_days: [Day]) -> List<Int> {
+  require earliest_days.size == earlier.size
+  require every at in 0..earlier.size { earlier[at].all(before => before < at) }
+  claim is_permutation(result, range_list(0, earlier.size))
 
   // No letter is shown before one that it refers to.
   claim every above in 0..result.size {
-    every below in above..result.size { not nodes[result[above]].earlier.has(result[below]) }
+    every below in above..result.size { not earlier[result[above]].has(result[below]) }
   }
 
   var keys: List<Day> = earliest_days.map(day => if day == first_day { last_day } else { day })
-  for at in reverse 0..nodes.size {
-    invariant keys.size == nodes.size
-    invariant every done in at..nodes.size {
-      every before in nodes[done].earlier { keys[before] <= keys[done] }
+  for at in reverse 0..earlier.size {
+    invariant keys.size == earlier.size
+    invariant every done in at..earlier.size {
+      every before in earlier[done] { keys[before] <= keys[done] }
     }
 
-    lower_to(edit keys, nodes[at].earlier, keys[at])
+    lower_to(edit keys, earlier[at], keys[at])
   }
 
-  List.filled_by(nodes.size, at => at).sorted_by(at => (keys[at], at))
+  List.filled_by(earlier.size, at => at).sorted_by(at => (keys[at], at))
 }

@@ -45,6 +45,13 @@ def add_towns(namesakes):
     return names
 
 
+def read_page(path, offset):
+    started = time.monotonic()
+    text = call("GET", f"{path}/chronology?offset={offset}")
+    print(f"a page of {len(text) / 1e6:.0f} MB took {time.monotonic() - started:.1f} s")
+    return json.loads(text)
+
+
 def check_exchange(towns, year_of, is_possible):
     path = f"/correspondences/{add('/correspondences', {'title': 'Largest'})}"
     ids = []
@@ -64,19 +71,31 @@ def check_exchange(towns, year_of, is_possible):
 
     # Each page works the whole chronology out, so the first and the last will do.
     for offset in (0, LETTERS - PAGE):
-        started = time.monotonic()
-        text = call("GET", f"{path}/chronology?offset={offset}")
-        print(f"a page of {len(text) / 1e6:.0f} MB took {time.monotonic() - started:.1f} s")
-        entries = json.loads(text)["entries"]
+        entries = read_page(path, offset)["entries"]
         assert [entry["letter"]["id"] for entry in entries] == ids[offset:offset + PAGE]
         assert all((entry["flags"] == []) == is_possible for entry in entries)
+    return path, ids
+
+
+def check_circle(path, ids):
+    """Makes each half a circle, so that every letter of the second follows all of the first."""
+    half = LETTERS // 2
+    for circle in (ids[:half], ids[half:]):
+        call("PATCH", f"/letters/{circle[0]}/notes", {"mentions": [circle[-1]]}, status=204)
+
+    offset = half - PAGE // 2
+    page = read_page(path, offset)
+    assert page["entries"] == []
+    assert [entry["letter"]["id"] for entry in page["unplaced"]] == ids[offset:offset + PAGE]
+    assert all([flag["kind"] for flag in each["flags"]] == ["circular"] for each in page["unplaced"])
 
 
 server = subprocess.Popen([os.environ["PROGRAM"]], env={**os.environ, "ADMIN_TOKEN": TOKEN})
 try:
     wait_until_ready()
     towns = add_towns(namesakes=8)
-    check_exchange(towns, lambda n: 1000 + n, is_possible=True)
+    path, ids = check_exchange(towns, lambda n: 1000 + n, is_possible=True)
+    check_circle(path, ids)
     check_exchange(towns, lambda n: 3000 - n, is_possible=False)
 finally:
     server.terminate()
