@@ -1,3 +1,5 @@
+import ./drawing { draw }
+import ./model
 import ./samples { empire }
 
 fn days_of(date: Str, place: Str) -> Text {
@@ -55,4 +57,13 @@ test "a date that's written by the local calendar comes back as just its day" (d
   date = local.date_of(day)
   found = interpret(empire(), ["{date.day}.{date.month}.{date.year}"], ["Leipzig"])
   expect found.days() == [Span { first: day, last: day }]
+}
+
+test "the alternatives are just the model's, day by day" (seed: u64) {
+  exchange = draw(seed)
+  for at, letter in exchange.letters() {
+    found = interpret(exchange.gazetteer(), letter.dates(), letter.places())
+    expect model.senses_shown(found.alternatives)
+      == Set.of(model.senses(exchange, exchange.drafts[at]))
+  }
 }

@@ -1,0 +1,190 @@
+// Draws a small gazetteer and an exchange of letters, in two months when calendars were changing.
+import random { Rng }
+import ./calendar { Calendar, Day, gregorian, reform_day }
+import ./gazetteer { Control, Gazetteer, Naming, Place, Switch, Territory }
+import ./letter { Letter, Notes, Original, Wording }
+import ./samples { days }
+import ./span { Span, all_time }
+
+// The ids of letters, places and territories count from 1, as in an empty database.
+pub data Exchange {
+  window: Span,  // It has every day that a date can mean, and at least one more at each end.
+  switches: List<SwitchDays?>,
+  names: List<Named>,
+  control: List<Held>,
+  drafts: List<Draft>,
+}
+
+pub data SwitchDays { last_julian: Day, first_gregorian: Day }
+pub data Named { name: Text, place_id: Int, during: Span }
+pub data Held { place_id: Int, territory_id: Int, during: Span }
+
+// One with no dates is undated.
+pub data Draft {
+  dates: List<WrittenDate>,
+  places: List<Wording>,
+  answers: List<Int> = [],
+  mentions: List<Int> = [],
+}
+
+// One with no day names the whole month.
+pub data WrittenDate { year: Int, month: Int, day: Int?, style: Calendar? }
+
+pub const place_count = 3
+const territory_count = 3
+const max_letters = 8
+const town_names: List<Text> = ["Halle", "Neustadt", "Ulm"]
+
+const month_names: List<Text> = [
+  "Januar", "Februar", "März", "April", "Mai", "Juni", "Juli", "August", "September", "Oktober",
+  "November", "Dezember",
+]
+
+pub fn draw(seed: u64) -> Exchange {
+  var rng = random.new(seed)
+  window = one_of(edit rng, [days("1582-09-30", "1582-12-11"), days("1700-01-31", "1700-04-12")])
+  switches = List.filled_by(territory_count, _ => draw_switch(edit rng, window))
+  names = List.filled_by(rng.between(2, 5), _ => Named {
+    name: one_of(edit rng, town_names),
+    place_id: rng.between(1, place_count),
+    during: draw_period(edit rng, window),
+  })
+
+  control = List.filled_by(rng.between(2, 6), _ => Held {
+    place_id: rng.between(1, place_count),
+    territory_id: rng.between(1, territory_count),
+    during: draw_period(edit rng, window),
+  })
+
+  Exchange { window, switches, names, control, drafts: draw_drafts(edit rng, window) }
+}
+
+fn one_of<T: Copy>(edit rng: Rng, items: [T]) -> T {
+  rng.choice(items) else panic("there's something to choose from")
+}
+
+fn draw_switch(edit rng: Rng, window: Span) -> SwitchDays? {
+  if rng.chance(0.15) { return none }
+  first_gregorian = rng.between(max(window.first, reform_day), window.last)
+  SwitchDays { first_gregorian, last_julian: first_gregorian + one_of(edit rng, [-1, -1, 0, 15]) }
+}
+
+fn draw_period(edit rng: Rng, window: Span) -> Span {
+  first = rng.between(window.first, window.last)
+  last = rng.between(first, window.last)
+  one_of(edit rng, [
+    all_time,
+    all_time,
+    Span { ..all_time, first },
+    Span { ..all_time, last },
+    Span { first, last },
+  ])
+}
+
+// The letters are written in turn, a few days apart, and numbered in another order. Some exchanges
+// have mistakes: a date that's any other, or a reference to a letter that's yet to be written.
+fn draw_drafts(edit rng: Rng, window: Span) -> List<Draft> {
+  var ids = List.filled_by(rng.between(1, max_letters), at => at + 1)
+  rng.shuffle(edit ids)
+  wrong_dates = one_of(edit rng, [0.0, 0.2, 0.8])
+  wrong_references = one_of(edit rng, [0.0, 0.0, 0.1])
+
+  // Either calendar gives these days a date in one of the two months.
+  (first, last) = (window.first + 11, window.last - 12)
+
+  var drafts = List.filled(ids.size, Draft { dates: [], places: [] }), today: Int = first
+  for turn, id in ids {
+    today += rng.between(0, 6)
+    edit draft = drafts[id - 1]
+    for reading in 0..one_of(edit rng, [0, 1, 1, 1, 1, 2, 3]) {
+      day = if reading > 0 or rng.chance(wrong_dates) { rng.between(first, last) } else { today }
+      draft.dates.push_unique(draw_date(edit rng, day))
+    }
+
+    for _ in 0..one_of(edit rng, [1, 1, 1, 2]) {
+      draft.places.push_unique(one_of(edit rng, town_names))
+    }
+
+    for other_turn, other in ids {
+      likelihood = if other_turn > turn {
+        wrong_references
+      } else if other_turn == turn - 1 {
+        0.7
+      } else {
+        0.2
+      }
+
+      if other == id or not rng.chance(likelihood) { continue }
+      if rng.chance(0.7) { draft.answers.push(other) }
+      if not draft.answers.has(other) or rng.chance(0.1) { draft.mentions.push(other) }
+    }
+  }
+
+  drafts
+}
+
+fn draw_date(edit rng: Rng, day: Day) -> WrittenDate {
+  calendar = one_of(edit rng, Calendar.all)
+  date = calendar.date_of(day)
+  WrittenDate {
+    year: date.year,
+    month: date.month,
+    day: if rng.chance(0.8) { date.day } else { none },
+    style: if rng.chance(0.3) { calendar } else { none },
+  }
+}
+
+// ## As the service is given it
+
+pub fn WrittenDate.wording(self) -> Text {
+  day: Text = if @day is some(number) { "{number}. " } else { "" }
+  style = match @style {
+    some(:julian) => " st. v."
+    some(:gregorian) => " st. n."
+    none => ""
+  }
+
+  "{day}{month_names[@month - 1]} {@year}{style}"
+}
+
+pub fn Exchange.letters(self) -> List<Letter> {
+  List.filled_by(@drafts.size, at => {
+    Draft { dates, places, answers, mentions } = @drafts[at]
+    date_readings: List<Wording> = dates.map(date => date.wording())
+    original = Original { date: date_readings.first() else "", place: places[0] }
+    var notes = Notes { answers, mentions }
+    if dates.size > 1 { notes.date_readings = date_readings }
+    if places.size > 1 { notes.place_readings = places }
+    Letter { id: at + 1, correspondence_id: 1, original, notes }
+  })
+}
+
+pub fn Exchange.territories(self) -> List<Territory> {
+  List.filled_by(@switches.size, at => Territory {
+    id: at + 1,
+    name: "Territory {at + 1}",
+    switch: @switches[at].map(switch => Switch {
+      last_julian: Calendar.julian.date_of(switch.last_julian),
+      first_gregorian: gregorian(switch.first_gregorian),
+    }),
+  })
+}
+
+pub fn place(id: Int) -> Place { Place { id, label: "Place {id}" } }
+
+pub fn Exchange.gazetteer(self) -> Gazetteer {
+  var known = Gazetteer()
+  for named in @names {
+    known.add_name(named.name, Naming {
+      place: Frozen.of(place(named.place_id)),
+      during: named.during,
+    })
+  }
+
+  for held in @control {
+    territory = Frozen.of(@territories()[held.territory_id - 1])
+    known.add_control(held.place_id, Control { territory, during: held.during })
+  }
+
+  known
+}
