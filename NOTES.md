@@ -9,7 +9,7 @@
 ## Rules that must always hold
 1. Converting a valid date to the other calendar and back gives the same date, and both name the same day.
 2. A reply is never placed before the letter that it answers.
-3. What can't be true is flagged, and what can be true isn't.
+3. What can't be true is flagged, and what can be true isn't. A letter with no part in the trouble stays unflagged and keeps its days.
 4. No day on which a letter could have been written is dropped, and every alternative stays visible.
 5. A letter's original wording comes back exactly as it was entered, and never changes.
 6. Only editors change places and calendars, and no translator changes another's correspondence.
@@ -28,7 +28,11 @@
 - References that contradict the dates, or go round in a circle, are accepted and flagged. One to the letter itself, or outside its correspondence, is refused.
 - A letter follows every letter that its references lead to, unless that one's lead back to it. So a chain through a circle narrows and contradicts like any other. The letters of a circle keep their own dates, and don't narrow or contradict each other.
 - Within a circle, a reply is still listed after the letter that it answers, unless the answers alone go round.
-- When two letters' dates contradict their order, both are flagged. A flagged entry's own date narrows nothing, and its possible days come from its references alone. Its alternatives still show what its date says.
+- Dates that contradict their order are flagged in pairs, and only until the remaining dates can all be true:
+  - Going forward through the references, each letter takes its first day that isn't before the days taken by those it directly follows. One that has no such day is flagged `too_early`, and takes its own first day. The nearest letter whose own first day set that limit is flagged `too_late`, or one of them if several tie.
+  - The same is done going backward, with last days. Then the flagged dates are set aside, and all this is repeated while a contradiction is left.
+  - So a reply that's dated wholly before the letter that it answers is always flagged, along with that letter, unless they share a circle. But in a chain dated 20, 1 and 5 May, only the first two are flagged.
+- A date that's flagged as impossible, too early or too late is set aside. It narrows nothing, and its letter's possible days come from its references alone. Its alternatives still show what it says.
 - Entries are listed by their earliest possible day. One that has none goes with the first letter that refers to it, ahead of that one, or else at the end.
 - A doubt about the order counts all the letters listed ahead that this one may precede, and names the nearest ten.
 - Each page of a chronology is worked out afresh, so a change shows at once, and may move letters between pages.

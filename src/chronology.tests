@@ -1,4 +1,6 @@
+import ./drawing { draw }
 import ./letter { Notes, Original }
+import ./model { Chains, DaysById, Direction, believing, days_in, narrowed }
 import ./samples { days, empire }
 
 fn written(id: Int, date: Str, place: Str, answers: [Int] = []) -> Letter {
@@ -55,6 +57,19 @@ test "a reply that's too early in every calendar is flagged, and still comes sec
       "2: 1699-04-01 to 1699-06-01 too_late[1]",
       "1: 1699-04-01 to 1699-06-01 too_early[2]",
       "3: 1699-06-01",
+    ]
+}
+
+test "a date that only contradicts one that's been set aside isn't flagged" {
+  expect summaries([
+    written(1, "20. Mai 1699 st. n.", "Leipzig"),
+    written(2, "1. Mai 1699 st. n.", "Leipzig", [1]),
+    written(3, "5. Mai 1699 st. n.", "Leipzig", [2]),
+  ])
+    == [
+      "1: 0001-01-01 to 1699-05-05 too_late[2]",
+      "2: 0001-01-01 to 1699-05-05 too_early[1]",
+      "3: 1699-05-05",
     ]
 }
 
@@ -139,7 +154,7 @@ test "a reply to an unplaced letter says so" {
   ])[2] == "reference_unplaced[2]"
 }
 
-// ## Against a model
+// ## Against every history
 // The model tries every way of giving a few letters days in one week of May 1699. A letter may be
 // dated the 2nd to the 6th, so an undated one that can be on the 1st or the 7th has no limit there.
 
@@ -171,13 +186,13 @@ fn letters_of(drafts: Drafts) -> List<Letter> {
   })
 }
 
-fn all_histories(drafts: Drafts) -> List<List<Int>> {
+fn all_histories(drafts: Drafts, set_aside: [Int] = []) -> List<List<Int>> {
   var histories: List<List<Int>> = [[]]
-  for draft in drafts {
+  for id, draft in drafts {
     var longer = List<List<Int>>()
     for history in histories {
       for day in 1..=7 {
-        if draft.days.is_empty() or draft.days.any(dated => dated == day) {
+        if draft.days.is_empty() or set_aside.has(id) or draft.days.any(dated => dated == day) {
           longer.push(history + [day])
         }
       }
@@ -186,20 +201,26 @@ fn all_histories(drafts: Drafts) -> List<List<Int>> {
     histories = longer
   }
 
-  for letter in letters_of(drafts) {
-    for other in letter.notes.answers + letter.notes.mentions {
-      histories.retain(history => history[other] <= history[letter.id])
+  chains = Chains(letters_of(drafts))
+  for later in 0..drafts.size {
+    for earlier in 0..drafts.size {
+      if chains.follows(later, earlier) {
+        histories.retain(history => history[earlier] <= history[later])
+      }
     }
   }
 
   histories
 }
 
-fn leads_to(letters: [Letter], from: Int, to: Int) -> Bool {
-  from == to
-    or (letters[from].notes.answers + letters[from].notes.mentions).any(
-      next => leads_to(letters, next, to)
-    )
+fn ids_set_aside(listed: [Entry]) -> List<Int> {
+  listed
+    .filter(entry => entry.flags.any(each => each.kind != :circular))
+    .map(entry => entry.letter.id)
+}
+
+fn Entry.named_by(self, kind: doubt.DoubtKind) -> List<Int> {
+  @doubts.filter(each => each.kind == kind).flat_map(each => copy each.letters)
 }
 
 fn has_day_of_may(spans: [Span], day: Int) -> Bool {
@@ -235,31 +256,193 @@ test "flags, possible days and doubts about the order are just the model's" (dra
     left.retain(letter => (letter.notes.answers + letter.notes.mentions).any(id => ids.has(id)))
   }
 
-  expect unplaced.is_empty() == left.is_empty()
-  if not left.is_empty() { return }
+  expect unplaced.map(entry => entry.letter.id).sorted() == left.map(letter => letter.id)
 
-  histories = all_histories(drafts)
-  expect entries.any(entry => not entry.flags.is_empty()) == histories.is_empty()
-  if histories.is_empty() { return }
+  listed = entries + unplaced
+  set_aside = ids_set_aside(listed)
+  expect set_aside.is_empty() == not all_histories(drafts).is_empty()
 
-  for at, entry in entries {
+  (histories, chains) = (all_histories(drafts, set_aside), Chains(letters_of(drafts)))
+  expect not histories.is_empty()
+  for at, entry in listed {
     id = entry.letter.id
     open = entry.alternatives.filter_map(alternative => alternative.open_days())
     for day in 1..=7 {
       is_possible = histories.any(history => history[id] == day)
       expect has_day_of_may(entry.possible_days, day) == is_possible
-      expect drafts[id].days.is_empty() or has_day_of_may(open, day) == is_possible
+      is_dated_so = drafts[id].days.any(dated => dated == day)
+      expect has_day_of_may(open, day) == (is_dated_so and (is_possible or set_aside.has(id)))
     }
 
-    if histories.any(history => history[id] != histories[0][id]) {
-      expect entry.doubts.any(each => each.kind != :order_uncertain)
+    if not set_aside.has(id) and histories.any(history => history[id] != histories[0][id]) {
+      expect entry.doubts.any(each => each.letters.is_empty())
     }
 
     // On one day either letter may be the first, unless one leads back to the other.
-    ahead = entries[..at]
-      .map(other => other.letter.id)
-      .filter(other => not leads_to(letters_of(drafts), id, other))
-    expect entry.doubts.flat_map(each => copy each.letters)
+    ahead =
+      listed[..at].map(other => other.letter.id).filter(other => not chains.follows(id, other))
+    expect entry.named_by(:order_uncertain)
       == ahead.filter(other => histories.any(history => history[id] <= history[other]))
+  }
+}
+
+// ## Against the model
+// These exchanges are longer, and mix calendars, months, rulers and places that share a name.
+
+// A drawn exchange, as the model and the service each see it.
+data Trial {
+  exchange: drawing.Exchange,
+  own: DaysById,
+  chains: Chains,
+  listed: List<Entry>,
+  placed_count: Size,
+}
+
+fn Trial.new(seed: u64) -> Trial {
+  exchange = draw(seed)
+  Chronology { entries, unplaced } = arrange(exchange.gazetteer(), exchange.letters())
+  (own, chains) = (model.own_days(exchange), Chains(exchange.letters()))
+  Trial { exchange, own, chains, listed: entries + unplaced, placed_count: entries.size }
+}
+
+// Each letter's days, with the dates of these letters set aside, and any that never happened.
+fn Trial.days_without(self, ids: [Int]) -> DaysById {
+  believing(@own, @exchange.window, id => not ids.has(id) and not @own[id].is_empty())
+}
+
+fn Entry.flagged_for(self, kind: flag.FlagKind) -> List<Int> {
+  @flags.filter(each => each.kind == kind).flat_map(each => copy each.letters)
+}
+
+// Each is (later, earlier).
+fn Trial.flagged_pairs(self) -> List<(Int, Int)> {
+  @listed.flat_map(entry => entry.flagged_for(:too_early).map(id => (entry.letter.id, id))).sorted()
+}
+
+test "a letter is listed after all that it follows, and is unplaced just if a circle is among them" (
+  seed: u64,
+) {
+  Trial { exchange, chains, listed, placed_count, .. } = Trial(seed)
+  letters = listed.map(entry => copy entry.letter)
+  expect letters.sorted_by(letter => letter.id) == exchange.letters()
+
+  answers = Chains(letters.map(letter => Letter {
+    ..letter,
+    notes: Notes { answers: letter.notes.answers },
+  }))
+
+  circular = listed
+    .filter(entry => entry.flags.any(each => each.kind == :circular))
+    .map(entry => entry.letter.id)
+  for at, letter in letters {
+    id = letter.id
+    for below in letters[at + 1..] {
+      expect not chains.follows(id, below.id)
+      expect not letter.notes.answers.has(below.id) or answers.go_round(id, below.id)
+    }
+
+    in_circle = letter.references().filter(other => chains.go_round(id, other))
+    expect listed[at].flagged_for(:circular) == in_circle
+      and circular.has(id) == not in_circle.is_empty()
+
+    is_behind_circle = not circular.has(id) and circular.any(other => chains.follows(id, other))
+    expect (at >= placed_count) == (circular.has(id) or is_behind_circle)
+    expect listed[at].named_by(:reference_unplaced).is_empty() == not is_behind_circle
+  }
+}
+
+test "the letters that are flagged are just those that the rule names" (seed: u64) {
+  trial = Trial(seed)
+  flagged = trial.flagged_pairs()
+  for entry in trial.listed {
+    id = entry.letter.id
+    expect entry.flags.any(each => each.kind == :impossible_date) == trial.own[id].is_empty()
+    expect entry.flagged_for(:too_late).sorted()
+      == flagged.filter(pair => pair.1 == id).map(pair => pair.0)
+  }
+
+  var explained = List<(Int, Int)>()
+  loop {
+    days_left = trial.days_without(explained.flat_map(((later, earlier)) => [later, earlier]))
+    if narrowed(days_left, trial.chains) is not none { break }
+    for id in trial.own.keys() {
+      for going in Direction.all {
+        tied = model.clashes_at(id, days_left, trial.chains, going)
+        expect tied.is_empty() or tied.any(pair => flagged.has(pair))
+        for pair in tied.filter(pair => flagged.has(pair)) { explained.push_unique(pair) }
+      }
+    }
+  }
+
+  expect flagged == explained.sorted()
+}
+
+fn subsets(ids: [Int]) -> List<List<Int>> {
+  first = ids.first() else return [[]]
+  subsets(ids[1..]).flat_map(rest => [copy rest, rest + [first]])
+}
+
+// This says what would be unfair, whatever the rule is.
+test "a flagged pair is in a contradiction that would go with either one's date" (seed: u64) {
+  trial = Trial(seed)
+  for (later, earlier) in trial.flagged_pairs() {
+    expect trial.chains.follows(later, earlier)
+
+    others = trial.own.keys().filter(id => id != later and id != earlier)
+    expect subsets(others)
+      .reversed()
+      .any(
+        ignored => not trial.is_possible_without(ignored)
+          and trial.is_possible_without(ignored + [later])
+          and trial.is_possible_without(ignored + [earlier])
+      )
+  }
+}
+
+fn Trial.is_possible_without(self, ids: [Int]) -> Bool {
+  narrowed(@days_without(ids), @chains) is not none
+}
+
+test "each letter has just the days that the unflagged dates leave, and all its alternatives" (
+  seed: u64,
+) {
+  trial = Trial(seed)
+  set_aside = ids_set_aside(trial.listed)
+  possible = narrowed(trial.days_without(set_aside), trial.chains)
+    else panic("a contradiction wasn't flagged")
+  for at, entry in trial.listed {
+    id = entry.letter.id
+    expect days_in(entry.possible_days, trial.exchange.window) == possible[id]
+
+    var senses = model.senses(trial.exchange, trial.exchange.drafts[id - 1])
+    for edit sense in senses {
+      if not set_aside.has(id) and not possible[id].has(sense.day) { sense.is_open = false }
+    }
+
+    expect model.senses_shown(entry.alternatives) == Set.of(senses)
+
+    rivals = trial.listed[..at]
+      .map(ahead => ahead.letter.id)
+      .filter(
+        other => not trial.chains.follows(id, other)
+          and possible[other].any(day => day >= possible[id][0])
+      )
+    expect entry.named_by(:order_uncertain) == rivals
+  }
+}
+
+test "the drawn exchanges have every kind of trouble, and many have none" {
+  trials = List.filled_by(100, seed => Trial(u64(seed)))
+  expect trials.count(
+    trial => trial.listed.size > 4 and trial.listed.all(entry => entry.flags.is_empty())
+  ) >= 3
+
+  entries = trials.flat_map(trial => copy trial.listed)
+  for kind in flag.FlagKind.all {
+    expect entries.count(entry => entry.flags.any(each => each.kind == kind)) >= 10
+  }
+
+  for kind in doubt.DoubtKind.all.filter(kind => kind != :date_unreadable) {
+    expect entries.count(entry => entry.doubts.any(each => each.kind == kind)) >= 10
   }
 }

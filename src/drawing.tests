@@ -82,7 +82,7 @@ fn draw_period(edit rng: Rng, window: Span) -> Span {
 }
 
 // The letters are written in turn, a few days apart, and numbered in another order. Some exchanges
-// have mistakes: a date that's any other, or a reference to a letter that's yet to be written.
+// have mistakes: a wrong or impossible date, or a reference to a letter that's yet to be written.
 fn draw_drafts(edit rng: Rng, window: Span) -> List<Draft> {
   var ids = List.filled_by(rng.between(1, max_letters), at => at + 1)
   rng.shuffle(edit ids)
@@ -98,7 +98,9 @@ fn draw_drafts(edit rng: Rng, window: Span) -> List<Draft> {
     edit draft = drafts[id - 1]
     for reading in 0..one_of(edit rng, [0, 1, 1, 1, 1, 2, 3]) {
       day = if reading > 0 or rng.chance(wrong_dates) { rng.between(first, last) } else { today }
-      draft.dates.push_unique(draw_date(edit rng, day))
+      var date = draw_date(edit rng, day)
+      if rng.chance(wrong_dates / 4.0) { date.day = 31 }
+      draft.dates.push_unique(date)
     }
 
     for _ in 0..one_of(edit rng, [1, 1, 1, 2]) {

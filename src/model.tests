@@ -3,6 +3,7 @@
 import ./calendar { Calendar, Day, reform_day }
 import ./drawing { Draft, Exchange, WrittenDate }
 import ./interpretation { Alternative }
+import ./letter { Letter }
 import ./span { Span }
 
 // ## What a date can mean
@@ -92,4 +93,122 @@ pub fn senses_shown(alternatives: [Alternative]) -> Set<Sense> {
   }
 
   shown
+}
+
+// ## References
+
+// Pairs of ids: a letter, and one that its references lead to. Each letter leads to itself.
+pub type Chains { direct: List<(Int, Int)>, all: Set<(Int, Int)> }
+
+pub fn Chains.new(letters: [Letter]) -> Chains {
+  direct =
+    letters.flat_map(each => (each.notes.answers + each.notes.mentions).map(id => (each.id, id)))
+  var all = Set.of(letters.map(each => (each.id, each.id)))
+  for _ in letters {
+    for (from, through) in all.keys() {
+      all.extend(direct.filter(pair => pair.0 == through).map(pair => (from, pair.1)))
+    }
+  }
+
+  Chains { direct, all }
+}
+
+pub fn Chains.go_round(self, a: Int, b: Int) -> Bool { @all.has((a, b)) and @all.has((b, a)) }
+
+pub fn Chains.follows(self, later: Int, earlier: Int) -> Bool {
+  @all.has((later, earlier)) and not @all.has((earlier, later))
+}
+
+// A reference from or to a letter in a circle counts for the whole circle.
+fn Chains.directly_follows(self, later: Int, earlier: Int) -> Bool {
+  @follows(later, earlier)
+    and @direct.any(((from, to)) => @go_round(later, from) and @go_round(to, earlier))
+}
+
+// ## Narrowing
+
+// Some days for each letter, in order.
+pub type DaysById = Map<Int, List<Int>>
+
+// The days that each letter's date allows, or any day if that isn't believed.
+pub fn believing(own: DaysById, window: Span, is_believed: fn(Int) -> Bool) -> DaysById {
+  Map.of_pairs(
+    own.map((id, days) => (id, if is_believed(id) { copy days } else { days_in([window], window) }))
+  )
+}
+
+pub fn own_days(exchange: Exchange) -> DaysById {
+  var own = DaysById()
+  for at, draft in exchange.drafts {
+    open = senses(exchange, draft).filter(sense => sense.is_open).map(sense => Int(sense.day))
+    own[at + 1] = days_in([exchange.window], exchange.window)
+      .filter(day => draft.dates.is_empty() or open.has(day))
+  }
+
+  own
+}
+
+pub fn days_in(spans: [Span], window: Span) -> List<Int> {
+  List
+    .filled_by(window.last - window.first + 1, n => window.first + n)
+    .filter(day => spans.any(span => is_in(day, span)))
+}
+
+// Strikes out each day that leaves another letter with none. Returns none if a letter loses all.
+pub fn narrowed(take days: DaysById, chains: Chains) -> DaysById? {
+  pairs = chains.all.keys().filter(((later, earlier)) => chains.follows(later, earlier))
+  loop {
+    before = copy days
+    for (later, earlier) in pairs {
+      (first, last) = (copy try days[earlier].first(), copy try days[later].last())
+      days[later].retain(day => day >= first)
+      days[earlier].retain(day => day <= last)
+    }
+
+    if days == before { return days }
+  }
+}
+
+// ## Which letters are flagged
+
+// Going backward is going forward with the days negated.
+pub table Direction | sign: Int {
+  forward           | 1
+  backward          | -1
+}
+
+// A day, and the letters whose dates are to blame for it. There are several if they tie.
+data Limit { day: Int, causes: List<Int> }
+
+// The contradictions, each as (later, earlier), of which a pass has to report one at this letter.
+pub fn clashes_at(id: Int, days: DaysById, chains: Chains, going: Direction) -> List<(Int, Int)> {
+  limit = limit_on(id, days, chains, going) else return []
+  if days[id].any(day => going.sign * day >= limit.day) { return [] }
+  limit.causes.map(cause => if going == :forward { (id, cause) } else { (cause, id) })
+}
+
+fn limit_on(id: Int, days: DaysById, chains: Chains, going: Direction) -> Limit? {
+  limits = days.keys()
+    .filter(other => if going == :forward {
+      chains.directly_follows(id, other)
+    } else {
+      chains.directly_follows(other, id)
+    })
+    .map(other => limit_from(other, days, chains, going))
+  day = try limits.map(limit => limit.day).max()
+  Limit {
+    day,
+    causes: limits.filter(limit => limit.day == day).flat_map(limit => copy limit.causes),
+  }
+}
+
+fn limit_from(id: Int, days: DaysById, chains: Chains, going: Direction) -> Limit {
+  own = days[id].map(day => going.sign * day).sorted()
+  if limit_on(id, days, chains, going) is some(limit) and own[0] < limit.day {
+    if own.first_where(day => day >= limit.day) is some(day) {
+      return Limit { day, causes: limit.causes }
+    }
+  }
+
+  Limit { day: own[0], causes: [id] }
 }
