@@ -11,7 +11,7 @@ import ./interpretation { Alternative, Interpretation, Objection, interpret }
 import ./letter { Letter }
 import ./narrowing { Bounds, Node, reading_order }
 import ./precedence { Link }
-import ./span { Span, all_time }
+import ./span { Span, all_time, within }
 
 pub data Entry {
   letter: Letter,
@@ -131,6 +131,6 @@ fn Dossier.entry(self, link: Link, window: Span) -> Entry {
     doubts.push(doubt.about_references(link.unplaced))
   }
 
-  possible_days = @trusted_days().filter_map(days => days.overlap(window))
+  possible_days = within(@trusted_days(), window)
   Entry { letter: @letter, possible_days, flags, doubts, alternatives: @found.alternatives }
 }

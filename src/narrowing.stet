@@ -1,17 +1,13 @@
 // Narrows each letter's days by the order of replies. Letters are known here only by their
 // positions in a list, where each comes after all those that it refers to.
 import ./calendar { Day, first_day, last_day }
-import ./span { Span }
+import ./span { Span, allows }
 
 // The days that a letter's own date allows, and the letters that weren't written after it.
 pub data Node { days: List<Span>, earlier: List<Size> }
 
 pub fn refer_backward(nodes: [Node]) -> Bool {
   every at in 0..nodes.size { nodes[at].earlier.all(before => before < at) }
-}
-
-spec fn allows(spans: [Span], day: Int) -> Bool {
-  any span in spans { span.first <= day <= span.last }
 }
 
 // A history is one way that things could have happened. It gives each letter a day that its date

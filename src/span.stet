@@ -8,6 +8,12 @@ pub data Span { first: Day, last: Day } where first <= last
 
 pub const all_time = Span { first: first_day, last: last_day }
 
+pub spec fn Span.has(self, day: Int) -> Bool { @first <= day <= @last }
+
+pub spec fn allows(spans: [Span], day: Int) -> Bool {
+  any span in spans { span.has(day) }
+}
+
 pub Span is Shown {
   fn text(self) -> Text {
     if @first == @last {
@@ -24,13 +30,42 @@ pub fn Span.of(first: Day, last: Day) -> Span? {
 }
 
 pub fn Span.overlap(self, other: Span) -> Span? {
+  claim every day: Int {
+    (result is some(both) and both.has(day)) == (@has(day) and other.has(day))
+  }
+
   Span.of(max(@first, other.first), min(@last, other.last))
+}
+
+// The days of these spans that are in the window.
+pub fn within(spans: [Span], window: Span) -> List<Span> {
+  claim every day: Int {
+    allows(result, day) == (allows(spans, day) and window.has(day))
+  }
+
+  spans.filter_map(span => span.overlap(window))
+}
+
+spec fn are_apart(spans: [Span]) -> Bool {
+  every later in 0..spans.size {
+    every earlier in 0..later { spans[earlier].last + 1 < spans[later].first }
+  }
 }
 
 // The same days, in order and in as few spans as possible.
 pub fn merged(spans: [Span]) -> List<Span> {
+  claim every day: Int { allows(result, day) == allows(spans, day) }
+  claim are_apart(result)
+
   var runs = List<Span>()
-  for span in spans.sorted_by(each => each.first) {
+  sorted = spans.sorted_by(each => each.first)
+  for at, span in sorted {
+    invariant every day: Int { allows(runs, day) == allows(sorted[..at], day) }
+    invariant are_apart(runs)
+    invariant every run in runs {
+      every later in at..sorted.size { run.first <= sorted[later].first }
+    }
+
     if runs.last() is some(run) and span.first <= run.last + 1 {
       runs[runs.size - 1] = Span { first: run.first, last: max(run.last, span.last) }
     } else {
@@ -43,8 +78,19 @@ pub fn merged(spans: [Span]) -> List<Span> {
 
 // The days that are in none of the others.
 pub fn Span.without(self, others: [Span]) -> List<Span> {
+  claim every day: Int {
+    allows(result, day) == (@has(day) and not allows(others, day))
+  }
+
   var gaps = List<Span>(), next: Int = @first
-  for taken in merged(others.filter_map(other => @overlap(other))) {
+  runs = merged(within(others, self))
+  prove every run in runs { allows(runs, run.first) and allows(runs, run.last) }
+  for at, taken in runs {
+    invariant next == if at == 0 { @first } else { runs[at - 1].last + 1 }
+    invariant every day: Int {
+      allows(gaps, day) == (@first <= day < next and not allows(runs, day))
+    }
+
     if next < taken.first { gaps.push(Span { first: next, last: taken.first - 1 }) }
     next = taken.last + 1
   }
@@ -75,6 +121,8 @@ pub fn Period.span(self) -> Span {
 
 pub Span is StandIn {
   fn stand_in(self) -> Period {
+    claim result.span() == self
+
     Period {
       first: if @first == first_day { none } else { gregorian(@first) },
       last: if @last == last_day { none } else { gregorian(@last) },
