@@ -3,7 +3,7 @@ import json { Json }
 import sql { Row }
 import unicode
 import ./calendar { Calendar, Date, first_day, last_day, reform_day }
-import ./span { Span, all_time, merged }
+import ./span { Span, all_time, allows, merged }
 
 // Each date is in its own calendar, as in "18 February 1700 was followed by 1 March". If the two
 // overlap, because the switch was gradual or its day isn't known, either calendar is possible then.
@@ -55,23 +55,114 @@ pub fn Gazetteer.namings(self, name: Str) -> [Naming] {
   @namings_by_key.get(name_key(name)) else []
 }
 
+// One day of a Setting.
+pub spec data Situation { day: Int, place: Frozen<Place>?, territory: Frozen<Territory>? }
+
+pub spec fn Setting.has(self, situation: Situation) -> Bool {
+  @days.has(situation.day) and @place == situation.place and @territory == situation.territory
+}
+
+spec fn covers(settings: [Setting], situation: Situation) -> Bool {
+  any setting in settings { setting.has(situation) }
+}
+
+// On that day the place bore the name, and the territory held the place. Either is unknown just if
+// there's no such record.
+pub spec fn Gazetteer.bears_out(self, namings: [Naming], situation: Situation) -> Bool {
+  match situation.place {
+    some(place) => @bears_out_ruler(place.id, situation)
+      and any naming in namings { naming.place == place and naming.during.has(situation.day) }
+    none => situation.territory is none
+      and every naming in namings { not naming.during.has(situation.day) }
+  }
+}
+
+spec fn Gazetteer.bears_out_ruler(self, place_id: Int, situation: Situation) -> Bool {
+  control = @control_by_place.get(place_id) else return situation.territory is none
+  match situation.territory {
+    some(ruler) => any each in control {
+      each.territory == ruler and each.during.has(situation.day)
+    }
+    none => every each in control { not each.during.has(situation.day) }
+  }
+}
+
 // Each of the days is in at least one setting, and in several if the name or the rule was shared.
 pub fn Gazetteer.settings(self, namings: [Naming], days: Span) -> List<Setting> {
+  claim every situation: Situation {
+    if days.has(situation.day) and @bears_out(namings, situation) { covers(result, situation) }
+  }
+
+  var settings = List<Setting>()
+  named_days = days_by_place(namings, days)
+  for place, spans in named_days {
+    invariant every situation: Situation {
+      if situation.place is some(done)
+          and not _rest.has(done)
+          and named_days.get(done) is some(named)
+          and allows(named, situation.day)
+          and @bears_out_ruler(done.id, situation) {
+        covers(settings, situation)
+      }
+    }
+
+    settings.append(@settings_during(place, spans))
+  }
+
+  gaps = days.without(namings.map(naming => naming.during))
+  unknown = gaps.map(gap => Setting { days: gap })
+  prove every situation: Situation {
+    if days.has(situation.day) and @bears_out(namings, situation) {
+      if situation.place is none {
+        allows(gaps, situation.day) and covers(unknown, situation)
+      } else {
+        covers(settings, situation)
+      }
+    }
+  }
+
+  settings + unknown
+}
+
+fn days_by_place(namings: [Naming], days: Span) -> Map<Frozen<Place>, List<Span>> {
+  claim every naming in namings {
+    every day: Int {
+      if days.has(day) and naming.during.has(day) {
+        result.get(naming.place) is some(spans) and allows(spans, day)
+      }
+    }
+  }
+
   var named_days = Map<Frozen<Place>, List<Span>>()
   for naming in namings {
     named = naming.during.overlap(days) else continue
     named_days.get_or_insert(naming.place, []).push(named)
   }
 
-  var settings = List<Setting>()
-  for place, spans in named_days {
-    for named in merged(spans) { settings.append(@settings_at(place, named)) }
+  named_days
+}
+
+fn Gazetteer.settings_during(self, place: Frozen<Place>, spans: [Span]) -> List<Setting> {
+  claim every situation: Situation {
+    if allows(spans, situation.day)
+        and situation.place == place
+        and @bears_out_ruler(place.id, situation) {
+      covers(result, situation)
+    }
   }
 
-  settings + days.without(namings.map(naming => naming.during)).map(gap => Setting { days: gap })
+  merged(spans).flat_map(days => @settings_at(place, days))
 }
 
 fn Gazetteer.settings_at(self, place: Frozen<Place>, days: Span) -> List<Setting> {
+  claim every situation: Situation {
+    if days.has(situation.day)
+        and situation.place == place
+        and @bears_out_ruler(place.id, situation) {
+      covers(result, situation)
+    }
+  }
+
   control = @control_by_place.get(place.id) else return [Setting { days, place }]
   held = control.filter_map(each => Setting {
     days: try each.during.overlap(days),
@@ -82,8 +173,23 @@ fn Gazetteer.settings_at(self, place: Frozen<Place>, days: Span) -> List<Setting
   held + days.without(held.map(setting => setting.days)).map(gap => Setting { days: gap, place })
 }
 
-// The days on which the calendar may have been used there. What isn't known rules nothing out.
+// What isn't known rules nothing out.
+pub spec fn Situation.may_use(self, calendar: Calendar) -> Bool {
+  switch = @territory?.switch else return true
+  match calendar {
+    :julian => calendar.day_of(switch.last_julian) is some(last) and @day <= last
+    :gregorian => calendar.day_of(switch.first_gregorian) is some(first) and @day >= first
+  }
+}
+
+// The days on which the calendar may have been used there.
 pub fn Setting.days_using(self, calendar: Calendar) -> Span? {
+  claim every situation: Situation {
+    if @has(situation) {
+      (result is some(days) and days.has(situation.day)) == situation.may_use(calendar)
+    }
+  }
+
   switch = @territory?.switch else return @days
   @days.overlap(switch.days_using(calendar) else panic("only possible switches are recorded"))
 }
