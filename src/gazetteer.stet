@@ -62,7 +62,7 @@ pub spec fn Setting.has(self, situation: Situation) -> Bool {
   @days.has(situation.day) and @place == situation.place and @territory == situation.territory
 }
 
-spec fn covers(settings: [Setting], situation: Situation) -> Bool {
+pub spec fn covers(settings: [Setting], situation: Situation) -> Bool {
   any setting in settings { setting.has(situation) }
 }
 

@@ -1,10 +1,10 @@
 // Every way to understand a written date at a written place. Those that can't be right are kept,
 // with the reason.
 import json { Json }
-import ./calendar { Calendar, reform_day }
+import ./calendar { Calendar, Day, reform_day }
 import ./dateline { Dateline, Flaw, Meaning }
-import ./gazetteer { Gazetteer, Naming, Place, Setting, Territory }
-import ./span { Span, all_time, merged }
+import ./gazetteer { Gazetteer, Naming, Place, Setting, Situation, Territory, covers }
+import ./span { Span, all_time, allows, merged }
 
 pub type Reason =
   | no_such_date
@@ -35,59 +35,197 @@ pub fn Alternative.open_days(self) -> Span? {
   if @ruled_out is none { @days } else { none }
 }
 
+// One day of an Alternative.
+pub spec data Sense {
+  date_wording: Frozen<Text>,
+  place_wording: Frozen<Text>,
+  calendar: Calendar,
+  is_calendar_stated: Bool,
+  situation: Situation,
+}
+
+spec fn Alternative.reads_as(self, sense: Sense) -> Bool {
+  @date_wording == sense.date_wording
+    and @place_wording == sense.place_wording
+    and @calendar == sense.calendar
+    and @is_calendar_stated == sense.is_calendar_stated
+}
+
+spec fn Alternative.has(self, sense: Sense) -> Bool {
+  @reads_as(sense)
+    and @days is some(days)
+    and days.has(sense.situation.day)
+    and @place == sense.situation.place
+    and @territory == sense.situation.territory
+}
+
+pub spec fn shows(alternatives: [Alternative], sense: Sense) -> Bool {
+  any alternative in alternatives { alternative.has(sense) }
+}
+
+pub spec fn leaves_open(alternatives: [Alternative], sense: Sense) -> Bool {
+  any alternative in alternatives { alternative.has(sense) and alternative.ruled_out is none }
+}
+
+// The calendar existed, and either the writer named it or the place may have used it.
+pub spec fn Sense.is_plausible(self) -> Bool {
+  (@calendar == :julian or @situation.day >= reform_day)
+    and (@is_calendar_stated or @situation.may_use(@calendar))
+}
+
+// The date's wording can mean that day in that calendar, and the place's can mean that place.
+pub spec fn Sense.is_meaning_of(self, known: Gazetteer, dates: [Text], places: [Text]) -> Bool {
+  (any date in dates { @date_wording.value == date and @is_meaning_of_date(date) })
+    and any place in places {
+      @place_wording.value == place and known.bears_out(known.namings(place), @situation)
+    }
+}
+
+spec fn Sense.is_meaning_of_date(self, date: Str) -> Bool {
+  written = dateline.parse(date) else return false
+  @is_calendar_stated == written.names_calendar()
+    and any meaning in written.meanings() { @is_day_of(meaning) }
+}
+
+spec fn Sense.is_day_of(self, meaning: Meaning) -> Bool {
+  meaning.calendar == @calendar
+    and meaning.flaw is none
+    and meaning.days is some(days)
+    and days.has(@situation.day)
+}
+
 pub data Interpretation { alternatives: List<Alternative> = [], unreadable: List<Text> = [] }
 
 // A date that couldn't be read might mean any day. If there are no days, the date is impossible.
 pub fn Interpretation.days(self) -> List<Span> {
+  claim every day: Day {
+    allows(result, day)
+      == (not @unreadable.is_empty() or any alternative in @alternatives {
+        alternative.ruled_out is none and alternative.days is some(days) and days.has(day)
+      })
+  }
+
   if not @unreadable.is_empty() { return [all_time] }
   merged(@alternatives.filter_map(alternative => alternative.open_days()))
 }
 
 // Rules out every day outside `allowed`. An alternative that's partly inside is divided.
 pub fn Interpretation.restrict(edit self, allowed: Span, objection: Objection) {
-  for alternative in replace(edit @alternatives, []) {
-    open_days = alternative.open_days() else {
-      @alternatives.push(alternative)
-      continue
+  claim every sense: Sense {
+    shows(@alternatives, sense) == shows(old @alternatives, sense)
+  }
+
+  claim every sense: Sense {
+    leaves_open(@alternatives, sense)
+      == (leaves_open(old @alternatives, sense) and allowed.has(sense.situation.day))
+  }
+
+  whole = replace(edit @alternatives, [])
+  for at, alternative in whole {
+    invariant every sense: Sense { shows(@alternatives, sense) == shows(whole[..at], sense) }
+    invariant every sense: Sense {
+      leaves_open(@alternatives, sense)
+        == (leaves_open(whole[..at], sense) and allowed.has(sense.situation.day))
     }
 
-    if open_days.overlap(allowed) is some(days) {
-      @alternatives.push(Alternative { ..alternative, days })
-    }
-
-    for days in open_days.without([allowed]) {
-      @alternatives.push(Alternative { ..alternative, days, ruled_out: objection })
-    }
+    alternative.divide_into(edit @alternatives, allowed, objection)
   }
 }
 
+fn Alternative.divide_into(
+  self,
+  edit parts: List<Alternative>,
+  allowed: Span,
+  objection: Objection,
+) {
+  claim every sense: Sense {
+    shows(parts, sense) == (shows(old parts, sense) or @has(sense))
+  }
+
+  claim every sense: Sense {
+    leaves_open(parts, sense)
+      == (leaves_open(old parts, sense)
+        or (@has(sense) and @ruled_out is none and allowed.has(sense.situation.day)))
+  }
+
+  open_days = @open_days() else return parts.push(self)
+  if open_days.overlap(allowed) is some(days) { parts.push(Alternative { ..self, days }) }
+  parts.append(open_days.without([allowed])
+    .map(days => Alternative { ..self, days, ruled_out: objection }))
+}
+
+// A place's wording, and the places that have borne that name.
+data Lookup { wording: Frozen<Text>, namings: List<Naming> }
+
 pub fn interpret(known: Gazetteer, dates: [Text], places: [Text]) -> Interpretation {
+  claim every date in dates {
+    if dateline.parse(date) is none { result.unreadable.has(date) }
+  }
+
+  claim every sense: Sense {
+    if sense.is_meaning_of(known, dates, places) { accounts_for(result.alternatives, sense) }
+  }
+
   var found = Interpretation {}
-  looked_up = places.map(place => (Frozen.of(copy place), copy known.namings(place)))
-  for date in dates {
+  lookups =
+    places.map(place => Lookup { wording: Frozen.of(copy place), namings: known.namings(place) })
+  for at, date in dates {
+    invariant every sense: Sense {
+      if sense.is_meaning_of(known, dates[..at], places) { accounts_for(found.alternatives, sense) }
+    }
+
     written = dateline.parse(date) else {
       found.unreadable.push(date)
       continue
     }
 
     date_wording = Frozen.of(copy date)
-    for meaning in written.meanings() {
-      for (place_wording, namings) in looked_up {
-        unplaced = Alternative {
-          date_wording,
-          place_wording,
-          calendar: meaning.calendar,
-          is_calendar_stated: written.names_calendar(),
-          days: meaning.days,
-          ruled_out: meaning.flaw.map(flaw => objection_to(flaw, meaning.calendar)),
-        }
-
-        found.alternatives.append(unplaced.in_each_setting(known, namings))
-      }
-    }
+    meanings = written.meanings()
+    found.alternatives.append(
+      meanings.flat_map(
+        meaning => at_each_place(known, date_wording, written.names_calendar(), meaning, lookups)
+      )
+    )
   }
 
   found
+}
+
+// It's visible, and isn't ruled out unless its calendar is.
+pub spec fn accounts_for(alternatives: [Alternative], sense: Sense) -> Bool {
+  shows(alternatives, sense) and if sense.is_plausible() { leaves_open(alternatives, sense) }
+}
+
+fn at_each_place(
+  known: Gazetteer,
+  date_wording: Frozen<Text>,
+  is_calendar_stated: Bool,
+  meaning: Meaning,
+  lookups: [Lookup],
+) -> List<Alternative> {
+  claim every sense: Sense {
+    if sense.date_wording == date_wording
+        and sense.is_calendar_stated == is_calendar_stated
+        and sense.is_day_of(meaning)
+        and (any each in lookups {
+          sense.place_wording == each.wording and known.bears_out(each.namings, sense.situation)
+        }) {
+      accounts_for(result, sense)
+    }
+  }
+
+  lookups.flat_map(lookup => {
+    unplaced = Alternative {
+      date_wording,
+      place_wording: lookup.wording,
+      calendar: meaning.calendar,
+      is_calendar_stated,
+      days: meaning.days,
+      ruled_out: meaning.flaw.map(flaw => objection_to(flaw, meaning.calendar)),
+    }
+
+    unplaced.in_each_setting(known, lookup.namings)
+  })
 }
 
 fn objection_to(flaw: Flaw, calendar: Calendar) -> Objection {
@@ -109,22 +247,53 @@ fn objection_to(flaw: Flaw, calendar: Calendar) -> Objection {
 
 // Divides its days by place, by ruler, and by whether its calendar was in use.
 fn Alternative.in_each_setting(self, known: Gazetteer, namings: [Naming]) -> List<Alternative> {
+  claim every sense: Sense {
+    if @reads_as(sense)
+        and @open_days() is some(days)
+        and days.has(sense.situation.day)
+        and known.bears_out(namings, sense.situation) {
+      accounts_for(result, sense)
+    }
+  }
+
   open_days = @open_days() else return [self]
   var parts = List<Alternative>()
-  for setting in known.settings(namings, open_days) {
-    placed = Alternative { ..self, place: setting.place, territory: setting.territory }
-    usable = @usable_days(setting)
-    for days in usable { parts.push(Alternative { ..placed, days }) }
-    for days in setting.days.without(usable) {
-      parts.push(Alternative { ..placed, days, ruled_out: placed.not_in_use(days) })
+  settings = known.settings(namings, open_days)
+  for at, setting in settings {
+    invariant every sense: Sense {
+      if @reads_as(sense) and covers(settings[..at], sense.situation) { accounts_for(parts, sense) }
     }
+
+    @divide_by_use(edit parts, setting)
   }
 
   parts
 }
 
+fn Alternative.divide_by_use(self, edit parts: List<Alternative>, setting: Setting) {
+  require @ruled_out is none
+  claim every sense: Sense {
+    if accounts_for(old parts, sense) or (@reads_as(sense) and setting.has(sense.situation)) {
+      accounts_for(parts, sense)
+    }
+  }
+
+  placed = Alternative { ..self, place: setting.place, territory: setting.territory }
+  usable = @usable_days(setting)
+  for days in usable { parts.push(Alternative { ..placed, days }) }
+  for days in setting.days.without(usable) {
+    parts.push(Alternative { ..placed, days, ruled_out: placed.not_in_use(days) })
+  }
+}
+
 // A writer who names the calendar is believed over the local custom, once that calendar exists.
 fn Alternative.usable_days(self, setting: Setting) -> List<Span> {
+  claim every sense: Sense {
+    if @reads_as(sense) and setting.has(sense.situation) {
+      allows(result, sense.situation.day) == sense.is_plausible()
+    }
+  }
+
   existing = if @calendar == :gregorian { Span { ..all_time, first: reform_day } } else { all_time }
   customary = if @is_calendar_stated { some(setting.days) } else { setting.days_using(@calendar) }
   if customary?.overlap(existing) is some(days) { [days] } else { [] }
