@@ -10,6 +10,47 @@ pub fn refer_backward(nodes: [Node]) -> Bool {
   every at in 0..nodes.size { nodes[at].earlier.all(before => before < at) }
 }
 
+// For each letter, those that refer to it.
+pub fn referrers(nodes: [Node]) -> List<List<Size>> {
+  proved require refer_backward(nodes)
+  claim result.size == nodes.size
+  claim every at in 0..nodes.size {
+    every before in nodes[at].earlier { result[before].has(at) }
+  }
+
+  claim every at in 0..nodes.size {
+    every after in result[at] { after < nodes.size and nodes[after].earlier.has(at) }
+  }
+
+  var later = List.filled(nodes.size, List<Size>())
+  for at, node in nodes {
+    invariant later.size == nodes.size
+    invariant every done in 0..at {
+      every before in nodes[done].earlier { later[before].has(done) }
+    }
+
+    invariant every each in 0..nodes.size {
+      every after in later[each] { after < nodes.size and nodes[after].earlier.has(each) }
+    }
+
+    for count, before in node.earlier {
+      invariant later.size == nodes.size
+      invariant every done in 0..at {
+        every other in nodes[done].earlier { later[other].has(done) }
+      }
+
+      invariant every other in node.earlier[..count] { later[other].has(at) }
+      invariant every each in 0..nodes.size {
+        every after in later[each] { after < nodes.size and nodes[after].earlier.has(each) }
+      }
+
+      later[before].push(at)
+    }
+  }
+
+  later
+}
+
 // A history is one way that things could have happened. It gives each letter a day that its date
 // allows, and no letter a day before one that it refers to.
 pub spec fn is_history(nodes: [Node], days: [Day]) -> Bool {
