@@ -64,6 +64,18 @@ fn show_chronology(
 }
 
 fn page_of(whole: Chronology, wanted: Wanted) -> ChronologyPage {
+  // Following `next_offset` from the first page gives the whole chronology, in its order.
+  spec listed = whole.listed()
+  spec stop = min(wanted.offset + wanted.limit, listed.size)
+  claim result.entries + result.unplaced == listed[min(wanted.offset, stop)..stop]
+  claim if stop < listed.size {
+    result.next_offset is some(next) and next == stop
+  } else {
+    result.next_offset is none
+  }
+
+  claim result.entries.size == max(min(stop, whole.entries.size) - wanted.offset, 0)
+
   (start, end, placed) = (wanted.offset, wanted.offset + wanted.limit, whole.entries.size)
   ChronologyPage {
     entries: part_of(whole.entries, start, end),

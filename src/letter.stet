@@ -41,7 +41,13 @@ fn readings_or(readings: Readings, original: Str) -> List<Text> {
   distinct
 }
 
+pub spec fn Letter.refers_to(self, id: Int) -> Bool {
+  @notes.answers.has(id) or @notes.mentions.has(id)
+}
+
 // The ids of the letters that weren't written after this one.
 pub fn Letter.references(self) -> List<Int> {
+  claim every id: Int { result.has(id) == @refers_to(id) }
+
   Set.of(@notes.answers).union(Set.of(@notes.mentions)).keys()
 }
