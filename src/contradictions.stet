@@ -54,7 +54,7 @@ spec fn contradict(nodes: [Node], earlier: Int, later: Int) -> Bool {
 }
 
 // The days suit the dates of this letter, of all that it leads to, and of all that lead to it.
-spec fn suits_around(nodes: [Node], days: [Day], letter: Int) -> Bool {
+pub spec fn suits_around(nodes: [Node], days: [Day], letter: Int) -> Bool {
   is_in_order(nodes, days) and every at in 0..nodes.size {
     if leads_to(nodes, letter, at) or leads_to(nodes, at, letter) {
       allows(nodes[at].days, days[at])

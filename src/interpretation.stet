@@ -96,13 +96,21 @@ spec fn Sense.is_day_of(self, meaning: Meaning) -> Bool {
 
 pub data Interpretation { alternatives: List<Alternative> = [], unreadable: List<Text> = [] }
 
-// A date that couldn't be read might mean any day. If there are no days, the date is impossible.
+// A date that couldn't be read might mean any day.
+pub spec fn Interpretation.has(self, day: Day) -> Bool {
+  not @unreadable.is_empty() or any each in @alternatives {
+    each.ruled_out is none and each.days is some(days) and days.has(day)
+  }
+}
+
+pub spec fn Interpretation.is_impossible(self) -> Bool {
+  every day: Day { not @has(day) }
+}
+
 pub fn Interpretation.days(self) -> List<Span> {
-  claim every day: Day {
-    allows(result, day)
-      == (not @unreadable.is_empty() or any alternative in @alternatives {
-        alternative.ruled_out is none and alternative.days is some(days) and days.has(day)
-      })
+  claim every day: Day { allows(result, day) == @has(day) }
+  claim result.is_empty() == @is_impossible() by {
+    prove result.is_empty() or allows(result, result[0].first)
   }
 
   if not @unreadable.is_empty() { return [all_time] }
@@ -154,12 +162,14 @@ fn Alternative.divide_into(
     .map(days => Alternative { ..self, days, ruled_out: objection }))
 }
 
+pub spec fn is_unreadable(date: Str) -> Bool { dateline.parse(date) is none }
+
 // A place's wording, and the places that have borne that name.
 data Lookup { wording: Frozen<Text>, namings: List<Naming> }
 
 pub fn interpret(known: Gazetteer, dates: [Text], places: [Text]) -> Interpretation {
   claim every date in dates {
-    if dateline.parse(date) is none { result.unreadable.has(date) }
+    if is_unreadable(date) { result.unreadable.has(date) }
   }
 
   claim every sense: Sense {
