@@ -1,20 +1,23 @@
+import ./doubt
 import ./drawing { draw }
+import ./flag
 import ./letter { Notes, Original }
 import ./model { Chains, DaysById, Direction, believing, days_in, narrowed }
 import ./samples { days, empire }
+import ./span { Span, all_time }
 
 fn written(id: Int, date: Str, place: Str, answers: [Int] = []) -> Letter {
   Letter { id, correspondence_id: 1, original: Original { date, place }, notes: Notes { answers } }
 }
 
 // The letter's id, its possible days and its flags.
-fn Entry.summary(self) -> Text {
-  flags = @flags.map(each => " {each.kind}{each.letters}").join("")
-  "{@letter.id}: {@possible_days.map(span => "{span}").join(", ")}{flags}"
+fn summary(entry: Entry) -> Text {
+  flags = entry.flags.map(each => " {each.kind}{each.letters}").join("")
+  "{entry.letter.id}: {entry.possible_days.map(span => "{span}").join(", ")}{flags}"
 }
 
 fn summaries(letters: [Letter]) -> List<Text> {
-  arrange(empire(), letters).entries.map(entry => entry.summary())
+  arrange(empire(), letters).entries.map(entry => summary(entry))
 }
 
 test "a reply settles which calendar was meant, and the other stays visible" {
@@ -74,7 +77,7 @@ test "a date that only contradicts one that's been set aside isn't flagged" {
 }
 
 fn unplaced_summaries(letters: [Letter]) -> List<Text> {
-  arrange(empire(), letters).unplaced.map(entry => entry.summary())
+  arrange(empire(), letters).unplaced.map(entry => summary(entry))
 }
 
 test "letters that answer each other are flagged and not placed, and a reply waits behind them" {
@@ -219,8 +222,8 @@ fn ids_set_aside(listed: [Entry]) -> List<Int> {
     .map(entry => entry.letter.id)
 }
 
-fn Entry.named_by(self, kind: doubt.DoubtKind) -> List<Int> {
-  @doubts.filter(each => each.kind == kind).flat_map(each => copy each.letters)
+fn named_by(entry: Entry, kind: doubt.DoubtKind) -> List<Int> {
+  entry.doubts.filter(each => each.kind == kind).flat_map(each => copy each.letters)
 }
 
 fn has_day_of_may(spans: [Span], day: Int) -> Bool {
@@ -281,7 +284,7 @@ test "flags, possible days and doubts about the order are just the model's" (dra
     // On one day either letter may be the first, unless one leads back to the other.
     ahead =
       listed[..at].map(other => other.letter.id).filter(other => not chains.follows(id, other))
-    expect entry.named_by(:order_uncertain)
+    expect named_by(entry, :order_uncertain)
       == ahead.filter(other => histories.any(history => history[id] <= history[other]))
   }
 }
@@ -310,13 +313,15 @@ fn Trial.days_without(self, ids: [Int]) -> DaysById {
   believing(@own, @exchange.window, id => not ids.has(id) and not @own[id].is_empty())
 }
 
-fn Entry.flagged_for(self, kind: flag.FlagKind) -> List<Int> {
-  @flags.filter(each => each.kind == kind).flat_map(each => copy each.letters)
+fn flagged_for(entry: Entry, kind: flag.FlagKind) -> List<Int> {
+  entry.flags.filter(each => each.kind == kind).flat_map(each => copy each.letters)
 }
 
 // Each is (later, earlier).
 fn Trial.flagged_pairs(self) -> List<(Int, Int)> {
-  @listed.flat_map(entry => entry.flagged_for(:too_early).map(id => (entry.letter.id, id))).sorted()
+  @listed
+    .flat_map(entry => flagged_for(entry, :too_early).map(id => (entry.letter.id, id)))
+    .sorted()
 }
 
 test "a letter is listed after all that it follows, and is unplaced just if a circle is among them" (
@@ -342,12 +347,12 @@ test "a letter is listed after all that it follows, and is unplaced just if a ci
     }
 
     in_circle = letter.references().filter(other => chains.go_round(id, other))
-    expect listed[at].flagged_for(:circular) == in_circle
+    expect flagged_for(listed[at], :circular) == in_circle
       and circular.has(id) == not in_circle.is_empty()
 
     is_behind_circle = not circular.has(id) and circular.any(other => chains.follows(id, other))
     expect (at >= placed_count) == (circular.has(id) or is_behind_circle)
-    expect listed[at].named_by(:reference_unplaced).is_empty() == not is_behind_circle
+    expect named_by(listed[at], :reference_unplaced).is_empty() == not is_behind_circle
   }
 }
 
@@ -357,7 +362,7 @@ test "the letters that are flagged are just those that the rule names" (seed: u6
   for entry in trial.listed {
     id = entry.letter.id
     expect entry.flags.any(each => each.kind == :impossible_date) == trial.own[id].is_empty()
-    expect entry.flagged_for(:too_late).sorted()
+    expect flagged_for(entry, :too_late).sorted()
       == flagged.filter(pair => pair.1 == id).map(pair => pair.0)
   }
 
@@ -427,7 +432,7 @@ test "each letter has just the days that the unflagged dates leave, and all its 
         other => not trial.chains.follows(id, other)
           and possible[other].any(day => day >= possible[id][0])
       )
-    expect entry.named_by(:order_uncertain) == rivals
+    expect named_by(entry, :order_uncertain) == rivals
   }
 }
 

@@ -4,8 +4,9 @@ import json { Json }
 import server/db { Tx }
 import server/http { SignedIn }
 import server/verbs { Verbs }
-import ./chronology { Chronology, Entry }
+import ./chronology { Chronology }
 import ./doubt { Doubt }
+import ./entry { Entry }
 import ./gazetteer { name_key }
 import ./interpretation { Alternative, interpret }
 import ./letter { Wording }

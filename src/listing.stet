@@ -1,0 +1,50 @@
+// The order in which a reader gets the letters.
+import ./calendar { Day }
+import ./narrowing { reading_order }
+import ./precedence { Link, keeps_references }
+
+// Each has positions among the links.
+pub data Listing { placed: List<Int>, unplaced: List<Int> }
+
+pub spec fn Listing.suits(self, links: [Link]) -> Bool {
+  order = @placed + @unplaced
+  is_permutation(order, range_list(0, links.size))
+    and (every at in order { 0 <= at < links.size })
+    and (if @unplaced.is_empty() {
+      every link in links { link.is_placed() }
+    })
+    and every above in 0..order.size {
+      every below in above..order.size {
+        if links[order[above]].letter.refers_to(links[order[below]].letter.id) {
+          above >= @placed.size and links[order[above]].in_circle.has(links[order[below]].letter.id)
+        }
+      }
+    }
+}
+
+pub fn Listing.new(links: [Link], earliest_days: [Day]) -> Listing {
+  proved require keeps_references(links)
+  claim result.suits(links)
+
+  order = reading_order(links.map(link => copy link.listed_after), earliest_days)
+  proof permutation_has_same_items(order, range_list(0, links.size))
+  prove every at in order { 0 <= at < links.size }
+  placed = order.filter(at => links[at].is_placed())
+  unplaced = order.filter(at => not links[at].is_placed())
+  proof permutation_partition(order, at => links[at].is_placed(), at => not links[at].is_placed())
+  proof permutation_transitive(placed + unplaced, order, range_list(0, links.size))
+  prove every above in 0..order.size {
+    every below in above..order.size { not links[order[above]].follows(order[below]) }
+  }
+
+  prove every above in 0..placed.size {
+    every below in above..placed.size { not links[placed[above]].follows(placed[below]) }
+  }
+
+  prove every above in 0..unplaced.size {
+    every below in above..unplaced.size { not links[unplaced[above]].follows(unplaced[below]) }
+  }
+
+  prove every at in 0..links.size { order.has(at) } by { prove range_list(0, links.size)[at] == at }
+  Listing { placed, unplaced }
+}

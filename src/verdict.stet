@@ -1,0 +1,116 @@
+// Says what the rest of the exchange shows about each letter, in a reader's words.
+import bitset { BitSet }
+import ./calendar { Day, first_day, gregorian, last_day }
+import ./contradictions { Clash, Settlement, is_in_order, is_set_aside }
+import ./doubt { Doubt }
+import ./flag { Flag }
+import ./interpretation { Objection }
+import ./listing { Listing }
+import ./narrowing { Bounds, Node, referrers }
+import ./precedence { Link }
+import ./span { Span, all_time }
+
+// The window runs from the letter's first possible day to its last.
+pub data Verdict { window: Span, limits: List<Limit>, clash_flags: List<Flag>, order_doubt: Doubt? }
+
+pub data Limit { allowed: Span, objection: Objection }
+
+pub spec fn Verdict.is_coherent(self) -> Bool {
+  (every each in @clash_flags { each.kind != :circular }) and every limit in @limits {
+    limit.allowed.has(@window.first) and limit.allowed.has(@window.last)
+  }
+}
+
+pub fn verdicts_on(
+  links: [Link],
+  nodes: [Node],
+  settled: Settlement,
+  listing: Listing,
+) -> List<Verdict> {
+  proved require is_in_order(nodes, settled.bounds.earliest),
+    is_in_order(nodes, settled.bounds.latest)
+  claim result.size == nodes.size
+  claim every at in 0..nodes.size {
+    result[at].is_coherent()
+      and result[at].window.first == settled.bounds.earliest[at]
+      and result[at].window.last == settled.bounds.latest[at]
+      and result[at].clash_flags.is_empty() != is_set_aside(settled.clashes, at)
+  }
+
+  Settlement { bounds, clashes } = settled
+  order_doubts = doubt_order(links, bounds, listing.placed + listing.unplaced)
+  later = referrers(nodes)
+  List.filled_by(nodes.size, at => Verdict {
+    window: Span { first: bounds.earliest[at], last: bounds.latest[at] },
+    limits: limits_on(links, bounds, nodes[at].earlier, later[at]),
+    clash_flags: clash_flags(links, clashes, at),
+    order_doubt: order_doubts[at],
+  })
+}
+
+// An alternative that the order rules out names the letter that limits it most.
+fn limits_on(links: [Link], bounds: Bounds, earlier: [Size], later: [Size]) -> List<Limit> {
+  claim every limit in result {
+    (limit.allowed.first == first_day
+        or any before in earlier { bounds.earliest.get(before) == limit.allowed.first })
+      and (limit.allowed.last == last_day
+        or any after in later { bounds.latest.get(after) == limit.allowed.last })
+  }
+
+  var limits = List<Limit>()
+  if earlier.max_by(each => bounds.earliest[each]) is some(before) {
+    limits.push(following(links[before].letter.id, bounds.earliest[before]))
+  }
+
+  if later.min_by(each => bounds.latest[each]) is some(after) {
+    limits.push(preceding(links[after].letter.id, bounds.latest[after]))
+  }
+
+  limits
+}
+
+fn following(id: Int, first: Day) -> Limit {
+  explanation = "It follows letter {id}, which wasn't written before {gregorian(first)}."
+  Limit {
+    allowed: Span { ..all_time, first },
+    objection: Objection { reason: :too_early, explanation },
+  }
+}
+
+fn preceding(id: Int, last: Day) -> Limit {
+  explanation = "It precedes letter {id}, which was written by {gregorian(last)}."
+  Limit {
+    allowed: Span { ..all_time, last },
+    objection: Objection { reason: :too_late, explanation },
+  }
+}
+
+fn clash_flags(links: [Link], clashes: [Clash], at: Int) -> List<Flag> {
+  claim result.is_empty() != is_set_aside(clashes, at)
+  claim every each in result { each.kind != :circular }
+
+  clashes
+    .filter(clash => clash.earlier == at or clash.later == at)
+    .map(clash => if clash.later == at {
+      flag.too_early(links[clash.earlier].letter.id)
+    } else {
+      flag.too_late(links[clash.later].letter.id)
+    })
+}
+
+// Two letters could change places if their days allow it, and no chain of references forbids it.
+fn doubt_order(links: [Link], bounds: Bounds, order: [Int]) -> List<Doubt?> {
+  var ancestors = List.filled(links.size, BitSet())
+  var doubts: List<Doubt?> = List.filled(links.size, none)
+  for position, at in order {
+    var follows = BitSet.of(links[at].earlier)
+    for before in links[at].earlier { follows.add_all(ancestors[before]) }
+    rivals = order[..position]
+      .filter(ahead => bounds.earliest[at] <= bounds.latest[ahead] and not follows.has(ahead))
+      .map(ahead => links[ahead].letter.id)
+    if not rivals.is_empty() { doubts[at] = doubt.about_order(rivals) }
+    ancestors[at] = follows
+  }
+
+  doubts
+}
