@@ -154,7 +154,7 @@ pub fn Exchange.letters(self) -> List<Letter> {
     Draft { dates, places, answers, mentions } = @drafts[at]
     date_readings: List<Wording> = dates.map(date => date.wording())
     original = Original { date: date_readings.first() else "", place: places[0] }
-    var notes = Notes { answers, mentions }
+    var notes = Notes { answers: answers.sorted(), mentions: mentions.sorted() }
     if dates.size > 1 { notes.date_readings = date_readings }
     if places.size > 1 { notes.place_readings = places }
     Letter { id: at + 1, correspondence_id: 1, original, notes }

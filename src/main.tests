@@ -7,6 +7,9 @@ import server/db { Schema }
 import server/request_search
 import server/scenarios { Reply, TestClient, anonymous, as_user, kill, start }
 import server/test_db
+import ./chronology
+import ./drawing { Exchange, draw }
+import ./letter { Original }
 
 with scenarios
 
@@ -161,6 +164,19 @@ test "the original wording comes back exactly, after a revision and a restart" {
   })
 }
 
+test "any wording reaches a reader exactly, unless it has a NUL" (original: Original) {
+  with_server(() => {
+    tom = begin_correspondence("tom")
+    has_nul = (original.date + original.place).contains("\u{0}")
+    expect enter(tom, original.date, original.place).status() == if has_nul { 400 } else { 201 }
+    if has_nul { return }
+
+    shown = tom.get("/correspondences/1/chronology")
+    expect shown.text_at("entries.0.letter.original.date") == original.date
+    expect shown.text_at("entries.0.letter.original.place") == original.place
+  })
+}
+
 test "wording that can't be kept exactly is refused" {
   with_server(() => {
     tom = begin_correspondence("tom")
@@ -241,6 +257,19 @@ test "a letter refers to others of its correspondence, which then can't be delet
     expect tom.delete("/letters/1").status() == 409
     expect tom.delete("/letters/3").status() == 204
     expect tom.delete("/letters/1").status() == 204
+  })
+}
+
+test "the database itself refuses a reference outside the correspondence" {
+  with_server(() => {
+    (tom, una) = (begin_correspondence("tom"), begin_correspondence("una"))
+    for _ in 0..2 { _ = enter(tom, "1699", "Ulm") }
+    _ = una.post("/correspondences/2/letters", `{"original":{"date":"","place":""}}`)
+    with db.Pool = db.new_pool(), Db = test_db.of_scene() {
+      db.transaction(tx => tx.execute("insert into reference values (1, 2, 'answers', 1)"))
+      expect db.transaction(tx => tx.execute("update reference set earlier_id = 3")) fails _
+      expect db.transaction(tx => tx.execute("update reference set earlier_id = letter_id")) fails _
+    }
   })
 }
 
@@ -325,6 +354,58 @@ test "pages go through the entries, and then the unplaced letters" {
   })
 }
 
+fn record(exchange: Exchange) {
+  for territory in exchange.territories() {
+    body = json.object().put("name", territory.name).put("switch", territory.switch)
+    expect admin().post("/territories", body.finish()).int_at("id") == territory.id
+  }
+
+  for id in 1..=drawing.place_count {
+    body = json.object().put("label", drawing.place(id).label)
+    expect admin().post("/places", body.finish()).int_at("id") == id
+  }
+
+  for named in exchange.names {
+    body = json.object().put("name", named.name).put("during", named.during)
+    expect admin().post("/places/{named.place_id}/names", body.finish()).status() == 201
+  }
+
+  for held in exchange.control {
+    body = json.object().put("territory_id", held.territory_id).put("during", held.during)
+    expect admin().post("/places/{held.place_id}/control", body.finish()).status() == 201
+  }
+
+  tom = begin_correspondence("tom")
+  for letter in exchange.letters() {
+    expect enter(tom, letter.original.date, letter.original.place).int_at("id") == letter.id
+  }
+
+  for letter in exchange.letters() {
+    expect tom.patch("/letters/{letter.id}/notes", json.encode(letter.notes)).status() == 204
+  }
+}
+
+// The proofs and the model begin after the database, and end before the JSON. This covers both.
+test "a reader's pages are the chronology of what was entered" (seed: u64) {
+  exchange = draw(seed)
+  whole = chronology.arrange(exchange.gazetteer(), exchange.letters())
+  with_server(() => {
+    record(exchange)
+
+    var entries = List<Text>(), unplaced = List<Text>(), offset = 0
+    loop {
+      page = admin().get("/correspondences/1/chronology?limit=3&offset={offset}")
+      for at in 0..page.int_at("entries.size") { entries.push(page.json_at("entries.{at}")) }
+      for at in 0..page.int_at("unplaced.size") { unplaced.push(page.json_at("unplaced.{at}")) }
+      if not page.contains("next_offset") { break }
+      offset = page.int_at("next_offset")
+    }
+
+    expect "\{\"entries\":[{entries.join(",")}],\"unplaced\":[{unplaced.join(",")}]}"
+      == json.encode(whole)
+  })
+}
+
 // ## Every route
 
 fn set_up_team(name: Str) -> Customer {
@@ -361,6 +442,11 @@ fn set_up_team(name: Str) -> Customer {
         [editor, translator, colleague, reader],
         "select id, name, role, token_hash::text from account",
       ),
+      ([translator, reader], "select * from territory"),
+      ([translator, reader], "select * from place"),
+      ([translator, reader], "select * from place_name"),
+      ([translator, reader], "select * from control"),
+      ([colleague], "select * from correspondence where id = {id}"),
       ([colleague], "select * from letter where correspondence_id = {id}"),
       ([colleague], "select * from reference where correspondence_id = {id}"),
     ],
