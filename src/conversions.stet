@@ -11,6 +11,13 @@ data Question is http.Query { date: Date, calendar: Calendar }
 data Conversion is Json { julian: Date, gregorian: Date }
 
 fn convert(_: SignedIn<Text>, question: Question) -> Conversion {
+  spec day = question.calendar.day_of(question.date)
+  claim fails == (day is none)
+  claim if succeeds {
+    Calendar.julian.day_of(result.julian) == day
+      and Calendar.gregorian.day_of(result.gregorian) == day
+  }
+
   Conversion { julian: question.date_in(:julian), gregorian: question.date_in(:gregorian) }
 }
 
