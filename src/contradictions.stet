@@ -96,18 +96,13 @@ pub fn settle(nodes: [Node]) -> Settlement {
 
   var trusted = copy nodes, clashes = List<Clash>()
   loop {
+    // The letters in a clash may have any day, and the others are as they were given.
     invariant is_trusted(nodes, clashes, trusted)
     invariant if clashes.is_empty() {
       trusted == nodes
     } else {
       flags_early_replies(nodes, clashes)
     }
-
-    invariant every truth: List<Day> {
-      if is_history(nodes, truth) { clashes.is_empty() }
-    }
-
-    invariant every clash in clashes { contradict(nodes, clash.earlier, clash.later) }
 
     proof same_histories(nodes, clashes, trusted)
     if narrow(trusted) is some(bounds) { return Settlement { bounds, clashes } }
@@ -160,9 +155,7 @@ spec fn flags_early_replies(nodes: [Node], clashes: [Clash]) -> Bool {
 fn set_aside(edit nodes: List<Node>, clashes: [Clash]) {
   claim is_trusted(old nodes, clashes, nodes)
 
-  for at, clash in clashes {
-    invariant is_trusted(old nodes, clashes[..at], nodes)
-
+  for clash in clashes {
     nodes[clash.earlier].days = [all_time]
     nodes[clash.later].days = [all_time]
   }
@@ -224,26 +217,17 @@ fn too_early(nodes: [Node]) -> List<Clash> {
 
   var floors = List<Floor>(), clashes = List<Clash>()
   for at, node in nodes {
-    invariant floors.size == at
     invariant every done in 0..at { is_floor(nodes, done, floors[done]) }
     invariant every done in 0..at { allows(nodes[done].days, floors[done].day) }
-    invariant every clash in clashes { contradict(nodes, clash.earlier, clash.later) }
-    invariant every done in 0..at {
-      every before in nodes[done].earlier {
-        if is_wholly_before(nodes[done].days, nodes[before].days) { is_set_aside(clashes, done) }
-      }
-    }
 
     var floor = Floor {
       day: first_from(node.days, first_day) else panic("each letter has a day"),
       source: at,
     }
 
-    prove is_floor(nodes, at, floor)
     if node.earlier.max_by(each => floors[each].day) is some(before)
         and floors[before].day > floor.day {
       highest = floors[before]
-      proof floor_is_inherited(nodes, at, before, highest)
       match first_from(node.days, highest.day) {
         some(day) => floor = Floor { day, source: highest.source }
         // It keeps its own floor, so that one mistaken year doesn't flag every letter that follows.

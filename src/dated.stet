@@ -109,18 +109,12 @@ pub fn date_letters(links: [Link], take interpreted: List<Interpretation>) -> Da
   }
 
   prove every days: List<Day> { respects(links, days) == is_in_order(nodes, days) }
+
+  // This carries settle's claims over to the entries.
   prove every days: List<Day> {
     is_credible(links, found, entries, days) == is_history_without(nodes, settled.clashes, days)
   }
 
-  prove is_credible(links, found, entries, settled.bounds.earliest)
-  prove every truth: List<Day> {
-    if respects(links, truth) and (every at in 0..links.size { found[at].has(truth[at]) }) {
-      is_history(nodes, truth)
-    }
-  }
-
-  prove is_credible(links, found, entries, settled.bounds.latest)
   prove every at in 0..links.size {
     runs_between(entries[at].possible_days, settled.bounds.earliest[at], settled.bounds.latest[at])
   }

@@ -110,18 +110,7 @@ pub fn Gazetteer.settings(self, namings: [Naming], days: Span) -> List<Setting> 
   }
 
   gaps = days.without(namings.map(naming => naming.during))
-  unknown = gaps.map(gap => Setting { days: gap })
-  prove every situation: Situation {
-    if days.has(situation.day) and @bears_out(namings, situation) {
-      if situation.place is none {
-        allows(gaps, situation.day) and covers(unknown, situation)
-      } else {
-        covers(settings, situation)
-      }
-    }
-  }
-
-  settings + unknown
+  settings + gaps.map(gap => Setting { days: gap })
 }
 
 fn days_by_place(namings: [Naming], days: Span) -> Map<Frozen<Place>, List<Span>> {

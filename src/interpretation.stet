@@ -109,9 +109,7 @@ pub spec fn Interpretation.is_impossible(self) -> Bool {
 
 pub fn Interpretation.days(self) -> List<Span> {
   claim every day: Day { allows(result, day) == @has(day) }
-  claim result.is_empty() == @is_impossible() by {
-    prove result.is_empty() or allows(result, result[0].first)
-  }
+  claim result.is_empty() == @is_impossible()
 
   if not @unreadable.is_empty() { return [all_time] }
   merged(@alternatives.filter_map(alternative => alternative.open_days()))
@@ -128,14 +126,7 @@ pub fn Interpretation.restrict(edit self, allowed: Span, objection: Objection) {
       == (leaves_open(old @alternatives, sense) and allowed.has(sense.situation.day))
   }
 
-  whole = replace(edit @alternatives, [])
-  for at, alternative in whole {
-    invariant every sense: Sense { shows(@alternatives, sense) == shows(whole[..at], sense) }
-    invariant every sense: Sense {
-      leaves_open(@alternatives, sense)
-        == (leaves_open(whole[..at], sense) and allowed.has(sense.situation.day))
-    }
-
+  for alternative in replace(edit @alternatives, []) {
     alternative.divide_into(edit @alternatives, allowed, objection)
   }
 }
@@ -268,15 +259,7 @@ fn Alternative.in_each_setting(self, known: Gazetteer, namings: [Naming]) -> Lis
 
   open_days = @open_days() else return [self]
   var parts = List<Alternative>()
-  settings = known.settings(namings, open_days)
-  for at, setting in settings {
-    invariant every sense: Sense {
-      if @reads_as(sense) and covers(settings[..at], sense.situation) { accounts_for(parts, sense) }
-    }
-
-    @divide_by_use(edit parts, setting)
-  }
-
+  for setting in known.settings(namings, open_days) { @divide_by_use(edit parts, setting) }
   parts
 }
 

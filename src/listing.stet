@@ -27,12 +27,8 @@ pub fn Listing.new(links: [Link], earliest_days: [Day]) -> Listing {
   claim result.suits(links)
 
   order = reading_order(links.map(link => copy link.listed_after), earliest_days)
-  proof permutation_has_same_items(order, range_list(0, links.size))
-  prove every at in order { 0 <= at < links.size }
   placed = order.filter(at => links[at].is_placed())
   unplaced = order.filter(at => not links[at].is_placed())
-  proof permutation_partition(order, at => links[at].is_placed(), at => not links[at].is_placed())
-  proof permutation_transitive(placed + unplaced, order, range_list(0, links.size))
   prove every above in 0..order.size {
     every below in above..order.size { not links[order[above]].follows(order[below]) }
   }

@@ -24,28 +24,7 @@ pub fn referrers(nodes: [Node]) -> List<List<Size>> {
 
   var later = List.filled(nodes.size, List<Size>())
   for at, node in nodes {
-    invariant later.size == nodes.size
-    invariant every done in 0..at {
-      every before in nodes[done].earlier { later[before].has(done) }
-    }
-
-    invariant every each in 0..nodes.size {
-      every after in later[each] { after < nodes.size and nodes[after].earlier.has(each) }
-    }
-
-    for count, before in node.earlier {
-      invariant later.size == nodes.size
-      invariant every done in 0..at {
-        every other in nodes[done].earlier { later[other].has(done) }
-      }
-
-      invariant every other in node.earlier[..count] { later[other].has(at) }
-      invariant every each in 0..nodes.size {
-        every after in later[each] { after < nodes.size and nodes[after].earlier.has(each) }
-      }
-
-      later[before].push(at)
-    }
+    for before in node.earlier { later[before].push(at) }
   }
 
   later

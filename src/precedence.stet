@@ -91,11 +91,6 @@ fn find_placed(referred: [List<Size>]) -> List<Bool> {
 
   var is_placed = List<Bool>()
   for at, positions in referred {
-    invariant is_placed.size == at
-    invariant every done in 0..at {
-      is_placed[done] == every to in referred[done] { to < done and is_placed[to] }
-    }
-
     is_placed.push(positions.all(to => to < at and is_placed[to]))
   }
 

@@ -61,7 +61,6 @@ pub fn merged(spans: [Span]) -> List<Span> {
   sorted = spans.sorted_by(each => each.first)
   for at, span in sorted {
     invariant every day: Int { allows(runs, day) == allows(sorted[..at], day) }
-    invariant are_apart(runs)
     invariant every run in runs {
       every later in at..sorted.size { run.first <= sorted[later].first }
     }

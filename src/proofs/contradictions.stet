@@ -15,27 +15,6 @@ proof fn chains_join(nodes: [Node], from: Int, through: Int, to: Int) {
   }
 }
 
-proof fn floor_is_inherited(nodes: [Node], at: Int, before: Size, floor: Floor) {
-  require before < at < nodes.size, nodes[at].earlier.has(before), is_floor(nodes, before, floor)
-  claim leads_to(nodes, at, floor.source)
-  claim every days: List<Day> {
-    if suits_between(nodes, days, floor.source, at) {
-      days[at] >= floor.day and allows(nodes[at].days, days[at])
-    }
-  }
-
-  prove leads_to(nodes, at, at) and leads_to(nodes, at, floor.source)
-  prove every each in 0..nodes.size {
-    if leads_to(nodes, before, each) { leads_to(nodes, at, each) }
-  }
-
-  prove every days: List<Day> {
-    if suits_between(nodes, days, floor.source, at) {
-      suits_between(nodes, days, floor.source, before)
-    }
-  }
-}
-
 // ## Setting dates aside
 
 spec fn is_trusted(nodes: [Node], clashes: [Clash], trusted: [Node]) -> Bool {
@@ -80,18 +59,6 @@ proof fn still_contradict(
   claim contradict(nodes, earlier, later)
 
   same_chains(nodes, clashes, trusted, later, earlier)
-  prove every at in 0..nodes.size {
-    if leads_to(trusted, later, at) and leads_to(trusted, at, earlier) {
-      leads_to(nodes, later, at) and leads_to(nodes, at, earlier)
-    }
-  } by {
-    same_chains(nodes, clashes, trusted, later, at)
-    same_chains(nodes, clashes, trusted, at, earlier)
-  }
-
-  prove every days: List<Day> {
-    if suits_between(nodes, days, earlier, later) { suits_between(trusted, days, earlier, later) }
-  }
 }
 
 // ## Bystanders
@@ -108,21 +75,8 @@ proof fn bystanders_are_spared(nodes: [Node], settled: Settlement) {
       if suits_around(nodes, truth, at) { settled.spares(at, truth[at]) }
     }
   } by {
-    is_in_no_clash(nodes, settled.clashes, truth, at)
     can_be_as_early(nodes, settled, truth, at)
     can_be_as_late(nodes, settled, truth, at)
-  }
-}
-
-proof fn is_in_no_clash(nodes: [Node], clashes: [Clash], truth: [Day], letter: Int) {
-  require every clash in clashes { contradict(nodes, clash.earlier, clash.later) }
-  require suits_around(nodes, truth, letter)
-  claim not is_set_aside(clashes, letter)
-
-  prove every clash in clashes {
-    if clash.earlier == letter or clash.later == letter {
-      suits_between(nodes, truth, clash.earlier, clash.later)
-    }
   }
 }
 
@@ -214,8 +168,6 @@ proof fn mirror_suits(nodes: [Node], mirror: [Node], days: [Day], earlier: Int, 
     suits_between(nodes, days, nodes.size - 1 - later, nodes.size - 1 - earlier)
   claim suits_between(mirror, reflected_days(days), earlier, later)
 
-  last = nodes.size - 1
-  prove is_in_order(mirror, reflected_days(days))
   prove every at in 0..nodes.size {
     if leads_to(mirror, later, at) and leads_to(mirror, at, earlier) {
       allows(mirror[at].days, reflected_days(days)[at])
@@ -223,7 +175,6 @@ proof fn mirror_suits(nodes: [Node], mirror: [Node], days: [Day], earlier: Int, 
   } by {
     mirror_leads_back(nodes, mirror, later, at)
     mirror_leads_back(nodes, mirror, at, earlier)
-    prove allows(nodes[last - at].days, days[last - at])
   }
 }
 
