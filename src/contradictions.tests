@@ -25,3 +25,8 @@ test "a clash is found through the letters between" {
 test "one clash doesn't hide another" {
   expect clashes_of([node([50]), node([90], [0]), node([1], [1]), node([2], [2])]) == "0-3 1-2"
 }
+
+test "of two letters of one day, only the nearer is blamed at first" {
+  expect clashes_of([node([10]), node([10], [0]), node([3], [1])]) == "1-2"
+  expect clashes_of([node([10]), node([3], [0]), node([3], [1])]) == "0-1"
+}
