@@ -74,20 +74,37 @@ A letter's notes are `sender`, `recipient`, `answers` and `mentions` (lists of l
 
 ## What's proved and what's tested
 
+The numbers are those of the rules in NOTES.md. The proofs about a chronology begin with the loaded letters and gazetteer, and end with the page that's turned into JSON. They take as given what a date's wording means in each calendar, which wordings and readings are used, and which records a place's name finds. They cover the calls that return, and don't show that none panics.
+
 Proved:
-- A valid date converts to one that names the same day, and that one converts back to it. This covers every day of the Gregorian years 1 to 9999 (src/calendar.stet).
-- Given the days that each letter's own date allows, and references that have no circle (src/narrowing.stet and src/contradictions.stet):
-  - The order has each letter once, and none ahead of one that it answers or mentions. A reply's first and last possible days are never before that letter's.
-  - If the exchange could have happened, no contradiction is found, and each letter's true day lies between its first and last.
-  - If no contradiction is found, the exchange could have happened.
+- **Rule 1.** A valid date converts to one that names the same day, and that one converts back to it. The conversion handler answers every valid date so. This covers every day of the Gregorian years 1 to 9999 (src/calendar.stet, src/conversions.stet).
+- **Rule 2.** The chronology lists each letter once, as it was loaded. None is ahead of one that it answers or mentions, unless it's unplaced and flagged as being in a circle with that one. Its pages are consecutive parts of that list (src/chronology.stet, src/dating.stet). With the same exception, a reply's possible days neither begin nor end before that letter's (src/dated.stet).
+- **Rule 3** (src/dated.stet, src/contradictions.stet):
+  - If the dates can all be true, none is flagged. The dates that aren't flagged can always all be true. References within a circle don't count in this.
+  - Two letters are only found to clash if references lead from one to the other, and the dates along the way can't all be true. A reply that's dated wholly before the letter that it answers is always in a clash, and so is that letter, unless they share a circle.
+  - Suppose that a letter's date can be true together with those of all the letters that it follows or precedes. Whatever is wrong elsewhere, its date isn't flagged, and it keeps each day that those leave it.
+- **Rule 4** (src/chronology.stet, src/dated.stet, and the modules that they use):
+  - Each day that a date can mean is among the letter's alternatives, with its wording and calendar, at each place that bore the name and under each ruler that held it. That leaves out a meaning with the wrong weekday, or with halves that differ.
+  - If the unflagged dates are true, a letter's true day is among its possible days, and the order rules out no alternative that means it. Nor does the place, if that calendar existed and was named or may have been in use.
 
 Only tested:
-- That the calendars and Easter match history, how wordings are read, and which place, ruler and calendar apply.
-- Finding circles, handing letters to the proved code, and turning its answer into possible days, flags, doubts and alternatives. Small exchanges are compared with a model that tries every history.
-- That the original wording comes back exactly, who may change what, retries, simultaneous writes, and the largest correspondence (test/largest.py).
+- That the calendars and Easter match history, how wordings are read, and how names are matched.
+- Which letters are in a circle or unplaced, that a chain is followed through a circle, and that answers keep their order inside one. The proofs take the circles as they were found.
+- Just which of the letters in a contradiction are flagged, what each flag and doubt says, and that no impossible day or alternative is offered.
+- Those last two points are compared with two models, with and without circles and contradictions. One tries every history of up to four letters. The other (src/model.tests) goes day by day through drawn exchanges of up to eight, which mix calendars, switches, rulers and shared names. Explanations have only examples.
+- The way through the database and JSON, by drawn exchanges and generated wordings (rule 5).
+- Who may change what (rule 6), by trying every route as every role.
+- Retries, simultaneous writes, and the largest correspondence, with and without circles (test/largest.py).
 
-Checked at run time: the database refuses any change to a letter's original wording, and any reference outside its correspondence.
+Checked at run time:
+- The database refuses any change to a letter's original wording, and any reference outside its correspondence.
+- Each chronology checks that the search for circles put every letter after those that it follows, and that a contradiction always yields a clash. Otherwise the request fails.
 
 ## Where things are
 
-In src/, a letter goes through dateline (with vocabulary and feast), interpretation (with gazetteer), contradictions (with narrowing) and chronology (with flag and doubt), none of which touches the database. The routes are in accounts, conversions, territories, places, correspondences, letters and dating. access says who may do what, and database has the tables. NOTES.md has the open questions and the smaller rules.
+In src/, chronology puts together the steps that a letter goes through, none of which touches the database:
+- precedence finds which letters each one follows, and the circles.
+- interpretation finds what its date can mean, with dateline, vocabulary, feast and gazetteer.
+- dated weighs those together, with contradictions and narrowing. listing orders them, and verdict and entry say what a reader is told, with flag and doubt.
+
+The routes are in accounts, conversions, territories, places, correspondences, letters and dating. access says who may do what, and database has the tables. src/proofs/ has lemmas. NOTES.md has the open questions and the smaller rules.
