@@ -115,6 +115,17 @@ test "nothing is guessed" {
   expect meant(wording) == "unreadable"
 }
 
+test "a word isn't given a sense that it can't have where it stands" {
+  wording = each(
+    "am 3. Sonntag im Mai 1699",         // the third Sunday, and not Sunday the 3rd
+    "des 3. Monats am 5. Tage 1699",     // 5 March, and not 3 May
+    "Donnerstag n. St. Michaelis 1650",  // "nach Sankt", and not "neuen Stils"
+    "a. St. Michaelis Tag 1650",         // "an Sankt", and not "alten Stils"
+    "S. v. Pfingsten 1650",              // "Sonntag vor", and not "stilo vetere"
+  )
+  expect meant(wording) == "unreadable"
+}
+
 test "any wording has a meaning or is unreadable" (picks: List<u8>, noise: Text) {
   words = [
     "1",
