@@ -1,3 +1,5 @@
+import ./drawing
+
 // Each meaning's calendar and Gregorian days, and its flaw if it has one.
 fn meant(wording: Str) -> Text {
   dateline = parse(wording) else return "unreadable"
@@ -143,4 +145,72 @@ test "any wording has a meaning or is unreadable" (picks: List<u8>, noise: Text)
     noise[..],
   ]
   expect not meant(picks.map(pick => words[pick % words.size]).join(" ")).is_empty()
+}
+
+// ## From the writer's side
+// Each of these starts from a day, and words it. A wording needn't be understood, but if it is, the
+// day has to be among its meanings.
+
+// From late in 1582 until 1801.
+type WritingDay = Int where calendar.reform_day <= it <= calendar.reform_day + 80_000
+
+fn may_mean(wording: Str, used: Calendar, day: Day) -> Bool {
+  dateline = parse(wording) else return true
+  dateline.meanings().any(
+    meaning => meaning.calendar == used
+      and meaning.flaw is none
+      and meaning.days is some(days)
+      and days.first <= day <= days.last
+  )
+}
+
+const weekday_names: [Str] = [
+  "Montag", "Dienstag", "Mittwoch", "Donnerstag", "Freitag", "Sonnabend", "Sonntag",
+]
+
+fn weekday_name(day: Day) -> Str { weekday_names[Int(weekday_of(day))] }
+
+// These wordings and the next have no year.
+fn by_month(used: Calendar, day: Day) -> List<Text> {
+  date = used.date_of(day)
+  (month, weekday) = (drawing.month_names[date.month - 1], weekday_name(day))
+  week = date.day.ceil_div(7)
+  [
+    "{weekday}, den {date.day}. {month}",
+    "den {date.day}. {month}, {weekday}",
+    "am {week}. {weekday} im {month}",
+    "im {month} am {week}ten {weekday}",
+    "am {date.day}. Tage des Monats {month}",
+    "am {date.day}. Tage des {date.month}. Monats",
+    "des {date.month}. Monats am {date.day}. Tage",
+  ]
+}
+
+// By each of that year's feasts that's within a week of the day.
+fn by_feast(used: Calendar, day: Day, year: Year) -> List<Text> {
+  var wordings = List<Text>()
+  for (spellings, named) in feast.feasts {
+    name = spellings.cut('|').0
+    for kept in named.days(used, year).filter(kept => (kept - day).abs() <= 7) {
+      word: Str = if kept < day { "nach" } else if kept > day { "vor" } else { "an" }
+      for weekday in whole_or_short(weekday_name(day)) {
+        for link in whole_or_short(word) {
+          for title in ["", "St.", "Sancti"] { wordings.push("{weekday} {link} {title} {name}") }
+        }
+      }
+    }
+  }
+
+  wordings
+}
+
+fn whole_or_short(word: Str) -> List<Text> { [word, "{word.first_bytes(1)}."] }
+
+test "however a day is worded, it isn't taken for another" (day: WritingDay, used: Calendar) {
+  year = used.date_of(day).year
+  for words in by_month(used, day) + by_feast(used, day, year) {
+    for wording in ["{words} {year}", "Anno {year}, {words}"] {
+      expect may_mean(wording, used, day)
+    }
+  }
 }

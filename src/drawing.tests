@@ -35,7 +35,7 @@ const territory_count = 3
 const max_letters = 8
 const town_names: List<Text> = ["Halle", "Neustadt", "Ulm"]
 
-const month_names: List<Text> = [
+pub const month_names: List<Text> = [
   "Januar", "Februar", "März", "April", "Mai", "Juni", "Juli", "August", "September", "Oktober",
   "November", "Dezember",
 ]
