@@ -19,9 +19,12 @@ pub type Dateline { when: When, style: Calendar?, weekday: Weekday? }
 
 // Returns none for wording that isn't understood in full.
 pub fn parse(wording: Str) -> Dateline? {
+  tokens = try vocabulary.tokens_of(wording)
   var style: Calendar? = none, weekday: Weekday? = none, rest = List<Token>()
-  for token in try vocabulary.tokens_of(wording) {
+  for at, token in tokens {
+    if may_have_other_sense(token, tokens[at + 1..]) { return none }
     match token {
+      :word_for_month => {}
       :style(named) if style is none => style = named
       :weekday(named) if weekday is none => weekday = named
       else => rest.push(token)
@@ -45,6 +48,17 @@ pub fn parse(wording: Str) -> Dateline? {
   }
 
   Dateline { when, style, weekday }
+}
+
+// Whether the words that follow could give this one a sense that the vocabulary doesn't have.
+fn may_have_other_sense(token: Token, following: [Token]) -> Bool {
+  match token {
+    // It counts weeks in "3. Sonntag im Mai", and months in "des 3. Monats am 5. Tage".
+    :number(_) => following is [:weekday(_), ..] | [:word_for_month, :number(_), ..]
+    // Ahead of a feast, "n. St." may be "nach Sankt", and "S. v." may be "Sonntag vor".
+    :style(_) => following.any(each => each is :feast(_))
+    else => false
+  }
 }
 
 fn full_date(tokens: [Token]) -> Numbers? {

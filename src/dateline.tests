@@ -21,6 +21,8 @@ test "a plain date has a meaning in each calendar, however it's spelled" {
     "3. MA\u{308}RZ 1699",
     "Anno 1699, den 3. Martii",
     "1699 März 3",
+    "den 3. Monats Martii 1699",
+    "am 3. Tage des 3. Monats 1699",
     "3.3.1699",
     "1699-03-03",
   )

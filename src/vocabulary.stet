@@ -11,6 +11,7 @@ pub type Token =
   | style(Calendar)
   | feast(Feast)
   | shift(Shift)
+  | word_for_month
   | slash
   | filler
 
@@ -46,7 +47,7 @@ table style_spellings(calendar: Calendar) -> Str {
 }
 
 const fillers: Str =
-  "den|d|dem|der|des|am|an|im|anno|ao|domini|jahr|jahre|tag|tage|monats|datum|geben|gegeben|sancti"
+  "den|d|dem|der|des|am|an|im|anno|ao|domini|jahr|jahre|tag|tage|datum|geben|gegeben|sancti"
 
 const ordinal_endings: [Str] = ["t", "te", "ten", "ter", "ste", "sten", "ster", "en"]
 
@@ -70,6 +71,7 @@ fn all_phrases() -> Map<Text, Token> {
   }
 
   define(edit all, fillers, :filler)
+  define(edit all, "monats", :word_for_month)
   define(edit all, "/", :slash)
   all
 }
