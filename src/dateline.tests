@@ -130,6 +130,11 @@ test "a word isn't given a sense that it can't have where it stands" {
   expect meant(wording) == "unreadable"
 }
 
+test "a gap or a footnote's mark isn't read as part of a date" {
+  expect meant(each("2… Mai 1699", "..3. Mai 1699", "2 . . . Mai 1699", "1² Mai 1699"))
+    == "unreadable"
+}
+
 test "any wording has a meaning or is unreadable" (picks: List<u8>, noise: Text) {
   words = [
     "1",
