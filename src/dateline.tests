@@ -1,3 +1,4 @@
+import unicode
 import ./drawing
 
 // Each meaning's calendar and Gregorian days, and its flaw if it has one.
@@ -218,6 +219,28 @@ test "however a day is worded, it isn't taken for another" (day: WritingDay, use
   for words in by_month(used, day) + by_feast(used, day, year) {
     for wording in ["{words} {year}", "Anno {year}, {words}"] {
       expect may_mean(wording, used, day)
+    }
+  }
+}
+
+test "no mark that an editor makes in a date turns it into another" (
+  day: WritingDay,
+  used: Calendar,
+) {
+  date = used.date_of(day)
+  for whole in [
+    "{date.day}.{date.month}.{date.year}",
+    "den {date.day}ten {drawing.month_names[date.month - 1]} {date.year}",
+  ] {
+    for (at, c) in unicode.char_indices(whole) {
+      end = at + c.utf8_size()
+      for gap in ["…", "‥", "..", "...", ". .", "[…]", "(...)", "?", "_", "-", "*", "x"] {
+        expect may_mean("{whole[..at]}{gap}{whole[end..]}", used, day)
+      }
+
+      for note in ["¹", "²", "⁽³⁾", "₁", "①", "⑴", "*", "†", "(?)", "[1]"] {
+        expect may_mean("{whole[..end]}{note}{whole[end..]}", used, day)
+      }
     }
   }
 }
