@@ -18,7 +18,7 @@
 - A letter that's mentioned was already written, so a mention orders two letters just as an answer does.
 - A calendar that the writer names outranks the place's. A weekday doesn't: if it only fits a calendar that the place wasn't using, the date is flagged as impossible.
 - A double date is impossible if its halves aren't the same day.
-- Nothing is guessed. A date with an unknown word, a mark of doubt or no four-digit year is unreadable, and may mean any day. So an empty reading sets aside a date that's known to be wrong.
+- Nothing is guessed. A date with an unknown word, a mark of doubt, a row of dots, a raised digit or no four-digit year is unreadable, and may mean any day. So an empty reading sets aside a date that's known to be wrong.
 - A date is also unreadable if its words may mean something else where they stand: a number straight ahead of a weekday ("3. Sonntag im Mai"), a numbered month ahead of its day ("des 3. Monats am 5."), or a calendar's name ahead of a feast ("n. St. Michaelis").
 - Gregorian feasts that hang on Easter have two possible days in 1724 and 1744, when the Protestant Easter was a week early.
 - A written place is matched against places' names, not their labels, ignoring case, spacing and punctuation. A name only counts during its period.

@@ -117,8 +117,18 @@ fn numeral(word: Str) -> Token? {
   }
 }
 
-// Returns none if any word is unknown, since that word might change what the others mean.
+// `words_of` would lose these two marks: a row of dots, which stands for something illegible, and a
+// raised or circled digit, which may be a footnote's.
+fn has_gap_or_note(wording: Str) -> Bool {
+  unicode.split_where(unicode.nfkc(wording), c => c.is_space()).join("").contains("..")
+    or wording.char_list().any(c => not unicode.is_digit(c) and has_digit(unicode.nfkc("{c}")))
+}
+
+fn has_digit(text: Str) -> Bool { text.bytes.any(byte => byte.is_digit()) }
+
+// Returns none if any word is unknown or missing, since it might change what the others mean.
 pub fn tokens_of(wording: Str) -> List<Token>? {
+  if has_gap_or_note(wording) { return none }
   words = words_of(wording)
   var tokens = List<Token>(), at = 0
   while at < words.size {

@@ -56,7 +56,7 @@ def check_exchange(towns, year_of, is_possible):
     path = f"/correspondences/{add('/correspondences', {'title': 'Largest'})}"
     ids = []
     for n in range(LETTERS):
-        dates = [f"{day + 1}. Mai {year_of(n)}".ljust(WORDING, ".") for day in range(READINGS)]
+        dates = [f"{day + 1}. Mai {year_of(n)}".ljust(WORDING, ",") for day in range(READINGS)]
         letter = {
             "original": {"date": dates[0], "place": towns[0]},
             "notes": {
