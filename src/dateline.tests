@@ -100,6 +100,13 @@ test "a weekday is counted from a feast" {
   expect meant("Sonntag vor Ostern 1584 st. n.") == "gregorian 1584-03-25"
 }
 
+test "across New Year, the year that's written may be the feast's or the letter's" {
+  expect meant("Freitag vor Neujahr 1650 st. n.") == "gregorian 1649-12-31; gregorian 1650-12-30"
+  expect meant("Sonntag nach Weihnachten 1651 st. n.")
+    == "gregorian 1651-01-01; gregorian 1651-12-31"
+  expect meant("Montag nach Weihnachten 1650 st. n.") == "gregorian 1650-12-26"
+}
+
 test "nothing is guessed" {
   wording = each(
     "",
