@@ -222,8 +222,18 @@ fn by_feast(used: Calendar, day: Day, year: Year) -> List<Text> {
 fn whole_or_short(word: Str) -> List<Text> { [word, "{word.first_bytes(1)}."] }
 
 test "however a day is worded, it isn't taken for another" (day: WritingDay, used: Calendar) {
+  expect_every_wording_to_keep(day, used)
+}
+
+test "nor is a day near the turn of a year" (day: WritingDay, used: Calendar) {
+  new_year = used.day_of(Date { ..used.date_of(day), month: 1, day: 1 }) else panic("it exists")
+  for near in new_year - 8..new_year + 8 { expect_every_wording_to_keep(near, used) }
+}
+
+fn expect_every_wording_to_keep(day: Day, used: Calendar) {
   year = used.date_of(day).year
-  for words in by_month(used, day) + by_feast(used, day, year) {
+  by_feasts = [year - 1, year, year + 1].flat_map(near => by_feast(used, day, near))
+  for words in by_month(used, day) + by_feasts {
     for wording in ["{words} {year}", "Anno {year}, {words}"] {
       expect may_mean(wording, used, day)
     }
