@@ -20,6 +20,7 @@
 - A double date is impossible if its halves aren't the same day.
 - Nothing is guessed. A date with an unknown word, a mark of doubt, a row of dots, a raised digit or no four-digit year is unreadable, and may mean any day. So an empty reading sets aside a date that's known to be wrong.
 - A date is also unreadable if its words may mean something else where they stand: a number straight ahead of a weekday ("3. Sonntag im Mai"), a numbered month ahead of its day ("des 3. Monats am 5."), or a calendar's name ahead of a feast ("n. St. Michaelis").
+- If New Year lies between a day and the feast that it's counted from, the written year may be either's. So "Freitag vor Neujahr 1650" has a day in December 1649 and one in December 1650.
 - Gregorian feasts that hang on Easter have two possible days in 1724 and 1744, when the Protestant Easter was a week early.
 - A written place is matched against places' names, not their labels, ignoring case, spacing and punctuation. A name only counts during its period.
 - Where the place, its ruler or the ruler's switch isn't recorded, both calendars stay possible, though never the Gregorian before 1582-10-15.

@@ -140,10 +140,15 @@ fn When.days_in(self, calendar: Calendar) -> List<Span> {
     } else {
       (gregorian, gregorian)
     }
-    :feast(year, named, shift) => return named.days(calendar, year).filter_map(kept => {
-      day = if shift is some(by) { try by.from(kept) } else { kept }
-      Span { first: day, last: day }
-    })
+    :feast(year, named, shift) => {
+      days = if shift is some(by) {
+        by.days(named, calendar, year)
+      } else {
+        named.days(calendar, year)
+      }
+
+      return days.map(day => Span { first: day, last: day })
+    }
   }
 
   first_day = first.day_in(calendar) else return []

@@ -61,6 +61,15 @@ pub fn Shift.from(self, day: Day) -> Day? {
   }
 }
 
+// New Year may lie between the day and its feast, and the year that's written may then be either's.
+pub fn Shift.days(self, named: Feast, calendar: Calendar, written: Year) -> List<Day> {
+  [written - 1, written, written + 1].filter_map(year => Year.of(year)).flat_map(year => {
+    named.days(calendar, year)
+      .filter_map(kept => @from(kept))
+      .filter(day => year == written or calendar.date_of(day).year == written)
+  })
+}
+
 // The days on which it may have been kept.
 pub fn Feast.days(self, calendar: Calendar, year: Year) -> List<Day> {
   match self {
