@@ -12,6 +12,11 @@ fn settings(name: Str, first: Str, last: Str) -> List<Text> {
     )
 }
 
+test "a name is found though it's written in parts" {
+  expect settings(each("Straß-Burg", "Straß Burg", "Straß⸗burg"), "1690-01-01", "1690-01-01")
+    == ["1690-01-01: Strasbourg, French Alsace"]
+}
+
 test "a place changes hands" {
   expect settings("strassburg", "1681-09-01", "1681-10-31") == [
     "1681-09-01 to 1681-09-29: Strasbourg, Free City of Strasbourg",
