@@ -4,6 +4,18 @@ expect name_key(" Franckfurt a./M. ") == name_key("FRANCKFURT\u{a0}a M")
 expect name_key("Preßburg") == name_key("Preſsburg")
 expect name_key("Münster") != name_key("Munster")
 
+test "spacing and punctuation never change a name's key, and a letter always does" (
+  start: Text,
+  end: Text,
+) {
+  key = name_key("{start}a{end}")
+  for mark in [" ", "\n", "\u{a0}", "-", "=", "⸗", ". ", "/", "’"] {
+    expect name_key("{start}{mark}a{end}") == key
+  }
+
+  expect name_key("{start}ba{end}") != key
+}
+
 fn settings(name: Str, first: Str, last: Str) -> List<Text> {
   empire()
     .settings(empire().namings(name), days(first, last))
