@@ -97,5 +97,6 @@ pub Migrations is db.Schema {
         create index reference_by_earlier on reference (correspondence_id, earlier_id)
         """,
     ),
+    db.step("close_up_name_keys", "update place_name set name_key = replace(name_key, ' ', '')"),
   ]
 }

@@ -184,9 +184,9 @@ pub fn Setting.days_using(self, calendar: Calendar) -> Span? {
 }
 
 // Two spellings of a place's name match if they differ only in case, spacing and punctuation.
+// The keys are stored, so a change here needs a migration.
 pub fn name_key(name: Str) -> Text {
   unicode
     .split_where(unicode.name_key(name), c => c.is_space() or unicode.is_punctuation_or_symbol(c))
-    .filter(word => not word.is_empty())
-    .join(" ")
+    .join("")
 }

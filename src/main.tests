@@ -1,6 +1,7 @@
 // These tests run the real server beside an empty database, on a simulated network and clock.
 import json
 import keys { FakeKeys }
+import sql
 import tasks
 import server/access_test { Customer }
 import server/db { Schema }
@@ -20,6 +21,13 @@ with Keys, KeyChecks =
   FakeKeys.with_keys([("DATABASE_URL", "".bytes), ("ADMIN_TOKEN", admin_token.bytes)])
 
 fn with_server(scene: fn()) { test_db.run(main, database.Migrations.steps, scene) }
+
+const steps_in_first_release = 8
+
+// The database is as the first release left it, with these rows. The server then migrates it.
+fn with_old_rows(inserts: Sql, scene: fn()) {
+  test_db.run(main, database.Migrations.steps[..steps_in_first_release], inserts: [inserts], scene)
+}
 
 // ## Accounts
 
@@ -308,6 +316,17 @@ test "a wording is interpreted by what the editors have recorded" {
     expect reply.text_at("alternatives.0.place.label") == "Leipzig"
     expect reply.text_at("alternatives.1.ruled_out.explanation")
       == "Saxony wasn't using the Gregorian calendar then."
+  })
+}
+
+test "a name whose key was stored with spaces is still found" {
+  old_rows: Sql = """
+    insert into place (label) values ('Frankfurt am Main');
+    insert into place_name (place_id, name, name_key) values (1, 'Franckfurt a./M.', 'franckfurt a m')
+    """
+  with_old_rows(old_rows, () => {
+    reply = admin().get("/interpretation?date=1699&place=Franckfurt+a.+M.")
+    expect reply.text_at("alternatives.0.place.label") == "Frankfurt am Main"
   })
 }
 
