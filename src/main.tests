@@ -54,6 +54,13 @@ test "only admins hand out tokens, and a new token ends the last one" {
   })
 }
 
+test "the first admin's token is a setting, so the route can't replace it" {
+  with_server(() => {
+    expect admin().post("/accounts/1/token", "").status() == 409
+    expect admin().post("/accounts/9/token", "").status() == 404
+  })
+}
+
 // ## Calendars
 
 test "a date converts both ways, unless its calendar doesn't have it" {
