@@ -61,6 +61,26 @@ test "the first admin's token is a setting, so the route can't replace it" {
   })
 }
 
+test "of all the tokens that an account has had, just the last one works" {
+  with_server(() => {
+    holders = [admin()] + Role.all.map(role => add_account(role.name, role))
+    keeper = add_account("keeper", :admin)
+    for at, holder in holders {
+      id = at + 1
+      var clients: List<TestClient> = [holder]
+      for turn in 0..2 {
+        reply = keeper.post("/accounts/{id}/token", "")
+        if reply.status() == 201 {
+          clients.push(with_token("{id}-{turn}", reply.text_at("token")))
+        }
+      }
+
+      expect clients.map(client => client.get("/places").status())
+        == List.filled(clients.size - 1, 401) + [200]
+    }
+  })
+}
+
 // ## Calendars
 
 test "a date converts both ways, unless its calendar doesn't have it" {
