@@ -26,6 +26,7 @@
 - Where the place, its ruler or the ruler's switch isn't recorded, both calendars stay possible, though never the Gregorian before 1582-10-15.
 - Periods of control may overlap, and each ruler is then an alternative.
 - A territory has one switch. Its two dates may overlap, for a gradual or uncertain switch, but can't leave a day with no calendar. A return to the Julian calendar is recorded as control by another territory.
+- Account 1 is the first admin's. Its only token is `ADMIN_TOKEN`, so asking for a new one gets 409.
 - Territories' names and places' labels are unique.
 - References that contradict the dates, or go round in a circle, are accepted and flagged. One to the letter itself, or outside its correspondence, is refused.
 - A letter follows every letter that its references lead to, unless that one's lead back to it. So a chain through a circle narrows and contradicts like any other. The letters of a circle keep their own dates, and don't narrow or contradict each other.

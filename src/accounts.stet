@@ -1,4 +1,5 @@
 // Admins add accounts, and hand out their tokens.
+import error
 import json { Json }
 import server/auth
 import server/db { Tx }
@@ -26,6 +27,10 @@ fn add_account(admin: Staff<Text>, edit tx: Tx, new: NewAccount) -> Created<Adde
 
 // The account's last token stops working. `must_change` fails with 404 if no row matches.
 fn replace_token(admin: Staff<Text>, edit tx: Tx, id: Int) -> http.Response {
+  if id == access.admin_id {
+    fail error.conflict("This account's token is the setting ADMIN_TOKEN, so change it there.")
+  }
+
   token = auth.new_token()
   tx.must_change(
     "update {access.accounts_for(admin)} set token_hash = {token.hash} where id = {id}"

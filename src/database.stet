@@ -98,5 +98,7 @@ pub Migrations is db.Schema {
         """,
     ),
     db.step("close_up_name_keys", "update place_name set name_key = replace(name_key, ' ', '')"),
+    // The first admin's only token is the setting.
+    db.step("end_stored_admin_token", "update account set token_hash = null where id = 1"),
   ]
 }

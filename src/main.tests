@@ -81,6 +81,17 @@ test "of all the tokens that an account has had, just the last one works" {
   })
 }
 
+test "a token that was stored for the first admin is ended, and no other is" {
+  old_rows: Sql = """
+    update account set token_hash = sha256('stray');
+    insert into account (name, role, token_hash) values ('ada', 'admin', sha256('kept'))
+    """
+  with_old_rows(old_rows, () => {
+    expect with_token("stray", "stray").get("/places").status() == 401
+    expect with_token("ada", "kept").get("/places").status() == 200
+  })
+}
+
 // ## Calendars
 
 test "a date converts both ways, unless its calendar doesn't have it" {
