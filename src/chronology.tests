@@ -149,6 +149,19 @@ test "the order is in doubt unless the days or the references fix it" {
     ]
 }
 
+test "a doubtful place is explained even if the date is no help" {
+  expect doubts_of([written(1, "", "Franckfurt")]) == ["date_missing[] place_ambiguous[]"]
+  expect doubts_of([written(1, "im Lenz", "Atlantis")]) == ["date_unreadable[] place_unknown[]"]
+  expect doubts_of([written(1, "30. Febr. 1699", "Franckfurt")]) == ["place_ambiguous[]"]
+}
+
+test "an undated letter's place is looked up for the days that its references leave" {
+  undated = written(2, "", "Carlshaven", [1])  // It had that name from 1717.
+  expect doubts_of([written(1, "3. Mai 1716", "München"), undated])[1]
+    == "date_missing[] place_unknown[]"
+  expect doubts_of([written(1, "3. Mai 1717", "München"), undated])[1] == "date_missing[]"
+}
+
 test "a reply to an unplaced letter says so" {
   expect doubts_of([
     written(1, "", "", [2]),
