@@ -449,6 +449,32 @@ test "each letter has just the days that the unflagged dates leave, and all its 
   }
 }
 
+test "every letter's place is settled, or else its doubts name just the candidates" (seed: u64) {
+  Trial { exchange, own, listed, .. } = Trial(seed)
+
+  // A name's period may stop at the window's edge.
+  around = Span { first: exchange.window.first - 1, last: exchange.window.last + 1 }
+  for entry in listed {
+    draft = exchange.drafts[entry.letter.id - 1]
+    candidates = Set.of(
+      if draft.dates.is_empty() or own[entry.letter.id].is_empty() {
+        model.places(exchange, draft, days_in(entry.possible_days, around))
+      } else {
+        entry.alternatives.filter(each => each.ruled_out is none).map(each => each.place?.id)
+      }
+    )
+
+    expect entry.doubts.any(each => each.kind == :place_unknown) == candidates.has(none)
+
+    is_ambiguous = candidates.count(id => id is not none) > 1
+    told = entry.doubts.filter(each => each.kind == :place_ambiguous)
+    for id in 1..=drawing.place_count {
+      expect told.any(each => each.explanation.contains(drawing.place(id).label))
+        == (is_ambiguous and candidates.has(id))
+    }
+  }
+}
+
 test "the drawn exchanges have every kind of trouble, and many have none" {
   trials = List.filled_by(100, seed => Trial(u64(seed)))
   expect trials.count(
