@@ -23,6 +23,7 @@
 - If New Year lies between a day and the feast that it's counted from, the written year may be either's. So "Freitag vor Neujahr 1650" has a day in December 1649 and one in December 1650.
 - Gregorian feasts that hang on Easter have two possible days in 1724 and 1744, when the Protestant Easter was a week early.
 - A written place is matched against places' names, not their labels, ignoring case, spacing and punctuation. A name only counts during its period.
+- If a letter's date is missing, unreadable or impossible, its place is looked up for all the days that its references leave. Its doubts then say if that's unknown, or name the candidates if there are several.
 - Where the place, its ruler or the ruler's switch isn't recorded, both calendars stay possible, though never the Gregorian before 1582-10-15.
 - Periods of control may overlap, and each ruler is then an alternative.
 - A territory has one switch. Its two dates may overlap, for a gradual or uncertain switch, but can't leave a day with no calendar. A return to the Julian calendar is recorded as control by another territory.

@@ -1,7 +1,8 @@
 // Explains why a letter's day, its place or its position isn't settled.
 import json { Json }
 import unicode
-import ./interpretation { Alternative, Interpretation }
+import ./interpretation { Alternative, Interpretation, Origin }
+import ./span { Span, all_time }
 
 pub type DoubtKind =
   | date_missing
@@ -19,12 +20,13 @@ pub data Doubt is Json { kind: DoubtKind, explanation: Text, letters: List<Int> 
 
 fn Doubt.new(kind: DoubtKind, take explanation: Text) -> Doubt { Doubt { kind, explanation } }
 
-// Only the alternatives that are still open cause doubt.
-pub fn about(found: Interpretation) -> List<Doubt> {
+// Only the alternatives that are still open cause doubt. `window` has the days that the letter's
+// references leave it.
+pub fn about(found: Interpretation, window: Span = all_time) -> List<Doubt> {
   open = found.alternatives.filter(alternative => alternative.ruled_out is none)
   found.unreadable.map(wording => unreadable(wording))
     + about_wording(open)
-    + about_place(open)
+    + about_place(found.origins(window))
     + about_calendar(open)
 }
 
@@ -52,18 +54,18 @@ fn about_wording(open: [Alternative]) -> List<Doubt> {
   doubts
 }
 
-fn about_place(open: [Alternative]) -> List<Doubt> {
+fn about_place(origins: [Origin]) -> List<Doubt> {
   var doubts = List<Doubt>(), labels = Set<Text>()
-  for each in open {
+  for each in origins {
     if each.place is some(place) {
       labels.add(place.label)
-    } else if unicode.trim(each.place_wording).is_empty() {
+    } else if unicode.trim(each.wording).is_empty() {
       doubts.push_unique(Doubt(:place_unknown, "It names no place."))
     } else {
       doubts.push_unique(
         Doubt(
           :place_unknown,
-          "On some or all of its days, no known place was called “{each.place_wording}”.",
+          "On some or all of its days, no known place was called “{each.wording}”.",
         )
       )
     }

@@ -87,7 +87,7 @@ pub fn Entry.new(link: Link, take found: Interpretation, verdict: Verdict) -> En
     }
   }
 
-  var doubts = doubt.about(found)
+  var doubts = doubt.about(found, verdict.window)
   if verdict.order_doubt is some(about_order) { doubts.push(about_order) }
 
   // A circle is a fault of the references, so its flag doesn't set the letter's date aside.

@@ -94,7 +94,14 @@ spec fn Sense.is_day_of(self, meaning: Meaning) -> Bool {
     and days.has(@situation.day)
 }
 
-pub data Interpretation { alternatives: List<Alternative> = [], unreadable: List<Text> = [] }
+// A place's wording, and the places that have borne that name.
+pub data Lookup { wording: Frozen<Text>, namings: List<Naming> }
+
+pub data Interpretation {
+  lookups: List<Lookup>,
+  alternatives: List<Alternative> = [],
+  unreadable: List<Text> = [],
+}
 
 // A date that couldn't be read might mean any day.
 pub spec fn Interpretation.has(self, day: Day) -> Bool {
@@ -113,6 +120,25 @@ pub fn Interpretation.days(self) -> List<Span> {
 
   if not @unreadable.is_empty() { return [all_time] }
   merged(@alternatives.filter_map(alternative => alternative.open_days()))
+}
+
+// Where a letter may have come from. It has no place for the days when none bore that name.
+pub data Origin { wording: Frozen<Text>, place: Frozen<Place>? }
+
+// A date that's unreadable or impossible narrows nothing, so any day in `window` then counts.
+pub fn Interpretation.origins(self, window: Span) -> List<Origin> {
+  dated = @alternatives
+    .filter(each => each.ruled_out is none)
+    .map(each => Origin { wording: each.place_wording, place: each.place })
+  if @unreadable.is_empty() and not dated.is_empty() { return dated }
+  @lookups.flat_map(lookup => lookup.origins(window))
+}
+
+fn Lookup.origins(self, window: Span) -> List<Origin> {
+  named = @namings.filter(naming => naming.during.overlap(window) is not none)
+  gaps = window.without(named.map(naming => naming.during))
+  named.map(naming => Origin { wording: @wording, place: naming.place })
+    + gaps.map(_ => Origin { wording: @wording, place: none })
 }
 
 // Rules out every day outside `allowed`. An alternative that's partly inside is divided.
@@ -155,9 +181,6 @@ fn Alternative.divide_into(
 
 pub spec fn is_unreadable(date: Str) -> Bool { dateline.parse(date) is none }
 
-// A place's wording, and the places that have borne that name.
-data Lookup { wording: Frozen<Text>, namings: List<Naming> }
-
 pub fn interpret(known: Gazetteer, dates: [Text], places: [Text]) -> Interpretation {
   claim every date in dates {
     if is_unreadable(date) { result.unreadable.has(date) }
@@ -167,9 +190,9 @@ pub fn interpret(known: Gazetteer, dates: [Text], places: [Text]) -> Interpretat
     if sense.is_meaning_of(known, dates, places) { accounts_for(result.alternatives, sense) }
   }
 
-  var found = Interpretation {}
   lookups =
     places.map(place => Lookup { wording: Frozen.of(copy place), namings: known.namings(place) })
+  var found = Interpretation { lookups }
   for at, date in dates {
     invariant every sense: Sense {
       if sense.is_meaning_of(known, dates[..at], places) { accounts_for(found.alternatives, sense) }

@@ -64,7 +64,9 @@ fn rulers(exchange: Exchange, name: Str, day: Day) -> List<(Int?, Int?)> {
 
 // The ids of the places that bore one of the letter's names on one of these days.
 pub fn places(exchange: Exchange, draft: Draft, days: [Int]) -> List<Int?> {
-  days.flat_map(day => draft.places.flat_map(name => rulers(exchange, name, day))).map(pair => pair.0)
+  days
+    .flat_map(day => draft.places.flat_map(name => rulers(exchange, name, day)))
+    .map(pair => pair.0)
 }
 
 fn or_unknown(ids: [Int]) -> List<Int?> {
