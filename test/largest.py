@@ -90,6 +90,21 @@ def check_circle(path, ids):
     assert all([flag["kind"] for flag in each["flags"]] == ["circular"] for each in page["unplaced"])
 
 
+def check_namesakes(namesakes):
+    """Asks for a page that takes longer to turn into JSON than a request may hold its core."""
+    names = [f"Neustadt {n}" for n in range(READINGS)]
+    for n, name in enumerate(names * namesakes):
+        add(f"/places/{add('/places', {'label': f'{n}'})}/names", {"name": name})
+
+    path = f"/correspondences/{add('/correspondences', {'title': 'Namesakes'})}"
+    notes = {"date_readings": [f"{1690 + n}" for n in range(READINGS)], "place_readings": names}
+    for _ in range(PAGE):
+        add(f"{path}/letters", {"original": {"date": "", "place": ""}, "notes": notes})
+
+    page = call("GET", f"{path}/chronology")
+    assert page.count(b'"calendar":"julian"') == PAGE * READINGS * READINGS * namesakes
+
+
 server = subprocess.Popen([os.environ["PROGRAM"]], env={**os.environ, "ADMIN_TOKEN": TOKEN})
 try:
     wait_until_ready()
@@ -97,6 +112,7 @@ try:
     path, ids = check_exchange(towns, lambda n: 1000 + n, is_possible=True)
     check_circle(path, ids)
     check_exchange(towns, lambda n: 3000 - n, is_possible=False)
+    check_namesakes(100)
 finally:
     server.terminate()
     server.wait()
