@@ -120,11 +120,12 @@ fn numeral(word: Str) -> Token? {
 // `words_of` would lose these two marks: a row of dots, which stands for something illegible, and a
 // raised or circled digit, which may be a footnote's.
 fn has_gap_or_note(wording: Str) -> Bool {
-  unicode.split_where(unicode.nfkc(wording), c => c.is_space()).join("").contains("..")
-    or wording.char_list().any(c => not unicode.is_digit(c) and has_digit(unicode.nfkc("{c}")))
+  plain = unicode.nfkc(wording)
+  unicode.split_where(plain, c => c.is_space()).join("").contains("..")
+    or digit_count(plain) > digit_count(wording)
 }
 
-fn has_digit(text: Str) -> Bool { text.bytes.any(byte => byte.is_digit()) }
+fn digit_count(text: Str) -> Int { text.char_list().count(c => unicode.is_digit(c)) }
 
 // Returns none if any word is unknown or missing, since it might change what the others mean.
 pub fn tokens_of(wording: Str) -> List<Token>? {
