@@ -17,8 +17,9 @@ import ./span { Span }
 pub fn add_routes(edit router: http.Router<Text>) {
   router.query("GET /interpretation", show_interpretation)
 
-  // Each place that shares a name multiplies the alternatives of every letter from there.
-  router.with(http.Options { memory: 1 << 30 }, group => {
+  // Each place that shares a name multiplies the alternatives of every letter from there. On a busy
+  // server, those who have asked for the most give way.
+  router.with(http.Options { memory: 1 << 30, slow: :cut }, group => {
     group.read("GET /correspondences/:id/chronology", show_chronology)
   })
 }
@@ -55,13 +56,16 @@ fn show_chronology(
   request: http.Request,
   id: Int,
   wanted: Wanted,
-) -> ChronologyPage {
+) -> http.Response {
   exchange = db.snapshot(tx => letters.load(edit tx, id))
   keys = request.compute(
     () => Set.of(exchange.flat_map(letter => letter.places())).map(name => name_key(name))
   )
   known = db.snapshot(tx => places.load_gazetteer(edit tx, keys))
-  request.compute(() => page_of(chronology.arrange(known, exchange), wanted))
+
+  // Writing a large page's JSON is long work too.
+  page = request.compute(() => json.encode(page_of(chronology.arrange(known, exchange), wanted)))
+  http.json(200, page)
 }
 
 fn page_of(whole: Chronology, wanted: Wanted) -> ChronologyPage {
