@@ -85,8 +85,12 @@ fn define(edit all: Map<Text, Token>, spellings: Str, token: Token) {
 
 // Evens out what writers varied freely: case, long s, raised letters, umlauts, and y or ij for i.
 // Marks of doubt, such as ? and [ ], stay in their words, so that those aren't recognized.
-fn words_of(wording: Str) -> List<Text> {
+// Returns none for the two marks that this would lose: a row of dots, which stands for something
+// illegible, and a raised or circled digit, which may be a footnote's.
+fn words_of(wording: Str) -> List<Text>? {
   var plain = unicode.lower(unicode.nfkc(wording))
+  if has_row_of_dots(plain) or digit_count(plain) > digit_count(wording) { return none }
+
   for (written, meant) in [
     ("ä", "ae"),
     ("\u{364}", "e"),
@@ -105,6 +109,12 @@ fn words_of(wording: Str) -> List<Text> {
     .map(word => copy word)
 }
 
+fn has_row_of_dots(text: Str) -> Bool {
+  unicode.split_where(text, c => c.is_space()).join("").contains("..")
+}
+
+fn digit_count(text: Str) -> Int { text.char_list().count(c => unicode.is_digit(c)) }
+
 // A year has four digits, since the century of a shorter one would be a guess.
 fn numeral(word: Str) -> Token? {
   (digits, ending) = unicode.split_prefix_where(word, c => c is '0'..='9')
@@ -117,20 +127,9 @@ fn numeral(word: Str) -> Token? {
   }
 }
 
-// `words_of` would lose these two marks: a row of dots, which stands for something illegible, and a
-// raised or circled digit, which may be a footnote's.
-fn has_gap_or_note(wording: Str) -> Bool {
-  plain = unicode.nfkc(wording)
-  unicode.split_where(plain, c => c.is_space()).join("").contains("..")
-    or digit_count(plain) > digit_count(wording)
-}
-
-fn digit_count(text: Str) -> Int { text.char_list().count(c => unicode.is_digit(c)) }
-
 // Returns none if any word is unknown or missing, since it might change what the others mean.
 pub fn tokens_of(wording: Str) -> List<Token>? {
-  if has_gap_or_note(wording) { return none }
-  words = words_of(wording)
+  words = try words_of(wording)
   var tokens = List<Token>(), at = 0
   while at < words.size {
     if longest_phrase(words[at..]) is some((token, size)) {
