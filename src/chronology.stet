@@ -55,6 +55,13 @@ spec fn shows_every_sense(entry: Entry, known: Gazetteer) -> Bool {
   }
 }
 
+// It has a possible day, and each is one that its wording can mean at its place.
+spec fn is_borne_out(entry: Entry, known: Gazetteer) -> Bool {
+  not entry.possible_days.is_empty() and every day: Day {
+    if allows(entry.possible_days, day) { may_mean(known, entry.letter, day) }
+  }
+}
+
 spec fn accepts(entry: Entry, truth: Map<Int, Day>) -> Bool {
   entry.flags.is_empty()
     and truth.get(entry.letter.id) is some(day)
@@ -69,6 +76,9 @@ pub fn arrange(known: Gazetteer, letters: [Letter]) -> Chronology {
   // Each letter is listed once, just as it was given, and with all its alternatives.
   claim is_permutation(result.listed().map(entry => entry.letter), letters)
   claim every entry in result.listed() { shows_every_sense(entry, known) }
+
+  // A date that never happened there is flagged, and no other is given a day that it can't mean.
+  claim every entry in result.listed() { entry.is_set_aside() or is_borne_out(entry, known) }
 
   // What could have happened isn't flagged, and none of its days is dropped.
   claim every truth: Map<Int, Day> {
@@ -87,6 +97,7 @@ pub fn arrange(known: Gazetteer, letters: [Letter]) -> Chronology {
   }
 
   prove every entry in dated.entries { shows_every_sense(entry, known) }
+  prove every entry in dated.entries { entry.is_set_aside() or is_borne_out(entry, known) }
   prove every truth: Map<Int, Day> {
     if dated.listing.unplaced.is_empty() and could_have_happened(known, letters, truth) {
       every entry in dated.entries { accepts(entry, truth) }
@@ -121,6 +132,12 @@ fn interpret_letter(known: Gazetteer, letter: Letter) -> Interpretation {
 
   claim every day: Day {
     if may_mean(known, letter, day) { result.has(day) }
+  }
+
+  claim every day: Day {
+    if result.has(day) { may_mean(known, letter, day) }
+  } by {
+    interpretation.has_open_sense(result, day)
   }
 
   interpret(known, letter.dates(), letter.places())

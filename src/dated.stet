@@ -97,6 +97,7 @@ pub fn date_letters(links: [Link], take interpreted: List<Interpretation>) -> Da
   }
 
   claim every at in 0..links.size { result.entries[at].shows_all_of(found[at]) }
+  claim every at in 0..links.size { result.entries[at].stays_within(found[at]) }
 
   nodes = nodes_of(links, interpreted)
   settled = settle(nodes)

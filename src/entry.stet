@@ -41,6 +41,13 @@ pub spec fn Entry.keeps(self, found: Interpretation, day: Day) -> Bool {
   }
 }
 
+// It has a possible day, and unless its date is set aside, none that the date doesn't allow.
+pub spec fn Entry.stays_within(self, found: Interpretation) -> Bool {
+  not @possible_days.is_empty() and every day: Day {
+    if allows(@possible_days, day) { @is_set_aside() or found.has(day) }
+  }
+}
+
 pub spec fn Entry.shows_all_of(self, found: Interpretation) -> Bool {
   every sense: Sense {
     shows(@alternatives, sense) == shows(found.alternatives, sense)

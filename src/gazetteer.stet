@@ -93,6 +93,10 @@ pub fn Gazetteer.settings(self, namings: [Naming], days: Span) -> List<Setting> 
     if days.has(situation.day) and @bears_out(namings, situation) { covers(result, situation) }
   }
 
+  claim every situation: Situation {
+    if covers(result, situation) { days.has(situation.day) and @bears_out(namings, situation) }
+  }
+
   var settings = List<Setting>()
   named_days = days_by_place(namings, days)
   for place, spans in named_days {
@@ -104,6 +108,10 @@ pub fn Gazetteer.settings(self, namings: [Naming], days: Span) -> List<Setting> 
           and @bears_out_ruler(done.id, situation) {
         covers(settings, situation)
       }
+    }
+
+    invariant every situation: Situation {
+      if covers(settings, situation) { days.has(situation.day) and @bears_out(namings, situation) }
     }
 
     settings.append(@settings_during(place, spans))
@@ -122,6 +130,14 @@ fn days_by_place(namings: [Naming], days: Span) -> Map<Frozen<Place>, List<Span>
     }
   }
 
+  claim every place, spans in result {
+    every day: Int {
+      if allows(spans, day) {
+        days.has(day) and any naming in namings { naming.place == place and naming.during.has(day) }
+      }
+    }
+  }
+
   var named_days = Map<Frozen<Place>, List<Span>>()
   for naming in namings {
     named = naming.during.overlap(days) else continue
@@ -133,11 +149,10 @@ fn days_by_place(namings: [Naming], days: Span) -> Map<Frozen<Place>, List<Span>
 
 fn Gazetteer.settings_during(self, place: Frozen<Place>, spans: [Span]) -> List<Setting> {
   claim every situation: Situation {
-    if allows(spans, situation.day)
+    covers(result, situation)
+      == (allows(spans, situation.day)
         and situation.place == place
-        and @bears_out_ruler(place.id, situation) {
-      covers(result, situation)
-    }
+        and @bears_out_ruler(place.id, situation))
   }
 
   merged(spans).flat_map(days => @settings_at(place, days))
@@ -145,11 +160,10 @@ fn Gazetteer.settings_during(self, place: Frozen<Place>, spans: [Span]) -> List<
 
 fn Gazetteer.settings_at(self, place: Frozen<Place>, days: Span) -> List<Setting> {
   claim every situation: Situation {
-    if days.has(situation.day)
+    covers(result, situation)
+      == (days.has(situation.day)
         and situation.place == place
-        and @bears_out_ruler(place.id, situation) {
-      covers(result, situation)
-    }
+        and @bears_out_ruler(place.id, situation))
   }
 
   control = @control_by_place.get(place.id) else return [Setting { days, place }]

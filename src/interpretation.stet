@@ -44,6 +44,16 @@ pub spec data Sense {
   situation: Situation,
 }
 
+spec fn Alternative.sense_on(self, day: Day) -> Sense {
+  Sense {
+    date_wording: @date_wording,
+    place_wording: @place_wording,
+    calendar: @calendar,
+    is_calendar_stated: @is_calendar_stated,
+    situation: Situation { day, place: @place, territory: @territory },
+  }
+}
+
 spec fn Alternative.reads_as(self, sense: Sense) -> Bool {
   @date_wording == sense.date_wording
     and @place_wording == sense.place_wording
@@ -107,6 +117,17 @@ pub data Interpretation {
 pub spec fn Interpretation.has(self, day: Day) -> Bool {
   not @unreadable.is_empty() or any each in @alternatives {
     each.ruled_out is none and each.days is some(days) and days.has(day)
+  }
+}
+
+pub proof fn has_open_sense(found: Interpretation, day: Day) {
+  require found.has(day)
+  claim not found.unreadable.is_empty() or any sense: Sense {
+    leaves_open(found.alternatives, sense) and sense.situation.day == day
+  }
+
+  prove every each in found.alternatives {
+    if each.days is some(days) and days.has(day) { each.has(each.sense_on(day)) }
   }
 }
 
@@ -190,12 +211,26 @@ pub fn interpret(known: Gazetteer, dates: [Text], places: [Text]) -> Interpretat
     if sense.is_meaning_of(known, dates, places) { accounts_for(result.alternatives, sense) }
   }
 
+  // Nothing else is left open.
+  claim every date in result.unreadable { dates.has(date) and is_unreadable(date) }
+  claim every sense: Sense {
+    if leaves_open(result.alternatives, sense) {
+      sense.is_meaning_of(known, dates, places) and sense.is_plausible()
+    }
+  }
+
   lookups =
     places.map(place => Lookup { wording: Frozen.of(copy place), namings: known.namings(place) })
   var found = Interpretation { lookups }
   for at, date in dates {
     invariant every sense: Sense {
       if sense.is_meaning_of(known, dates[..at], places) { accounts_for(found.alternatives, sense) }
+    }
+
+    invariant every sense: Sense {
+      if leaves_open(found.alternatives, sense) {
+        sense.is_meaning_of(known, dates, places) and sense.is_plausible()
+      }
     }
 
     written = dateline.parse(date) else {
@@ -235,6 +270,18 @@ fn at_each_place(
           sense.place_wording == each.wording and known.bears_out(each.namings, sense.situation)
         }) {
       accounts_for(result, sense)
+    }
+  }
+
+  claim every sense: Sense {
+    if leaves_open(result, sense) {
+      sense.date_wording == date_wording
+        and sense.is_calendar_stated == is_calendar_stated
+        and sense.is_day_of(meaning)
+        and sense.is_plausible()
+        and any each in lookups {
+          sense.place_wording == each.wording and known.bears_out(each.namings, sense.situation)
+        }
     }
   }
 
@@ -280,6 +327,16 @@ fn Alternative.in_each_setting(self, known: Gazetteer, namings: [Naming]) -> Lis
     }
   }
 
+  claim every sense: Sense {
+    if leaves_open(result, sense) {
+      @reads_as(sense)
+        and sense.is_plausible()
+        and @open_days() is some(days)
+        and days.has(sense.situation.day)
+        and known.bears_out(namings, sense.situation)
+    }
+  }
+
   open_days = @open_days() else return [self]
   var parts = List<Alternative>()
   for setting in known.settings(namings, open_days) { @divide_by_use(edit parts, setting) }
@@ -291,6 +348,12 @@ fn Alternative.divide_by_use(self, edit parts: List<Alternative>, setting: Setti
   claim every sense: Sense {
     if accounts_for(old parts, sense) or (@reads_as(sense) and setting.has(sense.situation)) {
       accounts_for(parts, sense)
+    }
+  }
+
+  claim every sense: Sense {
+    if leaves_open(parts, sense) and not leaves_open(old parts, sense) {
+      @reads_as(sense) and setting.has(sense.situation) and sense.is_plausible()
     }
   }
 
