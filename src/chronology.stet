@@ -91,10 +91,7 @@ pub fn arrange(known: Gazetteer, letters: [Letter]) -> Chronology {
   interpreted = links.map(link => interpret_letter(known, link.letter))
   spec found = interpreted
   dated = date_letters(links, interpreted)
-  proof permutation_has_same_items(links.map(each => each.letter), letters)
-  prove every at in 0..links.size { letters.has(links[at].letter) } by {
-    prove links.map(each => each.letter)[at] == links[at].letter
-  }
+  prove every at in 0..links.size { letters.has(links[at].letter) }
 
   prove every entry in dated.entries { shows_every_sense(entry, known) }
   prove every entry in dated.entries { entry.is_set_aside() or is_borne_out(entry, known) }
@@ -105,7 +102,6 @@ pub fn arrange(known: Gazetteer, letters: [Letter]) -> Chronology {
   } by {
     days = days_of(links, truth)
     is_respected(known, letters, links, truth)
-    prove every at in 0..links.size { found[at].has(days[at]) }
     prove is_credible(links, found, dated.entries, days)
     prove every at in 0..links.size { accepts(dated.entries[at], truth) } by {
       prove dated.entries[at].is_for(links[at]) and not dated.entries[at].is_set_aside()
@@ -114,14 +110,7 @@ pub fn arrange(known: Gazetteer, letters: [Letter]) -> Chronology {
   }
 
   chronology = in_order(dated, links)
-  proof permutation_has_same_items(chronology.listed(), dated.entries)
-  proof permutation_map(chronology.listed(), dated.entries, entry => entry.letter)
   prove dated.entries.map(entry => entry.letter) == links.map(each => each.letter)
-  proof permutation_transitive(
-    chronology.listed().map(entry => entry.letter),
-    links.map(each => each.letter),
-    letters,
-  )
   chronology
 }
 

@@ -105,12 +105,6 @@ pub fn date_letters(links: [Link], take interpreted: List<Interpretation>) -> Da
   verdicts = verdicts_on(links, nodes, settled, listing)
   entries = entries_of(links, interpreted, verdicts)
 
-  prove every at in 0..links.size {
-    entries[at].is_set_aside() == (is_set_aside(settled.clashes, at) or found[at].is_impossible())
-  }
-
-  prove every days: List<Day> { respects(links, days) == is_in_order(nodes, days) }
-
   // This carries settle's claims over to the entries.
   prove every days: List<Day> {
     is_credible(links, found, entries, days) == is_history_without(nodes, settled.clashes, days)

@@ -110,10 +110,6 @@ pub fn Gazetteer.settings(self, namings: [Naming], days: Span) -> List<Setting> 
       }
     }
 
-    invariant every situation: Situation {
-      if covers(settings, situation) { days.has(situation.day) and @bears_out(namings, situation) }
-    }
-
     settings.append(@settings_during(place, spans))
   }
 
