@@ -5,6 +5,10 @@
 - **Who may see and change what?** Everyone with an account reads everything. A correspondence is changed by the translator who began it, or by an editor.
 - **When does a year begin?** Always on 1 January. For a writer who began it at Christmas or on 25 March, the translator gives a reading with the modern year.
 - **Where does a reply to a letter in a circle go?** It can't go ahead of that letter, which has no place. So it's unplaced too, with its days and no flag, and so is all that follows it. One mistaken reference can move most of an exchange there until it's mended.
+- **May half of a double date leave out a month that differs?** It takes the other half's month, and a single year is that of the half that it stands beside. So "28./7. Juni 1699" is flagged as impossible, though it may be short for 28 May/7 June. Reading it so would let some slips of the pen pass.
+- **Should old spellings of a place match by themselves?** Only case, spacing and punctuation are ignored, so an editor has to add "Muͤnchen" and "Muenchen" beside "München".
+- **How is access taken away?** By replacing the account's token. A write that began in the last few seconds may still be saved. No route lists accounts, changes a role or removes an account, so one that an intruder added can only be found in the database.
+- **Is everyone with an account trusted not to overload it?** Yes: there are no quotas or rates. A crafted correspondence takes several seconds a page, and asking for many at once slows other readers' large ones.
 
 ## Rules that must always hold
 1. Converting a valid date to the other calendar and back gives the same date, and both name the same day.
@@ -17,7 +21,7 @@
 ## Other rules
 - A letter that's mentioned was already written, so a mention orders two letters just as an answer does.
 - A calendar that the writer names outranks the place's. A weekday doesn't: if it only fits a calendar that the place wasn't using, the date is flagged as impossible.
-- A double date is impossible if its halves aren't the same day.
+- A double date is impossible if its halves aren't the same day, or if that day is before 1582-10-15.
 - Nothing is guessed. A date with an unknown word, a mark of doubt, a row of dots, a raised digit or no four-digit year is unreadable, and may mean any day. So an empty reading sets aside a date that's known to be wrong.
 - A date is also unreadable if its words may mean something else where they stand: a number straight ahead of a weekday ("3. Sonntag im Mai"), a numbered month ahead of its day ("des 3. Monats am 5."), or a calendar's name ahead of a feast ("n. St. Michaelis").
 - If New Year lies between a day and the feast that it's counted from, the written year may be either's. So "Freitag vor Neujahr 1650" has a day in December 1649 and one in December 1650.
@@ -42,5 +46,5 @@
 - Each page of a chronology is worked out afresh, so a change shows at once, and may move letters between pages.
 - To mend a mistyped original, enter the letter again and delete the old one. A letter can't be deleted while another refers to it.
 - A correspondence has at most 2,000 letters. A letter has at most 5 readings of its date and 5 of its place, answers at most 20 letters and mentions at most 20. A name or a wording has at most 200 characters, none of them NUL.
-- Nothing limits how many places share a name. A chronology gets 507 if its alternatives need over 1 GiB.
+- Nothing limits how many places share a name. A chronology gets 507 if its alternatives need over 1 GiB. On a busy server, a large one may get 429, 503 or 504.
 - A date that reaches outside the Gregorian years 1 to 9999 counts as one that doesn't exist.

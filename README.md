@@ -79,7 +79,8 @@ The numbers are those of the rules in NOTES.md. The proofs about a chronology be
 Proved:
 - **Rule 1.** A valid date converts to one that names the same day, and that one converts back to it. The conversion handler answers every valid date so. This covers every day of the Gregorian years 1 to 9999 (src/calendar.stet, src/conversions.stet).
 - **Rule 2.** The chronology lists each letter once, as it was loaded. None is ahead of one that it answers or mentions, unless it's unplaced and flagged as being in a circle with that one. Its pages are consecutive parts of that list (src/chronology.stet, src/dating.stet). With the same exception, a reply's possible days neither begin nor end before that letter's (src/dated.stet).
-- **Rule 3** (src/dated.stet, src/contradictions.stet):
+- **Rule 3** (src/chronology.stet, src/dated.stet, src/contradictions.stet):
+  - A date that can mean no day at its place is flagged. If a date isn't flagged, its letter has a possible day, and only days that the date can mean there.
   - If the dates can all be true, none is flagged. The dates that aren't flagged can always all be true. References within a circle don't count in this.
   - Two letters are only found to clash if references lead from one to the other, and the dates along the way can't all be true. A reply that's dated wholly before the letter that it answers is always in a clash, and so is that letter, unless they share a circle.
   - Suppose that a letter's date can be true together with those of all the letters that it follows or precedes. Whatever is wrong elsewhere, its date isn't flagged, and it keeps each day that those leave it.
@@ -88,13 +89,13 @@ Proved:
   - If the unflagged dates are true, a letter's true day is among its possible days, and the order rules out no alternative that means it. Nor does the place, if that calendar existed and was named or may have been in use.
 
 Only tested:
-- That the calendars and Easter match history, how wordings are read, and how names are matched.
+- That the calendars and Easter match history, how wordings are read, and how names are matched. Drawn days are worded in many ways, with abbreviations and editors' marks, and no wording that's understood may lose its day.
 - Which letters are in a circle or unplaced, that a chain is followed through a circle, and that answers keep their order inside one. The proofs take the circles as they were found.
-- Just which of the letters in a contradiction are flagged, what each flag and doubt says, and that no impossible day or alternative is offered.
-- Those last two points are compared with two models, with and without circles and contradictions. One tries every history of up to four letters. The other (src/model.tests) goes day by day through drawn exchanges of up to eight, which mix calendars, switches, rulers and shared names. Explanations have only examples.
+- Just which of the letters in a contradiction are flagged, what each flag and doubt says, and that no day or alternative is offered which the order of replies rules out.
+- Those last two points are compared with two models, with and without circles and contradictions. One tries every history of up to four letters. The other (src/model.tests) goes day by day through drawn exchanges of up to eight, which mix calendars, switches, rulers and shared names. Of the doubts, they cover those about the order and the place. The other doubts, and the explanations, have only examples.
 - The way through the database and JSON, by drawn exchanges and generated wordings (rule 5).
 - Who may change what (rule 6), by trying every route as every role.
-- Retries, simultaneous writes, and the largest correspondence, with and without circles (test/largest.py).
+- Replacing tokens, migrating old rows, retries, simultaneous writes, and the largest correspondence, with and without circles (test/largest.py).
 
 Checked at run time:
 - The database refuses any change to a letter's original wording, and any reference outside its correspondence.
