@@ -1,14 +1,10 @@
 # Notes
 
 ## Open questions about the spec
-- **How long does the post take?** The spec doesn't say, so no travel time is assumed: a reply may be written on the same day as the letter that it answers.
-- **Who may see and change what?** Everyone with an account reads everything. A correspondence is changed by the translator who began it, or by an editor.
-- **When does a year begin?** Always on 1 January. For a writer who began it at Christmas or on 25 March, the translator gives a reading with the modern year.
-- **Where does a reply to a letter in a circle go?** It can't go ahead of that letter, which has no place. So it's unplaced too, with its days and no flag, and so is all that follows it. One mistaken reference can move most of an exchange there until it's mended.
-- **May half of a double date leave out a month that differs?** It takes the other half's month, and a single year is that of the half that it stands beside. So "28./7. Juni 1699" is flagged as impossible, though it may be short for 28 May/7 June. Reading it so would let some slips of the pen pass.
-- **Should old spellings of a place match by themselves?** Only case, spacing and punctuation are ignored, so an editor has to add "Muͤnchen" and "Muenchen" beside "München".
-- **How is access taken away?** By replacing the account's token. A write that began in the last few seconds may still be saved. No route lists accounts, changes a role or removes an account, so one that an intruder added can only be found in the database.
-- **Is everyone with an account trusted not to overload it?** Yes: there are no quotas or rates. A crafted correspondence takes several seconds a page, and asking for many at once slows other readers' large ones.
+- **Where is a letter listed that's only dated "vor A"?** It has no earliest day, so like an undated one it goes ahead of the first letter that refers to it, or else at the end. That may be behind letters that are certainly later, which its `order_uncertain` names.
+- **Does a limit's date have to exist in the place's calendar?** No, only in one calendar that it may be in, since each day is judged by its own date. So "nach dem 29. Febr. 1700" at Wien begins on 1 March. With "st. n.", or with 30 February, it's impossible.
+- **Does "st. n." keep a limit from reaching back before 1582-10-15?** No, though it does any other date. It only says which days the ends are, so "vor Ostern 1699 st. n." has every earlier day.
+- **Is a date without a year `calendar_uncertain` if the place switched between two of its open years?** Yes, since it may still be Julian or Gregorian. The ticket only excepts limits.
 
 ## Rules that must always hold
 1. Converting a valid date to the other calendar and back gives the same date, and both name the same day.
@@ -17,24 +13,41 @@
 4. No day on which a letter could have been written is dropped, and every alternative stays visible.
 5. A letter's original wording comes back exactly as it was entered, and never changes.
 6. Only editors change places and calendars, and no translator changes another's correspondence.
+7. Before references narrow it, a date without its year has exactly the days that it would have with each of the correspondence's years written in. No year is preferred.
+8. Setting or removing the years never changes what a date with a four-digit year means.
+9. No day that a limit allows is dropped, and none that it excludes is offered unless the date is flagged.
 
 ## Other rules
+- No travel time is assumed: a reply may be written on the same day as the letter that it answers.
+- Years begin on 1 January. For a writer who began them at Christmas or on 25 March, the translator gives a reading with the modern year.
 - A letter that's mentioned was already written, so a mention orders two letters just as an answer does.
 - A calendar that the writer names outranks the place's. A weekday doesn't: if it only fits a calendar that the place wasn't using, the date is flagged as impossible.
 - A double date is impossible if its halves aren't the same day, or if that day is before 1582-10-15.
-- Nothing is guessed. A date with an unknown word, a mark of doubt, a row of dots, a raised digit or no four-digit year is unreadable, and may mean any day. So an empty reading sets aside a date that's known to be wrong.
+- Half of a double date that leaves out its month takes the other half's, and a single year is that of the half that it stands beside. So "28./7. Juni 1699" is flagged as impossible, and the translator gives a reading.
+- Nothing is guessed. A date with an unknown word, a mark of doubt, a row of dots or a raised digit is unreadable, and may mean any day. So an empty reading sets aside a date that's known to be wrong.
 - A date is also unreadable if its words may mean something else where they stand: a number straight ahead of a weekday ("3. Sonntag im Mai"), a numbered month ahead of its day ("des 3. Monats am 5."), or a calendar's name ahead of a feast ("n. St. Michaelis").
+- A date that has a four-digit year takes nothing from the correspondence's years, so "25. Dec. 99/4. Jan. 1700" and "25. Dec. 1699/4. Jan." are unreadable.
+- A double date without a year may number its month, as in "10./20.3.", unless it could be a day, a month and a short year, as "1/11 02" could.
+- A short year has just two digits and no ending. After "Anno" it comes at once. After a day and its month, a weekday, a calendar's name or words such as "im Jahr" may come between.
+- A missing year is the one that the writer would have put, in their own calendar. `year_uncertain` gives those that any reading leaves open, unless they all come to the same day.
+- "vor", "nach" or "zwischen" has to be a limit's first word, so "am Tage nach Ostern 1699" is unreadable. So is a limit that's only a year, or that names a calendar anywhere but at its end.
+- "zwischen A und B" runs from A's first day to B's last, with both in the same calendar. If B is wholly before A, the reason given is `no_such_date`.
+- A limit isn't `calendar_uncertain` once only one calendar's alternatives are open.
 - If New Year lies between a day and the feast that it's counted from, the written year may be either's. So "Freitag vor Neujahr 1650" has a day in December 1649 and one in December 1650.
 - Gregorian feasts that hang on Easter have two possible days in 1724 and 1744, when the Protestant Easter was a week early.
-- A written place is matched against places' names, not their labels, ignoring case, spacing and punctuation. A name only counts during its period.
+- A written place is matched against places' names, not their labels, ignoring case, spacing and punctuation. A name only counts during its period. Editors enter old spellings, such as "Muͤnchen" and "Muenchen" beside "München".
 - If a letter's date is missing, unreadable or impossible, its place is looked up for all the days that its references leave. Its doubts then say if that's unknown, or name the candidates if there are several.
 - Where the place, its ruler or the ruler's switch isn't recorded, both calendars stay possible, though never the Gregorian before 1582-10-15.
 - Periods of control may overlap, and each ruler is then an alternative.
 - A territory has one switch. Its two dates may overlap, for a gradual or uncertain switch, but can't leave a day with no calendar. A return to the Julian calendar is recorded as control by another territory.
+- Every account reads everything. A correspondence is changed by the translator who began it, or by an editor.
+- Every account is trusted, so there are no quotas or rates.
+- Replacing an account's token ends its access, though a write that began in the last few seconds may still be saved. No route lists accounts, changes a role or removes an account.
 - Account 1 is the first admin's. Its only token is `ADMIN_TOKEN`, so asking for a new one gets 409.
 - Territories' names and places' labels are unique.
 - References that contradict the dates, or go round in a circle, are accepted and flagged. One to the letter itself, or outside its correspondence, is refused.
 - A letter follows every letter that its references lead to, unless that one's lead back to it. So a chain through a circle narrows and contradicts like any other. The letters of a circle keep their own dates, and don't narrow or contradict each other.
+- A reply to a letter in a circle is unplaced too, with its days and no flag, and so is all that follows it.
 - Within a circle, a reply is still listed after the letter that it answers, unless the answers alone go round.
 - Dates that contradict their order are flagged in pairs, and only until the remaining dates can all be true:
   - Going forward through the references, each letter takes its first day that isn't before the days taken by those it directly follows. One that has no such day is flagged `too_early`, and takes its own first day. The nearest letter whose own first day set that limit is flagged `too_late`, or one of them if several tie.
