@@ -107,7 +107,7 @@ pub fn correspondences_for(translator: Translator) -> sql.Writable<Correspondenc
   Correspondences.rows().restrict_to("translator_id = {account_id(translator)}")
 }
 
-// Shows that the caller may change one correspondence's letters.
+// Shows that the caller may change one correspondence and its letters.
 pub check Permit { pub readonly correspondence_id: Int }
 
 pub fn permit(edit tx: Tx, translator: Translator, correspondence_id: Int) -> Permit {
@@ -119,6 +119,10 @@ pub fn permit(edit tx: Tx, translator: Translator, correspondence_id: Int) -> Pe
   }
 
   Permit { correspondence_id }
+}
+
+pub fn correspondence_for(held: Permit) -> sql.Writable<Correspondences, sql.Everyone> {
+  Correspondences.rows().restrict_to("id = {held.correspondence_id}")
 }
 
 pub type Letters {}

@@ -100,5 +100,15 @@ pub Migrations is db.Schema {
     db.step("close_up_name_keys", "update place_name set name_key = replace(name_key, ' ', '')"),
     // The first admin's only token is the setting.
     db.step("end_stored_admin_token", "update account set token_hash = null where id = 1"),
+    db.step(
+      "add_correspondence_years",
+      """
+        alter table correspondence
+          add column first_year integer check (first_year >= 1000),
+          add column last_year integer check (last_year <= 9999),
+          add check ((first_year is null) = (last_year is null)),
+          add check (last_year - first_year between 0 and 99)
+        """,
+    ),
   ]
 }

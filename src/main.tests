@@ -332,6 +332,89 @@ test "two people who revise different notes at once both have their way" {
   })
 }
 
+// ## A correspondence's years
+
+const years_path: Str = "/correspondences/1/years"
+
+fn years_body(first: Int, last: Int) -> Text {
+  json.object().put("first", first).put("last", last).finish()
+}
+
+test "a correspondence's years are given, replaced and removed" {
+  with_server(() => {
+    tom = add_account("tom", :translator)
+    for _ in 0..2 {
+      expect tom.post("/correspondences", `{"title":"Anna","years":{"first":1695,"last":1705}}`)
+          .status()
+        == 201
+    }
+
+    expect tom.put(years_path, years_body(1600, 1699)).status() == 204
+    expect tom.get("/correspondences").json_at("items.0.years") == years_body(1600, 1699)
+    for _ in 0..2 { expect tom.delete(years_path).status() == 204 }
+    listed = tom.get("/correspondences")
+    expect listed.json_at("items.0") == `{"id":1,"title":"Anna","translator_id":2}`
+    expect listed.json_at("items.1.years") == years_body(1695, 1705)
+
+    expect tom.put("/correspondences/3/years", years_body(1600, 1699)).status() == 404
+    expect tom.delete("/correspondences/3/years").status() == 404
+  })
+}
+
+test "years are changed only by their own translator or an editor" {
+  with_server(() => {
+    (tom, una) = (begin_correspondence("tom"), begin_correspondence("una"))
+    expect add_account("eva", :editor).put(years_path, years_body(1600, 1699)).status() == 204
+    for other in [una, add_account("rolf", :reader)] {
+      expect other.put(years_path, years_body(1695, 1705)).status() == 403
+      expect other.delete(years_path).status() == 403
+    }
+
+    expect tom.get("/correspondences").json_at("items.0.years") == years_body(1600, 1699)
+  })
+}
+
+test "years have four digits, are in order and cover at most a century" {
+  with_server(() => {
+    tom = begin_correspondence("tom")
+    for (first, last) in [(1000, 1099), (9900, 9999), (1699, 1699)] {
+      expect tom.put(years_path, years_body(first, last)).status() == 204
+    }
+
+    for refused in [
+      years_body(1600, 1700),
+      years_body(1705, 1695),
+      years_body(999, 1005),
+      years_body(9999, 10_000),
+      `{"first":1695}`,
+      `{}`,
+    ] {
+      expect tom.put(years_path, refused).status() == 400
+      expect tom.post("/correspondences", "\{\"title\":\"Anna\",\"years\":{refused}}").status()
+        == 400
+    }
+
+    expect tom.get("/correspondences").int_at("items.size") == 1
+    expect tom.get("/correspondences").json_at("items.0.years") == years_body(1699, 1699)
+  })
+}
+
+test "when two people set the years at once, one's are kept whole" {
+  with_server(() => {
+    clients = [begin_correspondence("tom"), admin()]
+    bodies = [years_body(1600, 1650), years_body(1640, 1690)]
+    expect tasks.map_index(2, i => clients[i].put(years_path, bodies[i]).status()) == [204, 204]
+    expect bodies.has(admin().get("/correspondences").json_at("items.0.years"))
+  })
+}
+
+test "a correspondence from before there were years has none" {
+  with_old_rows("insert into correspondence (title, translator_id) values ('Anna', 1)", () => {
+    expect admin().get("/correspondences").json_at("items.0")
+      == `{"id":1,"title":"Anna","translator_id":1}`
+  })
+}
+
 // ## Dating
 
 fn add_town(name: Str, territory: Str) {
@@ -478,6 +561,7 @@ fn set_up_team(name: Str) -> Customer {
 
   translator = add_account("{name} translator", :translator)
   id = translator.post("/correspondences", json.object().put("title", name).finish()).int_at("id")
+  _ = translator.put("/correspondences/{id}/years", years_body(1695, 1705))
   var answers = List<Int>()
   for date in ["3. Mai 1699", "Pfingsten 1699"] {
     body = json
