@@ -8,6 +8,7 @@ import ./interpretation { Interpretation, Sense, accounts_for, interpret, is_unr
 import ./letter { Letter }
 import ./precedence { Link, adds_nothing }
 import ./span { allows }
+import ./years { Years }
 
 // Letters are `unplaced` if their references go round in a circle, since no order suits those, or
 // lead into one, since they can't be listed ahead of it.
@@ -30,35 +31,40 @@ spec fn Chronology.keeps_replies_behind(self) -> Bool {
 
 // One way that things could have happened, as a day for each letter's id. The day is one that the
 // letter's wording can mean at its place, and isn't before that of a letter that it refers to.
-spec fn could_have_happened(known: Gazetteer, letters: [Letter], truth: Map<Int, Day>) -> Bool {
+spec fn could_have_happened(
+  known: Gazetteer,
+  years: Years?,
+  letters: [Letter],
+  truth: Map<Int, Day>,
+) -> Bool {
   every letter in letters {
-    truth.get(letter.id) is some(day) and may_mean(known, letter, day) and every id: Int {
+    truth.get(letter.id) is some(day) and may_mean(known, years, letter, day) and every id: Int {
       if letter.refers_to(id) { truth.get(id) is some(before) and before <= day }
     }
   }
 }
 
-spec fn may_mean(known: Gazetteer, letter: Letter, day: Day) -> Bool {
-  (any date in letter.dates() { is_unreadable(date) }) or any sense: Sense {
-    is_sense_of(known, letter, sense) and sense.is_plausible() and sense.situation.day == day
+spec fn may_mean(known: Gazetteer, years: Years?, letter: Letter, day: Day) -> Bool {
+  (any date in letter.dates() { is_unreadable(date, years) }) or any sense: Sense {
+    is_sense_of(known, years, letter, sense) and sense.is_plausible() and sense.situation.day == day
   }
 }
 
-spec fn is_sense_of(known: Gazetteer, letter: Letter, sense: Sense) -> Bool {
+spec fn is_sense_of(known: Gazetteer, years: Years?, letter: Letter, sense: Sense) -> Bool {
   opaque
-  sense.is_meaning_of(known, letter.dates(), letter.places())
+  sense.is_meaning_of(known, letter.dates(), letter.places(), years)
 }
 
-spec fn shows_every_sense(entry: Entry, known: Gazetteer) -> Bool {
+spec fn shows_every_sense(entry: Entry, known: Gazetteer, years: Years?) -> Bool {
   every sense: Sense {
-    if is_sense_of(known, entry.letter, sense) { shows(entry.alternatives, sense) }
+    if is_sense_of(known, years, entry.letter, sense) { shows(entry.alternatives, sense) }
   }
 }
 
 // It has a possible day, and each is one that its wording can mean at its place.
-spec fn is_borne_out(entry: Entry, known: Gazetteer) -> Bool {
+spec fn is_borne_out(entry: Entry, known: Gazetteer, years: Years?) -> Bool {
   not entry.possible_days.is_empty() and every day: Day {
-    if allows(entry.possible_days, day) { may_mean(known, entry.letter, day) }
+    if allows(entry.possible_days, day) { may_mean(known, years, entry.letter, day) }
   }
 }
 
@@ -70,38 +76,38 @@ spec fn accepts(entry: Entry, truth: Map<Int, Day>) -> Bool {
 
 // Every letter that's referred to has to be among `letters`. What holds of the entries once
 // there's a circle or a contradiction is claimed by date_letters.
-pub fn arrange(known: Gazetteer, letters: [Letter]) -> Chronology {
+pub fn arrange(known: Gazetteer, letters: [Letter], years: Years? = none) -> Chronology {
   claim result.keeps_replies_behind()
 
   // Each letter is listed once, just as it was given, and with all its alternatives.
   claim is_permutation(result.listed().map(entry => entry.letter), letters)
-  claim every entry in result.listed() { shows_every_sense(entry, known) }
+  claim every entry in result.listed() { shows_every_sense(entry, known, years) }
 
   // A date that never happened there is flagged, and no other is given a day that it can't mean.
-  claim every entry in result.listed() { entry.is_set_aside() or is_borne_out(entry, known) }
+  claim every entry in result.listed() { entry.is_set_aside() or is_borne_out(entry, known, years) }
 
   // What could have happened isn't flagged, and none of its days is dropped.
   claim every truth: Map<Int, Day> {
-    if result.unplaced.is_empty() and could_have_happened(known, letters, truth) {
+    if result.unplaced.is_empty() and could_have_happened(known, years, letters, truth) {
       every entry in result.listed() { accepts(entry, truth) }
     }
   }
 
   links = precedence.link(letters)
-  interpreted = links.map(link => interpret_letter(known, link.letter))
+  interpreted = links.map(link => interpret_letter(known, years, link.letter))
   spec found = interpreted
   dated = date_letters(links, interpreted)
   prove every at in 0..links.size { letters.has(links[at].letter) }
 
-  prove every entry in dated.entries { shows_every_sense(entry, known) }
-  prove every entry in dated.entries { entry.is_set_aside() or is_borne_out(entry, known) }
+  prove every entry in dated.entries { shows_every_sense(entry, known, years) }
+  prove every entry in dated.entries { entry.is_set_aside() or is_borne_out(entry, known, years) }
   prove every truth: Map<Int, Day> {
-    if dated.listing.unplaced.is_empty() and could_have_happened(known, letters, truth) {
+    if dated.listing.unplaced.is_empty() and could_have_happened(known, years, letters, truth) {
       every entry in dated.entries { accepts(entry, truth) }
     }
   } by {
     days = days_of(links, truth)
-    is_respected(known, letters, links, truth)
+    is_respected(known, years, letters, links, truth)
     prove is_credible(links, found, dated.entries, days)
     prove every at in 0..links.size { accepts(dated.entries[at], truth) } by {
       prove dated.entries[at].is_for(links[at]) and not dated.entries[at].is_set_aside()
@@ -114,22 +120,22 @@ pub fn arrange(known: Gazetteer, letters: [Letter]) -> Chronology {
   chronology
 }
 
-fn interpret_letter(known: Gazetteer, letter: Letter) -> Interpretation {
+fn interpret_letter(known: Gazetteer, years: Years?, letter: Letter) -> Interpretation {
   claim every sense: Sense {
-    if is_sense_of(known, letter, sense) { accounts_for(result.alternatives, sense) }
+    if is_sense_of(known, years, letter, sense) { accounts_for(result.alternatives, sense) }
   }
 
   claim every day: Day {
-    if may_mean(known, letter, day) { result.has(day) }
+    if may_mean(known, years, letter, day) { result.has(day) }
   }
 
   claim every day: Day {
-    if result.has(day) { may_mean(known, letter, day) }
+    if result.has(day) { may_mean(known, years, letter, day) }
   } by {
     interpretation.has_open_sense(result, day)
   }
 
-  interpret(known, letter.dates(), letter.places())
+  interpret(known, letter.dates(), letter.places(), years)
 }
 
 fn in_order(dated: Dated, links: [Link]) -> Chronology {
@@ -152,12 +158,18 @@ spec fn days_of(links: [Link], truth: Map<Int, Day>) -> List<Day> {
   links.map(link => truth.get(link.letter.id) else Day(first_day))
 }
 
-proof fn is_respected(known: Gazetteer, letters: [Letter], links: [Link], truth: Map<Int, Day>) {
-  require could_have_happened(known, letters, truth), adds_nothing(links)
+proof fn is_respected(
+  known: Gazetteer,
+  years: Years?,
+  letters: [Letter],
+  links: [Link],
+  truth: Map<Int, Day>,
+) {
+  require could_have_happened(known, years, letters, truth), adds_nothing(links)
   require every link in links { link.is_placed() and letters.has(link.letter) }
   claim respects(links, days_of(links, truth))
   claim every at in 0..links.size {
     truth.get(links[at].letter.id) == days_of(links, truth)[at]
-      and may_mean(known, links[at].letter, days_of(links, truth)[at])
+      and may_mean(known, years, links[at].letter, days_of(links, truth)[at])
   }
 }

@@ -16,8 +16,8 @@ fn summary(entry: Entry) -> Text {
   "{entry.letter.id}: {entry.possible_days.map(span => "{span}").join(", ")}{flags}"
 }
 
-fn summaries(letters: [Letter]) -> List<Text> {
-  arrange(empire(), letters).entries.map(entry => summary(entry))
+fn summaries(letters: [Letter], years: Years? = none) -> List<Text> {
+  arrange(empire(), letters, years).entries.map(entry => summary(entry))
 }
 
 test "a reply settles which calendar was meant, and the other stays visible" {
@@ -74,6 +74,13 @@ test "a date that only contradicts one that's been set aside isn't flagged" {
       "2: 0001-01-01 to 1699-05-05 too_early[1]",
       "3: 1699-05-05",
     ]
+}
+
+test "a reply without a year is in the next one, or else too early" {
+  letters = [written(1, "10. Mai 1699", "Wien"), written(2, "1. Mai", "Wien", [1])]
+  expect summaries(letters, Years { first: 1699, last: 1700 }) == ["1: 1699-05-10", "2: 1700-05-01"]
+  expect summaries(letters, Years { first: 1699, last: 1699 })
+    == ["1: {all_time} too_late[2]", "2: {all_time} too_early[1]"]
 }
 
 fn unplaced_summaries(letters: [Letter]) -> List<Text> {

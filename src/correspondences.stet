@@ -1,4 +1,5 @@
 // A correspondence is a set of letters that are dated together.
+import error
 import json { Json }
 import sql { Row }
 import server/db { Page, Tx }
@@ -32,6 +33,11 @@ fn CorrespondenceRow.years(self) -> Years? {
 
 fn CorrespondenceRow.correspondence(self) -> Correspondence {
   Correspondence { id: @id, title: @title, translator_id: @translator_id, years: @years() }
+}
+
+// Fails with 404 if there's no such correspondence.
+pub fn load_years(edit tx: Tx, id: Int) -> Years? {
+  error.found(tx.find<CorrespondenceRow>(access.correspondences(), id)).years()
 }
 
 fn list_correspondences(_: SignedIn<Text>, paging: Paging) -> Page<Correspondence> {

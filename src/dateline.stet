@@ -17,9 +17,8 @@ type When =
 
 pub type Dateline { when: When, style: Calendar?, weekday: Weekday? }
 
-// Returns none for wording that isn't understood in full.
-pub fn parse(wording: Str) -> Dateline? {
-  tokens = try vocabulary.tokens_of(wording)
+// Returns none unless the words are understood in full, and have a year.
+pub fn parse(tokens: [Token]) -> Dateline? {
   var style: Calendar? = none, weekday: Weekday? = none, rest = List<Token>()
   for at, token in tokens {
     if may_have_other_sense(token, tokens[at + 1..]) { return none }
@@ -97,10 +96,16 @@ fn double_date(first_half: [Token], second_half: [Token]) -> When? {
 pub type Flaw = no_such_date | wrong_weekday(actual: Weekday) | halves_differ
 
 // The date, taken in one calendar. It has no days if there's no such date.
-pub data Meaning { calendar: Calendar, days: Span?, flaw: Flaw? }
+pub data Meaning {
+  calendar: Calendar,
+  is_calendar_stated: Bool,
+  days: Span?,
+  flaw: Flaw?,
+  supplied_year: Year? = none,  // if the date has none of its own
+}
 
 // Whether the writer said which calendar they meant.
-pub fn Dateline.names_calendar(self) -> Bool { @style is not none or @when is :double(_, _) }
+fn Dateline.names_calendar(self) -> Bool { @style is not none or @when is :double(_, _) }
 
 pub fn Dateline.meanings(self) -> List<Meaning> {
   if @when is :double(_, _) {
@@ -116,11 +121,12 @@ pub fn Dateline.meanings(self) -> List<Meaning> {
 
 fn Dateline.meanings_in(self, calendar: Calendar) -> List<Meaning> {
   spans = @when.days_in(calendar)
-  if spans.is_empty() {
-    return [Meaning { calendar, days: none, flaw: :no_such_date }]
-  }
+  if spans.is_empty() { return [@meaning(calendar, none, :no_such_date)] }
+  spans.map(days => @meaning(calendar, days, @weekday_flaw(weekday_of(days.first))))
+}
 
-  spans.map(days => Meaning { calendar, days, flaw: @weekday_flaw(weekday_of(days.first)) })
+fn Dateline.meaning(self, calendar: Calendar, days: Span?, flaw: Flaw?) -> Meaning {
+  Meaning { calendar, is_calendar_stated: @names_calendar(), days, flaw }
 }
 
 fn Dateline.weekday_flaw(self, actual: Weekday) -> Flaw? {

@@ -1,10 +1,11 @@
 import unicode
+import ./completion { meanings_of }
 import ./drawing
 
 // Each meaning's calendar and Gregorian days, and its flaw if it has one.
 fn meant(wording: Str) -> Text {
-  dateline = parse(wording) else return "unreadable"
-  dateline.meanings()
+  meanings = meanings_of(wording, none) else return "unreadable"
+  meanings
     .map(meaning => {
       var text = "{meaning.calendar.name}"
       if meaning.days is some(days) { text.add(" {days}") }
@@ -170,8 +171,8 @@ test "any wording has a meaning or is unreadable" (picks: List<u8>, noise: Text)
 type WritingDay = Int where calendar.reform_day <= it <= calendar.reform_day + 80_000
 
 fn may_mean(wording: Str, used: Calendar, day: Day) -> Bool {
-  dateline = parse(wording) else return true
-  dateline.meanings().any(
+  meanings = meanings_of(wording, none) else return true
+  meanings.any(
     meaning => meaning.calendar == used
       and meaning.flaw is none
       and meaning.days is some(days)

@@ -1,10 +1,12 @@
 // The routes that date letters. Nothing that's derived is stored, so an editor's correction shows
 // in the next reply.
+import error
 import json { Json }
 import server/db { Tx }
 import server/http { SignedIn }
 import server/verbs { Verbs }
 import ./chronology { Chronology }
+import ./correspondences
 import ./doubt { Doubt }
 import ./entry { Entry }
 import ./gazetteer { name_key }
@@ -13,6 +15,7 @@ import ./letter { Wording }
 import ./letters
 import ./places
 import ./span { Span }
+import ./years { FullYear, Years }
 
 pub fn add_routes(edit router: http.Router<Text>) {
   router.query("GET /interpretation", show_interpretation)
@@ -24,7 +27,19 @@ pub fn add_routes(edit router: http.Router<Text>) {
   })
 }
 
-data Question is http.Query { date: Wording, place: Wording = "" }
+data Question is http.Query {
+  date: Wording,
+  place: Wording = "",
+  first_year: FullYear?,
+  last_year: FullYear?,
+}
+
+fn Question.years(self) -> Years? {
+  if @first_year is none and @last_year is none { return none }
+  first = error.check_field("first_year", @first_year, "is needed with last_year")
+  last = error.check_field("last_year", @last_year, "is needed with first_year")
+  error.check_field("last_year", Years.of(first, last), "must be 0 to 99 years after first_year")
+}
 
 data Answer is Json {
   possible_days: List<Span>,
@@ -35,7 +50,7 @@ data Answer is Json {
 // Lets a translator try a wording without entering a letter.
 fn show_interpretation(_: SignedIn<Text>, edit tx: Tx, question: Question) -> Answer {
   known = places.load_gazetteer(edit tx, [name_key(question.place)])
-  found = interpret(known, [question.date], [question.place])
+  found = interpret(known, [question.date], [question.place], question.years())
   Answer {
     possible_days: found.days(),
     doubts: doubt.about(found),
@@ -57,14 +72,16 @@ fn show_chronology(
   id: Int,
   wanted: Wanted,
 ) -> http.Response {
-  exchange = db.snapshot(tx => letters.load(edit tx, id))
+  (years, exchange) =
+    db.snapshot(tx => (correspondences.load_years(edit tx, id), letters.load(edit tx, id)))
   keys = request.compute(
     () => Set.of(exchange.flat_map(letter => letter.places())).map(name => name_key(name))
   )
   known = db.snapshot(tx => places.load_gazetteer(edit tx, keys))
 
   // Writing a large page's JSON is long work too.
-  page = request.compute(() => json.encode(page_of(chronology.arrange(known, exchange), wanted)))
+  page =
+    request.compute(() => json.encode(page_of(chronology.arrange(known, exchange, years), wanted)))
   http.json(200, page)
 }
 

@@ -1,10 +1,12 @@
 // Every way to understand a written date at a written place. Those that can't be right are kept,
 // with the reason.
 import json { Json }
-import ./calendar { Calendar, Day, reform_day }
-import ./dateline { Dateline, Flaw, Meaning }
+import ./calendar { Calendar, Day, Year, reform_day }
+import ./completion { meanings_of }
+import ./dateline { Flaw, Meaning }
 import ./gazetteer { Gazetteer, Naming, Place, Setting, Situation, Territory, covers }
 import ./span { Span, all_time, allows, merged }
+import ./years { Years }
 
 pub type Reason =
   | no_such_date
@@ -23,6 +25,7 @@ pub data Alternative {
   place_wording: Frozen<Text>,
   calendar: Calendar,
   is_calendar_stated: Bool,
+  supplied_year: Year? = none,
   days: Span? = none,
   place: Frozen<Place>? = none,
   territory: Frozen<Territory>? = none,
@@ -84,21 +87,29 @@ pub spec fn Sense.is_plausible(self) -> Bool {
 }
 
 // The date's wording can mean that day in that calendar, and the place's can mean that place.
-pub spec fn Sense.is_meaning_of(self, known: Gazetteer, dates: [Text], places: [Text]) -> Bool {
-  (any date in dates { @date_wording.value == date and @is_meaning_of_date(date) })
+pub spec fn Sense.is_meaning_of(
+  self,
+  known: Gazetteer,
+  dates: [Text],
+  places: [Text],
+  years: Years?,
+) -> Bool {
+  (any date in dates {
+    @date_wording.value == date and @is_meaning_of_date(date, years)
+  })
     and any place in places {
       @place_wording.value == place and known.bears_out(known.namings(place), @situation)
     }
 }
 
-spec fn Sense.is_meaning_of_date(self, date: Str) -> Bool {
-  written = dateline.parse(date) else return false
-  @is_calendar_stated == written.names_calendar()
-    and any meaning in written.meanings() { @is_day_of(meaning) }
+spec fn Sense.is_meaning_of_date(self, date: Str, years: Years?) -> Bool {
+  meanings = meanings_of(date, years) else return false
+  any meaning in meanings { @is_day_of(meaning) }
 }
 
 spec fn Sense.is_day_of(self, meaning: Meaning) -> Bool {
   meaning.calendar == @calendar
+    and meaning.is_calendar_stated == @is_calendar_stated
     and meaning.flaw is none
     and meaning.days is some(days)
     and days.has(@situation.day)
@@ -200,22 +211,27 @@ fn Alternative.divide_into(
     .map(days => Alternative { ..self, days, ruled_out: objection }))
 }
 
-pub spec fn is_unreadable(date: Str) -> Bool { dateline.parse(date) is none }
+pub spec fn is_unreadable(date: Str, years: Years?) -> Bool { meanings_of(date, years) is none }
 
-pub fn interpret(known: Gazetteer, dates: [Text], places: [Text]) -> Interpretation {
+pub fn interpret(
+  known: Gazetteer,
+  dates: [Text],
+  places: [Text],
+  years: Years? = none,
+) -> Interpretation {
   claim every date in dates {
-    if is_unreadable(date) { result.unreadable.has(date) }
+    if is_unreadable(date, years) { result.unreadable.has(date) }
   }
 
   claim every sense: Sense {
-    if sense.is_meaning_of(known, dates, places) { accounts_for(result.alternatives, sense) }
+    if sense.is_meaning_of(known, dates, places, years) { accounts_for(result.alternatives, sense) }
   }
 
   // Nothing else is left open.
-  claim every date in result.unreadable { dates.has(date) and is_unreadable(date) }
+  claim every date in result.unreadable { dates.has(date) and is_unreadable(date, years) }
   claim every sense: Sense {
     if leaves_open(result.alternatives, sense) {
-      sense.is_meaning_of(known, dates, places) and sense.is_plausible()
+      sense.is_meaning_of(known, dates, places, years) and sense.is_plausible()
     }
   }
 
@@ -224,26 +240,25 @@ pub fn interpret(known: Gazetteer, dates: [Text], places: [Text]) -> Interpretat
   var found = Interpretation { lookups }
   for at, date in dates {
     invariant every sense: Sense {
-      if sense.is_meaning_of(known, dates[..at], places) { accounts_for(found.alternatives, sense) }
+      if sense.is_meaning_of(known, dates[..at], places, years) {
+        accounts_for(found.alternatives, sense)
+      }
     }
 
     invariant every sense: Sense {
       if leaves_open(found.alternatives, sense) {
-        sense.is_meaning_of(known, dates, places) and sense.is_plausible()
+        sense.is_meaning_of(known, dates, places, years) and sense.is_plausible()
       }
     }
 
-    written = dateline.parse(date) else {
+    meanings = meanings_of(date, years) else {
       found.unreadable.push(date)
       continue
     }
 
     date_wording = Frozen.of(copy date)
-    meanings = written.meanings()
     found.alternatives.append(
-      meanings.flat_map(
-        meaning => at_each_place(known, date_wording, written.names_calendar(), meaning, lookups)
-      )
+      meanings.flat_map(meaning => at_each_place(known, date_wording, meaning, lookups))
     )
   }
 
@@ -258,13 +273,11 @@ pub spec fn accounts_for(alternatives: [Alternative], sense: Sense) -> Bool {
 fn at_each_place(
   known: Gazetteer,
   date_wording: Frozen<Text>,
-  is_calendar_stated: Bool,
   meaning: Meaning,
   lookups: [Lookup],
 ) -> List<Alternative> {
   claim every sense: Sense {
     if sense.date_wording == date_wording
-        and sense.is_calendar_stated == is_calendar_stated
         and sense.is_day_of(meaning)
         and (any each in lookups {
           sense.place_wording == each.wording and known.bears_out(each.namings, sense.situation)
@@ -276,7 +289,6 @@ fn at_each_place(
   claim every sense: Sense {
     if leaves_open(result, sense) {
       sense.date_wording == date_wording
-        and sense.is_calendar_stated == is_calendar_stated
         and sense.is_day_of(meaning)
         and sense.is_plausible()
         and any each in lookups {
@@ -290,7 +302,8 @@ fn at_each_place(
       date_wording,
       place_wording: lookup.wording,
       calendar: meaning.calendar,
-      is_calendar_stated,
+      is_calendar_stated: meaning.is_calendar_stated,
+      supplied_year: meaning.supplied_year,
       days: meaning.days,
       ruled_out: meaning.flaw.map(flaw => objection_to(flaw, meaning.calendar)),
     }

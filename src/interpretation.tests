@@ -2,8 +2,8 @@ import ./drawing { draw }
 import ./model
 import ./samples { empire }
 
-fn days_of(date: Str, place: Str) -> Text {
-  interpret(empire(), [date], [place]).days().map(days => "{days}").join(", ")
+fn days_of(date: Str, place: Str, years: Years? = none) -> Text {
+  interpret(empire(), [date], [place], years).days().map(days => "{days}").join(", ")
 }
 
 test "one date is different days in neighboring territories" {
@@ -47,6 +47,18 @@ test "each of a translator's readings adds its days" {
   found = interpret(empire(), ["3. Mai 1699", "8. Mai 1699"], ["Leipzig", "München"])
   expect found.alternatives.size == 8 and found.days().size == 4
   expect interpret(empire(), ["3. Mai 1699", "im Lenz"], ["Leipzig"]).days() == [all_time]
+}
+
+fn at_hannover(date: Str, first: Int, last: Int) -> Text {
+  days_of(date, "Hannover", Years { first, last })
+}
+
+test "a date without its year has a day in each year that isn't ruled out" {
+  expect at_hannover("Mittwoch, 3. Mai", 1695, 1705) == "1699-05-13, 1702-05-03"
+  expect at_hannover("24. Febr.", 1699, 1701) == "1699-03-06, 1701-02-24"
+  expect at_hannover("Dienstag nach Laetare", 1699, 1700) == "1699-03-31, 1700-03-23"
+  expect at_hannover("10./20. März", 1698, 1701) == "1698-03-20, 1699-03-20"
+  expect at_hannover("25. Dec.", 1699, 1699) == "1700-01-04"
 }
 
 type NearReform = Int where reform_day - 1_000 <= it <= reform_day + 60_000

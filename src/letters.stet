@@ -47,11 +47,7 @@ fn with_references() -> sql.Rows<Letter> {
     """
 }
 
-// Fails with 404 if there's no such correspondence.
 pub fn load(edit tx: Tx, correspondence_id: Int) -> List<Letter> {
-  _ = error.found(
-    tx.one<Int>("select id from {access.correspondences()} where id = {correspondence_id}")
-  )
   tx.all<Letter>(
     "select * from {with_references()} where correspondence_id = {correspondence_id} order by id"
   )

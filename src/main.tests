@@ -440,6 +440,27 @@ test "a wording is interpreted by what the editors have recorded" {
   })
 }
 
+test "a wording is tried with both years or neither" {
+  with_server(() => {
+    add_leipzig_and_passau()
+    path = "/interpretation?date=25.+Dec.&place=Leipzig"
+    reply = admin().get("{path}&first_year=1699&last_year=1699")
+    expect reply.json_at("possible_days") == `[{"first":"1700-01-04","last":"1700-01-04"}]`
+    expect reply.json_at("doubts") == "[]" and reply.int_at("alternatives.0.supplied_year") == 1699
+    expect admin().get(path).text_at("doubts.0.kind") == "date_unreadable"
+
+    for refused in [
+      "first_year=1699",
+      "last_year=1699",
+      "first_year=1600&last_year=1700",
+      "first_year=1705&last_year=1695",
+      "first_year=999&last_year=1005",
+    ] {
+      expect admin().get("{path}&{refused}").status() == 400
+    }
+  })
+}
+
 test "a name whose key was stored with spaces is still found" {
   old_rows: Sql = """
     insert into place (label) values ('Frankfurt am Main');
@@ -574,6 +595,7 @@ fn set_up_team(name: Str) -> Customer {
   (colleague, reader) =
     (add_account("{name} colleague", :translator), add_account("{name} reader", :reader))
   _ = reader.get("/conversion?date=1699-05-03&calendar=julian")
+  _ = reader.get("/interpretation?date=3.+Mai&first_year=1695&last_year=1705")
   Customer {
     people: [editor, translator, colleague, reader],
     staff: [admin()],

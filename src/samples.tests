@@ -26,6 +26,8 @@ pub fn empire() -> Gazetteer {
     (5, "Frankfurt an der Oder", "Franckfurt", all_time),
     (6, "Erfurt", "Erfurt", all_time),
     (7, "Bad Karlshafen", "Carlshaven", days(first: "1717-01-01")),
+    (8, "Hanover", "Hannover", all_time),
+    (9, "Vienna", "Wien", all_time),
   ] {
     known.add_name(name, Naming { place: Frozen.of(Place { id, label }), during })
   }
@@ -41,6 +43,8 @@ pub fn empire() -> Gazetteer {
     (6, switched(6, "Mainz", "1583-11-11", "1583-11-22"), all_time),
     (6, saxony, all_time),
     (7, Territory { id: 7, name: "Hesse", switch: none }, all_time),
+    (8, switched(8, "Calenberg", "1700-02-18", "1700-03-01"), all_time),
+    (9, switched(9, "Austria", "1584-01-06", "1584-01-17"), all_time),
   ] {
     known.add_control(place_id, Control { territory: Frozen.of(territory), during })
   }

@@ -3,10 +3,14 @@ import json { Json }
 
 pub type FullYear = Int where 1000 <= it <= 9999
 
-const max_years = 100
+fn can_bound(first: FullYear, last: FullYear) -> Bool { first <= last < first + 100 }
 
 // Both ends are included.
 pub data Years { first: FullYear, last: FullYear }
-  where first <= last < first + max_years, "must be in order, and cover at most 100 years"
+  where can_bound(first, last), "must be in order, and cover at most 100 years"
 
 pub Years is Json
+
+pub fn Years.of(first: FullYear, last: FullYear) -> Years? {
+  if can_bound(first, last) { Years { first, last } } else { none }
+}

@@ -1,0 +1,66 @@
+import ./drawing { month_names }
+import ./feast
+
+fn is_readable(wording: Str) -> Bool {
+  meanings_of(wording, Years { first: 1695, last: 1705 }) is not none
+}
+
+test "only a named month, a double date or a feast may lack its year" {
+  expect is_readable(each("Mai", "3. Mai st. v.", "10./20.3.", "Michaelis", "Freitag vor Ostern"))
+  expect not is_readable(
+    each("", "Anno", "st. v.", "Montag", "3.", "3.5.", "1/11 02", "Mai 12", "Montag im Mai")
+  )
+}
+
+type YearsAfter = Int where 0 <= it < 100
+type DayNumber = Int where 0 <= it <= 32
+
+fn years_from(first: years.FullYear, more: YearsAfter) -> Years {
+  Years { first, last: min(first + more, 9999) }
+}
+
+test "a date without its year means just what it would with each year written at its end" (
+  first: years.FullYear,
+  more: YearsAfter,
+  day: DayNumber,
+  pick: u8,
+) {
+  known = years_from(first, more)
+  month = month_names[pick % 12]
+  feast_name = feast.feasts[pick % feast.feasts.size].0.cut('|').0
+  for wording in [
+    "im {month}",
+    "den {day}. {month}",
+    "Mittwoch, {day}. {month} st. v.",
+    "{day}./{day + 10}. {month}",
+    "25. Dec./4. Jan.",
+    "4. Jan./25. Dec.",
+    "{feast_name}",
+    "Freitag vor {feast_name} neuen Stils",
+  ] {
+    var expected = List<Meaning>()
+    for year in known.first..=known.last {
+      in_full = meanings_of("{wording} {year}", none) else panic("it's readable with a year")
+      expected.append(in_full.map(meaning => Meaning { ..meaning, supplied_year: year }))
+    }
+
+    expect meanings_of(wording, known) == expected
+    expect meanings_of(wording, none) is none
+  }
+}
+
+const words: [Str] = [
+  "3.", "13.", "25.", "99", "00", "Mai", "Dec.", "/", "Montag", "Anno", "Anno etc.", "vor", "nach",
+  "Ostern", "st. v.",
+]
+
+type FewPicks = List<u8> where it.size <= 4
+
+fn wording_of(picks: FewPicks) -> Text { picks.map(pick => words[pick % words.size]).join(" ") }
+
+test "the years change no date that has a four-digit year" (before: FewPicks, after: FewPicks) {
+  wording = "{wording_of(before)} 1699 {wording_of(after)}"
+  for known in [years_from(1695, 10), years_from(1750, 99)] {
+    expect meanings_of(wording, known) == meanings_of(wording, none)
+  }
+}
