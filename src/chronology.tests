@@ -323,7 +323,8 @@ data Trial {
 
 fn Trial.new(seed: u64) -> Trial {
   exchange = draw(seed)
-  Chronology { entries, unplaced } = arrange(exchange.gazetteer(), exchange.letters())
+  Chronology { entries, unplaced } =
+    arrange(exchange.gazetteer(), exchange.letters(), exchange.years)
   (own, chains) = (model.own_days(exchange), Chains(exchange.letters()))
   Trial { exchange, own, chains, listed: entries + unplaced, placed_count: entries.size }
 }

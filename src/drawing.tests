@@ -1,14 +1,17 @@
 // Draws a small gazetteer and an exchange of letters, in two months when calendars were changing.
+// A date without its year may also mean those months of the next year.
 import random { Rng }
 import ./calendar { Calendar, Day, gregorian, reform_day }
 import ./gazetteer { Control, Gazetteer, Naming, Place, Switch, Territory }
 import ./letter { Letter, Notes, Original, Wording }
 import ./samples { days }
 import ./span { Span, all_time }
+import ./years { Years }
 
 // The ids of letters, places and territories count from 1, as in an empty database.
 pub data Exchange {
   window: Span,  // It has every day that a date can mean, and at least one more at each end.
+  years: Years?,
   switches: List<SwitchDays?>,
   names: List<Named>,
   control: List<Held>,
@@ -28,7 +31,15 @@ pub data Draft {
 }
 
 // One with no day names the whole month.
-pub data WrittenDate { year: Int, month: Int, day: Int?, style: Calendar? }
+pub data WrittenDate {
+  year: Int,
+  month: Int,
+  day: Int?,
+  style: Calendar?,
+  year_form: YearForm = :full,
+}
+
+pub type YearForm = full | missing
 
 pub const place_count = 3
 const territory_count = 3
@@ -56,7 +67,23 @@ pub fn draw(seed: u64) -> Exchange {
     during: draw_period(edit rng, window),
   })
 
-  Exchange { window, switches, names, control, drafts: draw_drafts(edit rng, window) }
+  var drafts = draw_drafts(edit rng, window)
+  year = gregorian(window.first).year
+  years: Years? = one_of(edit rng, [
+    none,
+    none,
+    some(Years { first: year, last: year }),
+    some(Years { first: year, last: year + 1 }),
+  ])
+
+  for edit draft in drafts {
+    for edit date in draft.dates {
+      if years is not none { date.year_form = one_of(edit rng, YearForm.all) }
+    }
+  }
+
+  last = window.last + 365 * ((years?.last else year) - year)
+  Exchange { window: Span { ..window, last }, years, switches, names, control, drafts }
 }
 
 fn one_of<T: Copy>(edit rng: Rng, items: [T]) -> T {
@@ -140,13 +167,18 @@ fn draw_date(edit rng: Rng, day: Day) -> WrittenDate {
 
 pub fn WrittenDate.wording(self) -> Text {
   day: Text = if @day is some(number) { "{number}. " } else { "" }
+  year: Text = match @year_form {
+    :full => " {@year}"
+    :missing => ""
+  }
+
   style = match @style {
     some(:julian) => " st. v."
     some(:gregorian) => " st. n."
     none => ""
   }
 
-  "{day}{month_names[@month - 1]} {@year}{style}"
+  "{day}{month_names[@month - 1]}{year}{style}"
 }
 
 pub fn Exchange.letters(self) -> List<Letter> {

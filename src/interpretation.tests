@@ -74,7 +74,7 @@ test "a date that's written by the local calendar comes back as just its day" (d
 test "the alternatives are just the model's, day by day" (seed: u64) {
   exchange = draw(seed)
   for at, letter in exchange.letters() {
-    found = interpret(exchange.gazetteer(), letter.dates(), letter.places())
+    found = interpret(exchange.gazetteer(), letter.dates(), letter.places(), exchange.years)
     expect model.senses_shown(found.alternatives)
       == Set.of(model.senses(exchange, exchange.drafts[at]))
   }

@@ -537,6 +537,10 @@ fn record(exchange: Exchange) {
   }
 
   tom = begin_correspondence("tom")
+  if exchange.years is some(years) {
+    expect tom.put(years_path, json.encode(years)).status() == 204
+  }
+
   for letter in exchange.letters() {
     expect enter(tom, letter.original.date, letter.original.place).int_at("id") == letter.id
   }
@@ -549,7 +553,7 @@ fn record(exchange: Exchange) {
 // The proofs and the model begin after the database, and end before the JSON. This covers both.
 test "a reader's pages are the chronology of what was entered" (seed: u64) {
   exchange = draw(seed)
-  whole = chronology.arrange(exchange.gazetteer(), exchange.letters())
+  whole = chronology.arrange(exchange.gazetteer(), exchange.letters(), exchange.years)
   with_server(() => {
     record(exchange)
 

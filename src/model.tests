@@ -5,6 +5,7 @@ import ./drawing { Draft, Exchange, WrittenDate }
 import ./interpretation { Alternative }
 import ./letter { Letter }
 import ./span { Span }
+import ./years { Years }
 
 // ## What a date can mean
 
@@ -14,6 +15,7 @@ pub data Sense {
   date_wording: Text,
   place_wording: Text,
   calendar: Calendar,
+  supplied_year: Int?,
   place_id: Int?,
   territory_id: Int?,
   is_open: Bool,
@@ -23,7 +25,7 @@ pub fn senses(exchange: Exchange, draft: Draft) -> List<Sense> {
   var all = List<Sense>()
   for day in exchange.window.first..=exchange.window.last {
     for calendar in Calendar.all {
-      for written in draft.dates.filter(date => names(date, calendar, day)) {
+      for written in draft.dates.filter(date => names(date, exchange.years, calendar, day)) {
         for name in draft.places {
           for (place_id, territory_id) in rulers(exchange, name, day) {
             is_customary = had_in_use(exchange, territory_id, calendar, day)
@@ -32,6 +34,11 @@ pub fn senses(exchange: Exchange, draft: Draft) -> List<Sense> {
               date_wording: written.wording(),
               place_wording: name,
               calendar,
+              supplied_year: if written.year_form == :missing {
+                calendar.date_of(day).year
+              } else {
+                none
+              },
               place_id,
               territory_id,
               is_open: (calendar == :julian or day >= reform_day)
@@ -46,11 +53,19 @@ pub fn senses(exchange: Exchange, draft: Draft) -> List<Sense> {
   all
 }
 
-fn names(written: WrittenDate, calendar: Calendar, day: Day) -> Bool {
+fn names(written: WrittenDate, years: Years?, calendar: Calendar, day: Day) -> Bool {
   date = calendar.date_of(day)
-  (written.year, written.month) == (Int(date.year), Int(date.month))
+  may_be_in(written, years, date.year)
+    and written.month == date.month
     and (written.day else date.day) == date.day
     and (written.style else calendar) == calendar
+}
+
+fn may_be_in(written: WrittenDate, years: Years?, year: Int) -> Bool {
+  match written.year_form {
+    :full => year == written.year
+    :missing => years is some(known) and known.first <= year <= known.last
+  }
 }
 
 // The ids of each place that bore the name, and of each territory that held that place.
@@ -92,6 +107,7 @@ pub fn senses_shown(alternatives: [Alternative]) -> Set<Sense> {
         date_wording: "{each.date_wording}",
         place_wording: "{each.place_wording}",
         calendar: each.calendar,
+        supplied_year: each.supplied_year,
         place_id: each.place?.id,
         territory_id: each.territory?.id,
         is_open: each.ruled_out is none,
