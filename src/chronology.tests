@@ -138,8 +138,8 @@ test "the letters of a circle keep their dates, which only other letters can con
   ]
 }
 
-fn doubts_of(letters: [Letter]) -> List<Text> {
-  Chronology { entries, unplaced } = arrange(empire(), letters)
+fn doubts_of(letters: [Letter], years: Years? = none) -> List<Text> {
+  Chronology { entries, unplaced } = arrange(empire(), letters, years)
   (entries + unplaced).map(entry => entry.doubts.map(each => "{each.kind}{each.letters}").join(" "))
 }
 
@@ -154,6 +154,38 @@ test "the order is in doubt unless the days or the references fix it" {
     == [
       "calendar_uncertain[]", "order_uncertain[1]", "order_uncertain[1]", "order_uncertain[1]", "",
     ]
+}
+
+test "the years that the references leave are in doubt, and the others stay visible" {
+  years = Years { first: 1695, last: 1705 }
+  letters = [
+    written(1, "10. Mai 1699", "Wien"),
+    written(2, "9. May 1699", "Hannover", [1]),
+    written(3, "den 2. Junij", "Wien", [2]),
+  ]
+  expect doubts_of(letters, years) == ["", "", "year_uncertain[]"]
+
+  third = arrange(empire(), letters, years).entries[2]
+  expect third.possible_days == List.filled_by(7, n => second_of_june(1699 + n))
+  expect third.doubts[0].explanation
+    == "The year may be 1699 or 1700 or 1701 or 1702 or 1703 or 1704 or 1705."
+  expect third.alternatives
+      .filter(each => each.calendar == :gregorian and each.ruled_out?.reason == :too_early)
+      .filter_map(each => each.days)
+    == List.filled_by(4, n => second_of_june(1695 + n))
+}
+
+fn second_of_june(year: Int) -> Span { days("{year}-06-02", "{year}-06-02") }
+
+test "two years that come to the same day are no doubt" {
+  expect doubts_of(
+    [
+      written(1, "1. Dec. 1650", "Wien"),
+      written(2, "Freitag vor Neujahr", "Wien", [1]),
+      written(3, "1. Febr. 1651", "Wien", [2]),
+    ],
+    Years { first: 1650, last: 1651 },
+  ) == ["", "", ""]
 }
 
 test "a doubtful place is explained even if the date is no help" {
@@ -480,6 +512,15 @@ test "every letter's place is settled, or else its doubts name just the candidat
       expect told.any(each => each.explanation.contains(drawing.place(id).label))
         == (is_ambiguous and candidates.has(id))
     }
+  }
+}
+
+test "the doubts about each letter's date are just the model's" (seed: u64) {
+  for entry in Trial(seed).listed {
+    open = model.senses_shown(entry.alternatives).keys().filter(sense => sense.is_open)
+    has = Set.of(entry.doubts.map(each => each.kind))
+    expect has.has(:year_uncertain) == model.is_year_uncertain(open)
+    expect has.has(:date_imprecise) == model.is_imprecise(open)
   }
 }
 

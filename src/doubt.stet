@@ -8,6 +8,7 @@ pub type DoubtKind =
   | date_missing
   | date_unreadable
   | date_imprecise
+  | year_uncertain
   | several_readings
   | place_unknown
   | place_ambiguous
@@ -26,6 +27,7 @@ pub fn about(found: Interpretation, window: Span = all_time) -> List<Doubt> {
   open = found.alternatives.filter(alternative => alternative.ruled_out is none)
   found.unreadable.map(wording => unreadable(wording))
     + about_wording(open)
+    + about_year(open)
     + about_place(found.origins(window))
     + about_calendar(open)
 }
@@ -45,13 +47,23 @@ fn about_wording(open: [Alternative]) -> List<Doubt> {
     doubts.push(Doubt(:several_readings, "More than one of the translator's readings is possible."))
   }
 
-  for (wording, _), same in open.group_by(each => (copy each.date_wording, each.calendar)) {
+  for (wording, _, _), same in open.group_by(
+    each => (copy each.date_wording, each.calendar, each.supplied_year)
+  ) {
     if differ_in(same, each => each.days) or same.any(each => each.days?.first != each.days?.last) {
       doubts.push_unique(Doubt(:date_imprecise, "“{wording}” doesn't name a single day."))
     }
   }
 
   doubts
+}
+
+// Two years can come to the same day, if it's counted from a feast across New Year.
+fn about_year(open: [Alternative]) -> List<Doubt> {
+  yearless = open.filter(each => each.supplied_year is not none)
+  years = Set.of(yearless.filter_map(each => each.supplied_year)).keys().sorted()
+  if years.size < 2 or not differ_in(yearless, each => each.days) { return [] }
+  [Doubt(:year_uncertain, "The year may be {years.map(year => "{year}").join(" or ")}.")]
 }
 
 fn about_place(origins: [Origin]) -> List<Doubt> {

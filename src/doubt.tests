@@ -1,8 +1,9 @@
 import ./interpretation { interpret }
 import ./samples { empire }
+import ./years { Years }
 
-fn explained(dates: [Text], place: Str) -> Text {
-  about(interpret(empire(), dates, [place])).map(each => copy each.explanation).join(" ")
+fn explained(dates: [Text], place: Str, years: Years? = none) -> Text {
+  about(interpret(empire(), dates, [place], years)).map(each => copy each.explanation).join(" ")
 }
 
 const either: Str = "The date may be Julian or Gregorian:"
@@ -35,4 +36,19 @@ test "doubts about the wording quote it" {
 test "a reading that's ruled out is no longer a doubt" {
   expect explained(["13. Febr. 1700", "18. Febr. 1700"], "Leipzig").starts_with("More than one")
   expect explained(["13. Febr. 1700", "23. Febr. 1700"], "Leipzig") == ""
+}
+
+test "a missing year is a doubt of its own, while several are open" {
+  years = Years { first: 1697, last: 1699 }
+  which: Str = "The year may be 1697 or 1698 or 1699."
+  expect explained(["2. Juni"], "Wien", years) == which
+  expect explained(["Juni"], "Wien", years) == "“Juni” doesn't name a single day. {which}"
+  expect explained(["Mittwoch, 3. Mai"], "Hannover", years) == ""
+}
+
+test "the years in doubt are the writer's, whatever the Gregorian calendar says" {
+  expect explained(["25. Dec."], "Hannover", Years { first: 1698, last: 1699 })
+    == "The year may be 1698 or 1699."
+  expect explained(["Dec."], "Hannover", Years { first: 1699, last: 1699 })
+    == "“Dec.” doesn't name a single day."
 }

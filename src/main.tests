@@ -599,7 +599,7 @@ fn set_up_team(name: Str) -> Customer {
   (colleague, reader) =
     (add_account("{name} colleague", :translator), add_account("{name} reader", :reader))
   _ = reader.get("/conversion?date=1699-05-03&calendar=julian")
-  _ = reader.get("/interpretation?date=3.+Mai&first_year=1695&last_year=1705")
+  _ = editor.get("/interpretation?date=3.+Mai&place=Ulm&first_year=1695&last_year=1705")
   Customer {
     people: [editor, translator, colleague, reader],
     staff: [admin()],

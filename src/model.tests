@@ -118,6 +118,24 @@ pub fn senses_shown(alternatives: [Alternative]) -> Set<Sense> {
   shown
 }
 
+// ## Doubts
+// Each of these takes the senses that are still open.
+
+pub fn is_year_uncertain(open: [Sense]) -> Bool {
+  Set.of(open.filter_map(sense => sense.supplied_year)).size > 1
+}
+
+// One wording has several days, and neither the year nor the calendar is the reason.
+pub fn is_imprecise(open: [Sense]) -> Bool {
+  open.any(
+    a => open.any(
+      b => a.day != b.day
+        and a.date_wording == b.date_wording
+        and (a.calendar, a.supplied_year) == (b.calendar, b.supplied_year)
+    )
+  )
+}
+
 // ## References
 
 // Pairs of ids: a letter, and one that its references lead to. Each letter leads to itself.
