@@ -76,6 +76,11 @@ test "a date that only contradicts one that's been set aside isn't flagged" {
     ]
 }
 
+test "a short year that isn't among the years is flagged" {
+  expect summaries([written(1, "3. May 84", "Hannover")], Years { first: 1695, last: 1705 })
+    == ["1: {all_time} impossible_date[]"]
+}
+
 test "a reply without a year is in the next one, or else too early" {
   letters = [written(1, "10. Mai 1699", "Wien"), written(2, "1. Mai", "Wien", [1])]
   expect summaries(letters, Years { first: 1699, last: 1700 }) == ["1: 1699-05-10", "2: 1700-05-01"]

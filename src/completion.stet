@@ -1,4 +1,4 @@
-// Supplies the year that a date leaves out, from those of its correspondence.
+// Supplies the year or the century that a date leaves out, from those of its correspondence.
 import ./dateline { Meaning }
 import ./vocabulary { Token }
 import ./years { Years }
@@ -6,8 +6,24 @@ import ./years { Years }
 // What the wording could mean before the place is considered, or none if it's unreadable.
 pub fn meanings_of(wording: Str, years: Years?) -> List<Meaning>? {
   tokens = try vocabulary.tokens_of(wording)
-  if tokens.any(token => token is :year(_)) { return dateline.parse(tokens)?.meanings() }
+  if vocabulary.has_full_year(tokens) { return dateline.parse(tokens)?.meanings() }
+  if tokens.any(token => token is :short_year(_)) { return with_century(tokens, try years) }
   in_each_year(tokens, try years)
+}
+
+fn with_century(tokens: [Token], years: Years) -> List<Meaning>? {
+  var in_full = copy tokens, has_each_year = true
+  for edit token in in_full {
+    :short_year(digits) = token else continue
+    year = years.ending_in(digits)
+    if year is none { has_each_year = false }
+
+    // Any year will do to find out whether the rest is understood.
+    token = :year(year else years.first)
+  }
+
+  written = try dateline.parse(in_full)
+  if has_each_year { written.meanings() } else { written.impossible(:no_such_year) }
 }
 
 fn in_each_year(tokens: [Token], years: Years) -> List<Meaning>? {

@@ -49,6 +49,38 @@ test "a date without its year means just what it would with each year written at
   }
 }
 
+test "two digits are only a year after a day and its month, or after Anno" {
+  expect not is_readable(
+    each("99", "Mai 99", "Ostern 99", "im Jahr 99", "3. Mai 9", "3. Mai 12ten")
+  )
+  expect not is_readable(each("3. Mai etc. 99", "Anno 99, 3. Mai 99", "Montag Anno 84", "3/5 99"))
+  expect not is_readable(each("25. Dec. 99/4. Jan.", "25. Dec. 99/4. Jan. 1700"))
+}
+
+test "a short year means just what the whole one would" (first: years.FullYear, more: YearsAfter) {
+  known = years_from(first, more)
+  for year in [known.first, known.last] {
+    for form in [
+      "13.12.#",
+      "13. Mai #, Mittwoch",
+      "13. Mai st. v. #",
+      "am 13. Tage des 12. Monats #",
+      "10./20.03.#",
+      "25. Dec./4. Jan. #",
+      "Anno #",
+      "Mai Ao. #",
+      "Anno etc. #, Mittwoch den 13. Mai",
+      "Anno # Mai 13",
+      "Dienstag nach Laetare Anno #",
+    ] {
+      short = form.replace("#", (year % 100).zero_pad(2))
+      expect meanings_of(short, known) is some(meanings)
+        and meanings_of(form.replace("#", "{year}"), none) == meanings
+      expect meanings_of(short, none) is none
+    }
+  }
+}
+
 const words: [Str] = [
   "3.", "13.", "25.", "99", "00", "Mai", "Dec.", "/", "Montag", "Anno", "Anno etc.", "vor", "nach",
   "Ostern", "st. v.",

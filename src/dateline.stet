@@ -93,7 +93,7 @@ fn double_date(first_half: [Token], second_half: [Token]) -> When? {
 }
 
 // Why a date can't have been meant in some calendar, wherever it was written.
-pub type Flaw = no_such_date | wrong_weekday(actual: Weekday) | halves_differ
+pub type Flaw = no_such_date | no_such_year | wrong_weekday(actual: Weekday) | halves_differ
 
 // The date, taken in one calendar. It has no days if there's no such date.
 pub data Meaning {
@@ -114,9 +114,15 @@ pub fn Dateline.meanings(self) -> List<Meaning> {
     return halves.map(half => Meaning { ..half, flaw: half.flaw else :halves_differ })
   }
 
-  Calendar.all
-    .filter(calendar => @style is none or @style == calendar)
-    .flat_map(calendar => @meanings_in(calendar))
+  @calendars().flat_map(calendar => @meanings_in(calendar))
+}
+
+fn Dateline.calendars(self) -> List<Calendar> {
+  Calendar.all.filter(calendar => @style is none or @style == calendar)
+}
+
+pub fn Dateline.impossible(self, flaw: Flaw) -> List<Meaning> {
+  @calendars().map(calendar => @meaning(calendar, none, flaw))
 }
 
 fn Dateline.meanings_in(self, calendar: Calendar) -> List<Meaning> {

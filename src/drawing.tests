@@ -39,7 +39,7 @@ pub data WrittenDate {
   year_form: YearForm = :full,
 }
 
-pub type YearForm = full | missing
+pub type YearForm = full | short | missing
 
 pub const place_count = 3
 const territory_count = 3
@@ -74,6 +74,8 @@ pub fn draw(seed: u64) -> Exchange {
     none,
     some(Years { first: year, last: year }),
     some(Years { first: year, last: year + 1 }),
+    some(Years { first: year, last: year + 1 }),
+    some(Years { first: year + 1, last: year + 1 }),
   ])
 
   for edit draft in drafts {
@@ -169,6 +171,7 @@ pub fn WrittenDate.wording(self) -> Text {
   day: Text = if @day is some(number) { "{number}. " } else { "" }
   year: Text = match @year_form {
     :full => " {@year}"
+    :short => " Anno {(@year % 100).zero_pad(2)}"
     :missing => ""
   }
 

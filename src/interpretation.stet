@@ -10,6 +10,7 @@ import ./years { Years }
 
 pub type Reason =
   | no_such_date
+  | no_such_year
   | wrong_weekday
   | halves_differ
   | calendar_not_in_use
@@ -317,6 +318,10 @@ fn objection_to(flaw: Flaw, calendar: Calendar) -> Objection {
     :no_such_date => Objection {
       reason: :no_such_date,
       explanation: "The {calendar.title} calendar has no such date.",
+    }
+    :no_such_year => Objection {
+      reason: :no_such_year,
+      explanation: "None of the correspondence's years ends in those two digits.",
     }
     :wrong_weekday(actual) => Objection {
       reason: :wrong_weekday,

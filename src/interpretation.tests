@@ -61,6 +61,25 @@ test "a date without its year has a day in each year that isn't ruled out" {
   expect at_hannover("25. Dec.", 1699, 1699) == "1700-01-04"
 }
 
+test "a short year is the one of the years that ends so" {
+  expect at_hannover(each("3.5.99", "den 3. Maij Anno etc. 99"), 1695, 1705) == "1699-05-13"
+  expect at_hannover("3. Mai 02", 1695, 1705) == "1702-05-03"
+  expect at_hannover("Ao. 99", 1695, 1705) == "1699-01-11 to 1700-01-10"
+  expect at_hannover("25. Dec. 99/4. Jan. 00", 1695, 1705) == "1700-01-04"
+}
+
+test "a short year that none of the years ends in has no day" {
+  date = each("3. May 84", "Ostern Anno 84", "25. Dec. 94/4. Jan. 95")
+  found = interpret(empire(), [date], ["Hannover"], Years { first: 1695, last: 1705 })
+  expect found.days() == []
+  expect found.alternatives.map(each => each.ruled_out?.reason) == [:no_such_year, :no_such_year]
+}
+
+test "a four-digit year needn't be among the years" {
+  date = each("3. Mai 1720", "3. Mai Anno etc. 1720", "Anno 03. Mai 1720")
+  expect at_hannover(date, 1695, 1705) == "1720-05-03" and days_of(date, "Hannover") == "1720-05-03"
+}
+
 type NearReform = Int where reform_day - 1_000 <= it <= reform_day + 60_000
 
 test "a date that's written by the local calendar comes back as just its day" (day: NearReform) {

@@ -496,6 +496,52 @@ test "a reply that seems too early is put right by the calendars, and flagged if
   })
 }
 
+// Each entry's possible days, and the kinds of its flags and doubts.
+fn entry_summaries(page: Reply) -> List<Text> {
+  List.filled_by(page.int_at("entries.size"), at => {
+    var parts = List<Text>()
+    for n in 0..page.int_at("entries.{at}.possible_days.size") {
+      days = "entries.{at}.possible_days.{n}"
+      parts.push("{page.text_at("{days}.first")} to {page.text_at("{days}.last")}")
+    }
+
+    for list in ["entries.{at}.flags", "entries.{at}.doubts"] {
+      for n in 0..page.int_at("{list}.size") { parts.push(page.text_at("{list}.{n}.kind")) }
+    }
+
+    parts.join(", ")
+  })
+}
+
+test "the years date the letters that leave theirs out, until they're removed" {
+  with_server(() => {
+    add_town("Hannover", territory_body("Calenberg", "1700-02-18", "1700-03-01"))
+    add_town("Wien", territory_body("Austria", "1584-01-06", "1584-01-17"))
+    tom = begin_correspondence("tom")
+    _ = tom.put(years_path, years_body(1695, 1705))
+    var answers = List<Int>()
+    for (date, place) in [
+      ("10. Mai 1699", "Wien"),
+      ("9. May 1699", "Hannover"),
+      ("den 2. Junij", "Wien"),
+      ("5. Junij 99", "Hannover"),
+      ("1. Juli 1699", "Wien"),
+    ] {
+      answers = [
+        enter(tom, date, place, json.object().put("answers", answers).finish()).int_at("id"),
+      ]
+    }
+
+    path = "/correspondences/1/chronology"
+    expect entry_summaries(tom.get(path))
+      == ["05-10", "05-19", "06-02", "06-15", "07-01"].map(day => "1699-{day} to 1699-{day}")
+
+    _ = tom.delete(years_path)
+    unreadable = "1699-05-19 to 1699-07-01, date_unreadable"
+    expect entry_summaries(tom.get(path))[2..4] == [unreadable, unreadable]
+  })
+}
+
 test "pages go through the entries, and then the unplaced letters" {
   with_server(() => {
     tom = begin_correspondence("tom")

@@ -62,9 +62,11 @@ fn names(written: WrittenDate, years: Years?, calendar: Calendar, day: Day) -> B
 }
 
 fn may_be_in(written: WrittenDate, years: Years?, year: Int) -> Bool {
+  is_among_years = years is some(known) and known.first <= year <= known.last
   match written.year_form {
     :full => year == written.year
-    :missing => years is some(known) and known.first <= year <= known.last
+    :short => is_among_years and year % 100 == written.year % 100
+    :missing => is_among_years
   }
 }
 

@@ -6,12 +6,14 @@ import ./feast { Feast, Shift, feasts }
 pub type Token =
   | number(Int)
   | year(Year)
+  | short_year(Int)
   | month(Month)
   | weekday(Weekday)
   | style(Calendar)
   | feast(Feast)
   | shift(Shift)
   | word_for_month
+  | word_for_year
   | slash
   | filler
 
@@ -47,7 +49,7 @@ table style_spellings(calendar: Calendar) -> Str {
 }
 
 const fillers: Str =
-  "den|d|dem|der|des|am|an|im|anno|ao|domini|jahr|jahre|tag|tage|datum|geben|gegeben|sancti"
+  "den|d|dem|der|des|am|an|im|domini|jahr|jahre|tag|tage|datum|geben|gegeben|sancti"
 
 const ordinal_endings: [Str] = ["t", "te", "ten", "ter", "ste", "sten", "ster", "en"]
 
@@ -72,6 +74,7 @@ fn all_phrases() -> Map<Text, Token> {
 
   define(edit all, fillers, :filler)
   define(edit all, "monats", :word_for_month)
+  define(edit all, "anno|ao|anno etc", :word_for_year)
   define(edit all, "/", :slash)
   all
 }
@@ -115,11 +118,11 @@ fn has_row_of_dots(text: Str) -> Bool {
 
 fn digit_count(text: Str) -> Int { text.char_list().count(c => unicode.is_digit(c)) }
 
-// A year has four digits, since the century of a shorter one would be a guess.
-fn numeral(word: Str) -> Token? {
+fn numeral(word: Str, is_year_due: Bool) -> Token? {
   (digits, ending) = unicode.split_prefix_where(word, c => c is '0'..='9')
   value = try digits.to_int()
   if digits.size == 4 and ending.is_empty() { return :year(try Year.of(value)) }
+  if digits.size == 2 and ending.is_empty() and is_year_due { return :short_year(value) }
   if digits.size <= 2 and (ending.is_empty() or ordinal_endings.has(ending)) {
     :number(value)
   } else {
@@ -130,10 +133,11 @@ fn numeral(word: Str) -> Token? {
 // Returns none if any word is unknown or missing, since it might change what the others mean.
 pub fn tokens_of(wording: Str) -> List<Token>? {
   words = try words_of(wording)
-  var tokens = List<Token>(), at = 0
+  var tokens = List<Token>(), at = 0, is_after_anno = false
   while at < words.size {
     if longest_phrase(words[at..]) is some((token, size)) {
-      if token != :filler { tokens.push(token) }
+      if not token.is_left_out() { tokens.push(token) }
+      is_after_anno = token == :word_for_year
       at += size
       continue
     }
@@ -141,14 +145,26 @@ pub fn tokens_of(wording: Str) -> List<Token>? {
     if Date.read(words[at]) is some(date) {
       tokens.extend([:number(date.day), :month(date.month), :year(date.year)])
     } else {
-      tokens.push(try numeral(words[at]))
+      tokens.push(try numeral(words[at], is_after_anno or ends_in_day_and_month(tokens)))
     }
 
+    is_after_anno = false
     at += 1
   }
 
-  tokens
+  // Beside a whole year, as in "Anno 13. Mai 1699", two digits are only a number.
+  if not has_full_year(tokens) { return tokens }
+  tokens.map(token => if token is :short_year(value) { Token.number(value) } else { token })
 }
+
+fn Token.is_left_out(self) -> Bool { self is :filler | :word_for_year }
+
+fn ends_in_day_and_month(tokens: [Token]) -> Bool {
+  tokens.filter(token => token is not :weekday(_) | :style(_) | :word_for_month).last_items(2)
+    is [:number(_), :number(_) | :month(_)]
+}
+
+pub fn has_full_year(tokens: [Token]) -> Bool { tokens.any(token => token is :year(_)) }
 
 // Returns the phrase that the words begin with, and how many of them it takes.
 fn longest_phrase(words: [Text]) -> (Token, Int)? {
@@ -161,7 +177,7 @@ fn longest_phrase(words: [Text]) -> (Token, Int)? {
 
 test "every spelling can be recognized" {
   for spelling, token in phrases {
-    if token != :filler {
+    if not token.is_left_out() {
       expect tokens_of(spelling) is some([found]) and found == token
     }
   }

@@ -14,3 +14,17 @@ pub Years is Json
 pub fn Years.of(first: FullYear, last: FullYear) -> Years? {
   if can_bound(first, last) { Years { first, last } } else { none }
 }
+
+// There can't be two, since the years cover at most a century.
+pub fn Years.ending_in(self, digits: Int) -> FullYear? {
+  claim if result is some(year) { @first <= year <= @last and year % 100 == digits }
+  claim every year in @first..@last + 1 {
+    if year % 100 == digits { result is some(found) and found == year }
+  }
+
+  for year in @first..@last + 1 {
+    if year % 100 == digits { return year }
+  }
+
+  none
+}
