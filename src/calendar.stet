@@ -77,9 +77,19 @@ pub fn Calendar.day_of(self, date: Date) -> Day? {
   }
 
   if date.day > @month_size(date.year, date.month) { return none }
+  Day.of(@last_day_until(date))
+}
+
+// This and the next take a date that needn't exist, and may give a day outside Day's range.
+pub fn Calendar.last_day_until(self, date: Date) -> Int {
   year = if date.month <= 2 { date.year - 1 } else { date.year }
   months_since_march = (date.month + 9) % 12
-  Day.of(@march_first(year) + (153 * months_since_march + 2) / 5 + date.day - 1)
+  day = min(date.day, @month_size(date.year, date.month))
+  @march_first(year) + (153 * months_since_march + 2) / 5 + day - 1
+}
+
+pub fn Calendar.first_day_from(self, date: Date) -> Int {
+  @last_day_until(date) + if date.day > @month_size(date.year, date.month) { 1 } else { 0 }
 }
 
 // The year of the last 1 March that isn't after the day.

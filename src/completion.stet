@@ -1,11 +1,13 @@
 // Supplies the year or the century that a date leaves out, from those of its correspondence.
 import ./dateline { Meaning }
+import ./limit
 import ./vocabulary { Token }
 import ./years { Years }
 
 // What the wording could mean before the place is considered, or none if it's unreadable.
 pub fn meanings_of(wording: Str, years: Years?) -> List<Meaning>? {
   tokens = try vocabulary.tokens_of(wording)
+  if tokens is [:limit(_), ..] { return limit.meanings_of(tokens) }
   if vocabulary.has_full_year(tokens) { return dateline.parse(tokens)?.meanings() }
   if tokens.any(token => token is :short_year(_)) { return with_century(tokens, try years) }
   in_each_year(tokens, try years)

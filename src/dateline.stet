@@ -93,12 +93,18 @@ fn double_date(first_half: [Token], second_half: [Token]) -> When? {
 }
 
 // Why a date can't have been meant in some calendar, wherever it was written.
-pub type Flaw = no_such_date | no_such_year | wrong_weekday(actual: Weekday) | halves_differ
+pub type Flaw =
+  | no_such_date
+  | no_such_year
+  | wrong_weekday(actual: Weekday)
+  | halves_differ
+  | empty_limit
 
 // The date, taken in one calendar. It has no days if there's no such date.
 pub data Meaning {
   calendar: Calendar,
   is_calendar_stated: Bool,
+  is_limit: Bool = false,
   days: Span?,
   flaw: Flaw?,
   supplied_year: Year? = none,  // if the date has none of its own
@@ -114,15 +120,15 @@ pub fn Dateline.meanings(self) -> List<Meaning> {
     return halves.map(half => Meaning { ..half, flaw: half.flaw else :halves_differ })
   }
 
-  @calendars().flat_map(calendar => @meanings_in(calendar))
+  calendars_for(@style).flat_map(calendar => @meanings_in(calendar))
 }
 
-fn Dateline.calendars(self) -> List<Calendar> {
-  Calendar.all.filter(calendar => @style is none or @style == calendar)
+pub fn calendars_for(style: Calendar?) -> List<Calendar> {
+  Calendar.all.filter(calendar => style is none or style == calendar)
 }
 
 pub fn Dateline.impossible(self, flaw: Flaw) -> List<Meaning> {
-  @calendars().map(calendar => @meaning(calendar, none, flaw))
+  calendars_for(@style).map(calendar => @meaning(calendar, none, flaw))
 }
 
 fn Dateline.meanings_in(self, calendar: Calendar) -> List<Meaning> {
@@ -170,4 +176,37 @@ fn When.days_in(self, calendar: Calendar) -> List<Span> {
 
 fn Numbers.day_in(self, calendar: Calendar) -> Day? {
   calendar.day_of(try Date.of(@year, @month, @day))
+}
+
+// ## A limit's ends
+
+// A day, a month or a feast, with its year and nothing else.
+pub type Landmark { when: When }
+
+pub fn parse_landmark(tokens: [Token]) -> Landmark? {
+  Dateline { when, style, weekday } = try parse(tokens)
+  is_plain =
+    style is none and weekday is none and when is :day(_) | :month(_, _) | :feast(_, _, none)
+  if is_plain { Landmark { when } } else { none }
+}
+
+pub fn Landmark.exists_in(self, calendar: Calendar) -> Bool {
+  not @when.days_in(calendar).is_empty()
+}
+
+// Both ends are included, and neither need exist.
+pub data Dates { first: Date, last: Date }
+
+// A feast that may have been kept on two days has two.
+pub fn Landmark.dates_in(self, calendar: Calendar) -> List<Dates> {
+  single_dates: List<Date> = match @when {
+    :month(year, month) =>
+      return [Dates { first: Date { year, month, day: 1 }, last: Date { year, month, day: 31 } }]
+    :day(Numbers { year, month, day }) => [Date.of(year, month, day) else return []]
+    :feast(year, :fixed(month, day), _) => [Date { year, month, day }]
+    :feast(year, named, _) => named.days(calendar, year).map(day => calendar.date_of(day))
+    :year(_) | :double(_, _) => panic("parse_landmark refuses those")
+  }
+
+  single_dates.map(date => Dates { first: date, last: date })
 }

@@ -116,7 +116,6 @@ test "nothing is guessed" {
     "3.-5. Mai 1699",
     "1[3]. Mai 1699",
     "3. Mai 1699?",
-    "vor dem 3. Mai 1699",
     "Montag nach dem 3. Mai 1699",
     "3. Wintermonat 1699",  // That was November, December or January, by region.
     "nach Sonntag Laetare 1584",
@@ -156,6 +155,9 @@ test "any wording has a meaning or is unreadable" (picks: List<u8>, noise: Text)
     "/",
     "Montag",
     "nach",
+    "vor",
+    "zwischen",
+    "und",
     "Ostern",
     "st. v.",
     noise[..],

@@ -26,6 +26,7 @@ pub data Alternative {
   place_wording: Frozen<Text>,
   calendar: Calendar,
   is_calendar_stated: Bool,
+  is_limit: Bool = false,
   supplied_year: Year? = none,
   days: Span? = none,
   place: Frozen<Place>? = none,
@@ -33,7 +34,7 @@ pub data Alternative {
   ruled_out: Objection? = none,
 }
 
-pub Alternative is Json
+pub Alternative is Json { skip is_limit }
 
 pub fn Alternative.open_days(self) -> Span? {
   if @ruled_out is none { @days } else { none }
@@ -45,6 +46,7 @@ pub spec data Sense {
   place_wording: Frozen<Text>,
   calendar: Calendar,
   is_calendar_stated: Bool,
+  is_limit: Bool,
   situation: Situation,
 }
 
@@ -54,6 +56,7 @@ spec fn Alternative.sense_on(self, day: Day) -> Sense {
     place_wording: @place_wording,
     calendar: @calendar,
     is_calendar_stated: @is_calendar_stated,
+    is_limit: @is_limit,
     situation: Situation { day, place: @place, territory: @territory },
   }
 }
@@ -63,6 +66,7 @@ spec fn Alternative.reads_as(self, sense: Sense) -> Bool {
     and @place_wording == sense.place_wording
     and @calendar == sense.calendar
     and @is_calendar_stated == sense.is_calendar_stated
+    and @is_limit == sense.is_limit
 }
 
 spec fn Alternative.has(self, sense: Sense) -> Bool {
@@ -81,9 +85,10 @@ pub spec fn leaves_open(alternatives: [Alternative], sense: Sense) -> Bool {
   any alternative in alternatives { alternative.has(sense) and alternative.ruled_out is none }
 }
 
-// The calendar existed, and either the writer named it or the place may have used it.
+// The calendar existed, and either the writer named it or the place may have used it. A limit
+// that names its calendar has its days whether or not that existed yet.
 pub spec fn Sense.is_plausible(self) -> Bool {
-  (@calendar == :julian or @situation.day >= reform_day)
+  (@calendar == :julian or @situation.day >= reform_day or (@is_limit and @is_calendar_stated))
     and (@is_calendar_stated or @situation.may_use(@calendar))
 }
 
@@ -111,6 +116,7 @@ spec fn Sense.is_meaning_of_date(self, date: Str, years: Years?) -> Bool {
 spec fn Sense.is_day_of(self, meaning: Meaning) -> Bool {
   meaning.calendar == @calendar
     and meaning.is_calendar_stated == @is_calendar_stated
+    and meaning.is_limit == @is_limit
     and meaning.flaw is none
     and meaning.days is some(days)
     and days.has(@situation.day)
@@ -304,6 +310,7 @@ fn at_each_place(
       place_wording: lookup.wording,
       calendar: meaning.calendar,
       is_calendar_stated: meaning.is_calendar_stated,
+      is_limit: meaning.is_limit,
       supplied_year: meaning.supplied_year,
       days: meaning.days,
       ruled_out: meaning.flaw.map(flaw => objection_to(flaw, meaning.calendar)),
@@ -330,6 +337,10 @@ fn objection_to(flaw: Flaw, calendar: Calendar) -> Objection {
     :halves_differ => Objection {
       reason: :halves_differ,
       explanation: "The two halves of the double date aren't the same day.",
+    }
+    :empty_limit => Objection {
+      reason: :no_such_date,
+      explanation: "In the {calendar.title} calendar, no day lies within those limits.",
     }
   }
 }
@@ -391,6 +402,8 @@ fn Alternative.usable_days(self, setting: Setting) -> List<Span> {
     }
   }
 
+  // In a limit, the calendar only says which days the ends are.
+  if @is_limit and @is_calendar_stated { return [setting.days] }
   existing = if @calendar == :gregorian { Span { ..all_time, first: reform_day } } else { all_time }
   customary = if @is_calendar_stated { some(setting.days) } else { setting.days_using(@calendar) }
   if customary?.overlap(existing) is some(days) { [days] } else { [] }

@@ -542,6 +542,18 @@ test "the years date the letters that leave theirs out, until they're removed" {
   })
 }
 
+test "a reading gives an undated letter a limit, and leaves its original empty" {
+  with_server(() => {
+    add_town("Wien", territory_body("Austria", "1584-01-06", "1584-01-17"))
+    tom = begin_correspondence("tom")
+    _ = enter(tom, "", "Wien", `{"date_readings":["nach Mai 1699"]}`)
+    _ = enter(tom, "3. Juni 1699", "Wien", `{"answers":[1]}`)
+    page = tom.get("/correspondences/1/chronology")
+    expect entry_summaries(page)[0] == "1699-06-01 to 1699-06-03, date_imprecise"
+    expect page.text_at("entries.0.letter.original.date") == ""
+  })
+}
+
 test "pages go through the entries, and then the unplaced letters" {
   with_server(() => {
     tom = begin_correspondence("tom")

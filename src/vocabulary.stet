@@ -12,10 +12,14 @@ pub type Token =
   | style(Calendar)
   | feast(Feast)
   | shift(Shift)
+  | limit(LimitWord)
+  | word_for_and
   | word_for_month
   | word_for_year
   | slash
   | filler
+
+pub type LimitWord = before | after | between
 
 // Each line lists one word's spellings, as `words_of` leaves them. Bars separate them.
 const months: [Str] = [
@@ -72,6 +76,10 @@ fn all_phrases() -> Map<Text, Token> {
     }
   }
 
+  define(edit all, "vor", :limit(:before))
+  define(edit all, "nach", :limit(:after))
+  define(edit all, "zwischen", :limit(:between))
+  define(edit all, "und", :word_for_and)
   define(edit all, fillers, :filler)
   define(edit all, "monats", :word_for_month)
   define(edit all, "anno|ao|anno etc", :word_for_year)
@@ -136,6 +144,8 @@ pub fn tokens_of(wording: Str) -> List<Token>? {
   var tokens = List<Token>(), at = 0, is_after_anno = false
   while at < words.size {
     if longest_phrase(words[at..]) is some((token, size)) {
+      // A word ahead of it may make it something else, as in "am Tage nach Ostern".
+      if token is :limit(_) and at > 0 { return none }
       if not token.is_left_out() { tokens.push(token) }
       is_after_anno = token == :word_for_year
       at += size
