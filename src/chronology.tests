@@ -193,6 +193,18 @@ test "two years that come to the same day are no doubt" {
   ) == ["", "", ""]
 }
 
+test "a limit's doubts are about the days that its references leave" {
+  limited = written(2, "nach Mai 1699", "Erfurt", [1])  // It had two calendars until 1700.
+  expect doubts_of([written(1, "3. Jan. 1700", "Wien"), limited])[1]
+    == "date_imprecise[] calendar_uncertain[]"
+  expect doubts_of([written(1, "3. Mai 1700", "Wien"), limited])[1] == "date_imprecise[]"
+  expect doubts_of([
+    written(1, "3. Mai 1700", "Wien"),
+    limited,
+    written(3, "3. Mai 1700", "Wien", [2]),
+  ]) == ["", "", ""]
+}
+
 test "a doubtful place is explained even if the date is no help" {
   expect doubts_of([written(1, "", "Franckfurt")]) == ["date_missing[] place_ambiguous[]"]
   expect doubts_of([written(1, "im Lenz", "Atlantis")]) == ["date_unreadable[] place_unknown[]"]

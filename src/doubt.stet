@@ -1,8 +1,9 @@
 // Explains why a letter's day, its place or its position isn't settled.
 import json { Json }
 import unicode
+import ./calendar { Calendar, Year }
 import ./interpretation { Alternative, Interpretation, Origin }
-import ./span { Span, all_time }
+import ./span { Span, all_time, merged, within }
 
 pub type DoubtKind =
   | date_missing
@@ -29,7 +30,7 @@ pub fn about(found: Interpretation, window: Span = all_time) -> List<Doubt> {
     + about_wording(open)
     + about_year(open)
     + about_place(found.origins(window))
-    + about_calendar(open)
+    + about_calendar(open, found.days_with_both_calendars)
 }
 
 fn differ_in<K: Equal>(open: [Alternative], key: fn(Alternative) -> K) -> Bool {
@@ -47,15 +48,20 @@ fn about_wording(open: [Alternative]) -> List<Doubt> {
     doubts.push(Doubt(:several_readings, "More than one of the translator's readings is possible."))
   }
 
-  for (wording, _, _), same in open.group_by(
-    each => (copy each.date_wording, each.calendar, each.supplied_year)
-  ) {
+  for (wording, _, _), same in open.group_by(each => understanding(each)) {
     if differ_in(same, each => each.days) or same.any(each => each.days?.first != each.days?.last) {
       doubts.push_unique(Doubt(:date_imprecise, "“{wording}” doesn't name a single day."))
     }
   }
 
   doubts
+}
+
+// Days that differ only by calendar or year have their own doubts. But a limit may run on from one
+// calendar into the other, so all its days count together.
+fn understanding(alternative: Alternative) -> (Frozen<Text>, Calendar?, Year?) {
+  calendar: Calendar? = if alternative.is_limit { none } else { alternative.calendar }
+  (alternative.date_wording, calendar, alternative.supplied_year)
 }
 
 // Two years can come to the same day, if it's counted from a feast across New Year.
@@ -90,8 +96,15 @@ fn about_place(origins: [Origin]) -> List<Doubt> {
   doubts
 }
 
-fn about_calendar(open: [Alternative]) -> List<Doubt> {
-  inferred = open.filter(each => not each.is_calendar_stated)
+fn about_calendar(open: [Alternative], days_with_both: [Span]) -> List<Doubt> {
+  var inferred = open.filter(each => not each.is_calendar_stated)
+
+  // A clean switch within a limit's period is no doubt.
+  limit_days = inferred.filter(each => each.is_limit).filter_map(each => each.days)
+  if merged(limit_days).all(days => within(days_with_both, days).is_empty()) {
+    inferred.retain(each => not each.is_limit)
+  }
+
   if not differ_in(inferred, each => each.calendar) { return [] }
   grounds = Set.of(inferred.map(each => ground_for(each))).keys()
   [Doubt(:calendar_uncertain, "The date may be Julian or Gregorian: {grounds.join("; ")}.")]

@@ -52,3 +52,25 @@ test "the years in doubt are the writer's, whatever the Gregorian calendar says"
   expect explained(["Dec."], "Hannover", Years { first: 1699, last: 1699 })
     == "“Dec.” doesn't name a single day."
 }
+
+fn kinds(date: Str, place: Str) -> List<DoubtKind> {
+  about(interpret(empire(), [date], [place])).map(each => each.kind)
+}
+
+test "a limit is imprecise while several days remain, and a clean switch is no doubt" {
+  expect kinds("nach dem 3. Mai 1699", "Hannover") == [:date_imprecise]
+  expect kinds("vor Ostern 1699", "Wien") == [:date_imprecise]
+  expect kinds("zwischen 10. Febr. 1700 und 5. März 1700", "Hannover") == [:date_imprecise]
+  expect kinds("zwischen 18. Febr. 1700 und 1. März 1700", "Hannover") == [:date_imprecise]
+  expect kinds("zwischen 18. Febr. 1700 und 28. Febr. 1700", "Hannover") == []
+}
+
+test "a limit's calendar is uncertain if the place may have used either on one of its days" {
+  five_days = "zwischen 1. Mai 1699 und 5. Mai 1699"
+  expect kinds(five_days, "Atlantis") == [:date_imprecise, :place_unknown, :calendar_uncertain]
+  expect kinds(five_days, "Erfurt") == [:date_imprecise, :calendar_uncertain]
+  expect kinds("{five_days} st. v.", "Erfurt") == [:date_imprecise]
+  expect kinds("nach Mai 1681", "Straßburg") == [:date_imprecise, :calendar_uncertain]
+  expect kinds("nach Mai 1682", "Straßburg") == [:date_imprecise]
+  expect kinds("vor Mai 1582", "Atlantis") == [:date_imprecise, :place_unknown]
+}

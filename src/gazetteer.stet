@@ -3,7 +3,7 @@ import json { Json }
 import sql { Row }
 import unicode
 import ./calendar { Calendar, Date, first_day, last_day, reform_day }
-import ./span { Span, all_time, allows, merged }
+import ./span { Span, all_time, allows, merged, within }
 
 // Each date is in its own calendar, as in "18 February 1700 was followed by 1 March". If the two
 // overlap, because the switch was gradual or its day isn't known, either calendar is possible then.
@@ -191,6 +191,13 @@ pub fn Setting.days_using(self, calendar: Calendar) -> Span? {
 
   switch = @territory?.switch else return @days
   @days.overlap(switch.days_using(calendar) else panic("only possible switches are recorded"))
+}
+
+// The days on which one calendar may have been used in one of these settings, and so may the other.
+pub fn days_with_both_calendars(settings: [Setting]) -> List<Span> {
+  julian = merged(settings.filter_map(setting => setting.days_using(:julian)))
+  gregorian = merged(settings.filter_map(setting => setting.days_using(:gregorian)))
+  within(gregorian, Span { ..all_time, first: reform_day }).flat_map(days => within(julian, days))
 }
 
 // Two spellings of a place's name match if they differ only in case, spacing and punctuation.

@@ -129,6 +129,8 @@ pub data Interpretation {
   lookups: List<Lookup>,
   alternatives: List<Alternative> = [],
   unreadable: List<Text> = [],
+  // When its places may have used either calendar. Only a limit needs this, so others have none.
+  days_with_both_calendars: List<Span> = [],
 }
 
 // A date that couldn't be read might mean any day.
@@ -267,6 +269,11 @@ pub fn interpret(
     found.alternatives.append(
       meanings.flat_map(meaning => at_each_place(known, date_wording, meaning, lookups))
     )
+  }
+
+  if found.alternatives.any(each => each.is_limit) {
+    settings = lookups.flat_map(lookup => known.settings(lookup.namings, all_time))
+    found.days_with_both_calendars = gazetteer.days_with_both_calendars(settings)
   }
 
   found
