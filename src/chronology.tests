@@ -494,7 +494,7 @@ test "each letter has just the days that the unflagged dates leave, and all its 
       if not set_aside.has(id) and not possible[id].has(sense.day) { sense.is_open = false }
     }
 
-    expect model.senses_shown(entry.alternatives) == Set.of(senses)
+    expect model.senses_shown(entry.alternatives, trial.exchange.window) == Set.of(senses)
 
     rivals = trial.listed[..at]
       .map(ahead => ahead.letter.id)
@@ -533,11 +533,17 @@ test "every letter's place is settled, or else its doubts name just the candidat
 }
 
 test "the doubts about each letter's date are just the model's" (seed: u64) {
-  for entry in Trial(seed).listed {
-    open = model.senses_shown(entry.alternatives).keys().filter(sense => sense.is_open)
+  Trial { exchange, listed, .. } = Trial(seed)
+
+  // No name, ruler or calendar changes outside these days.
+  around = Span { first: exchange.window.first - 2, last: exchange.window.last + 17 }
+  for entry in listed {
+    draft = exchange.drafts[entry.letter.id - 1]
+    open = model.senses_shown(entry.alternatives, around).keys().filter(sense => sense.is_open)
     has = Set.of(entry.doubts.map(each => each.kind))
     expect has.has(:year_uncertain) == model.is_year_uncertain(open)
     expect has.has(:date_imprecise) == model.is_imprecise(open)
+    expect has.has(:calendar_uncertain) == model.is_calendar_uncertain(exchange, draft, open)
   }
 }
 

@@ -10,7 +10,7 @@ import ./years { Years }
 
 // The ids of letters, places and territories count from 1, as in an empty database.
 pub data Exchange {
-  window: Span,  // It has every day that a date can mean, and at least one more at each end.
+  window: Span,  // It has every day that a date can name, and at least one more at each end.
   years: Years?,
   switches: List<SwitchDays?>,
   names: List<Named>,
@@ -37,9 +37,13 @@ pub data WrittenDate {
   day: Int?,
   style: Calendar?,
   year_form: YearForm = :full,
+  limit: Limit? = none,
 }
 
 pub type YearForm = full | short | missing
+
+// With `until`, the date is the first end of a "zwischen", and this is the second.
+pub type Limit = before | after | until(month: Int, day: Int?)
 
 pub const place_count = 3
 const territory_count = 3
@@ -80,7 +84,11 @@ pub fn draw(seed: u64) -> Exchange {
 
   for edit draft in drafts {
     for edit date in draft.dates {
-      if years is not none { date.year_form = one_of(edit rng, YearForm.all) }
+      if rng.chance(0.15) {
+        date.limit = draw_limit(edit rng, window)
+      } else if years is not none {
+        date.year_form = one_of(edit rng, YearForm.all)
+      }
     }
   }
 
@@ -165,23 +173,38 @@ fn draw_date(edit rng: Rng, day: Day) -> WrittenDate {
   }
 }
 
+fn draw_limit(edit rng: Rng, window: Span) -> Limit {
+  end = draw_date(edit rng, rng.between(window.first + 11, window.last - 12))
+  one_of(edit rng, [Limit.before, Limit.after, Limit.until(end.month, end.day)])
+}
+
 // ## As the service is given it
 
 pub fn WrittenDate.wording(self) -> Text {
-  day: Text = if @day is some(number) { "{number}. " } else { "" }
+  date = @words_for(@month, @day)
+  whole: Text = match @limit {
+    some(:before) => "vor {date}"
+    some(:after) => "nach {date}"
+    some(:until(month, day)) => "zwischen {date} und {@words_for(month, day)}"
+    none => date
+  }
+
+  match @style {
+    some(:julian) => "{whole} st. v."
+    some(:gregorian) => "{whole} st. n."
+    none => whole
+  }
+}
+
+fn WrittenDate.words_for(self, month: Int, day: Int?) -> Text {
+  number: Text = if day is some(known) { "{known}. " } else { "" }
   year: Text = match @year_form {
     :full => " {@year}"
     :short => " Anno {(@year % 100).zero_pad(2)}"
     :missing => ""
   }
 
-  style = match @style {
-    some(:julian) => " st. v."
-    some(:gregorian) => " st. n."
-    none => ""
-  }
-
-  "{day}{month_names[@month - 1]}{year}{style}"
+  "{number}{month_names[month - 1]}{year}"
 }
 
 pub fn Exchange.letters(self) -> List<Letter> {

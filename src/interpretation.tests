@@ -94,7 +94,7 @@ test "the alternatives are just the model's, day by day" (seed: u64) {
   exchange = draw(seed)
   for at, letter in exchange.letters() {
     found = interpret(exchange.gazetteer(), letter.dates(), letter.places(), exchange.years)
-    expect model.senses_shown(found.alternatives)
+    expect model.senses_shown(found.alternatives, exchange.window)
       == Set.of(model.senses(exchange, exchange.drafts[at]))
   }
 }

@@ -1,6 +1,6 @@
 // A slow, plain account of NOTES.md's rules, for tests to compare the service with. It goes a day
 // at a time, and shares none of the service's code but the calendars.
-import ./calendar { Calendar, Day, reform_day }
+import ./calendar { Calendar, Date, Day, reform_day }
 import ./drawing { Draft, Exchange, WrittenDate }
 import ./interpretation { Alternative }
 import ./letter { Letter }
@@ -15,6 +15,8 @@ pub data Sense {
   date_wording: Text,
   place_wording: Text,
   calendar: Calendar,
+  is_calendar_stated: Bool,
+  is_limit: Bool,
   supplied_year: Int?,
   place_id: Int?,
   territory_id: Int?,
@@ -28,12 +30,13 @@ pub fn senses(exchange: Exchange, draft: Draft) -> List<Sense> {
       for written in draft.dates.filter(date => names(date, exchange.years, calendar, day)) {
         for name in draft.places {
           for (place_id, territory_id) in rulers(exchange, name, day) {
-            is_customary = had_in_use(exchange, territory_id, calendar, day)
             all.push(Sense {
               day,
               date_wording: written.wording(),
               place_wording: name,
               calendar,
+              is_calendar_stated: written.style is not none,
+              is_limit: written.limit is not none,
               supplied_year: if written.year_form == :missing {
                 calendar.date_of(day).year
               } else {
@@ -41,8 +44,11 @@ pub fn senses(exchange: Exchange, draft: Draft) -> List<Sense> {
               },
               place_id,
               territory_id,
-              is_open: (calendar == :julian or day >= reform_day)
-                and (written.style is not none or is_customary),
+              is_open: if written.style is none {
+                had_in_use(exchange, territory_id, calendar, day)
+              } else {
+                written.limit is not none or existed(calendar, day)
+              },
             })
           }
         }
@@ -55,10 +61,30 @@ pub fn senses(exchange: Exchange, draft: Draft) -> List<Sense> {
 
 fn names(written: WrittenDate, years: Years?, calendar: Calendar, day: Day) -> Bool {
   date = calendar.date_of(day)
+  if (written.style else calendar) != calendar { return false }
+  if written.limit is some(limit) { return is_within(written, limit, date) }
   may_be_in(written, years, date.year)
     and written.month == date.month
     and (written.day else date.day) == date.day
-    and (written.style else calendar) == calendar
+}
+
+fn is_within(written: WrittenDate, limit: drawing.Limit, date: Date) -> Bool {
+  year = written.year
+  today = (Int(date.year), Int(date.month), Int(date.day))
+  first = (year, written.month, written.day else 1)
+  last = (year, written.month, written.day else 31)
+  exists(written, written.month, written.day) and match limit {
+    :before => today < first
+    :after => today > last
+    :until(month, day) =>
+      exists(written, month, day) and first <= today <= (year, month, day else 31)
+  }
+}
+
+// In some calendar that the limit may be in.
+fn exists(written: WrittenDate, month: Int, day: Int?) -> Bool {
+  date = Date { year: written.year, month, day: day else 1 }
+  Calendar.all.any(each => (written.style else each) == each and each.day_of(date) is not none)
 }
 
 fn may_be_in(written: WrittenDate, years: Years?, year: Int) -> Bool {
@@ -92,23 +118,28 @@ fn or_unknown(ids: [Int]) -> List<Int?> {
 
 fn is_in(day: Day, span: Span) -> Bool { span.first <= day <= span.last }
 
+fn existed(calendar: Calendar, day: Day) -> Bool { calendar == :julian or day >= reform_day }
+
 fn had_in_use(exchange: Exchange, territory_id: Int?, calendar: Calendar, day: Day) -> Bool {
+  if not existed(calendar, day) { return false }
   id = territory_id else return true
   switch = exchange.switches[id - 1] else return true
   if calendar == :julian { day <= switch.last_julian } else { day >= switch.first_gregorian }
 }
 
-// The service's answer, in the model's terms.
-pub fn senses_shown(alternatives: [Alternative]) -> Set<Sense> {
+// The service's answer, in the model's terms. A limit's days may run on past the window.
+pub fn senses_shown(alternatives: [Alternative], window: Span) -> Set<Sense> {
   var shown = Set<Sense>()
   for each in alternatives {
-    days = each.days else continue
+    days = (if each.is_limit { each.days?.overlap(window) } else { each.days }) else continue
     for day in days.first..=days.last {
       shown.add(Sense {
         day,
         date_wording: "{each.date_wording}",
         place_wording: "{each.place_wording}",
         calendar: each.calendar,
+        is_calendar_stated: each.is_calendar_stated,
+        is_limit: each.is_limit,
         supplied_year: each.supplied_year,
         place_id: each.place?.id,
         territory_id: each.territory?.id,
@@ -127,15 +158,27 @@ pub fn is_year_uncertain(open: [Sense]) -> Bool {
   Set.of(open.filter_map(sense => sense.supplied_year)).size > 1
 }
 
-// One wording has several days, and neither the year nor the calendar is the reason.
+// A limit has several days, or another wording has several in one year and calendar.
 pub fn is_imprecise(open: [Sense]) -> Bool {
   open.any(
     a => open.any(
       b => a.day != b.day
         and a.date_wording == b.date_wording
-        and (a.calendar, a.supplied_year) == (b.calendar, b.supplied_year)
+        and (a.is_limit or (a.calendar, a.supplied_year) == (b.calendar, b.supplied_year))
     )
   )
+}
+
+pub fn is_calendar_uncertain(exchange: Exchange, draft: Draft, open: [Sense]) -> Bool {
+  inferred = open.filter(sense => not sense.is_calendar_stated)
+  do_limits_count = inferred.any(sense => sense.is_limit and had_both(exchange, draft, sense.day))
+  counted = inferred.filter(sense => do_limits_count or not sense.is_limit)
+  Calendar.all.all(calendar => counted.any(sense => sense.calendar == calendar))
+}
+
+fn had_both(exchange: Exchange, draft: Draft, day: Day) -> Bool {
+  holders = draft.places.flat_map(name => rulers(exchange, name, day)).map(pair => pair.1)
+  Calendar.all.all(calendar => holders.any(id => had_in_use(exchange, id, calendar, day)))
 }
 
 // ## References
