@@ -1,37 +1,8 @@
 #!/usr/bin/env python3
 """Gives the built server the largest correspondence that it allows, and checks the chronology."""
-import http.client
-import json
-import os
-import subprocess
-import time
+from client import add, call, read_page, running_server
 
-TOKEN = "the admin's token for this script"
 LETTERS, READINGS, REFERENCES, WORDING, PAGE = 2000, 5, 20, 200, 100
-
-
-def call(method, path, body=None, status=200):
-    connection = http.client.HTTPConnection("127.0.0.1", int(os.environ["PORT"]), timeout=60)
-    headers = {"Authorization": f"Bearer {TOKEN}", "Content-Type": "application/json"}
-    connection.request(method, path, None if body is None else json.dumps(body), headers)
-    reply = connection.getresponse()
-    text = reply.read()
-    connection.close()
-    assert reply.status == status, (method, path, reply.status, text[:300])
-    return text
-
-
-def add(path, body):
-    return json.loads(call("POST", path, body, status=201))["id"]
-
-
-def wait_until_ready():
-    for _ in range(300):
-        try:
-            return call("GET", "/healthz")
-        except ConnectionError:
-            time.sleep(0.1)
-    raise SystemExit("the server didn't start")
 
 
 def add_towns(namesakes):
@@ -43,13 +14,6 @@ def add_towns(namesakes):
         add(f"/places/{place}/names", {"name": name})
         add(f"/places/{place}/control", {"territory_id": saxony})
     return names
-
-
-def read_page(path, offset):
-    started = time.monotonic()
-    text = call("GET", f"{path}/chronology?offset={offset}")
-    print(f"a page of {len(text) / 1e6:.0f} MB took {time.monotonic() - started:.1f} s")
-    return json.loads(text)
 
 
 def check_exchange(towns, year_of, is_possible):
@@ -105,14 +69,9 @@ def check_namesakes(namesakes):
     assert page.count(b'"calendar":"julian"') == PAGE * READINGS * READINGS * namesakes
 
 
-server = subprocess.Popen([os.environ["PROGRAM"]], env={**os.environ, "ADMIN_TOKEN": TOKEN})
-try:
-    wait_until_ready()
+with running_server():
     towns = add_towns(namesakes=8)
     path, ids = check_exchange(towns, lambda n: 1000 + n, is_possible=True)
     check_circle(path, ids)
     check_exchange(towns, lambda n: 3000 - n, is_possible=False)
     check_namesakes(100)
-finally:
-    server.terminate()
-    server.wait()
