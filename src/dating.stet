@@ -2,7 +2,7 @@
 // in the next reply.
 import error
 import json { Json }
-import server/db { Tx }
+import server/db
 import server/http { SignedIn }
 import server/verbs { Verbs }
 import ./chronology { Chronology }
@@ -18,11 +18,10 @@ import ./span { Span }
 import ./years { FullYear, Years }
 
 pub fn add_routes(edit router: http.Router<Text>) {
-  router.query("GET /interpretation", show_interpretation)
-
   // Each place that shares a name multiplies the alternatives of every letter from there. On a busy
   // server, those who have asked for the most give way.
   router.with(http.Options { memory: 1 << 30, slow: :cut }, group => {
+    group.read("GET /interpretation", show_interpretation)
     group.read("GET /correspondences/:id/chronology", show_chronology)
   })
 }
@@ -48,14 +47,23 @@ data Answer is Json {
 }
 
 // Lets a translator try a wording without entering a letter.
-fn show_interpretation(_: SignedIn<Text>, edit tx: Tx, question: Question) -> Answer {
-  known = places.load_gazetteer(edit tx, [name_key(question.place)])
-  found = interpret(known, [question.date], [question.place], question.years())
-  Answer {
-    possible_days: found.days(),
-    doubts: doubt.about(found),
-    alternatives: found.alternatives,
-  }
+fn show_interpretation(
+  _: SignedIn<Text>,
+  request: http.Request,
+  question: Question,
+) -> http.Response {
+  years = question.years()
+  known = db.snapshot(tx => places.load_gazetteer(edit tx, [name_key(question.place)]))
+  answer = request.compute(() => {
+    found = interpret(known, [question.date], [question.place], years)
+    json.encode(Answer {
+      possible_days: found.days(),
+      doubts: doubt.about(found),
+      alternatives: found.alternatives,
+    })
+  })
+
+  http.json(200, answer)
 }
 
 type PageSize = Int where 1 <= it <= 100
