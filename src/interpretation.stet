@@ -266,9 +266,13 @@ pub fn interpret(
     }
 
     date_wording = Frozen.of(copy date)
-    found.alternatives.append(
+    alternatives =
       meanings.flat_map(meaning => at_each_place(known, date_wording, meaning, lookups))
-    )
+    prove every sense: Sense {
+      if sense.is_meaning_of(known, [date], places, years) { accounts_for(alternatives, sense) }
+    }
+
+    found.alternatives.append(alternatives)
   }
 
   if found.alternatives.any(each => each.is_limit) {
