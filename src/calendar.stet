@@ -131,6 +131,16 @@ pub proof fn converts_back(date: Date, from: Calendar, to: Calendar) {
     and convert(other, to, from) == date
 }
 
+pub spec fn Date.is_before(self, other: Date) -> Bool {
+  (@year, @month, @day) < (other.year, other.month, other.day)
+}
+
+// Days are in the order of their dates, even beside a date that doesn't exist.
+pub proof fn keeps_order(calendar: Calendar, day: Day, date: Date) {
+  claim (day < calendar.first_day_from(date)) == calendar.date_of(day).is_before(date)
+  claim (day > calendar.last_day_until(date)) == date.is_before(calendar.date_of(day))
+}
+
 // Every day that the service shows or is given is Gregorian, unless it's named as Julian.
 pub fn gregorian(day: Day) -> Date { Calendar.gregorian.date_of(day) }
 

@@ -1,5 +1,6 @@
 // Supplies the year or the century that a date leaves out, from those of its correspondence.
-import ./dateline { Meaning }
+import ./calendar { Year }
+import ./dateline { Dateline, Meaning }
 import ./limit
 import ./vocabulary { Token }
 import ./years { Years }
@@ -11,6 +12,14 @@ pub fn meanings_of(wording: Str, years: Years?) -> List<Meaning>? {
   if vocabulary.has_full_year(tokens) { return dateline.parse(tokens)?.meanings() }
   if tokens.any(token => token is :short_year(_)) { return with_century(tokens, try years) }
   in_each_year(tokens, try years)
+}
+
+// The years change no date that has a four-digit year, and no limit.
+pub proof fn only_supplies_what_is_missing(wording: Str, years: Years) {
+  require vocabulary.tokens_of(wording) is some(tokens)
+    and (tokens is [:limit(_), ..] or tokens.any(token => token is :year(_)))
+
+  claim meanings_of(wording, years) == meanings_of(wording, none)
 }
 
 fn with_century(tokens: [Token], years: Years) -> List<Meaning>? {
@@ -28,11 +37,26 @@ fn with_century(tokens: [Token], years: Years) -> List<Meaning>? {
   if has_each_year { written.meanings() } else { written.impossible(:no_such_year) }
 }
 
+fn with_year(tokens: [Token], year: Year) -> Dateline? { dateline.parse(tokens + [:year(year)]) }
+
+spec fn means_in(tokens: [Token], year: Year, meaning: Meaning) -> Bool {
+  with_year(tokens, year) is some(written)
+    and any own in written.meanings() { meaning == Meaning { ..own, supplied_year: year } }
+}
+
 fn in_each_year(tokens: [Token], years: Years) -> List<Meaning>? {
+  // It has just the meanings that it would with each of the years written at its end.
+  claim if result is some(meanings) {
+    every meaning: Meaning {
+      meanings.has(meaning)
+        == any year in years.first..years.last + 1 { means_in(tokens, year, meaning) }
+    }
+  }
+
   if not may_lack_year(tokens) { return none }
   var meanings = List<Meaning>()
-  for year in years.first..=years.last {
-    written = try dateline.parse(tokens + [:year(year)])
+  for year in years.first..years.last + 1 {
+    written = try with_year(tokens, year)
     meanings.append(written.meanings().map(meaning => Meaning { ..meaning, supplied_year: year }))
   }
 

@@ -1,6 +1,6 @@
 // Dates that only give a limit, such as "nach Ostern 1699". Each day is judged by the date that it
 // has in a calendar, so a limit's own date needn't be one that the place ever had.
-import ./calendar { Calendar, Date, Day, first_day, last_day }
+import ./calendar { Calendar, Date, Day, first_day, keeps_order, last_day }
 import ./dateline { Flaw, Landmark, Meaning }
 import ./span { Span }
 import ./vocabulary { Token }
@@ -49,8 +49,30 @@ fn Limit.ends(self) -> List<Landmark> {
   }
 }
 
-// Where a feast has two days, a day is allowed if either of them allows it.
+// Where a feast has two days, a date is allowed if either of them allows it.
+spec fn Limit.allows(self, calendar: Calendar, date: Date) -> Bool {
+  match self {
+    :before(end) => any dates in end.dates_in(calendar) { date.is_before(dates.first) }
+    :after(end) => any dates in end.dates_in(calendar) { dates.last.is_before(date) }
+    :between(from, to) => (any dates in from.dates_in(calendar) { not date.is_before(dates.first) })
+      and any dates in to.dates_in(calendar) { not dates.last.is_before(date) }
+  }
+}
+
 fn Limit.days_in(self, calendar: Calendar) -> Span? {
+  claim every day: Day {
+    (result is some(days) and days.has(day)) == @allows(calendar, calendar.date_of(day))
+  }
+
+  prove every day: Day {
+    every date: Date {
+      (day < calendar.first_day_from(date)) == calendar.date_of(day).is_before(date)
+        and (day > calendar.last_day_until(date)) == date.is_before(calendar.date_of(day))
+    }
+  } by {
+    keeps_order(calendar, day, date)
+  }
+
   (first, last) = match self {
     :before(end) => (first_day, (try first_days(end, calendar).max()) - 1)
     :after(end) => ((try last_days(end, calendar).min()) + 1, last_day)
