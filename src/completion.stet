@@ -67,7 +67,7 @@ fn in_each_year(tokens: [Token], years: Years) -> List<Meaning>? {
 fn may_lack_year(tokens: [Token]) -> Bool {
   if tokens.any(token => token is :month(_) | :feast(_)) { return true }
 
-  // "1/11 02" may be 1 November of a short year, and not 1/11 February.
+  // "1/11 02" may be 1 November of a short year, and not 1/11 February. "3/13 99" has no month.
   slash = tokens.find(:slash) else return false
-  tokens[slash + 1..] is not [:number(1..=12), ..]
+  tokens[slash + 1..] is [:number(13..=31), :number(1..=12), ..]
 }

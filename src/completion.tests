@@ -54,6 +54,7 @@ test "two digits are only a year after a day and its month, or after Anno" {
     each("99", "Mai 99", "Ostern 99", "im Jahr 99", "3. Mai 9", "3. Mai 12ten")
   )
   expect not is_readable(each("3. Mai etc. 99", "Anno 99, 3. Mai 99", "Montag Anno 84", "3/5 99"))
+  expect not is_readable("3./13. 99")
   expect not is_readable(each("25. Dec. 99/4. Jan.", "25. Dec. 99/4. Jan. 1700"))
 }
 
