@@ -27,7 +27,7 @@
 - Nothing is guessed. A date with an unknown word, a mark of doubt, a row of dots or a raised digit is unreadable, and may mean any day. So an empty reading sets aside a date that's known to be wrong.
 - A date is also unreadable if its words may mean something else where they stand: a number straight ahead of a weekday ("3. Sonntag im Mai"), a numbered month ahead of its day ("des 3. Monats am 5."), or a calendar's name ahead of a feast ("n. St. Michaelis").
 - A date that has a four-digit year takes nothing from the correspondence's years, so "25. Dec. 99/4. Jan. 1700" and "25. Dec. 1699/4. Jan." are unreadable.
-- A double date without a year may number its month, as in "10./20.3.", unless it could be a day, a month and a short year, as "1/11 02" could.
+- A double date without a year may number its month, as in "10./20.3.", if the day ahead of that is over 12. Otherwise it may be a day, a month and a short year, as in "1/11 02".
 - A short year has just two digits and no ending. After "Anno" it comes at once. After a day and its month, a weekday, a calendar's name or words such as "im Jahr" may come between.
 - A missing year is the one that the writer would have put, in their own calendar. `year_uncertain` gives those that any reading leaves open, unless they all come to the same day.
 - "vor", "nach" or "zwischen" has to be a limit's first word, so "am Tage nach Ostern 1699" is unreadable. So is a limit that's only a year, or that names a calendar anywhere but at its end.
@@ -59,5 +59,5 @@
 - Each page of a chronology is worked out afresh, so a change shows at once, and may move letters between pages.
 - To mend a mistyped original, enter the letter again and delete the old one. A letter can't be deleted while another refers to it.
 - A correspondence has at most 2,000 letters. A letter has at most 5 readings of its date and 5 of its place, answers at most 20 letters and mentions at most 20. A name or a wording has at most 200 characters, none of them NUL.
-- Nothing limits how many places share a name. A chronology gets 507 if its alternatives need over 1 GiB. On a busy server, a large one may get 429, 503 or 504.
+- Nothing limits how many places share a name. A chronology or an interpretation gets 507 if its alternatives need over 1 GiB. On a busy server, a large one may get 429, 503 or 504.
 - A date that reaches outside the Gregorian years 1 to 9999 counts as one that doesn't exist.

@@ -36,10 +36,12 @@ Every route but `/healthz` needs a bearer token. Each role may also do all that 
 | Role | Route | Body or query |
 |-|-|-|
 | reader | `GET /correspondences/:id/chronology` | `offset?`, `limit?` (at most 100) |
-| | `GET /interpretation` | `date`, `place?`, to try a wording |
+| | `GET /interpretation` | `date`, `place?`, and `first_year` and `last_year` or neither, to try a wording |
 | | `GET /conversion` | `date` as YYYY-MM-DD, `calendar` (`julian` or `gregorian`) |
 | | `GET /correspondences`, `/letters/:id`, `/territories`, `/places`, `/places/:id` | |
-| translator | `POST /correspondences` | `{title}` |
+| translator | `POST /correspondences` | `{title, years?: {first, last}}` |
+| | `PUT /correspondences/:id/years` | `{first, last}` |
+| | `DELETE /correspondences/:id/years` | |
 | | `POST /correspondences/:id/letters` | `{original: {date, place}, notes?}` |
 | | `PATCH /letters/:id/notes` | any of the notes |
 | | `DELETE /letters/:id` | |
@@ -62,6 +64,17 @@ A letter's notes are `sender`, `recipient`, `answers` and `mentions` (lists of l
 | In both calendars | `10./20. März 1699`, `25. Dec. 1699/4. Jan. 1700` |
 | By a feast | `Michaelis 1650`, `Dienstag nach Laetare 1584` |
 | A month or a year | `im Hornung 1700`, `1699` |
+| Without its year, given `years` | `den 2. Junij`, `im Mai`, `10./20. März`, `Michaelis`, `Dienstag nach Laetare` |
+| With a short year, given `years` | `5. Junij 99`, `3.5.99`, `Ostern Anno etc. 99`, `Ao. 99` |
+| A limit | `vor Ostern 1699`, `nach Mai 1699 st. v.`, `zwischen 10. Febr. 1700 und 5. März 1700` |
+
+A correspondence's `years` lie in 1000 to 9999, and cover at most 100 years, ends included. They only supply what a date or a reading leaves out, so `3. Mai 1720` needn't be among them. Without them, a missing or short year is unreadable.
+
+- **A missing year** may be any of them, until a weekday, a calendar, the place or a reference rules it out. `3.5.` and `Montag` are unreadable.
+- **A short year** is two digits after a day and its month, or after `Anno`, `Ao.` or `Anno etc.`, so `Mai 12` and `99` are unreadable. If none of the years ends so, the date is impossible, for the reason `no_such_year`.
+- **A limit** begins with its word. `vor` and `nach` leave out the date that they name, and `zwischen` includes both. Each is a day, a month or a feast with a four-digit year, and with no weekday or double date, so `nach Ostern` and `nach 1699` are unreadable. A calendar may be named at the end. Otherwise each day is judged in those that the place may have used on that day.
+
+A page of 2,000 letters without a year, over 100 years, takes a second or two. Each further reading or place of the same name multiplies their alternatives, so five readings each take about five seconds, and ten combinations each get 507.
 
 ## The chronology
 
@@ -69,12 +82,12 @@ A letter's notes are `sender`, `recipient`, `answers` and `mentions` (lists of l
 
 - `possible_days`: the periods in which it may have been written. `[{}]` means any day.
 - `flags`: what can't be true, as `impossible_date`, `too_early`, `too_late` or `circular`.
-- `doubts`: what's unsettled, as `date_missing`, `date_unreadable`, `date_imprecise`, `several_readings`, `place_unknown`, `place_ambiguous`, `calendar_uncertain`, `order_uncertain` or `reference_unplaced`. Like a flag, each has a `kind`, an `explanation` and the other `letters` concerned.
-- `alternatives`: each wording in each calendar, place and territory. One that can't be right has `ruled_out`, with the reason.
+- `doubts`: what's unsettled, as `date_missing`, `date_unreadable`, `date_imprecise`, `year_uncertain`, `several_readings`, `place_unknown`, `place_ambiguous`, `calendar_uncertain`, `order_uncertain` or `reference_unplaced`. Like a flag, each has a `kind`, an `explanation` and the other `letters` concerned.
+- `alternatives`: each wording in each calendar, place and territory, and in each `supplied_year` if it has none. One that can't be right has `ruled_out`, with the reason.
 
 ## What's proved and what's tested
 
-The numbers are those of the rules in NOTES.md. The proofs about a chronology begin with the loaded letters and gazetteer, and end with the page that's turned into JSON. They take as given what a date's wording means in each calendar, which wordings and readings are used, and which records a place's name finds. They cover the calls that return, and don't show that none panics.
+The numbers are those of the rules in NOTES.md. The proofs about a chronology begin with the loaded letters, years and gazetteer, and end with the page that's turned into JSON. They take as given what a date's wording means in each calendar, which wordings and readings are used, and which records a place's name finds. They cover the calls that return, and don't show that none panics.
 
 Proved:
 - **Rule 1.** A valid date converts to one that names the same day, and that one converts back to it. The conversion handler answers every valid date so. This covers every day of the Gregorian years 1 to 9999 (src/calendar.stet, src/conversions.stet).
@@ -87,15 +100,19 @@ Proved:
 - **Rule 4** (src/chronology.stet, src/dated.stet, and the modules that they use):
   - Each day that a date can mean is among the letter's alternatives, with its wording and calendar, at each place that bore the name and under each ruler that held it. That leaves out a meaning with the wrong weekday, or with halves that differ.
   - If the unflagged dates are true, a letter's true day is among its possible days, and the order rules out no alternative that means it. Nor does the place, if that calendar existed and was named or may have been in use.
+- **Rule 7.** If a date without its year is understood, its meanings in each calendar are just those that its words have with each of the years at their end (src/completion.stet).
+- **Rule 8.** The years don't change what a wording means if a four-digit year was read in it, or if it's a limit (src/completion.stet).
+- **Rule 9.** In each calendar, the days that are worked out for a limit are just those whose dates lie before, after or between its ends' dates (src/limit.stet). Rules 3 and 4 carry a date's days on to the reader.
 
 Only tested:
+- Which wordings may lack a year, what a short year means, and which dates a limit's ends are, whether they exist and which calendars apply. Drawn dates are compared with the same date written in full, and with the day-by-day model below.
 - That the calendars and Easter match history, how wordings are read, and how names are matched. Drawn days are worded in many ways, with abbreviations and editors' marks, and no wording that's understood may lose its day.
 - Which letters are in a circle or unplaced, that a chain is followed through a circle, and that answers keep their order inside one. The proofs take the circles as they were found.
 - Just which of the letters in a contradiction are flagged, what each flag and doubt says, and that no day or alternative is offered which the order of replies rules out.
-- Those last two points are compared with two models, with and without circles and contradictions. One tries every history of up to four letters. The other (src/model.tests) goes day by day through drawn exchanges of up to eight, which mix calendars, switches, rulers and shared names. Of the doubts, they cover those about the order and the place. The other doubts, and the explanations, have only examples.
+- Those last two points are compared with two models, with and without circles and contradictions. One tries every history of up to four letters. The other (src/model.tests) goes day by day through drawn exchanges of up to eight, which mix calendars, switches, rulers, shared names, limits, and missing and short years. Of the doubts, they cover those about the order, the place, the calendar, the year and an imprecise date. The other doubts, and the explanations, have only examples.
 - The way through the database and JSON, by drawn exchanges and generated wordings (rule 5).
 - Who may change what (rule 6), by trying every route as every role.
-- Replacing tokens, migrating old rows, retries, simultaneous writes, and the largest correspondence, with and without circles (test/largest.py).
+- Replacing tokens, migrating old rows, retries, simultaneous writes, and the largest correspondence, with and without circles (test/largest.py), and with no year in its dates (test/yearless.py).
 
 Checked at run time:
 - The database refuses any change to a letter's original wording, and any reference outside its correspondence.
@@ -105,7 +122,7 @@ Checked at run time:
 
 In src/, chronology puts together the steps that a letter goes through, none of which touches the database:
 - precedence finds which letters each one follows, and the circles.
-- interpretation finds what its date can mean, with dateline, vocabulary, feast and gazetteer.
+- interpretation finds what its date can mean, with completion, limit, dateline, vocabulary, feast and gazetteer.
 - dated weighs those together, with contradictions and narrowing. listing orders them, and verdict and entry say what a reader is told, with flag and doubt.
 
 The routes are in accounts, conversions, territories, places, correspondences, letters and dating. access says who may do what, and database has the tables. src/proofs/ has lemmas. NOTES.md has the open questions and the smaller rules.
