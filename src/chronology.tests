@@ -226,6 +226,73 @@ test "a reply to an unplaced letter says so" {
   ])[2] == "reference_unplaced[2]"
 }
 
+// ## Letters that have no earliest day
+
+// They're numbered from 1.
+fn from_wien(dates: [Str]) -> List<Letter> {
+  List.filled_by(dates.size, at => written(at + 1, dates[at], "Wien"))
+}
+
+fn listed_ids(letters: [Letter]) -> List<Int> {
+  arrange(empire(), letters).entries.map(entry => entry.letter.id)
+}
+
+test "a letter that has only a last day is listed by it, and its doubt about the order follows" {
+  letters = from_wien(["vor Ostern 1699", "1. Jan. 1699", "1. Mai 1705", "1. Mai 1716"])
+  expect summaries(letters)
+    == ["2: 1699-01-01", "1: 0001-01-01 to 1699-04-18", "3: 1705-05-01", "4: 1716-05-01"]
+  expect doubts_of(letters) == ["", "date_imprecise[] order_uncertain[2]", "", ""]
+}
+
+test "a later mention doesn't hold a letter back from its last day" {
+  var letters = from_wien(["vor Ostern 1699", "1. Mai 1705", "1. Mai 1716"])
+  letters[2].notes.mentions = [1]
+  expect listed_ids(letters) == [1, 2, 3]
+  expect doubts_of(letters) == ["date_imprecise[]", "", ""]
+}
+
+test "a letter is listed by the last day that a reading gives it" {
+  var undated = written(3, "", "Hannover")
+  undated.notes.date_readings = ["vor dem 3. Mai 1699"]
+  expect summaries(from_wien(["13. Mai 1699", "11. Mai 1699"]) + [undated])
+    == ["2: 1699-05-11", "3: 0001-01-01 to 1699-05-12", "1: 1699-05-13"]
+}
+
+test "a letter is listed by the last day that a reply leaves it, and one with no end is last" {
+  no_help = each("", "im Lenz", "30. Febr. 1699")
+  var letters = from_wien([no_help, "vor Ostern 1699", "1. Jan. 1699", "1. Mai 1705", ""])
+  letters[1].notes.answers = [1]
+  expect listed_ids(letters) == [3, 1, 2, 4, 5]
+}
+
+test "a letter goes ahead of a reply that's listed before its last day" {
+  var letters = from_wien(["vor Juni 1699", "im Mai 1699", "10. Mai 1699"])
+  letters[1].notes.answers = [1]
+  expect listed_ids(letters) == [1, 2, 3]
+}
+
+test "a limit that gets an earliest day from its references is listed by that" {
+  var letters = from_wien(["1. Jan. 1699", "vor Ostern 1699", "1. März 1699"])
+  letters[1].notes.answers = [1]
+  expect summaries(letters) == ["1: 1699-01-01", "2: 1699-01-01 to 1699-04-18", "3: 1699-03-01"]
+}
+
+test "a last day ties with an earliest day as two earliest days do" {
+  expect listed_ids(from_wien(["18. April 1699", "vor Ostern 1699", "18. April 1699"])) == [1, 2, 3]
+}
+
+test "an unplaced letter is listed by its last day too" {
+  letters = [
+    written(1, "", "Wien", [2]),
+    written(2, "", "Wien", [1]),
+    written(3, "vor Ostern 1699", "Wien", [2]),
+    written(4, "1. Mai 1705", "Wien", [2]),
+    written(5, "1. Jan. 1699", "Wien", [2]),
+  ]
+  expect unplaced_summaries(letters)[2..]
+    == ["5: 1699-01-01", "3: 0001-01-01 to 1699-04-18", "4: 1705-05-01"]
+}
+
 // ## Against every history
 // The model tries every way of giving a few letters days in one week of May 1699. A letter may be
 // dated the 2nd to the 6th, so an undated one that can be on the 1st or the 7th has no limit there.
