@@ -7,7 +7,7 @@ import ./gazetteer { Gazetteer }
 import ./interpretation { Interpretation, Sense, accounts_for, interpret, is_unreadable, shows }
 import ./letter { Letter }
 import ./precedence { Link, adds_nothing }
-import ./span { allows }
+import ./span { allows, is_wholly_before }
 import ./years { Years }
 
 // Letters are `unplaced` if their references go round in a circle, since no order suits those, or
@@ -25,6 +25,15 @@ spec fn Chronology.keeps_replies_behind(self) -> Bool {
       if listed[above].letter.refers_to(listed[below].letter.id) {
         above >= @entries.size and listed[above].is_in_circle_with(listed[below].letter.id)
       }
+    }
+  }
+}
+
+// No letter is listed behind one whose possible days all come after its own.
+spec fn is_chronological(entries: [Entry]) -> Bool {
+  every above in 0..entries.size {
+    every below in above..entries.size {
+      not is_wholly_before(entries[below].possible_days, entries[above].possible_days)
     }
   }
 }
@@ -78,6 +87,9 @@ spec fn accepts(entry: Entry, truth: Map<Int, Day>) -> Bool {
 // there's a circle or a contradiction is claimed by date_letters.
 pub fn arrange(known: Gazetteer, letters: [Letter], years: Years? = none) -> Chronology {
   claim result.keeps_replies_behind()
+
+  // With a circle this is only tested, since it rests on the search that finds them.
+  claim if result.unplaced.is_empty() { is_chronological(result.entries) }
 
   // Each letter is listed once, just as it was given, and with all its alternatives.
   claim is_permutation(result.listed().map(entry => entry.letter), letters)

@@ -1,5 +1,5 @@
 import ./doubt
-import ./drawing { draw }
+import ./drawing { draw, draw_open_ended }
 import ./flag
 import ./letter { Notes, Original }
 import ./model { Chains, DaysById, Direction, believing, days_in, narrowed }
@@ -291,6 +291,44 @@ test "an unplaced letter is listed by its last day too" {
   ]
   expect unplaced_summaries(letters)[2..]
     == ["5: 1699-01-01", "3: 0001-01-01 to 1699-04-18", "4: 1705-05-01"]
+}
+
+// This says what would mislead a reader, whatever the rule is.
+test "no entry is listed behind one whose days all come after its own" (seed: u64) {
+  entries = arrange(empire(), draw_open_ended(seed)).entries
+  for at, entry in entries {
+    for ahead in entries[..at] {
+      expect ahead.possible_days.any(a => entry.possible_days.any(b => a.first <= b.last))
+    }
+  }
+}
+
+// One that has neither end belongs after every day.
+fn earliest_or_last(entry: Entry) -> Int {
+  ends = entry.possible_days.flat_map(span => [Int(span.first), Int(span.last)]).sorted()
+  if not ends.has(all_time.first) { return ends[0] }
+  if ends.has(all_time.last) { Int.max_value() } else { ends[ends.size - 1] }
+}
+
+test "a letter is listed by its earliest day or else its last, unless a reply is sooner" (
+  seed: u64,
+) {
+  letters = draw_open_ended(seed)
+  Chronology { entries, unplaced } = arrange(empire(), letters)
+  (listed, chains) = (entries + unplaced, Chains(letters))
+  var listed_by = listed.map(entry => earliest_or_last(entry))
+  for at, entry in reverse listed {
+    for below in at + 1..listed.size {
+      other = listed[below].letter
+      expect not chains.follows(entry.letter.id, other.id)
+      if chains.follows(other.id, entry.letter.id) or other.references().has(entry.letter.id) {
+        listed_by[at] = min(listed_by[at], listed_by[below])
+      }
+    }
+  }
+
+  expect listed_by[..entries.size].is_sorted()
+  expect listed_by[entries.size..].is_sorted()
 }
 
 // ## Against every history

@@ -2,7 +2,7 @@
 // dates is wrong, so both are set aside, and neither narrows any other letter.
 import ./calendar { Day, first_day, last_day }
 import ./narrowing { Bounds, Node, first_from, is_history, narrow, refer_backward, referrers }
-import ./span { Span, all_time, allows }
+import ./span { Span, all_time, allows, is_wholly_before }
 
 part proofs/contradictions
 
@@ -59,12 +59,6 @@ pub spec fn suits_around(nodes: [Node], days: [Day], letter: Int) -> Bool {
     if leads_to(nodes, letter, at) or leads_to(nodes, at, letter) {
       allows(nodes[at].days, days[at])
     }
-  }
-}
-
-spec fn is_wholly_before(first: [Span], second: [Span]) -> Bool {
-  every a in first {
-    every b in second { a.last < b.first }
   }
 }
 

@@ -178,6 +178,26 @@ fn draw_limit(edit rng: Rng, window: Span) -> Limit {
   one_of(edit rng, [Limit.before, Limit.after, Limit.until(end.month, end.day)])
 }
 
+// Letters from Wien in one week. Many lack an earliest or a last day, and they have so few
+// references that most of their order is left to their days.
+pub fn draw_open_ended(seed: u64) -> List<Letter> {
+  var rng = random.new(seed)
+  ids = List.filled_by(max_letters, at => at + 1)
+  ids.map(id => {
+    day = "{rng.between(1, 7)}. Mai 1699"
+    dates: List<Wording> =
+      ["", "im Lenz", "30. Febr. 1699", "Mai 1699", day, day, "vor {day}", "vor {day}", "nach {day}"]
+    notes = Notes {
+      answers: ids.filter(other => other != id and rng.chance(0.07)),
+      mentions: ids.filter(other => other != id and rng.chance(0.04)),
+      date_readings: List.filled_by(one_of(edit rng, [0, 0, 1, 2]), _ => one_of(edit rng, dates)),
+    }
+
+    original = Original { date: one_of(edit rng, dates), place: "Wien" }
+    Letter { id, correspondence_id: 1, original, notes }
+  })
+}
+
 // ## As the service is given it
 
 pub fn WrittenDate.wording(self) -> Text {

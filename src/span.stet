@@ -14,6 +14,12 @@ pub spec fn allows(spans: [Span], day: Int) -> Bool {
   any span in spans { span.has(day) }
 }
 
+pub spec fn is_wholly_before(first: [Span], second: [Span]) -> Bool {
+  every a in first {
+    every b in second { a.last < b.first }
+  }
+}
+
 pub Span is Shown {
   fn text(self) -> Text {
     if @first == @last {
