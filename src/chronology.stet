@@ -2,12 +2,12 @@
 import json { Json }
 import ./calendar { Day, first_day }
 import ./dated { Dated, date_letters, is_credible, respects }
-import ./entry { Entry }
+import ./entry { Entry, is_chronological }
 import ./gazetteer { Gazetteer }
 import ./interpretation { Interpretation, Sense, accounts_for, interpret, is_unreadable, shows }
 import ./letter { Letter }
 import ./precedence { Link, adds_nothing }
-import ./span { allows, is_wholly_before }
+import ./span { allows }
 import ./years { Years }
 
 // Letters are `unplaced` if their references go round in a circle, since no order suits those, or
@@ -25,15 +25,6 @@ spec fn Chronology.keeps_replies_behind(self) -> Bool {
       if listed[above].letter.refers_to(listed[below].letter.id) {
         above >= @entries.size and listed[above].is_in_circle_with(listed[below].letter.id)
       }
-    }
-  }
-}
-
-// No letter is listed behind one whose possible days all come after its own.
-spec fn is_chronological(entries: [Entry]) -> Bool {
-  every above in 0..entries.size {
-    every below in above..entries.size {
-      not is_wholly_before(entries[below].possible_days, entries[above].possible_days)
     }
   }
 }
@@ -153,6 +144,7 @@ fn interpret_letter(known: Gazetteer, years: Years?, letter: Letter) -> Interpre
 fn in_order(dated: Dated, links: [Link]) -> Chronology {
   proved require dated.is_for(links)
   claim result.keeps_replies_behind(), is_permutation(result.listed(), dated.entries)
+  claim result.entries == dated.listing.placed.map(at => dated.entries[at])
 
   chronology = Chronology {
     entries: dated.listing.placed.map(at => copy dated.entries[at]),

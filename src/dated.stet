@@ -1,11 +1,11 @@
 // Dates the letters of an exchange together, from each one's own date and those that it follows.
 import ./calendar { Day }
 import ./contradictions { is_history_without, is_in_order, is_set_aside, settle, suits_around }
-import ./entry { Entry }
+import ./entry { Entry, is_chronological }
 import ./interpretation { Interpretation }
 import ./listing { Listing }
 import ./narrowing { Node, is_history }
-import ./precedence { Link, keeps_references }
+import ./precedence { Link, adds_nothing, keeps_references }
 import ./span { Span, all_time, allows }
 import ./verdict { Verdict, verdicts_on }
 
@@ -58,9 +58,12 @@ spec fn runs_between(spans: [Span], first: Day, last: Day) -> Bool {
 }
 
 pub fn date_letters(links: [Link], take interpreted: List<Interpretation>) -> Dated {
-  proved require keeps_references(links), interpreted.size == links.size
+  proved require keeps_references(links), adds_nothing(links), interpreted.size == links.size
   spec found = old interpreted
   claim result.is_for(links)
+  claim if result.listing.unplaced.is_empty() {
+    is_chronological(result.listing.placed.map(at => result.entries[at]))
+  }
 
   // The dates that aren't flagged can all be true.
   claim any days: List<Day> { is_credible(links, found, result.entries, days) }
@@ -101,7 +104,7 @@ pub fn date_letters(links: [Link], take interpreted: List<Interpretation>) -> Da
 
   nodes = nodes_of(links, interpreted)
   settled = settle(nodes)
-  listing = Listing(links, settled.bounds.earliest)
+  listing = Listing(links, settled.bounds)
   verdicts = verdicts_on(links, nodes, settled, listing)
   entries = entries_of(links, interpreted, verdicts)
 

@@ -185,8 +185,17 @@ pub fn draw_open_ended(seed: u64) -> List<Letter> {
   ids = List.filled_by(max_letters, at => at + 1)
   ids.map(id => {
     day = "{rng.between(1, 7)}. Mai 1699"
-    dates: List<Wording> =
-      ["", "im Lenz", "30. Febr. 1699", "Mai 1699", day, day, "vor {day}", "vor {day}", "nach {day}"]
+    dates: List<Wording> = [
+      "",
+      "im Lenz",
+      "30. Febr. 1699",
+      "Mai 1699",
+      day,
+      day,
+      "vor {day}",
+      "vor {day}",
+      "nach {day}",
+    ]
     notes = Notes {
       answers: ids.filter(other => other != id and rng.chance(0.07)),
       mentions: ids.filter(other => other != id and rng.chance(0.04)),

@@ -5,7 +5,7 @@ import ./flag { Flag }
 import ./interpretation { Alternative, Interpretation, Sense, leaves_open, shows }
 import ./letter { Letter }
 import ./precedence { Link }
-import ./span { Span, allows, within }
+import ./span { Span, allows, is_wholly_before, within }
 import ./verdict { Verdict }
 
 pub data Entry {
@@ -65,6 +65,15 @@ pub spec fn Entry.reflects(self, link: Link, found: Interpretation, verdict: Ver
         not allows(@possible_days, day)
       }
     }
+}
+
+// No letter is listed behind one whose possible days all come after its own.
+pub spec fn is_chronological(entries: [Entry]) -> Bool {
+  every above in 0..entries.size {
+    every below in above..entries.size {
+      not is_wholly_before(entries[below].possible_days, entries[above].possible_days)
+    }
+  }
 }
 
 pub fn Entry.new(link: Link, take found: Interpretation, verdict: Verdict) -> Entry {

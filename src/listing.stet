@@ -1,6 +1,5 @@
 // The order in which a reader gets the letters.
-import ./calendar { Day }
-import ./narrowing { reading_order }
+import ./narrowing { Bounds, reading_order }
 import ./precedence { Link, keeps_references }
 
 // Each has positions among the links.
@@ -22,11 +21,14 @@ pub spec fn Listing.suits(self, links: [Link]) -> Bool {
     }
 }
 
-pub fn Listing.new(links: [Link], earliest_days: [Day]) -> Listing {
+pub fn Listing.new(links: [Link], bounds: Bounds) -> Listing {
   proved require keeps_references(links)
   claim result.suits(links)
+  claim if result.unplaced.is_empty() and bounds.suit(links.map(link => link.listed_after)) {
+    bounds.allow(result.placed)
+  }
 
-  order = reading_order(links.map(link => copy link.listed_after), earliest_days)
+  order = reading_order(links.map(link => copy link.listed_after), bounds)
   placed = order.filter(at => links[at].is_placed())
   unplaced = order.filter(at => not links[at].is_placed())
   prove every above in 0..order.size {

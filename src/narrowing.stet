@@ -138,6 +138,22 @@ fn latest(nodes: [Node]) -> List<Day>? {
 // Each letter's first and last possible day.
 pub data Bounds { earliest: List<Day>, latest: List<Day> }
 
+// Each letter has a day, and its days don't begin before those of one that it refers to.
+pub spec fn Bounds.suit(self, earlier: [List<Size>]) -> Bool {
+  @earliest.size == earlier.size and @latest.size == earlier.size and every at in 0..earlier.size {
+    @earliest[at] <= @latest[at]
+      and every before in earlier[at] { before < at and @earliest[before] <= @earliest[at] }
+  }
+}
+
+// No letter is behind one whose first day is after its own last.
+pub spec fn Bounds.allow(self, order: [Int]) -> Bool {
+  (every at in order { 0 <= at < @earliest.size and at < @latest.size })
+    and every above in 0..order.size {
+      every below in above..order.size { @earliest[order[above]] <= @latest[order[below]] }
+    }
+}
+
 // Returns none if the dates and the references contradict each other.
 pub fn narrow(nodes: [Node]) -> Bounds? {
   require refer_backward(nodes)
@@ -158,10 +174,10 @@ pub fn narrow(nodes: [Node]) -> Bounds? {
   Bounds { earliest: try earliest(nodes), latest: try latest(nodes) }
 }
 
-// The order in which to show the letters: by earliest day. A letter that has none goes just ahead
-// of the first that refers to it, or else at the end.
-pub fn reading_order(earlier: [List<Size>], earliest_days: [Day]) -> List<Int> {
-  require earliest_days.size == earlier.size
+// The order in which to show the letters: each by its earliest day, or by its last if it has no
+// earliest, so one with neither is at the end. But it goes ahead of the first that refers to it.
+pub fn reading_order(earlier: [List<Size>], bounds: Bounds) -> List<Int> {
+  require bounds.earliest.size == earlier.size, bounds.latest.size == earlier.size
   require every at in 0..earlier.size { earlier[at].all(before => before < at) }
   claim is_permutation(result, range_list(0, earlier.size))
 
@@ -170,11 +186,21 @@ pub fn reading_order(earlier: [List<Size>], earliest_days: [Day]) -> List<Int> {
     every below in above..result.size { not earlier[result[above]].has(result[below]) }
   }
 
-  var keys: List<Day> = earliest_days.map(day => if day == first_day { last_day } else { day })
+  // Nor is it shown behind one that's certainly later, if the bounds suit the references.
+  claim if bounds.suit(earlier) { bounds.allow(result) }
+
+  var keys: List<Day> = List.filled_by(earlier.size, at => {
+    if bounds.earliest[at] == first_day { bounds.latest[at] } else { bounds.earliest[at] }
+  })
+
   for at in reverse 0..earlier.size {
     invariant keys.size == earlier.size
     invariant every done in at..earlier.size {
       every before in earlier[done] { keys[before] <= keys[done] }
+    }
+
+    invariant if bounds.suit(earlier) {
+      every each in 0..keys.size { bounds.earliest[each] <= keys[each] <= bounds.latest[each] }
     }
 
     lower_to(edit keys, earlier[at], keys[at])

@@ -37,7 +37,7 @@ pub spec fn Link.follows(self, position: Int) -> Bool {
 pub spec fn adds_nothing(links: [Link]) -> Bool {
   every link in links {
     if link.is_placed() {
-      link.in_circle.is_empty() and every to in link.earlier {
+      link.in_circle.is_empty() and link.listed_after == link.earlier and every to in link.earlier {
         to < links.size and link.letter.refers_to(links[to].letter.id)
       }
     }
