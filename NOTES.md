@@ -1,10 +1,7 @@
 # Notes
 
 ## Open questions about the spec
-- **Where is a letter listed that's only dated "vor A"?** It has no earliest day, so like an undated one it goes ahead of the first letter that refers to it, or else at the end. That may be behind letters that are certainly later, which its `order_uncertain` names.
-- **Does a limit's date have to exist in the place's calendar?** No, only in one calendar that it may be in, since each day is judged by its own date. So "nach dem 29. Febr. 1700" at Wien begins on 1 March. With "st. n.", or with 30 February, it's impossible.
-- **Does "st. n." keep a limit from reaching back before 1582-10-15?** No, though it does any other date. It only says which days the ends are, so "vor Ostern 1699 st. n." has every earlier day.
-- **Is a date without a year `calendar_uncertain` if the place switched between two of its open years?** Yes, since it may still be Julian or Gregorian. The ticket only excepts limits.
+- **May a letter in a circle be listed sooner than its earliest day?** Yes, to stay ahead of one in its circle that refers to it, since the two don't narrow each other. So if "vor Ostern 1699" answers a letter of 1705 that mentions it, both are listed by 1699-04-18 in `unplaced`, just as with a reply dated that day.
 
 ## Rules that must always hold
 1. Converting a valid date to the other calendar and back gives the same date, and both name the same day.
@@ -16,6 +13,7 @@
 7. Before references narrow it, a date without its year has exactly the days that it would have with each of the correspondence's years written in. No year is preferred.
 8. Setting or removing the years never changes what a date with a four-digit year means.
 9. No day that a limit allows is dropped, and none that it excludes is offered unless the date is flagged.
+10. Among `entries`, no letter is listed behind one whose possible days all come after its own.
 
 ## Other rules
 - No travel time is assumed: a reply may be written on the same day as the letter that it answers.
@@ -30,8 +28,11 @@
 - A double date without a year may number its month, as in "10./20.3.", if the day ahead of that is over 12. Otherwise it may be a day, a month and a short year, as in "1/11 02".
 - A short year has just two digits and no ending. After "Anno" it comes at once. After a day and its month, a weekday, a calendar's name or words such as "im Jahr" may come between.
 - A missing year is the one that the writer would have put, in their own calendar. `year_uncertain` gives those that any reading leaves open, unless they all come to the same day.
+- A date without a year is `calendar_uncertain` if its place switched between two of its open years.
 - "vor", "nach" or "zwischen" has to be a limit's first word, so "am Tage nach Ostern 1699" is unreadable. So is a limit that's only a year, or that names a calendar anywhere but at its end.
 - "zwischen A und B" runs from A's first day to B's last, with both in the same calendar. If B is wholly before A, the reason given is `no_such_date`.
+- A limit's date need only exist in one calendar that it may be in. So "nach dem 29. Febr. 1700" at Wien begins on 1 March. With "st. n.", or with 30 February, it's impossible.
+- "st. n." doesn't keep a limit from reaching back before 1582-10-15, though it does any other date. So "vor Ostern 1699 st. n." has every earlier day.
 - A limit isn't `calendar_uncertain` once only one calendar's alternatives are open.
 - If New Year lies between a day and the feast that it's counted from, the written year may be either's. So "Freitag vor Neujahr 1650" has a day in December 1649 and one in December 1650.
 - Gregorian feasts that hang on Easter have two possible days in 1724 and 1744, when the Protestant Easter was a week early.
@@ -54,7 +55,9 @@
   - The same is done going backward, with last days. Then the flagged dates are set aside, and all this is repeated while a contradiction is left.
   - So a reply that's dated wholly before the letter that it answers is always flagged, along with that letter, unless they share a circle. But in a chain dated 20, 1 and 5 May, only the first two are flagged.
 - A date that's flagged as impossible, too early or too late is set aside. It narrows nothing, and its letter's possible days come from its references alone. Its alternatives still show what it says.
-- Entries are listed by their earliest possible day. One that has none goes with the first letter that refers to it, ahead of that one, or else at the end.
+- A letter is listed by its earliest possible day. One that has only a last day is listed as though that were its earliest, whether its date, a reading or its references gave it. One that has neither is at the end.
+- If the first letter that refers to it would then come sooner, it's listed by that one's day instead, and ahead of it. That holds even if the one that refers to it is unplaced.
+- Unplaced letters are ordered among themselves in the same way.
 - A doubt about the order counts all the letters listed ahead that this one may precede, and names the nearest ten.
 - Each page of a chronology is worked out afresh, so a change shows at once, and may move letters between pages.
 - To mend a mistyped original, enter the letter again and delete the old one. A letter can't be deleted while another refers to it.

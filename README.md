@@ -78,7 +78,7 @@ A page of 2,000 letters without a year, over 100 years, takes a second or two. E
 
 ## The chronology
 
-`entries` has the letters in order. Those whose references go round in a circle, or lead into one, follow in `unplaced`. If there are more, `next_offset` is the next page's `offset`. Beside each `letter` are:
+`entries` has the letters in order of their earliest possible day. One that has none, such as `vor Ostern 1699`, is listed by its last, and one that has neither is at the end. But each goes ahead of the first letter that refers to it. Those whose references go round in a circle, or lead into one, follow in `unplaced`, ordered in the same way. If there are more, `next_offset` is the next page's `offset`. Beside each `letter` are:
 
 - `possible_days`: the periods in which it may have been written. `[{}]` means any day.
 - `flags`: what can't be true, as `impossible_date`, `too_early`, `too_late` or `circular`.
@@ -103,8 +103,10 @@ Proved:
 - **Rule 7.** If a date without its year is understood, its meanings in each calendar are just those that its words have with each of the years at their end (src/completion.stet).
 - **Rule 8.** The years don't change what a wording means if a four-digit year was read in it, or if it's a limit (src/completion.stet).
 - **Rule 9.** In each calendar, the days that are worked out for a limit are just those whose dates lie before, after or between its ends' dates (src/limit.stet). Rules 3 and 4 carry a date's days on to the reader.
+- **Rule 10.** If no letter is unplaced, none is listed behind one whose possible days all come after its own (src/chronology.stet).
 
 Only tested:
+- Rule 10 when some letters are unplaced, and just which day each letter is listed by. Both are tried on drawn exchanges in which many letters lack an earliest or a last day.
 - Which wordings may lack a year, what a short year means, and which dates a limit's ends are, whether they exist and which calendars apply. Drawn dates are compared with the same date written in full, and with the day-by-day model below.
 - That the calendars and Easter match history, how wordings are read, and how names are matched. Drawn days are worded in many ways, with abbreviations and editors' marks, and no wording that's understood may lose its day.
 - Which letters are in a circle or unplaced, that a chain is followed through a circle, and that answers keep their order inside one. The proofs take the circles as they were found.
