@@ -194,7 +194,6 @@ pub fn reading_order(earlier: [List<Size>], bounds: Bounds) -> List<Int> {
   })
 
   for at in reverse 0..earlier.size {
-    invariant keys.size == earlier.size
     invariant every done in at..earlier.size {
       every before in earlier[done] { keys[before] <= keys[done] }
     }
