@@ -293,6 +293,18 @@ test "an unplaced letter is listed by its last day too" {
     == ["5: 1699-01-01", "3: 0001-01-01 to 1699-04-18", "4: 1705-05-01"]
 }
 
+test "in a circle, a letter stays ahead of a reply that's listed by its last day" {
+  var letters = [
+    written(1, "1. Mai 1700", "Wien", [2]),
+    written(2, "1. Mai 1700", "Wien", [1]),
+    written(3, "vor Ostern 1699", "Wien", [4]),
+    written(4, "1. Mai 1705", "Wien"),
+  ]
+  letters[3].notes.mentions = [3]
+  expect unplaced_summaries(letters)[..2]
+    == ["4: 1705-05-01 circular[3]", "3: 0001-01-01 to 1699-04-18 circular[4]"]
+}
+
 // This says what would mislead a reader, whatever the rule is.
 test "no entry is listed behind one whose days all come after its own" (seed: u64) {
   entries = arrange(empire(), draw_open_ended(seed)).entries

@@ -53,6 +53,12 @@ test "the years in doubt are the writer's, whatever the Gregorian calendar says"
     == "“Dec.” doesn't name a single day."
 }
 
+test "a switch between two of the open years leaves the calendar uncertain" {
+  expect explained(["3. Mai"], "Hannover", Years { first: 1699, last: 1700 }).contains(either)
+  expect explained(["3. Mai"], "Hannover", Years { first: 1700, last: 1701 })
+    == "The year may be 1700 or 1701."
+}
+
 fn kinds(date: Str, place: Str) -> List<DoubtKind> {
   about(interpret(empire(), [date], [place])).map(each => each.kind)
 }
