@@ -1,7 +1,8 @@
 # Notes
 
 ## Open questions about the spec
-- **May a letter in a circle be listed sooner than its earliest day?** Yes, to stay ahead of one in its circle that refers to it, since the two don't narrow each other. So if "vor Ostern 1699" answers a letter of 1705 that mentions it, both are listed by 1699-04-18 in `unplaced`, just as with a reply dated that day.
+- **What if listing by a likely day would break rule 10?** The rule wins, so "1. Mai 1699" with the likely day 1710-01-01 stays ahead of "1. Mai 1704". The note is still saved and shown, with no flag or doubt, since a letter's possible days can change at any time.
+- **Should a likely day hold back the letter's replies?** It doesn't: a letter goes ahead of its first reply, as ever. So "den 2. Junij" with the likely day 1702-06-02 is still listed in 1695 if "den 9. Junij" answers it, until that has a likely day too.
 
 ## Rules that must always hold
 1. Converting a valid date to the other calendar and back gives the same date, and both name the same day.
@@ -14,6 +15,7 @@
 8. Setting or removing the years never changes what a date with a four-digit year means.
 9. No day that a limit allows is dropped, and none that it excludes is offered unless the date is flagged.
 10. Among `entries`, no letter is listed behind one whose possible days all come after its own.
+11. A likely day is only an opinion. It never changes any letter's possible days or alternatives.
 
 ## Other rules
 - No travel time is assumed: a reply may be written on the same day as the letter that it answers.
@@ -55,9 +57,11 @@
   - The same is done going backward, with last days. Then the flagged dates are set aside, and all this is repeated while a contradiction is left.
   - So a reply that's dated wholly before the letter that it answers is always flagged, along with that letter, unless they share a circle. But in a chain dated 20, 1 and 5 May, only the first two are flagged.
 - A date that's flagged as impossible, too early or too late is set aside. It narrows nothing, and its letter's possible days come from its references alone. Its alternatives still show what it says.
-- A letter is listed by its earliest possible day. One that has only a last day is listed as though that were its earliest, whether its date, a reading or its references gave it. One that has neither is at the end.
+- A letter is listed by its likely day, or if it has none, by its earliest possible day. One that has only a last day is listed as though that were its earliest, whether its date, a reading or its references gave it. One that has neither is at the end.
 - If the first letter that refers to it would then come sooner, it's listed by that one's day instead, and ahead of it. That holds even if the one that refers to it is unplaced.
 - Unplaced letters are ordered among themselves in the same way.
+- A letter in a circle may be listed sooner than its earliest day, to stay ahead of one in its circle that refers to it, since the two don't narrow each other. So if "vor Ostern 1699" answers a letter of 1705 that mentions it, both are listed by 1699-04-18 in `unplaced`, just as with a reply dated that day.
+- A likely day needn't be one of the letter's possible days. But if the order would then break rule 10, each likely day in that correspondence that's before its letter's earliest day, or after its last, counts as that day instead.
 - A doubt about the order counts all the letters listed ahead that this one may precede, and names the nearest ten.
 - Each page of a chronology is worked out afresh, so a change shows at once, and may move letters between pages.
 - To mend a mistyped original, enter the letter again and delete the old one. A letter can't be deleted while another refers to it.
