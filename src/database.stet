@@ -110,5 +110,6 @@ pub Migrations is db.Schema {
           add check (last_year - first_year between 0 and 99)
         """,
     ),
+    db.step("add_likely_day", "alter table letter add column likely_day date"),
   ]
 }

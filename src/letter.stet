@@ -2,6 +2,7 @@
 import json { Json }
 import sql { Row }
 import ./fields { Name }
+import ./span { GregorianDate }
 
 pub type Wording = Text where it.char_count() <= 200
 
@@ -25,7 +26,8 @@ pub data Notes is Json, Row {
   date_readings: Readings = [],
   place_readings: Readings = [],
   answers: LetterIds = [],
-  mentions: LetterIds = [],  // as already written
+  mentions: LetterIds = [],           // as already written
+  likely_day: GregorianDate? = none,  // an opinion, which only says where to list the letter
 }
 
 pub data Letter is Json, Row { id: Int, correspondence_id: Int, original: Original, notes: Notes }

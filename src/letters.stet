@@ -89,7 +89,8 @@ fn save_notes(edit tx: Tx, permit: access.Permit, id: Int, notes: Notes) {
     set sender = {notes.sender},
       recipient = {notes.recipient},
       date_readings = {notes.date_readings}::text[],
-      place_readings = {notes.place_readings}::text[]
+      place_readings = {notes.place_readings}::text[],
+      likely_day = {notes.likely_day}
     where id = {id}
     """)
   save_references(edit tx, permit, id, :answers, notes.answers)

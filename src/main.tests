@@ -332,6 +332,95 @@ test "two people who revise different notes at once both have their way" {
   })
 }
 
+// ## A letter's likely day
+
+fn likely_on(day: Str) -> Text { json.object().put("likely_day", day).finish() }
+
+test "a likely day comes back with the notes, until it's replaced or removed" {
+  with_server(() => {
+    tom = begin_correspondence("tom")
+    _ = enter(tom, "den 2. Junij", "Wien", likely_on("1702-06-02"))
+    expect tom.patch("/letters/1/notes", `{"sender":"Anna"}`).status() == 204
+    expect tom.get("/letters/1").text_at("notes.likely_day") == "1702-06-02"
+
+    for day in ["0001-01-01", "1582-10-10", "1600-02-29", "9999-12-31"] {
+      expect tom.patch("/letters/1/notes", likely_on(day)).status() == 204
+      expect tom.get("/letters/1").text_at("notes.likely_day") == day
+    }
+
+    expect tom.patch("/letters/1/notes", `{"likely_day":null}`).status() == 204
+    expect not tom.get("/letters/1").contains("likely_day")
+    expect tom.get("/letters/1").text_at("notes.sender") == "Anna"
+  })
+}
+
+test "a likely day that isn't one Gregorian day is refused, and changes nothing" {
+  with_server(() => {
+    tom = begin_correspondence("tom")
+    _ = enter(tom, "", "Wien", likely_on("1700-01-01"))
+    before = tom.get("/correspondences/1/chronology").body
+    for refused in [
+      `"1700-02-29"`,
+      `"1702-06"`,
+      `"2. Juni 1702"`,
+      `""`,
+      `"1702-6-2"`,
+      `"0000-12-31"`,
+      `" 1702-06-02"`,
+      `"1702-06-02T00:00:00Z"`,
+      `17020602`,
+      `["1702-06-02"]`,
+      `{}`,
+      `{"year":1702,"month":6,"day":2}`,
+    ] {
+      notes = "\{\"sender\":\"Anna\",\"likely_day\":{refused}}"
+      expect tom.patch("/letters/1/notes", notes).status() == 400
+      expect enter(tom, "", "Wien", notes).status() == 400
+    }
+
+    expect tom.get("/correspondences/1/chronology").body == before
+  })
+}
+
+test "a likely day is changed only by the letter's own translator or an editor" {
+  with_server(() => {
+    (tom, una) = (begin_correspondence("tom"), begin_correspondence("una"))
+    _ = enter(tom, "", "Wien", likely_on("1700-01-01"))
+    for other in [una, add_account("rolf", :reader)] {
+      expect other.patch("/letters/1/notes", likely_on("1702-06-02")).status() == 403
+    }
+
+    expect tom.get("/letters/1").text_at("notes.likely_day") == "1700-01-01"
+    expect add_account("eva", :editor).patch("/letters/1/notes", likely_on("1702-06-02")).status()
+      == 204
+  })
+}
+
+test "a likely day isn't lost when another note is revised at the same time" {
+  with_server(() => {
+    clients = [begin_correspondence("tom"), admin()]
+    _ = enter(clients[0], "", "Wien")
+
+    patches: List<Text> = [likely_on("1702-06-02"), `{"sender":"Anna"}`]
+    statuses = tasks.map_index(2, i => clients[i].patch("/letters/1/notes", patches[i]).status())
+    expect statuses == [204, 204]
+    letter = admin().get("/letters/1")
+    expect letter.text_at("notes.likely_day") == "1702-06-02"
+    expect letter.text_at("notes.sender") == "Anna"
+  })
+}
+
+test "a letter from before there were likely days has none" {
+  old_rows: Sql = """
+    insert into correspondence (title, translator_id) values ('Anna', 1);
+    insert into letter (correspondence_id, written_date, written_place) values (1, '1699', 'Ulm')
+    """
+  with_old_rows(old_rows, () => {
+    expect admin().get("/letters/1").json_at("notes")
+      == `{"date_readings":[],"place_readings":[],"answers":[],"mentions":[]}`
+  })
+}
+
 // ## A correspondence's years
 
 const years_path: Str = "/correspondences/1/years"
