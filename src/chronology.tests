@@ -233,8 +233,8 @@ fn from_wien(dates: [Str]) -> List<Letter> {
   List.filled_by(dates.size, at => written(at + 1, dates[at], "Wien"))
 }
 
-fn listed_ids(letters: [Letter]) -> List<Int> {
-  arrange(empire(), letters).entries.map(entry => entry.letter.id)
+fn listed_ids(letters: [Letter], years: Years? = none) -> List<Int> {
+  arrange(empire(), letters, years).entries.map(entry => entry.letter.id)
 }
 
 test "a letter that has only a last day is listed by it, and its doubt about the order follows" {
@@ -304,6 +304,115 @@ test "in a circle, a letter stays ahead of a reply that's listed by its last day
   expect unplaced_summaries(letters)[..2]
     == ["4: 1705-05-01 circular[3]", "3: 0001-01-01 to 1699-04-18 circular[4]"]
 }
+
+// ## Letters that have a likely day
+
+fn Letter.likely_on(take self, day: Str) -> Letter {
+  Letter { ..self, notes: Notes { ..@notes, likely_day: samples.date(day) } }
+}
+
+const decade = Years { first: 1695, last: 1705 }
+
+test "a letter is listed by its likely day, and keeps its days and its doubts" {
+  var letters = from_wien(["den 2. Junij", "1. Mai 1699", "1. Mai 1704"])
+  letters[0] = letters[0].likely_on("1702-06-02")
+  expect listed_ids(letters, decade) == [2, 1, 3]
+  expect doubts_of(letters, decade)
+    == ["", "year_uncertain[] order_uncertain[2]", "order_uncertain[1]"]
+  expect arrange(empire(), letters, decade).entries[1].possible_days
+    == List.filled_by(11, n => second_of_june(1695 + n))
+}
+
+test "an undated letter that has a likely day doesn't wait at the end" {
+  var letters = from_wien(["", "1. Mai 1699", "1. Mai 1704"])
+  letters[0] = letters[0].likely_on("1700-01-01")
+  expect summaries(letters) == ["2: 1699-05-01", "1: {all_time}", "3: 1704-05-01"]
+  expect doubts_of(letters)[1] == "date_missing[] order_uncertain[2]"
+}
+
+test "a likely day places a letter among the days that its references leave" {
+  expect summaries([
+    written(1, "10. Mai 1699", "Wien"),
+    written(2, "", "Wien", [1]).likely_on("1699-06-20"),
+    written(3, "1. Juli 1699", "Wien", [2]),
+    written(4, "1. Juni 1699", "Wien"),
+  ]) == ["1: 1699-05-10", "4: 1699-06-01", "2: 1699-05-10 to 1699-07-01", "3: 1699-07-01"]
+}
+
+test "a likely day is Gregorian, whatever calendar the writer used" {
+  expect summaries([
+    written(1, "im Mai 1699", "Hannover").likely_on("1699-05-20"),
+    written(2, "15. Mai 1699", "Wien"),
+    written(3, "25. Mai 1699", "Wien"),
+  ]) == ["2: 1699-05-15", "1: 1699-05-11 to 1699-06-10", "3: 1699-05-25"]
+}
+
+test "a likely day takes the place of a last day" {
+  var letters = from_wien(["vor Ostern 1699", "1. Jan. 1699", "1. Mai 1698"])
+  letters[0] = letters[0].likely_on("1698-10-01")
+  expect listed_ids(letters) == [3, 1, 2]
+}
+
+test "a likely day ties with an earliest day as two earliest days do" {
+  var letters = from_wien(["18. April 1699", "", "18. April 1699"])
+  letters[1] = letters[1].likely_on("1699-04-18")
+  expect listed_ids(letters) == [1, 2, 3]
+}
+
+test "an unplaced letter is listed by its likely day too" {
+  letters = [
+    written(1, "", "Wien", [2]),
+    written(2, "", "Wien", [1]),
+    written(3, "", "Wien", [2]).likely_on("1700-01-01"),
+    written(4, "1. Mai 1705", "Wien", [2]),
+    written(5, "1. Jan. 1699", "Wien", [2]),
+  ]
+  expect unplaced_summaries(letters)[2..] == ["5: 1699-01-01", "3: {all_time}", "4: 1705-05-01"]
+}
+
+test "a letter goes ahead of a reply that's listed before its likely day" {
+  var letters = from_wien(["den 2. Junij", "den 9. Junij", "1. Mai 1699"])
+  letters[0] = letters[0].likely_on("1702-06-02")
+  letters[1].notes.answers = [1]
+  expect listed_ids(letters, decade) == [1, 2, 3]
+
+  letters[1] = letters[1].likely_on(each("1702-06-09", "1700-06-09"))
+  expect listed_ids(letters, decade) == [3, 1, 2]
+}
+
+test "a likely day that isn't possible is followed, if it passes no letter that it can't" {
+  var letters = from_wien(["1. Mai 1699", "nach Mai 1698", "1. Mai 1704"])
+  letters[0] = letters[0].likely_on("1698-01-01")
+  expect listed_ids(letters) == [1, 2, 3]
+
+  letters[0] = letters[0].likely_on("1703-01-01")
+  letters[1] = letters[1].likely_on("1702-01-01")
+  expect listed_ids(letters) == [2, 1, 3]
+}
+
+test "a likely day that would pass a certainly later or earlier letter counts as the nearest end" {
+  var letters = from_wien(["1. Mai 1695", "1699", "1. Mai 1699", "1. Mai 1704", ""])
+  letters[4] = letters[4].likely_on("1702-01-01")
+  letters[1] = letters[1].likely_on("1710-01-01")
+  expect listed_ids(letters) == [1, 3, 2, 5, 4]
+
+  letters[1] = letters[1].likely_on("1690-01-01")
+  expect listed_ids(letters) == [1, 2, 3, 5, 4]
+}
+
+test "a reply's likely day doesn't pull a letter ahead of one that's certainly earlier" {
+  var letters = from_wien(["10. Mai 1699", "", "1. Mai 1695"])
+  letters[1] = letters[1].likely_on("1690-01-01")
+  letters[1].notes.answers = [1]
+  expect listed_ids(letters) == [3, 1, 2]
+
+  // Nor does it if the reply is unplaced.
+  letters[1].notes.mentions = [4]
+  letters.push(written(4, "", "Wien", [2]))
+  expect listed_ids(letters) == [3, 1]
+}
+
+// ## Drawn orders
 
 // This says what would mislead a reader, whatever the rule is.
 test "no entry is listed behind one whose days all come after its own" (seed: u64) {

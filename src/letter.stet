@@ -1,6 +1,7 @@
 // A letter, as a translator has entered it.
 import json { Json }
 import sql { Row }
+import ./calendar { Calendar, Day }
 import ./fields { Name }
 import ./span { GregorianDate }
 
@@ -42,6 +43,8 @@ fn readings_or(readings: Readings, original: Str) -> List<Text> {
   for reading in readings { distinct.push_unique(reading) }
   distinct
 }
+
+pub fn Letter.likely_day(self) -> Day? { Calendar.gregorian.day_of(try @notes.likely_day) }
 
 pub spec fn Letter.refers_to(self, id: Int) -> Bool {
   @notes.answers.has(id) or @notes.mentions.has(id)

@@ -1,4 +1,5 @@
 // The order in which a reader gets the letters.
+import ./calendar { Day }
 import ./narrowing { Bounds, reading_order }
 import ./precedence { Link, keeps_references }
 
@@ -28,7 +29,26 @@ pub fn Listing.new(links: [Link], bounds: Bounds) -> Listing {
     bounds.allow(result.placed)
   }
 
-  order = reading_order(links.map(link => copy link.listed_after), bounds)
+  days = List.filled_by(links.size, at => links[at].letter.likely_day() else bounds.usual_day(at))
+  wanted = listed_by(links, days)
+
+  // A likely day may lie outside its letter's possible days. It's only an opinion, so it mustn't
+  // put a letter behind one that's certainly later.
+  if bounds.are_kept_by(wanted.placed) { wanted } else { listed_by(links, bounds.nearest_to(days)) }
+}
+
+fn listed_by(links: [Link], days: [Day]) -> Listing {
+  proved require keeps_references(links)
+  claim result.suits(links)
+  claim every bounds: Bounds {
+    if result.unplaced.is_empty()
+        and bounds.suit(links.map(link => link.listed_after))
+        and bounds.enclose(days) {
+      bounds.allow(result.placed)
+    }
+  }
+
+  order = reading_order(links.map(link => copy link.listed_after), days)
   placed = order.filter(at => links[at].is_placed())
   unplaced = order.filter(at => not links[at].is_placed())
   prove every above in 0..order.size {

@@ -643,6 +643,31 @@ test "a reading gives an undated letter a limit, and leaves its original empty" 
   })
 }
 
+test "the chronology follows a likely day as it's given, changed and removed" {
+  with_server(() => {
+    add_town("Wien", territory_body("Austria", "1584-01-06", "1584-01-17"))
+    tom = begin_correspondence("tom")
+    _ = tom.put(years_path, years_body(1695, 1705))
+    _ = enter(tom, "den 2. Junij", "Wien", likely_on("1702-06-02"))
+    for date in ["1. Mai 1699", "1. Mai 1704"] { _ = enter(tom, date, "Wien") }
+    expect listed_ids(tom) == [2, 1, 3]
+
+    for (patch, ids) in [
+      (`{"sender":"Anna"}`, [2, 1, 3]),
+      (`{"likely_day":"1705-06-02"}`, [2, 3, 1]),
+      (`{"likely_day":null}`, [1, 2, 3]),
+    ] {
+      expect tom.patch("/letters/1/notes", patch).status() == 204
+      expect listed_ids(tom) == ids
+    }
+  })
+}
+
+fn listed_ids(reader: TestClient) -> List<Int> {
+  page = reader.get("/correspondences/1/chronology")
+  List.filled_by(page.int_at("entries.size"), at => page.int_at("entries.{at}.letter.id"))
+}
+
 test "pages go through the entries, and then the unplaced letters" {
   with_server(() => {
     tom = begin_correspondence("tom")

@@ -146,6 +146,12 @@ pub spec fn Bounds.suit(self, earlier: [List<Size>]) -> Bool {
   }
 }
 
+pub spec fn Bounds.enclose(self, days: [Day]) -> Bool {
+  @earliest.size == days.size
+    and @latest.size == days.size
+    and every at in 0..days.size { @earliest[at] <= days[at] <= @latest[at] }
+}
+
 // No letter is behind one whose first day is after its own last.
 pub spec fn Bounds.allow(self, order: [Int]) -> Bool {
   (every at in order { 0 <= at < @earliest.size and at < @latest.size })
@@ -174,10 +180,33 @@ pub fn narrow(nodes: [Node]) -> Bounds? {
   Bounds { earliest: try earliest(nodes), latest: try latest(nodes) }
 }
 
-// The order in which to show the letters: each by its earliest day, or by its last if it has no
-// earliest, so one with neither is at the end. But it goes ahead of the first that refers to it.
-pub fn reading_order(earlier: [List<Size>], bounds: Bounds) -> List<Int> {
-  require bounds.earliest.size == earlier.size, bounds.latest.size == earlier.size
+// The day to list a letter by if it has no likely day: its earliest, or its last if it has no
+// earliest, so one with neither is at the end.
+pub fn Bounds.usual_day(self, at: Size) -> Day {
+  if @earliest[at] == first_day { @latest[at] } else { @earliest[at] }
+}
+
+// Moves each letter's day to the nearer of its bounds, if it isn't between them.
+pub fn Bounds.nearest_to(self, days: [Day]) -> List<Day> {
+  List.filled_by(days.size, at => max(@earliest[at], min(days[at], @latest[at])))
+}
+
+pub fn Bounds.are_kept_by(self, order: [Int]) -> Bool {
+  claim result == @allow(order)
+
+  var floor: Day = first_day
+  for at in order {
+    floor = max(floor, @earliest[at])
+    if @latest[at] < floor { return false }
+  }
+
+  true
+}
+
+// The order in which to show the letters: each by its day, but ahead of the first that refers to
+// it.
+pub fn reading_order(earlier: [List<Size>], days: [Day]) -> List<Int> {
+  require days.size == earlier.size
   require every at in 0..earlier.size { earlier[at].all(before => before < at) }
   claim is_permutation(result, range_list(0, earlier.size))
 
@@ -186,20 +215,19 @@ pub fn reading_order(earlier: [List<Size>], bounds: Bounds) -> List<Int> {
     every below in above..result.size { not earlier[result[above]].has(result[below]) }
   }
 
-  // Nor is it shown behind one that's certainly later, if the bounds suit the references.
-  claim if bounds.suit(earlier) { bounds.allow(result) }
+  // Nor is it shown behind one that's certainly later, if the days are within suitable bounds.
+  claim every bounds: Bounds {
+    if bounds.suit(earlier) and bounds.enclose(days) { bounds.allow(result) }
+  }
 
-  var keys: List<Day> = List.filled_by(earlier.size, at => {
-    if bounds.earliest[at] == first_day { bounds.latest[at] } else { bounds.earliest[at] }
-  })
-
+  var keys = copy days
   for at in reverse 0..earlier.size {
     invariant every done in at..earlier.size {
       every before in earlier[done] { keys[before] <= keys[done] }
     }
 
-    invariant if bounds.suit(earlier) {
-      every each in 0..keys.size { bounds.earliest[each] <= keys[each] <= bounds.latest[each] }
+    invariant every bounds: Bounds {
+      if bounds.suit(earlier) and bounds.enclose(days) { bounds.enclose(keys) }
     }
 
     lower_to(edit keys, earlier[at], keys[at])

@@ -27,5 +27,6 @@ test "an undated letter is shown just ahead of its reply, or else last" {
   undated = Node { days: [all_time], earlier: [] }
   nodes = [undated, undated, node([9], [1]), node([2])]
   bounds = narrow(nodes) else panic("nothing contradicts")
-  expect reading_order(nodes.map(each => copy each.earlier), bounds) == [3, 1, 2, 0]
+  days = List.filled_by(nodes.size, at => bounds.usual_day(at))
+  expect reading_order(nodes.map(each => copy each.earlier), days) == [3, 1, 2, 0]
 }

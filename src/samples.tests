@@ -4,7 +4,7 @@ import ./gazetteer { Control, Gazetteer, Naming, Place, Switch, Territory }
 import ./narrowing { Node }
 import ./span { Period, Span, all_time }
 
-fn date(text: Str) -> Date { Date.read(text) else panic("the test's date is well formed") }
+pub fn date(text: Str) -> Date { Date.read(text) else panic("the test's date is well formed") }
 
 // From one Gregorian date to another.
 pub fn days(first: Str = "0001-01-01", last: Str = "9999-12-31") -> Span {
