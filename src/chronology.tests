@@ -1,5 +1,5 @@
 import ./doubt
-import ./drawing { draw, draw_open_ended }
+import ./drawing { draw, draw_open_ended, draw_with_likely_days }
 import ./flag
 import ./letter { Notes, Original }
 import ./model { Chains, DaysById, Direction, believing, days_in, narrowed }
@@ -414,12 +414,16 @@ test "a reply's likely day doesn't pull a letter ahead of one that's certainly e
 
 // ## Drawn orders
 
+fn is_certainly_later(entry: Entry, other: Entry) -> Bool {
+  entry.possible_days.all(a => other.possible_days.all(b => a.first > b.last))
+}
+
 // This says what would mislead a reader, whatever the rule is.
 test "no entry is listed behind one whose days all come after its own" (seed: u64) {
-  entries = arrange(empire(), draw_open_ended(seed)).entries
-  for at, entry in entries {
-    for ahead in entries[..at] {
-      expect ahead.possible_days.any(a => entry.possible_days.any(b => a.first <= b.last))
+  for letters in [draw_open_ended(seed), draw_with_likely_days(seed)] {
+    entries = arrange(empire(), letters).entries
+    for at, entry in entries {
+      for ahead in entries[..at] { expect not is_certainly_later(ahead, entry) }
     }
   }
 }
@@ -431,13 +435,10 @@ fn earliest_or_last(entry: Entry) -> Int {
   if ends.has(all_time.last) { Int.max_value() } else { ends[ends.size - 1] }
 }
 
-test "a letter is listed by its earliest day or else its last, unless a reply is sooner" (
-  seed: u64,
-) {
-  letters = draw_open_ended(seed)
-  Chronology { entries, unplaced } = arrange(empire(), letters)
-  (listed, chains) = (entries + unplaced, Chains(letters))
-  var listed_by = listed.map(entry => earliest_or_last(entry))
+// Each letter takes its own day, or that of the first that follows it if that's sooner.
+fn days_listed_by(listed: [Entry], own_day: fn(Entry) -> Int) -> List<Int> {
+  chains = Chains(listed.map(entry => copy entry.letter))
+  var listed_by = listed.map(entry => own_day(entry))
   for at, entry in reverse listed {
     for below in at + 1..listed.size {
       other = listed[below].letter
@@ -448,8 +449,71 @@ test "a letter is listed by its earliest day or else its last, unless a reply is
     }
   }
 
+  listed_by
+}
+
+test "a letter is listed by its earliest day or else its last, unless a reply is sooner" (
+  seed: u64,
+) {
+  Chronology { entries, unplaced } = arrange(empire(), draw_open_ended(seed))
+  listed_by = days_listed_by(entries + unplaced, earliest_or_last)
   expect listed_by[..entries.size].is_sorted()
   expect listed_by[entries.size..].is_sorted()
+}
+
+fn likely_or_usual(entry: Entry) -> Int {
+  likely = entry.letter.notes.likely_day else return earliest_or_last(entry)
+  days("{likely}").first
+}
+
+fn nearest_to_likely(entry: Entry) -> Int {
+  if entry.letter.notes.likely_day is none { return earliest_or_last(entry) }
+  spans = entry.possible_days
+  likely_or_usual(entry).clamp(spans[0].first, spans[spans.size - 1].last)
+}
+
+fn Chronology.is_listed_by(self, own_day: fn(Entry) -> Int) -> Bool {
+  listed_by = days_listed_by(@entries + @unplaced, own_day)
+  listed_by[..@entries.size].is_sorted() and listed_by[@entries.size..].is_sorted()
+}
+
+test "a letter is listed by its likely day, unless that would mislead" (seed: u64) {
+  whole = arrange(empire(), draw_with_likely_days(seed))
+  if whole.is_listed_by(likely_or_usual) { return }
+
+  wanted = days_listed_by(whole.entries + whole.unplaced, likely_or_usual)
+  placed = List.filled_by(whole.entries.size, at => (wanted[at], whole.entries[at]))
+  expect placed.any(a => placed.any(b => a.0 <= b.0 and is_certainly_later(a.1, b.1)))
+  expect whole.is_listed_by(nearest_to_likely)
+}
+
+test "drawn likely days often mislead, and are often impossible without that" {
+  drawn = List.filled_by(100, seed => arrange(empire(), draw_with_likely_days(u64(seed))))
+  expect drawn.count(whole => not whole.is_listed_by(likely_or_usual)) >= 10
+  expect drawn.count(whole => not whole.is_listed_by(nearest_to_likely)) >= 10
+}
+
+// All that's said of each letter, but for its likely day and its doubt about the order.
+fn findings(known: Gazetteer, letters: [Letter], years: Years? = none) -> List<Entry> {
+  Chronology { entries, unplaced } = arrange(known, letters, years)
+  var listed = (entries + unplaced).sorted_by(entry => entry.letter.id)
+  for edit entry in listed {
+    entry.letter.notes.likely_day = none
+    entry.doubts.retain(each => each.kind != :order_uncertain)
+  }
+
+  listed
+}
+
+test "a likely day changes no letter's days, alternatives, flags or other doubts" (seed: u64) {
+  expect findings(empire(), draw_with_likely_days(seed))
+    == findings(empire(), draw_open_ended(seed))
+
+  exchange = draw(seed)
+  var plain = exchange.letters()
+  for edit letter in plain { letter.notes.likely_day = none }
+  expect findings(exchange.gazetteer(), exchange.letters(), exchange.years)
+    == findings(exchange.gazetteer(), plain, exchange.years)
 }
 
 // ## Against every history

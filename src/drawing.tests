@@ -28,6 +28,7 @@ pub data Draft {
   places: List<Wording>,
   answers: List<Int> = [],
   mentions: List<Int> = [],
+  likely_day: Day? = none,
 }
 
 // One with no day names the whole month.
@@ -90,6 +91,11 @@ pub fn draw(seed: u64) -> Exchange {
         date.year_form = one_of(edit rng, YearForm.all)
       }
     }
+  }
+
+  opinions = one_of(edit rng, [0.0, 0.4])
+  for edit draft in drafts {
+    if rng.chance(opinions) { draft.likely_day = rng.between(window.first, window.last) }
   }
 
   last = window.last + 365 * ((years?.last else year) - year)
@@ -207,6 +213,19 @@ pub fn draw_open_ended(seed: u64) -> List<Letter> {
   })
 }
 
+// The same letters, and about half have a likely day in or near that week. It needn't be possible.
+pub fn draw_with_likely_days(seed: u64) -> List<Letter> {
+  var rng = random.new(~seed), letters = draw_open_ended(seed)
+  near = days("1699-04-29", "1699-05-09")
+  for edit letter in letters {
+    if rng.chance(0.5) {
+      letter.notes.likely_day = gregorian(rng.between(near.first, near.last))
+    }
+  }
+
+  letters
+}
+
 // ## As the service is given it
 
 pub fn WrittenDate.wording(self) -> Text {
@@ -238,10 +257,11 @@ fn WrittenDate.words_for(self, month: Int, day: Int?) -> Text {
 
 pub fn Exchange.letters(self) -> List<Letter> {
   List.filled_by(@drafts.size, at => {
-    Draft { dates, places, answers, mentions } = @drafts[at]
+    Draft { dates, places, answers, mentions, likely_day } = @drafts[at]
     date_readings: List<Wording> = dates.map(date => date.wording())
     original = Original { date: date_readings.first() else "", place: places[0] }
     var notes = Notes { answers: answers.sorted(), mentions: mentions.sorted() }
+    notes.likely_day = likely_day.map(day => gregorian(day))
     if dates.size > 1 { notes.date_readings = date_readings }
     if places.size > 1 { notes.place_readings = places }
     Letter { id: at + 1, correspondence_id: 1, original, notes }
