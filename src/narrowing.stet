@@ -195,7 +195,11 @@ pub fn Bounds.are_kept_by(self, order: [Int]) -> Bool {
   claim result == @allow(order)
 
   var floor: Day = first_day
-  for at in order {
+  for done, at in order {
+    invariant @allow(order[..done])
+    invariant every ahead in order[..done] { @earliest[ahead] <= floor }
+    invariant floor == first_day or any ahead in order[..done] { @earliest[ahead] == floor }
+
     floor = max(floor, @earliest[at])
     if @latest[at] < floor { return false }
   }
