@@ -76,6 +76,21 @@ pub spec fn is_chronological(entries: [Entry]) -> Bool {
   }
 }
 
+// Of two letters whose likely days are possible, the later is only ahead if a letter refers to it.
+pub spec fn follows_likely_days(entries: [Entry]) -> Bool {
+  every above in 0..entries.size {
+    every below in above..entries.size {
+      if entries[above].letter.likely_day() is some(later)
+          and entries[below].letter.likely_day() is some(sooner)
+          and allows(entries[above].possible_days, later)
+          and allows(entries[below].possible_days, sooner)
+          and sooner < later {
+        any reply in entries { reply.letter.refers_to(entries[above].letter.id) }
+      }
+    }
+  }
+}
+
 pub fn Entry.new(link: Link, take found: Interpretation, verdict: Verdict) -> Entry {
   proved require verdict.is_coherent()
   claim result.reflects(link, old found, verdict)

@@ -207,6 +207,10 @@ pub fn Bounds.are_kept_by(self, order: [Int]) -> Bool {
   true
 }
 
+pub spec fn is_referred_to(earlier: [List<Size>], at: Int) -> Bool {
+  any positions in earlier { positions.has(at) }
+}
+
 // The order in which to show the letters: each by its day, but ahead of the first that refers to
 // it.
 pub fn reading_order(earlier: [List<Size>], days: [Day]) -> List<Int> {
@@ -224,8 +228,19 @@ pub fn reading_order(earlier: [List<Size>], days: [Day]) -> List<Int> {
     if bounds.suit(earlier) and bounds.enclose(days) { bounds.allow(result) }
   }
 
+  // Only a reference takes a letter ahead of one that has an earlier day.
+  claim every above in 0..result.size {
+    every below in above..result.size {
+      days[result[above]] <= days[result[below]] or is_referred_to(earlier, result[above])
+    }
+  }
+
   var keys = copy days
   for at in reverse 0..earlier.size {
+    invariant every each in 0..keys.size {
+      keys[each] == days[each] or (keys[each] < days[each] and is_referred_to(earlier, each))
+    }
+
     invariant every done in at..earlier.size {
       every before in earlier[done] { keys[before] <= keys[done] }
     }
