@@ -143,10 +143,6 @@ proof fn shows_likely_order(links: [Link], bounds: Bounds, listing: Listing, ent
   claim follows_likely_days(listing.placed.map(at => entries[at]))
 
   listed = listing.placed.map(at => entries[at])
-  prove every at in 0..links.size { listing.placed.has(at) } by {
-    prove range_list(0, links.size)[at] == at
-  }
-
   prove every at in 0..links.size {
     if is_referred_to(links.map(link => link.listed_after), at) {
       any reply in listed { reply.letter.refers_to(entries[at].letter.id) }

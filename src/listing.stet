@@ -81,10 +81,5 @@ fn listed_by(links: [Link], days: [Day]) -> Listing {
     every below in above..placed.size { not links[placed[above]].follows(placed[below]) }
   }
 
-  prove every above in 0..unplaced.size {
-    every below in above..unplaced.size { not links[unplaced[above]].follows(unplaced[below]) }
-  }
-
-  prove every at in 0..links.size { order.has(at) } by { prove range_list(0, links.size)[at] == at }
   Listing { placed, unplaced }
 }

@@ -196,6 +196,7 @@ pub fn Bounds.are_kept_by(self, order: [Int]) -> Bool {
 
   var floor: Day = first_day
   for done, at in order {
+    // The letters so far are in order, and the floor is the latest of their first days.
     invariant @allow(order[..done])
     invariant every ahead in order[..done] { @earliest[ahead] <= floor }
     invariant floor == first_day or any ahead in order[..done] { @earliest[ahead] == floor }
