@@ -55,7 +55,13 @@ Every route but `/healthz` needs a bearer token. Each role may also do all that 
 
 A period is `{first?, last?}`. It includes both ends, and has no limit where one is left out. **Periods are always Gregorian,** even before 1582. A switch has each date in its own calendar.
 
-A letter's notes are `sender`, `recipient`, `answers` and `mentions` (lists of letters' ids), and `date_readings` and `place_readings`. Readings are for wording that's illegible, mistaken or not understood. They're interpreted in place of the original, each as an alternative, so "1[3 or 8]. Mai" might get `["13. Mai 1699", "18. Mai 1699"]`.
+A letter's notes are `sender`, `recipient`, `answers` and `mentions` (lists of letters' ids), `date_readings` and `place_readings`, and `likely_day`. Readings are for wording that's illegible, mistaken or not understood. They're interpreted in place of the original, each as an alternative, so "1[3 or 8]. Mai" might get `["13. Mai 1699", "18. Mai 1699"]`.
+
+`likely_day` says where an uncertain letter probably belongs, as one Gregorian day, whatever calendar the writer used. The chronology lists the letter there, but unlike a reading, it drops no possible day or alternative. So in a correspondence of 1695 to 1705, this moves "den 2. Junij" from 1695 to 1702, with all eleven years still open. `null` removes it.
+
+```sh
+curl -sS -X PATCH 127.0.0.1:8080/letters/3/notes -H "Authorization: Bearer $ADMIN_TOKEN" --json '{"likely_day": "1702-06-02"}'
+```
 
 | Dates that are understood | Examples |
 |-|-|
@@ -78,11 +84,11 @@ A page of 2,000 letters without a year, over 100 years, takes a second or two. E
 
 ## The chronology
 
-`entries` has the letters in order of their earliest possible day. One that has none, such as `vor Ostern 1699`, is listed by its last, and one that has neither is at the end. But each goes ahead of the first letter that refers to it. Those whose references go round in a circle, or lead into one, follow in `unplaced`, ordered in the same way. If there are more, `next_offset` is the next page's `offset`. Beside each `letter` are:
+`entries` has the letters in order of their earliest possible day. One that has none, such as `vor Ostern 1699`, is listed by its last, and one that has neither is at the end. A letter that has a `likely_day` is listed by that instead. But each goes ahead of the first letter that refers to it, and a likely day never puts an entry behind one that's certainly later. Those whose references go round in a circle, or lead into one, follow in `unplaced`, ordered in the same way. If there are more, `next_offset` is the next page's `offset`. Beside each `letter` are:
 
 - `possible_days`: the periods in which it may have been written. `[{}]` means any day.
 - `flags`: what can't be true, as `impossible_date`, `too_early`, `too_late` or `circular`.
-- `doubts`: what's unsettled, as `date_missing`, `date_unreadable`, `date_imprecise`, `year_uncertain`, `several_readings`, `place_unknown`, `place_ambiguous`, `calendar_uncertain`, `order_uncertain` or `reference_unplaced`. Like a flag, each has a `kind`, an `explanation` and the other `letters` concerned.
+- `doubts`: what's unsettled, as `date_missing`, `date_unreadable`, `date_imprecise`, `year_uncertain`, `several_readings`, `place_unknown`, `place_ambiguous`, `calendar_uncertain`, `order_uncertain` or `reference_unplaced`. Like a flag, each has a `kind`, an `explanation` and the other `letters` concerned. `order_uncertain` follows the listed order, but goes by the possible days and not the likely ones.
 - `alternatives`: each wording in each calendar, place and territory, and in each `supplied_year` if it has none. One that can't be right has `ruled_out`, with the reason.
 
 ## What's proved and what's tested
@@ -103,10 +109,12 @@ Proved:
 - **Rule 7.** If a date without its year is understood, its meanings in each calendar are just those that its words have with each of the years at their end (src/completion.stet).
 - **Rule 8.** The years don't change what a wording means if a four-digit year was read in it, or if it's a limit (src/completion.stet).
 - **Rule 9.** In each calendar, the days that are worked out for a limit are just those whose dates lie before, after or between its ends' dates (src/limit.stet). Rules 3 and 4 carry a date's days on to the reader.
-- **Rule 10.** If no letter is unplaced, none is listed behind one whose possible days all come after its own (src/chronology.stet).
+- **Rule 10.** If no letter is unplaced, none is listed behind one whose possible days all come after its own, whatever the likely days are (src/chronology.stet).
+- **Likely days.** If no letter is unplaced, and two letters' likely days are both possible, the one with the later day is only listed first if some letter refers to it (src/chronology.stet).
 
 Only tested:
-- Rule 10 when some letters are unplaced, and just which day each letter is listed by. Both are tried on drawn exchanges in which many letters lack an earliest or a last day.
+- Rule 10 when some letters are unplaced, and just which day each letter is listed by. Both are tried on drawn exchanges in which many letters lack an earliest or a last day, or have a likely day that needn't be possible.
+- Rule 11, by comparing drawn exchanges with and without their likely days. Only the order and `order_uncertain` may differ.
 - Which wordings may lack a year, what a short year means, and which dates a limit's ends are, whether they exist and which calendars apply. Drawn dates are compared with the same date written in full, and with the day-by-day model below.
 - That the calendars and Easter match history, how wordings are read, and how names are matched. Drawn days are worded in many ways, with abbreviations and editors' marks, and no wording that's understood may lose its day.
 - Which letters are in a circle or unplaced, that a chain is followed through a circle, and that answers keep their order inside one. The proofs take the circles as they were found.
