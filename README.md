@@ -93,7 +93,12 @@ A page of 2,000 letters without a year, over 100 years, takes a second or two. E
 
 ## What's proved and what's tested
 
-The numbers are those of the rules in NOTES.md. The proofs about a chronology begin with the loaded letters, years and gazetteer, and end with the page that's turned into JSON. They take as given what a date's wording means in each calendar, which wordings and readings are used, and which records a place's name finds. They cover the calls that return, and don't show that none panics.
+The numbers are those of the rules in NOTES.md. A letter's date here is all its readings together, if it has any, so it can mean each day that one of them can. One that's missing or unreadable can mean any day.
+
+The proofs about a chronology share these gaps:
+- They take as given which days a wording means in each calendar, which wordings and readings are used, and which records a place's name finds. So a wording that's misread can still lose its true day, or cause a wrong flag. REVIEWS.md has examples.
+- They cover working out a chronology and cutting it into pages, but not the routes that load its data and send it, or the answer of `GET /interpretation`.
+- They don't show that a request never fails.
 
 Proved:
 - **Rule 1.** A valid date converts to one that names the same day, and that one converts back to it. The conversion handler answers every valid date so. This covers every day of the Gregorian years 1 to 9999 (src/calendar.stet, src/conversions.stet).
@@ -101,21 +106,23 @@ Proved:
 - **Rule 3** (src/chronology.stet, src/dated.stet, src/contradictions.stet):
   - A date that can mean no day at its place is flagged. If a date isn't flagged, its letter has a possible day, and only days that the date can mean there.
   - If the dates can all be true, none is flagged. The dates that aren't flagged can always all be true. References within a circle don't count in this.
-  - Two letters are only found to clash if references lead from one to the other, and the dates along the way can't all be true. A reply that's dated wholly before the letter that it answers is always in a clash, and so is that letter, unless they share a circle.
+  - Two letters are only flagged as too early and too late if references lead from one to the other, and the dates along the way can't all be true. The mistaken date may be that of an unflagged letter between them.
+  - A reply that's dated wholly before the letter that it answers is always flagged, and so is that letter, unless they share a circle.
   - Suppose that a letter's date can be true together with those of all the letters that it follows or precedes. Whatever is wrong elsewhere, its date isn't flagged, and it keeps each day that those leave it.
 - **Rule 4** (src/chronology.stet, src/dated.stet, and the modules that they use):
-  - Each day that a date can mean is among the letter's alternatives, with its wording and calendar, at each place that bore the name and under each ruler that held it. That leaves out a meaning with the wrong weekday, or with halves that differ.
-  - If the unflagged dates are true, a letter's true day is among its possible days, and the order rules out no alternative that means it. Nor does the place, if that calendar existed and was named or may have been in use.
-- **Rule 7.** If a date without its year is understood, its meanings in each calendar are just those that its words have with each of the years at their end (src/completion.stet).
+  - Each day that a date can mean is among the letter's alternatives, with its wording and calendar, at each place that bore the name and under each ruler that held it. This isn't proved for a day that has the wrong weekday, or for a double date whose halves differ.
+  - If the references and the unflagged dates are true, a letter's true day is among its possible days, and the order of replies rules out no alternative for that day.
+  - The place doesn't rule out an alternative if its calendar existed on that day, and either the writer named it or the place may have been using it on that day.
+- **Rule 7.** If a date without its year is understood, it means just what it would with each of the correspondence's years written after it (src/completion.stet).
 - **Rule 8.** The years don't change what a wording means if a four-digit year was read in it, or if it's a limit (src/completion.stet).
-- **Rule 9.** In each calendar, the days that are worked out for a limit are just those whose dates lie before, after or between its ends' dates (src/limit.stet). Rules 3 and 4 carry a date's days on to the reader.
+- **Rule 9.** Given a calendar and the dates that a limit names, the days that are worked out are just those before, after or between them (src/limit.stet). The rest of the rule is only tested.
 - **Rule 10.** If no letter is unplaced, none is listed behind one whose possible days all come after its own, whatever the likely days are (src/chronology.stet).
 - **Likely days.** If no letter is unplaced, and two letters' likely days are both possible, the one with the later day is only listed first if some letter refers to it (src/chronology.stet).
 
 Only tested:
 - Rule 10 when some letters are unplaced, and just which day each letter is listed by. Both are tried on drawn exchanges in which many letters lack an earliest or a last day, or have a likely day that needn't be possible.
 - Rule 11, by comparing drawn exchanges with and without their likely days. Only the order and `order_uncertain` may differ.
-- Which wordings may lack a year, what a short year means, and which dates a limit's ends are, whether they exist and which calendars apply. Drawn dates are compared with the same date written in full, and with the day-by-day model below.
+- Which wordings may lack a year, and what a short year means. For a limit, which dates it names, whether they exist, which calendars apply, and that the days worked out for it become its alternatives. Drawn dates are compared with the same date written in full, and with the day-by-day model below.
 - That the calendars and Easter match history, how wordings are read, and how names are matched. Drawn days are worded in many ways, with abbreviations and editors' marks, and no wording that's understood may lose its day.
 - Which letters are in a circle or unplaced, that a chain is followed through a circle, and that answers keep their order inside one. The proofs take the circles as they were found.
 - Just which of the letters in a contradiction are flagged, what each flag and doubt says, and that no day or alternative is offered which the order of replies rules out.
