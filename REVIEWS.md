@@ -38,3 +38,50 @@ These follow NOTES.md, but could mislead a reader.
 - Malformed and extreme likely days, patches and offsets, and odd Unicode in the original wording.
 - Strangers and each role, a replaced token, 16 repeats of one key at once, patches at once, deleting a letter while another comes to refer to it, 2,100 letters racing for 2,000 places, and a restart.
 - 2,000 letters with 40 references each, with long contradictions, with circles of 500 and of 1,000, and with five readings. The slowest page took 7 s.
+
+## 2027-01-08, a second review, at a55d2b4
+
+This looked where the first didn't, in the same way and with the same Wien and years. The code hasn't changed, so the three bugs above are still open.
+
+### Bugs, worst first
+
+All four need an uncommon wording. The first three lose the true day (rule 4), and can get a correct date flagged (rule 3).
+
+1. **A word that changes a date's sense is ignored.** NOTES.md says that a date is unreadable "if its words may mean something else where they stand".
+   - Input: "am Tage Sancti Mart. 1699", which is St. Martin's day.
+   - Right: 1699-11-11, as "am Tage Sancti Martini 1699" gets, or else unreadable, as "am Tage Sancti Mich. 1699" is.
+   - Got: all of March 1699, with only `date_imprecise`. If it answers "1. Nov. 1699", both letters are flagged and lose their dates. Likewise "am Tage Sancti Januarii 1699", which is 19 September, gets all of January.
+   - Input: "vor Tage, den 3. Mai 1699" or "Vor Tag, am 3. Mai 1699", which is before daybreak on 3 May.
+   - Right: 1699-05-03, or else unreadable, as "den 3. Mai 1699 vor Tage" and "vor Mittag, den 3. Mai 1699" are.
+   - Got: every day up to 1699-05-02, with only `date_imprecise`. If it answers "1. Mai 1699", it's listed ahead of "2. Mai 1699".
+2. **An editor's mark in round brackets gives a wrong day, as if it were certain** ("Nothing is guessed").
+   - Input: "1(.). Mai 1699" or "1( ). Mai 1699", where the day's second digit is illegible.
+   - Right: unreadable, as "1[.]. Mai 1699", "1[ ]. Mai 1699" and "1(..) Mai 1699" are.
+   - Got: 1699-05-01, with no doubt. If it answers "10. Mai 1699", both letters are flagged and lose their dates. "(.)3. Mai 1699" gets 1699-05-03 alone.
+   - A supplied digit can do it too. "(2)3.05." gets 1705-03-02, with no doubt, though "23.05." is unreadable.
+3. **A numbered month ahead of its day is swapped with the day, if a calendar or a weekday stands between them.**
+   - Input: "des 3. Monats neuen Stils am 5. Tage 1699".
+   - Right: unreadable, as NOTES.md says and "des 3. Monats am 5. Tage 1699" is. It means 1699-03-05.
+   - Got: 1699-05-03, with no doubt. "des 3. Monats am Donnerstag, dem 5. Tage 1699" gets no day, for the reason `wrong_weekday`, though 5 March was a Thursday.
+4. **A double date isn't flagged if it names the wrong calendar for a half** (rule 3). This is minor.
+   - Input: "20. März st. v./10. März 1699" or "10. März st. n./20. März 1699".
+   - Right: impossible, since the halves as written aren't the same day, or else unreadable. The program itself gives 1699-03-30 for "20. März 1699 st. v.".
+   - Got: 1699-03-20, with no flag and no doubt.
+
+### For the owner to decide
+
+- **An impossible reading beside a possible one gets no flag or doubt.** With the readings "1. Mai 1699" and "30. Febr. 1699", the letter looks certain, and only its alternatives show the slip. README.md says that a date is all its readings together.
+- **A letter that was written over two days is called impossible.** "3./4. Mai 1699" is taken for a double date, as NOTES.md says. So it's flagged, and listed behind "1. Mai 1704".
+- **Renaming a territory can erase its switch.** `PUT /territories/:id` with only a `name` gets 204, and its places then have both calendars. That's how a PUT works, but there's no other way to rename one, and the old switch isn't kept.
+- **`calendar_uncertain` is given where no day's calendar is in doubt.** Under Hannover's switch (1700-02-18, 1700-03-01), "1700" gets it, and so do the readings "1. Mai 1699" and "1. Mai 1701" together. NOTES.md only asks for this when a date has no year.
+
+### Tried, with no fault found
+
+- 3,000 days and months around a switch, in 200 random gazetteers with shared and dated names, gaps and overlaps in control, gradual and corrected switches, and deleted records. Their possible days, and each open alternative's calendar, place and ruler, matched a separate day-by-day model.
+- About 90 other wordings, and place names with ß, long s, combining marks and old hyphens.
+- The editors' routes: impossible switches and periods, duplicate names, misspelled fields, deleting twice or through another place's id, and paging through 602 places. Readings that look like SQL arrays came back unchanged.
+- One `Idempotency-Key` used by two accounts, with two bodies and on two paths. Twelve callers filling their own correspondences at once.
+- Killing the server halfway through 600 writes by eight callers, and repeating them all after a restart. No letter or reference was lost or doubled.
+- 2,000 letters from a name that 30 places share, with 20 periods of control each. The slowest page took 6 s. While eight readers loaded a large chronology, small reads and writes took under 0.3 s.
+
+Not tried: two servers on one database, and losing the database while the server runs.
