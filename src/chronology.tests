@@ -10,10 +10,13 @@ fn written(id: Int, date: Str, place: Str, answers: [Int] = []) -> Letter {
   Letter { id, correspondence_id: 1, original: Original { date, place }, notes: Notes { answers } }
 }
 
+fn flags_of(entry: Entry) -> Text {
+  entry.flags.map(each => " {each.kind}{each.letters}").join("")
+}
+
 // The letter's id, its possible days and its flags.
 fn summary(entry: Entry) -> Text {
-  flags = entry.flags.map(each => " {each.kind}{each.letters}").join("")
-  "{entry.letter.id}: {entry.possible_days.map(span => "{span}").join(", ")}{flags}"
+  "{entry.letter.id}: {entry.possible_days.map(span => "{span}").join(", ")}{flags_of(entry)}"
 }
 
 fn summaries(letters: [Letter], years: Years? = none) -> List<Text> {
@@ -410,6 +413,65 @@ test "a reply's likely day doesn't pull a letter ahead of one that's certainly e
   letters[1].notes.mentions = [4]
   letters.push(written(4, "", "Wien", [2]))
   expect listed_ids(letters) == [3, 1]
+}
+
+// Each letter answers the one before, up to the one that has this id.
+fn chained(take letters: List<Letter>, last_id: Int) -> List<Letter> {
+  for at in 1..last_id { letters[at].notes.answers = [at] }
+  letters
+}
+
+// Each letter's id and its flags, in the listed order.
+fn listed_flags(letters: [Letter], years: Years = decade) -> List<Text> {
+  Chronology { entries, unplaced } = arrange(empire(), letters, years)
+  (entries + unplaced).map(entry => "{entry.letter.id}{flags_of(entry)}")
+}
+
+test "a likely day that isn't possible is flagged, and moves no letter" {
+  var letters = from_wien(["1699", "im Mai 1699", "1. Mai 1720", "1. Mai 1725", "den 2. Junij"])
+  for (at, day) in [(0, "1699-06-15"), (1, "1699-07-01"), (2, "1730-01-01"), (4, "1702-06-12")] {
+    letters[at] = letters[at].likely_on(day)
+  }
+
+  expected: List<Text> = [
+    "2: 1699-05-01 to 1699-05-31 impossible_likely_day[]",
+    "1: 1699-01-01 to 1699-12-31",
+    "3: 1720-05-01 impossible_likely_day[]",
+    "4: 1725-05-01",
+  ]
+  expect summaries(letters[..2], decade) == expected[..2]
+  expect summaries(letters[..4], decade) == expected
+  expect listed_flags(letters)[0] == "5 impossible_likely_day[]"
+
+  letters[4] = letters[4].likely_on("1702-06-02")
+  expect listed_flags(letters)[2] == "5"
+}
+
+test "two likely days that leave no day for a letter between them are both flagged" {
+  plain = chained(from_wien(["2. Juni", "1. Mai", "1. Juli", "1. Mai 1699"]), 3)
+  var letters = copy plain
+  letters[0] = letters[0].likely_on("1702-06-02")
+  letters[2] = letters[2].likely_on(each("1702-07-01", "1701-07-01"))
+  expect listed_flags(letters)
+    == ["1 impossible_likely_day[3]", "2", "3 impossible_likely_day[1]", "4"]
+  expect findings(empire(), letters, decade) == findings(empire(), plain, decade)
+
+  letters[2] = letters[2].likely_on("1703-07-01")
+  expect listed_flags(letters).sorted() == ["1", "2", "3", "4"]
+  expect findings(empire(), letters, decade) == findings(empire(), plain, decade)
+}
+
+test "an unplaced letter's likely day is flagged too, and doesn't move it" {
+  var letters = chained(from_wien(["1. Mai 1690", "2. Mai 1690", "1. Mai 1699", "1. Mai 1704"]), 3)
+  letters[0].notes.mentions = [2]
+  letters[2] = letters[2].likely_on("1710-01-01")
+  letters[3].notes.answers = [2]
+  expect unplaced_summaries(letters) == [
+    "1: 1690-05-01 circular[2]",
+    "2: 1690-05-02 circular[1]",
+    "3: 1699-05-01 impossible_likely_day[]",
+    "4: 1704-05-01",
+  ]
 }
 
 // ## Drawn orders
