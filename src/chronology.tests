@@ -1,5 +1,5 @@
 import ./doubt
-import ./drawing { draw, draw_open_ended, draw_with_likely_days }
+import ./drawing { draw, draw_open_ended, draw_scattered, draw_with_likely_days }
 import ./flag
 import ./letter { Notes, Original }
 import ./model { Chains, DaysById, Direction, believing, days_in, narrowed }
@@ -553,6 +553,58 @@ test "drawn likely days often mislead, and are often impossible without that" {
   drawn = List.filled_by(100, seed => arrange(empire(), draw_with_likely_days(u64(seed))))
   expect drawn.count(whole => not whole.is_listed_by(likely_or_usual)) >= 10
   expect drawn.count(whole => not whole.is_listed_by(nearest_to_likely)) >= 10
+}
+
+// Each letter's possible days, around those that are drawn in May 1699.
+fn days_by_id(listed: [Entry]) -> DaysById {
+  window = days("1699-04-27", "1699-06-02")
+  Map.of(listed, entry => (entry.letter.id, days_in(entry.possible_days, window)))
+}
+
+fn likely_flags(entry: Entry) -> List<flag.Flag> {
+  entry.flags.filter(each => each.kind == :impossible_likely_day)
+}
+
+fn all_entries(letters: [Letter]) -> List<Entry> {
+  Chronology { entries, unplaced } = arrange(empire(), letters)
+  entries + unplaced
+}
+
+test "a likely day is flagged just if it can't be true, alone or with another" (seed: u64) {
+  for letters in [draw_with_likely_days(seed), draw_scattered(seed)] {
+    listed = all_entries(letters)
+    (possible, chains) = (days_by_id(listed), Chains(letters))
+    credible = letters.filter(letter => model.can_be_as_likely([letter], possible, chains))
+    for entry in listed {
+      named = likely_flags(entry).map(each => copy each.letters)
+      if not credible.has(entry.letter) {
+        expect named is [[]]
+        continue
+      }
+
+      rivals = credible
+        .filter(other => not model.can_be_as_likely([entry.letter, other], possible, chains))
+        .map(other => other.id)
+      expect if rivals.is_empty() { named is [] } else { named is [[id]] and rivals.has(id) }
+    }
+  }
+}
+
+fn all_ids(letters: [Letter]) -> List<Int> { all_entries(letters).map(entry => entry.letter.id) }
+
+test "a likely day that isn't possible, or is flagged, has no effect on the order" (seed: u64) {
+  for letters in [draw_with_likely_days(seed), draw_scattered(seed)] {
+    listed = all_entries(letters)
+    (possible, chains) = (days_by_id(listed), Chains(letters))
+    var without = copy letters
+    for entry in listed {
+      if likely_flags(entry) != [] or not model.can_be_as_likely([entry.letter], possible, chains) {
+        without[entry.letter.id - 1].notes.likely_day = none
+      }
+    }
+
+    expect all_ids(letters) == all_ids(without)
+  }
 }
 
 // All that's said of each letter, but for its likely day and its doubt about the order.

@@ -1,7 +1,7 @@
 // Draws a small gazetteer and an exchange of letters, in two months when calendars were changing.
 // A date without its year may also mean those months of the next year.
 import random { Rng }
-import ./calendar { Calendar, Day, gregorian, reform_day }
+import ./calendar { Calendar, Date, Day, gregorian, reform_day }
 import ./gazetteer { Control, Gazetteer, Naming, Place, Switch, Territory }
 import ./letter { Letter, Notes, Original, Wording }
 import ./samples { days }
@@ -224,6 +224,29 @@ pub fn draw_with_likely_days(seed: u64) -> List<Letter> {
   }
 
   letters
+}
+
+// Letters from Wien in long chains, written from 2 to 20 May 1699. Most have a few scattered days,
+// as a date without its year does, so they can leave two other letters no room.
+pub fn draw_scattered(seed: u64) -> List<Letter> {
+  var rng = random.new(seed)
+  ids = List.filled_by(max_letters, at => at + 1)
+  ids.map(id => {
+    var own = List.filled_by(rng.between(0, 3), _ => rng.between(id + 1, id + 12))
+    if not own.is_empty() and rng.chance(0.6) { own.extend([2, 20]) }
+
+    var notes = Notes {
+      answers: ids[..id - 1].filter(other => rng.chance(if other == id - 1 { 0.8 } else { 0.15 })),
+      mentions: ids[id..].filter(_ => rng.chance(0.01)),
+      date_readings: own.map(day => "{day}. Mai 1699"),
+    }
+
+    if rng.chance(0.5) {
+      notes.likely_day = Date { year: 1699, month: 5, day: rng.choice(own) else rng.between(2, 20) }
+    }
+
+    Letter { id, correspondence_id: 1, original: Original { date: "", place: "Wien" }, notes }
+  })
 }
 
 // ## As the service is given it

@@ -1,7 +1,7 @@
 // Tells a reader that something about a letter can't be true.
 import json { Json }
 
-pub type FlagKind = impossible_date | too_early | too_late | circular
+pub type FlagKind = impossible_date | too_early | too_late | circular | impossible_likely_day
 
 // `letters` has the ids of the others that it concerns.
 pub data Flag is Json { kind: FlagKind, explanation: Text, letters: List<Int> = [] }

@@ -255,6 +255,16 @@ pub fn narrowed(take days: DaysById, chains: Chains) -> DaysById? {
   }
 }
 
+// Whether each of these letters that has a likely day can have been written on it, all at once.
+pub fn can_be_as_likely(letters: [Letter], take possible: DaysById, chains: Chains) -> Bool {
+  for letter in letters {
+    likely = letter.notes.likely_day else continue
+    possible[letter.id].retain(day => Calendar.gregorian.date_of(day) == likely)
+  }
+
+  narrowed(possible, chains) is some(left) and left.all((_, days) => not days.is_empty())
+}
+
 // ## Which letters are flagged
 
 // Going backward is going forward with the days negated.
