@@ -1,7 +1,6 @@
 # Notes
 
 ## Open questions about the spec
-- **What if listing by a likely day would break rule 10?** The rule wins, so "1. Mai 1699" with the likely day 1710-01-01 stays ahead of "1. Mai 1704". The note is still saved and shown, with no flag or doubt, since a letter's possible days can change at any time.
 - **Should a likely day hold back the letter's replies?** It doesn't: a letter goes ahead of its first reply, as ever. So "den 2. Junij" with the likely day 1702-06-02 is still listed in 1695 if "den 9. Junij" answers it, until that has a likely day too.
 
 ## Rules that must always hold
@@ -61,7 +60,9 @@
 - If the first letter that refers to it would then come sooner, it's listed by that one's day instead, and ahead of it. That holds even if the one that refers to it is unplaced.
 - Unplaced letters are ordered among themselves in the same way.
 - A letter in a circle may be listed sooner than its earliest day, to stay ahead of one in its circle that refers to it, since the two don't narrow each other. So if "vor Ostern 1699" answers a letter of 1705 that mentions it, both are listed by 1699-04-18 in `unplaced`, just as with a reply dated that day.
-- A likely day needn't be one of the letter's possible days. But if the order would then break rule 10, each likely day in that correspondence that's before its letter's earliest day, or after its last, counts as that day instead.
+- A likely day is flagged `impossible_likely_day` if it isn't among its letter's possible days. That flag names no letter, and that day clashes with no other.
+- Two possible likely days are both flagged if they can't both be true, given the references and the possible days of the letters between. Every such pair counts, but a letter gets one flag, which names one of those that it clashes with. Letters of one circle don't clash.
+- A flagged likely day is still saved and shown, and has no effect on the order. The flag doesn't set the letter's date aside.
 - A doubt about the order counts all the letters listed ahead that this one may precede, and names the nearest ten.
 - Each page of a chronology is worked out afresh, so a change shows at once, and may move letters between pages.
 - To mend a mistyped original, enter the letter again and delete the old one. A letter can't be deleted while another refers to it.

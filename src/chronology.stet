@@ -2,7 +2,7 @@
 import json { Json }
 import ./calendar { Day, first_day }
 import ./dated { Dated, date_letters, is_credible, respects }
-import ./entry { Entry, follows_likely_days, is_chronological }
+import ./entry { Entry, is_chronological }
 import ./gazetteer { Gazetteer }
 import ./interpretation { Interpretation, Sense, accounts_for, interpret, is_unreadable, shows }
 import ./letter { Letter }
@@ -81,7 +81,6 @@ pub fn arrange(known: Gazetteer, letters: [Letter], years: Years? = none) -> Chr
 
   // With a circle these are only tested, since they rest on the search that finds them.
   claim if result.unplaced.is_empty() { is_chronological(result.entries) }
-  claim if result.unplaced.is_empty() { follows_likely_days(result.entries) }
 
   // Each letter is listed once, just as it was given, and with all its alternatives.
   claim is_permutation(result.listed().map(entry => entry.letter), letters)

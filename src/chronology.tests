@@ -379,25 +379,28 @@ test "a letter goes ahead of a reply that's listed before its likely day" {
   letters[1].notes.answers = [1]
   expect listed_ids(letters, decade) == [1, 2, 3]
 
-  letters[1] = letters[1].likely_on(each("1702-06-09", "1700-06-09"))
+  letters[1] = letters[1].likely_on("1702-06-09")
   expect listed_ids(letters, decade) == [3, 1, 2]
+
+  letters[1] = letters[1].likely_on("1700-06-09")
+  expect listed_flags(letters) == ["1 impossible_likely_day[2]", "2 impossible_likely_day[1]", "3"]
 }
 
-test "a likely day that isn't possible is followed, if it passes no letter that it can't" {
+test "a likely day that isn't possible is ignored, even if it would pass no letter that it can't" {
   var letters = from_wien(["1. Mai 1699", "nach Mai 1698", "1. Mai 1704"])
   letters[0] = letters[0].likely_on("1698-01-01")
-  expect listed_ids(letters) == [1, 2, 3]
+  expect listed_ids(letters) == [2, 1, 3]
 
   letters[0] = letters[0].likely_on("1703-01-01")
   letters[1] = letters[1].likely_on("1702-01-01")
-  expect listed_ids(letters) == [2, 1, 3]
+  expect listed_ids(letters) == [1, 2, 3]
 }
 
-test "a likely day that would pass a certainly later or earlier letter counts as the nearest end" {
+test "a likely day that would pass a certainly later or earlier letter is ignored, and no other is" {
   var letters = from_wien(["1. Mai 1695", "1699", "1. Mai 1699", "1. Mai 1704", ""])
   letters[4] = letters[4].likely_on("1702-01-01")
   letters[1] = letters[1].likely_on("1710-01-01")
-  expect listed_ids(letters) == [1, 3, 2, 5, 4]
+  expect listed_ids(letters) == [1, 2, 3, 5, 4]
 
   letters[1] = letters[1].likely_on("1690-01-01")
   expect listed_ids(letters) == [1, 2, 3, 5, 4]
@@ -524,14 +527,9 @@ test "a letter is listed by its earliest day or else its last, unless a reply is
 }
 
 fn likely_or_usual(entry: Entry) -> Int {
+  if likely_flags(entry) != [] { return earliest_or_last(entry) }
   likely = entry.letter.notes.likely_day else return earliest_or_last(entry)
   days("{likely}").first
-}
-
-fn nearest_to_likely(entry: Entry) -> Int {
-  if entry.letter.notes.likely_day is none { return earliest_or_last(entry) }
-  spans = entry.possible_days
-  likely_or_usual(entry).clamp(spans[0].first, spans[spans.size - 1].last)
 }
 
 fn Chronology.is_listed_by(self, own_day: fn(Entry) -> Int) -> Bool {
@@ -539,20 +537,18 @@ fn Chronology.is_listed_by(self, own_day: fn(Entry) -> Int) -> Bool {
   listed_by[..@entries.size].is_sorted() and listed_by[@entries.size..].is_sorted()
 }
 
-test "a letter is listed by its likely day, unless that would mislead" (seed: u64) {
-  whole = arrange(empire(), draw_with_likely_days(seed))
-  if whole.is_listed_by(likely_or_usual) { return }
-
-  wanted = days_listed_by(whole.entries + whole.unplaced, likely_or_usual)
-  placed = List.filled_by(whole.entries.size, at => (wanted[at], whole.entries[at]))
-  expect placed.any(a => placed.any(b => a.0 <= b.0 and is_certainly_later(a.1, b.1)))
-  expect whole.is_listed_by(nearest_to_likely)
+test "a letter is listed by its likely day, unless that's flagged" (seed: u64) {
+  expect arrange(empire(), draw_with_likely_days(seed)).is_listed_by(likely_or_usual)
 }
 
-test "drawn likely days often mislead, and are often impossible without that" {
-  drawn = List.filled_by(100, seed => arrange(empire(), draw_with_likely_days(u64(seed))))
-  expect drawn.count(whole => not whole.is_listed_by(likely_or_usual)) >= 10
-  expect drawn.count(whole => not whole.is_listed_by(nearest_to_likely)) >= 10
+test "drawn likely days are often followed, often impossible, and often clash" {
+  named = List
+    .filled_by(100, seed => all_entries(draw_scattered(u64(seed))))
+    .flat_map(listed => listed.filter(entry => entry.letter.notes.likely_day is not none))
+    .map(entry => likely_flags(entry).map(each => copy each.letters))
+  expect named.count(each => each is []) >= 30
+  expect named.count(each => each is [[]]) >= 30
+  expect named.count(each => each is [[_]]) >= 30
 }
 
 // Each letter's possible days, around those that are drawn in May 1699.
@@ -607,19 +603,21 @@ test "a likely day that isn't possible, or is flagged, has no effect on the orde
   }
 }
 
-// All that's said of each letter, but for its likely day and its doubt about the order.
+// All that's said of each letter, but for its likely day, that day's flag and the doubt about
+// order.
 fn findings(known: Gazetteer, letters: [Letter], years: Years? = none) -> List<Entry> {
   Chronology { entries, unplaced } = arrange(known, letters, years)
   var listed = (entries + unplaced).sorted_by(entry => entry.letter.id)
   for edit entry in listed {
     entry.letter.notes.likely_day = none
+    entry.flags.retain(each => each.kind != :impossible_likely_day)
     entry.doubts.retain(each => each.kind != :order_uncertain)
   }
 
   listed
 }
 
-test "a likely day changes no letter's days, alternatives, flags or other doubts" (seed: u64) {
+test "a likely day changes no letter's days, alternatives, or other flags and doubts" (seed: u64) {
   expect findings(empire(), draw_with_likely_days(seed))
     == findings(empire(), draw_open_ended(seed))
 
@@ -691,7 +689,9 @@ fn all_histories(drafts: Drafts, set_aside: [Int] = []) -> List<List<Int>> {
 
 fn ids_set_aside(listed: [Entry]) -> List<Int> {
   listed
-    .filter(entry => entry.flags.any(each => each.kind != :circular))
+    .filter(
+      entry => entry.flags.any(each => each.kind is :impossible_date | :too_early | :too_late)
+    )
     .map(entry => entry.letter.id)
 }
 

@@ -9,7 +9,8 @@ part proofs/contradictions
 // References lead from `later` back to `earlier`, but the dates don't allow that order.
 pub data Clash { earlier: Size, later: Size }
 
-pub data Settlement { bounds: Bounds, clashes: List<Clash> }
+// In `trusted`, the letters of the clashes may have any day.
+pub data Settlement { bounds: Bounds, clashes: List<Clash>, trusted: List<Node> }
 
 pub spec fn is_set_aside(clashes: [Clash], at: Int) -> Bool {
   any clash in clashes { clash.earlier == at or clash.later == at }
@@ -99,7 +100,7 @@ pub fn settle(nodes: [Node]) -> Settlement {
     }
 
     proof same_histories(nodes, clashes, trusted)
-    if narrow(trusted) is some(bounds) { return Settlement { bounds, clashes } }
+    if narrow(trusted) is some(bounds) { return Settlement { bounds, clashes, trusted } }
 
     found = find_clashes(trusted)
     if found.is_empty() { panic("letters that have no history have a clash") }
@@ -236,7 +237,7 @@ fn too_early(nodes: [Node]) -> List<Clash> {
 }
 
 // The same exchange with time running backward.
-fn mirrored(nodes: [Node]) -> List<Node> {
+pub fn mirrored(nodes: [Node]) -> List<Node> {
   proved require refer_backward(nodes)
   claim is_mirror(nodes, result)
 
@@ -249,4 +250,8 @@ fn mirrored(nodes: [Node]) -> List<Node> {
 
 const ends = first_day + last_day
 
-fn reflected(span: Span) -> Span { Span { first: ends - span.last, last: ends - span.first } }
+pub fn reflected_day(day: Day) -> Day { ends - day }
+
+fn reflected(span: Span) -> Span {
+  Span { first: reflected_day(span.last), last: reflected_day(span.first) }
+}

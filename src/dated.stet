@@ -1,10 +1,11 @@
 // Dates the letters of an exchange together, from each one's own date and those that it follows.
 import ./calendar { Day }
 import ./contradictions { is_history_without, is_in_order, is_set_aside, settle, suits_around }
-import ./entry { Entry, follows_likely_days, is_chronological }
+import ./entry { Entry, is_chronological }
 import ./interpretation { Interpretation }
+import ./likely { presumed_bounds }
 import ./listing { Listing }
-import ./narrowing { Bounds, Node, is_history, is_referred_to }
+import ./narrowing { Node, is_history }
 import ./precedence { Link, adds_nothing, keeps_references }
 import ./span { Span, all_time, allows }
 import ./verdict { Verdict, verdicts_on }
@@ -65,10 +66,6 @@ pub fn date_letters(links: [Link], take interpreted: List<Interpretation>) -> Da
     is_chronological(result.listing.placed.map(at => result.entries[at]))
   }
 
-  claim if result.listing.unplaced.is_empty() {
-    follows_likely_days(result.listing.placed.map(at => result.entries[at]))
-  }
-
   // The dates that aren't flagged can all be true.
   claim any days: List<Day> { is_credible(links, found, result.entries, days) }
 
@@ -108,8 +105,9 @@ pub fn date_letters(links: [Link], take interpreted: List<Interpretation>) -> Da
 
   nodes = nodes_of(links, interpreted)
   settled = settle(nodes)
-  listing = Listing(links, settled.bounds)
-  verdicts = verdicts_on(links, nodes, settled, listing)
+  opinions = likely.weigh(links.map(link => link.letter.likely_day()), settled)
+  listing = Listing(links, presumed_bounds(settled, opinions))
+  verdicts = verdicts_on(links, nodes, settled, opinions, listing)
   entries = entries_of(links, interpreted, verdicts)
 
   // This carries settle's claims over to the entries.
@@ -121,33 +119,7 @@ pub fn date_letters(links: [Link], take interpreted: List<Interpretation>) -> Da
     runs_between(entries[at].possible_days, settled.bounds.earliest[at], settled.bounds.latest[at])
   }
 
-  prove if listing.unplaced.is_empty() {
-    follows_likely_days(listing.placed.map(at => entries[at]))
-  } by {
-    shows_likely_order(links, settled.bounds, listing, entries)
-  }
-
   Dated { entries, listing }
-}
-
-proof fn shows_likely_order(links: [Link], bounds: Bounds, listing: Listing, entries: [Entry]) {
-  require listing.suits(links), adds_nothing(links), listing.unplaced.is_empty()
-  require bounds.earliest.size == links.size, bounds.latest.size == links.size
-  require entries.size == links.size
-  require every at in 0..links.size { entries[at].letter == links[at].letter }
-  require listing.heeds_likely_days(links, bounds)
-  require every at in 0..links.size {
-    runs_between(entries[at].possible_days, bounds.earliest[at], bounds.latest[at])
-  }
-
-  claim follows_likely_days(listing.placed.map(at => entries[at]))
-
-  listed = listing.placed.map(at => entries[at])
-  prove every at in 0..links.size {
-    if is_referred_to(links.map(link => link.listed_after), at) {
-      any reply in listed { reply.letter.refers_to(entries[at].letter.id) }
-    }
-  }
 }
 
 // The alternatives are moved and not copied, since there can be a great many.

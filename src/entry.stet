@@ -21,7 +21,7 @@ pub spec fn Entry.is_in_circle_with(self, id: Int) -> Bool {
 }
 
 pub spec fn Entry.is_set_aside(self) -> Bool {
-  any each in @flags { each.kind != :circular }
+  any each in @flags { each.kind.sets_date_aside }
 }
 
 pub spec fn Entry.is_for(self, link: Link) -> Bool {
@@ -76,21 +76,6 @@ pub spec fn is_chronological(entries: [Entry]) -> Bool {
   }
 }
 
-// Of two letters whose likely days are possible, the later is only ahead if a letter refers to it.
-pub spec fn follows_likely_days(entries: [Entry]) -> Bool {
-  every above in 0..entries.size {
-    every below in above..entries.size {
-      if entries[above].letter.likely_day() is some(later)
-          and entries[below].letter.likely_day() is some(sooner)
-          and allows(entries[above].possible_days, later)
-          and allows(entries[below].possible_days, sooner)
-          and sooner < later {
-        any reply in entries { reply.letter.refers_to(entries[above].letter.id) }
-      }
-    }
-  }
-}
-
 pub fn Entry.new(link: Link, take found: Interpretation, verdict: Verdict) -> Entry {
   proved require verdict.is_coherent()
   claim result.reflects(link, old found, verdict)
@@ -128,5 +113,6 @@ pub fn Entry.new(link: Link, take found: Interpretation, verdict: Verdict) -> En
     doubts.push(doubt.about_references(link.unplaced))
   }
 
+  if verdict.likely_flag is some(about_likely_day) { flags.push(about_likely_day) }
   Entry { letter: link.letter, possible_days, flags, doubts, alternatives: found.alternatives }
 }

@@ -1,7 +1,13 @@
 // Tells a reader that something about a letter can't be true.
 import json { Json }
 
-pub type FlagKind = impossible_date | too_early | too_late | circular | impossible_likely_day
+pub table FlagKind      | sets_date_aside: Bool {
+  impossible_date       | true
+  too_early             | true
+  too_late              | true
+  circular              | false
+  impossible_likely_day | false
+}
 
 // `letters` has the ids of the others that it concerns.
 pub data Flag is Json { kind: FlagKind, explanation: Text, letters: List<Int> = [] }
@@ -28,4 +34,16 @@ pub fn too_late(for_id: Int) -> Flag {
 pub fn circular(take through_ids: List<Int>) -> Flag {
   explanation = "Its references lead back to itself, so it has no place in the order."
   Flag { kind: :circular, explanation, letters: through_ids }
+}
+
+const ignored: Str = "So that day has no effect on the order."
+
+pub fn impossible_likely_day() -> Flag {
+  explanation = "Its likely day isn't among its possible days. {ignored}"
+  Flag { kind: :impossible_likely_day, explanation }
+}
+
+pub fn likely_days_clash(with_id: Int) -> Flag {
+  explanation = "By the references, its likely day can't be true together with letter {with_id}'s."
+  Flag { kind: :impossible_likely_day, explanation: "{explanation} {ignored}", letters: [with_id] }
 }

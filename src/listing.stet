@@ -1,6 +1,5 @@
 // The order in which a reader gets the letters.
-import ./calendar { Day }
-import ./narrowing { Bounds, is_referred_to, reading_order }
+import ./narrowing { Bounds, reading_order }
 import ./precedence { Link, keeps_references }
 
 // Each has positions among the links.
@@ -22,19 +21,6 @@ pub spec fn Listing.suits(self, links: [Link]) -> Bool {
     }
 }
 
-pub spec fn Listing.heeds_likely_days(self, links: [Link], bounds: Bounds) -> Bool {
-  every above in 0..@placed.size {
-    every below in above..@placed.size {
-      (ahead, behind) = (@placed[above], @placed[below])
-      if links[ahead].letter.likely_day() is some(later)
-          and links[behind].letter.likely_day() is some(sooner)
-          and bounds.earliest[behind] <= sooner < later <= bounds.latest[ahead] {
-        is_referred_to(links.map(link => link.listed_after), ahead)
-      }
-    }
-  }
-}
-
 pub fn Listing.new(links: [Link], bounds: Bounds) -> Listing {
   proved require keeps_references(links)
   claim result.suits(links)
@@ -42,34 +28,7 @@ pub fn Listing.new(links: [Link], bounds: Bounds) -> Listing {
     bounds.allow(result.placed)
   }
 
-  claim result.heeds_likely_days(links, bounds)
-
-  days = List.filled_by(links.size, at => links[at].letter.likely_day() else bounds.usual_day(at))
-  wanted = listed_by(links, days)
-
-  // A likely day may lie outside its letter's possible days. It's only an opinion, so it mustn't
-  // put a letter behind one that's certainly later.
-  if bounds.are_kept_by(wanted.placed) { wanted } else { listed_by(links, bounds.nearest_to(days)) }
-}
-
-fn listed_by(links: [Link], days: [Day]) -> Listing {
-  proved require keeps_references(links)
-  claim result.suits(links)
-  claim every bounds: Bounds {
-    if result.unplaced.is_empty()
-        and bounds.suit(links.map(link => link.listed_after))
-        and bounds.enclose(days) {
-      bounds.allow(result.placed)
-    }
-  }
-
-  claim every above in 0..result.placed.size {
-    every below in above..result.placed.size {
-      days[result.placed[above]] <= days[result.placed[below]]
-        or is_referred_to(links.map(link => link.listed_after), result.placed[above])
-    }
-  }
-
+  days = List.filled_by(links.size, at => bounds.usual_day(at))
   order = reading_order(links.map(link => copy link.listed_after), days)
   placed = order.filter(at => links[at].is_placed())
   unplaced = order.filter(at => not links[at].is_placed())

@@ -180,36 +180,10 @@ pub fn narrow(nodes: [Node]) -> Bounds? {
   Bounds { earliest: try earliest(nodes), latest: try latest(nodes) }
 }
 
-// The day to list a letter by if it has no likely day: its earliest, or its last if it has no
-// earliest, so one with neither is at the end.
+// The day to list a letter by: its earliest, or its last if it has no earliest, so one with neither
+// is at the end.
 pub fn Bounds.usual_day(self, at: Size) -> Day {
   if @earliest[at] == first_day { @latest[at] } else { @earliest[at] }
-}
-
-// Moves each letter's day to the nearer of its bounds, if it isn't between them.
-pub fn Bounds.nearest_to(self, days: [Day]) -> List<Day> {
-  List.filled_by(days.size, at => max(@earliest[at], min(days[at], @latest[at])))
-}
-
-pub fn Bounds.are_kept_by(self, order: [Int]) -> Bool {
-  claim result == @allow(order)
-
-  var floor: Day = first_day
-  for done, at in order {
-    // The letters so far are in order, and the floor is the latest of their first days.
-    invariant @allow(order[..done])
-    invariant every ahead in order[..done] { @earliest[ahead] <= floor }
-    invariant floor == first_day or any ahead in order[..done] { @earliest[ahead] == floor }
-
-    floor = max(floor, @earliest[at])
-    if @latest[at] < floor { return false }
-  }
-
-  true
-}
-
-pub spec fn is_referred_to(earlier: [List<Size>], at: Int) -> Bool {
-  any positions in earlier { positions.has(at) }
 }
 
 // The order in which to show the letters: each by its day, but ahead of the first that refers to
@@ -229,19 +203,8 @@ pub fn reading_order(earlier: [List<Size>], days: [Day]) -> List<Int> {
     if bounds.suit(earlier) and bounds.enclose(days) { bounds.allow(result) }
   }
 
-  // Only a reference takes a letter ahead of one that has an earlier day.
-  claim every above in 0..result.size {
-    every below in above..result.size {
-      days[result[above]] <= days[result[below]] or is_referred_to(earlier, result[above])
-    }
-  }
-
   var keys = copy days
   for at in reverse 0..earlier.size {
-    invariant every each in 0..keys.size {
-      keys[each] == days[each] or (keys[each] < days[each] and is_referred_to(earlier, each))
-    }
-
     invariant every done in at..earlier.size {
       every before in earlier[done] { keys[before] <= keys[done] }
     }

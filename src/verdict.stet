@@ -5,26 +5,36 @@ import ./contradictions { Clash, Settlement, is_in_order, is_set_aside }
 import ./doubt { Doubt }
 import ./flag { Flag }
 import ./interpretation { Objection }
+import ./likely { Opinion }
 import ./listing { Listing }
 import ./narrowing { Bounds, Node, referrers }
 import ./precedence { Link }
 import ./span { Span, all_time }
 
 // The window runs from the letter's first possible day to its last.
-pub data Verdict { window: Span, limits: List<Limit>, clash_flags: List<Flag>, order_doubt: Doubt? }
+pub data Verdict {
+  window: Span,
+  limits: List<Limit>,
+  clash_flags: List<Flag>,
+  likely_flag: Flag?,
+  order_doubt: Doubt?,
+}
 
 pub data Limit { allowed: Span, objection: Objection }
 
 pub spec fn Verdict.is_coherent(self) -> Bool {
-  (every each in @clash_flags { each.kind != :circular }) and every limit in @limits {
-    limit.allowed.has(@window.first) and limit.allowed.has(@window.last)
-  }
+  (every each in @clash_flags { each.kind.sets_date_aside })
+    and (if @likely_flag is some(each) { each.kind == :impossible_likely_day })
+    and every limit in @limits {
+      limit.allowed.has(@window.first) and limit.allowed.has(@window.last)
+    }
 }
 
 pub fn verdicts_on(
   links: [Link],
   nodes: [Node],
   settled: Settlement,
+  opinions: [Opinion],
   listing: Listing,
 ) -> List<Verdict> {
   proved require is_in_order(nodes, settled.bounds.earliest),
@@ -37,13 +47,14 @@ pub fn verdicts_on(
       and result[at].clash_flags.is_empty() != is_set_aside(settled.clashes, at)
   }
 
-  Settlement { bounds, clashes } = settled
+  Settlement { bounds, clashes, .. } = settled
   order_doubts = doubt_order(links, bounds, listing.placed + listing.unplaced)
   later = referrers(nodes)
   List.filled_by(nodes.size, at => Verdict {
     window: Span { first: bounds.earliest[at], last: bounds.latest[at] },
     limits: limits_on(links, bounds, nodes[at].earlier, later[at]),
     clash_flags: clash_flags(links, clashes, at),
+    likely_flag: likely_flag(links, opinions[at]),
     order_doubt: order_doubts[at],
   })
 }
@@ -87,7 +98,7 @@ fn preceding(id: Int, last: Day) -> Limit {
 
 fn clash_flags(links: [Link], clashes: [Clash], at: Int) -> List<Flag> {
   claim result.is_empty() != is_set_aside(clashes, at)
-  claim every each in result { each.kind != :circular }
+  claim every each in result { each.kind.sets_date_aside }
 
   clashes
     .filter(clash => clash.earlier == at or clash.later == at)
@@ -96,6 +107,14 @@ fn clash_flags(links: [Link], clashes: [Clash], at: Int) -> List<Flag> {
     } else {
       flag.too_late(links[clash.later].letter.id)
     })
+}
+
+fn likely_flag(links: [Link], opinion: Opinion) -> Flag? {
+  match opinion {
+    :absent | :followed(_) => none
+    :impossible => flag.impossible_likely_day()
+    :clashes_with(other) => flag.likely_days_clash(links[other].letter.id)
+  }
 }
 
 // Two letters could change places if their days allow it, and no chain of references forbids it.

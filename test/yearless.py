@@ -39,7 +39,7 @@ def check_likely_days():
     assert time.monotonic() - started < SECONDS
     assert [entry["letter"]["id"] for entry in entries] == [id for _, id in sorted(listed)[:PAGE]]
 
-    # The order is worked out again if a likely day would pass a letter that's certainly earlier.
+    # A likely day that isn't possible doesn't pass a letter that's certainly earlier.
     (_, first), (_, second) = listed[:2]
     call("PATCH", f"/letters/{first}/notes", {"likely_day": "1500-01-01"}, status=204)
     redated = {"date_readings": ["1600"], "likely_day": None}
