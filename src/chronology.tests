@@ -460,7 +460,7 @@ test "two likely days that leave no day for a letter between them are both flagg
   expect findings(empire(), letters, decade) == findings(empire(), plain, decade)
 
   letters[2] = letters[2].likely_on("1703-07-01")
-  expect listed_flags(letters).sorted() == ["1", "2", "3", "4"]
+  expect listed_flags(letters) == ["4", "1", "2", "3"]
   expect findings(empire(), letters, decade) == findings(empire(), plain, decade)
 }
 
@@ -475,6 +475,22 @@ test "an unplaced letter's likely day is flagged too, and doesn't move it" {
     "3: 1699-05-01 impossible_likely_day[]",
     "4: 1704-05-01",
   ]
+}
+
+test "replies wait for a likely day, and keep all their possible days" {
+  var letters =
+    chained(from_wien(["2. März", "2. April", "2. Mai", "1. Mai 1699", "15. April 1702"]), 3)
+  letters[0] = letters[0].likely_on("1702-03-02")
+  expect listed_flags(letters) == ["4", "1", "2", "5", "3"]
+  expect arrange(empire(), letters, decade).entries.map(entry => entry.possible_days.size)
+    == [1, 11, 11, 1, 11]
+}
+
+test "an undated reply waits for a likely day too" {
+  var letters = chained(from_wien(["den 2. Junij", "", "1. Juli 1702", "1. Mai 1699"]), 3)
+  letters[0] = letters[0].likely_on("1702-06-02")
+  expect listed_flags(letters) == ["4", "1", "2", "3"]
+  expect summaries(letters, decade)[2] == "2: 1695-06-02 to 1702-07-01"
 }
 
 // ## Drawn orders
