@@ -501,7 +501,7 @@ fn is_certainly_later(entry: Entry, other: Entry) -> Bool {
 
 // This says what would mislead a reader, whatever the rule is.
 test "no entry is listed behind one whose days all come after its own" (seed: u64) {
-  for letters in [draw_open_ended(seed), draw_with_likely_days(seed)] {
+  for letters in [draw_open_ended(seed), draw_with_likely_days(seed), draw_scattered(seed)] {
     entries = arrange(empire(), letters).entries
     for at, entry in entries {
       for ahead in entries[..at] { expect not is_certainly_later(ahead, entry) }
@@ -616,6 +616,25 @@ test "a likely day that isn't possible, or is flagged, has no effect on the orde
     }
 
     expect all_ids(letters) == all_ids(without)
+  }
+}
+
+// The letter without its likely day, and dated that day instead unless it's flagged.
+fn redated(entry: Entry) -> Letter {
+  var letter = copy entry.letter
+  if ids_set_aside([entry]) != [] { letter.notes.date_readings = [""] }
+  if letter.notes.likely_day.take() is some(day) and likely_flags(entry) == [] {
+    letter.notes.date_readings = ["{day} st. n."]
+  }
+
+  letter
+}
+
+test "letters are listed as if each unflagged likely day were its letter's date" (seed: u64) {
+  for letters in [draw_with_likely_days(seed), draw_scattered(seed)] {
+    dated = all_entries(letters).map(entry => redated(entry)).sorted_by(letter => letter.id)
+    expect ids_set_aside(all_entries(dated)) == []
+    expect all_ids(letters) == all_ids(dated)
   }
 }
 
