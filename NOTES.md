@@ -1,7 +1,7 @@
 # Notes
 
 ## Open questions about the spec
-- **Should a likely day hold back the letter's replies?** It doesn't: a letter goes ahead of its first reply, as ever. So "den 2. Junij" with the likely day 1702-06-02 is still listed in 1695 if "den 9. Junij" answers it, until that has a likely day too.
+- **Should a reply in a circle wait for a likely day in that circle?** It doesn't, since it wouldn't for a date either. So if "den 2. Junij" has the likely day 1702-06-02, and mentions "den 9. Junij", which answers it, both are listed in 1695 in `unplaced`. Their only flag is `circular`.
 
 ## Rules that must always hold
 1. Converting a valid date to the other calendar and back gives the same date, and both name the same day.
@@ -14,7 +14,7 @@
 8. Setting or removing the years never changes what a date with a four-digit year means.
 9. No day that a limit allows is dropped, and none that it excludes is offered unless the date is flagged.
 10. Among `entries`, no letter is listed behind one whose possible days all come after its own.
-11. A likely day is only an opinion. It never changes any letter's possible days or alternatives.
+11. A likely day is either followed or flagged. It's only an opinion, and never changes any letter's possible days or alternatives.
 
 ## Other rules
 - No travel time is assumed: a reply may be written on the same day as the letter that it answers.
@@ -56,7 +56,8 @@
   - The same is done going backward, with last days. Then the flagged dates are set aside, and all this is repeated while a contradiction is left.
   - So a reply that's dated wholly before the letter that it answers is always flagged, along with that letter, unless they share a circle. But in a chain dated 20, 1 and 5 May, only the first two are flagged.
 - A date that's flagged as impossible, too early or too late is set aside. It narrows nothing, and its letter's possible days come from its references alone. Its alternatives still show what it says.
-- A letter is listed by its likely day, or if it has none, by its earliest possible day. One that has only a last day is listed as though that were its earliest, whether its date, a reading or its references gave it. One that has neither is at the end.
+- Letters are listed as they would be if each likely day that isn't flagged were its letter's only day, and narrowed the others. A date that's set aside stays so.
+- A letter is listed by its earliest possible day. One that has only a last day is listed as though that were its earliest, whether its date, a reading or its references gave it. One that has neither is at the end.
 - If the first letter that refers to it would then come sooner, it's listed by that one's day instead, and ahead of it. That holds even if the one that refers to it is unplaced.
 - Unplaced letters are ordered among themselves in the same way.
 - A letter in a circle may be listed sooner than its earliest day, to stay ahead of one in its circle that refers to it, since the two don't narrow each other. So if "vor Ostern 1699" answers a letter of 1705 that mentions it, both are listed by 1699-04-18 in `unplaced`, just as with a reply dated that day.

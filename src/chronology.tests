@@ -373,11 +373,11 @@ test "an unplaced letter is listed by its likely day too" {
   expect unplaced_summaries(letters)[2..] == ["5: 1699-01-01", "3: {all_time}", "4: 1705-05-01"]
 }
 
-test "a letter goes ahead of a reply that's listed before its likely day" {
+test "a reply waits for a likely day, unless its own contradicts that" {
   var letters = from_wien(["den 2. Junij", "den 9. Junij", "1. Mai 1699"])
   letters[0] = letters[0].likely_on("1702-06-02")
   letters[1].notes.answers = [1]
-  expect listed_ids(letters, decade) == [1, 2, 3]
+  expect listed_ids(letters, decade) == [3, 1, 2]
 
   letters[1] = letters[1].likely_on("1702-06-09")
   expect listed_ids(letters, decade) == [3, 1, 2]
@@ -493,6 +493,17 @@ test "an undated reply waits for a likely day too" {
   expect summaries(letters, decade)[2] == "2: 1695-06-02 to 1702-07-01"
 }
 
+test "in a circle, a reply doesn't wait for a likely day, just as it doesn't for a date" {
+  var letters =
+    chained(from_wien(["den 2. Junij", "den 9. Junij", "1. Mai 1699", "2. Mai 1699"]), 2)
+  letters[0] = letters[0].likely_on("1702-06-02")
+  letters[0].notes.mentions = [2]
+  letters[2].notes.mentions = [4]
+  letters[3].notes.answers = [3]
+  expect listed_flags(letters)
+    == ["1 circular[2]", "2 circular[1]", "3 circular[4]", "4 circular[3]"]
+}
+
 // ## Drawn orders
 
 fn is_certainly_later(entry: Entry, other: Entry) -> Bool {
@@ -517,9 +528,9 @@ fn earliest_or_last(entry: Entry) -> Int {
 }
 
 // Each letter takes its own day, or that of the first that follows it if that's sooner.
-fn days_listed_by(listed: [Entry], own_day: fn(Entry) -> Int) -> List<Int> {
+fn days_listed_by(listed: [Entry]) -> List<Int> {
   chains = Chains(listed.map(entry => copy entry.letter))
-  var listed_by = listed.map(entry => own_day(entry))
+  var listed_by = listed.map(entry => earliest_or_last(entry))
   for at, entry in reverse listed {
     for below in at + 1..listed.size {
       other = listed[below].letter
@@ -537,24 +548,9 @@ test "a letter is listed by its earliest day or else its last, unless a reply is
   seed: u64,
 ) {
   Chronology { entries, unplaced } = arrange(empire(), draw_open_ended(seed))
-  listed_by = days_listed_by(entries + unplaced, earliest_or_last)
+  listed_by = days_listed_by(entries + unplaced)
   expect listed_by[..entries.size].is_sorted()
   expect listed_by[entries.size..].is_sorted()
-}
-
-fn likely_or_usual(entry: Entry) -> Int {
-  if likely_flags(entry) != [] { return earliest_or_last(entry) }
-  likely = entry.letter.notes.likely_day else return earliest_or_last(entry)
-  days("{likely}").first
-}
-
-fn Chronology.is_listed_by(self, own_day: fn(Entry) -> Int) -> Bool {
-  listed_by = days_listed_by(@entries + @unplaced, own_day)
-  listed_by[..@entries.size].is_sorted() and listed_by[@entries.size..].is_sorted()
-}
-
-test "a letter is listed by its likely day, unless that's flagged" (seed: u64) {
-  expect arrange(empire(), draw_with_likely_days(seed)).is_listed_by(likely_or_usual)
 }
 
 test "drawn likely days are often followed, often impossible, and often clash" {

@@ -106,7 +106,7 @@ pub fn date_letters(links: [Link], take interpreted: List<Interpretation>) -> Da
   nodes = nodes_of(links, interpreted)
   settled = settle(nodes)
   opinions = likely.weigh(links.map(link => link.letter.likely_day()), settled)
-  listing = Listing(links, presumed_bounds(settled, opinions))
+  listing = Listing(links, presumed_bounds(settled.trusted, opinions))
   verdicts = verdicts_on(links, nodes, settled, opinions, listing)
   entries = entries_of(links, interpreted, verdicts)
 

@@ -1,7 +1,8 @@
 // Weighs the translator's likely days against the possible days, and against each other.
 import ./calendar { Day, first_day }
 import ./contradictions { Settlement, mirrored, reflected_day }
-import ./narrowing { Bounds, Node, first_from }
+import ./narrowing { Bounds, Node, first_from, narrow }
+import ./span { Span }
 
 // What became of a letter's likely day. A clash has the position of one other letter.
 pub type Opinion = absent | followed(Day) | impossible | clashes_with(Size)
@@ -57,14 +58,12 @@ fn too_early_for(nodes: [Node], likely_days: [Day?]) -> List<Size?> {
   rivals
 }
 
-// The bounds to list the letters by. Each likely day that's followed is its letter's only day.
-pub fn presumed_bounds(settled: Settlement, opinions: [Opinion]) -> Bounds {
-  var bounds = copy settled.bounds
+// The bounds to list the letters by, as if each likely day that's followed were its letter's only
+// day.
+pub fn presumed_bounds(take nodes: List<Node>, opinions: [Opinion]) -> Bounds {
   for at, opinion in opinions {
-    :followed(day) = opinion else continue
-    bounds.earliest[at] = day
-    bounds.latest[at] = day
+    if opinion is :followed(day) { nodes[at].days = [Span { first: day, last: day }] }
   }
 
-  bounds
+  narrow(nodes) else panic("likely days that can be true in pairs can all be true")
 }
