@@ -80,6 +80,51 @@ test "a four-digit year needn't be among the years" {
   expect at_hannover(date, 1695, 1705) == "1720-05-03" and days_of(date, "Hannover") == "1720-05-03"
 }
 
+const decade = Years { first: 1695, last: 1705 }
+
+fn is_unread(date: Str) -> Bool {
+  interpret(empire(), [date], ["Wien"], decade).unreadable == [date]
+}
+
+test "a saint's day isn't taken for a month" {
+  expect is_unread(each("am Tage Sancti Mart. 1699", "am Tage Sancti Januarii 1699"))
+  expect days_of("am Tage Sancti Martini 1699", "Wien", decade) == "1699-11-11"
+  expect days_of("Mart. 1699", "Wien", decade) == "1699-03-01 to 1699-03-31"
+  expect days_of(each("am 3. Tage Mart. 1699", "den 3. Mertzen Tag 1699"), "Wien") == "1699-03-03"
+}
+
+test "the time before daybreak isn't taken for a limit" {
+  expect is_unread(each("vor Tage, den 3. Mai 1699", "Vor Tag, am 3. Mai 1699"))
+  expect days_of(each("vor dem 3. Mai 1699", "vor dem Tage des 3. Mai, 1699"), "Wien", decade)
+    == "0001-01-01 to 1699-05-02"
+  expect days_of("vor dem Tage Michaelis 1699", "Wien", decade) == "0001-01-01 to 1699-09-28"
+}
+
+test "a number that's called a year isn't taken for a day" {
+  expect is_unread(
+    each("Anno Domini 02, im Mai", "im Jahr 02, im Mai", "Anno 2 im Mai", "Anno Domini 02, Mai 03")
+  )
+  for date in ["Anno 02, Mai 03", "Anno Domini 1702, Mai 03", "3. Mai im Jahr 02"] {
+    expect days_of(date, "Wien", decade) == "1702-05-03"
+  }
+
+  expect days_of("im 1703. Jahr, den 3. Mai", "Wien") == "1703-05-03"
+  expect days_of("Anno Domini 3. Mai 1704", "Wien") == "1704-05-03"
+}
+
+test "a mark in round brackets isn't dropped" {
+  expect is_unread(each("1(.). Mai 1699", "1( ). Mai 1699", "(.)3. Mai 1699", "(2)3.05."))
+  for date in ["3. Mai (1699)", "(3.) Mai 1699", "(3). Mai( 1699 )", "(3.(5.)1699)"] {
+    expect days_of(date, "Wien", decade) == "1699-05-03"
+  }
+
+  expect days_of("3. Mai 1699 (st. v.)" + each("", "."), "Wien", decade) == "1699-05-13"
+}
+
+test "a numbered month isn't taken for the day, whatever stands between them" {
+  expect is_unread("des 3. Monats {each("neuen Stils am", "am Donnerstag, dem")} 5. Tage 1699")
+}
+
 type NearReform = Int where reform_day - 1_000 <= it <= reform_day + 60_000
 
 test "a date that's written by the local calendar comes back as just its day" (day: NearReform) {
