@@ -1,6 +1,7 @@
 import unicode
 import ./completion { meanings_of }
 import ./drawing
+import ./years { Years }
 
 // Each meaning's calendar and Gregorian days, and its flaw if it has one.
 fn meant(wording: Str) -> Text {
@@ -141,6 +142,7 @@ test "a word isn't given a sense that it can't have where it stands" {
 test "a gap or a footnote's mark isn't read as part of a date" {
   expect meant(each("2… Mai 1699", "..3. Mai 1699", "2 . . . Mai 1699", "1² Mai 1699"))
     == "unreadable"
+  expect meant(each("(1.).", "(.3).", "(1 ).", "( 3).") + " Mai 1699") == "unreadable"
 }
 
 test "any wording has a meaning or is unreadable" (picks: List<u8>, noise: Text) {
@@ -173,7 +175,8 @@ test "any wording has a meaning or is unreadable" (picks: List<u8>, noise: Text)
 type WritingDay = Int where calendar.reform_day <= it <= calendar.reform_day + 80_000
 
 fn may_mean(wording: Str, used: Calendar, day: Day) -> Bool {
-  meanings = meanings_of(wording, none) else return true
+  year = used.date_of(day).year
+  meanings = meanings_of(wording, Years { first: year - 1, last: year + 1 }) else return true
   meanings.any(
     meaning => meaning.calendar == used
       and meaning.flaw is none
@@ -201,6 +204,10 @@ fn by_month(used: Calendar, day: Day) -> List<Text> {
     "am {date.day}. Tage des Monats {month}",
     "am {date.day}. Tage des {date.month}. Monats",
     "des {date.month}. Monats am {date.day}. Tage",
+    "des {date.month}. Monats am {weekday}, dem {date.day}. Tage",
+    "des {date.month}. Monats {if used == :julian { "alten" } else { "neuen" }} Stils am {date.day}.",
+    "{month} {date.day.zero_pad(2)}",
+    "im {month}",
   ]
 }
 
@@ -243,6 +250,65 @@ fn expect_every_wording_to_keep(day: Day, used: Calendar) {
   }
 }
 
+// Its last digits could be a day of the month.
+type EarlyYear = Int where 1701 <= it <= 1731
+
+test "however a short year is worded, it isn't taken for a day" (year: EarlyYear, month: Month) {
+  day = Calendar.julian.day_of(Date { year, month, day: 14 }) else panic("it exists")
+  for digits in ["{year % 100}", (year % 100).zero_pad(2), "{year % 100}ten"] {
+    for form in [
+      "Anno #", "Anno Domini #", "Ao. D. #", "Anno etc. im #", "im Jahr #", "im #. Jahre",
+    ] {
+      called = form.replace("#", digits)
+      for words in by_month(:julian, day) {
+        for wording in ["{called}, {words}", "{words}, {called}", "{called}, {words} {year}"] {
+          expect may_mean(wording, :julian, day)
+        }
+      }
+    }
+  }
+}
+
+test "however a saint's name is shortened, the day isn't taken for a month" (used: Calendar) {
+  var saints: List<(Text, Feast)> = [
+    ("januarii", :fixed(9, 19)),
+    ("augustini", :fixed(8, 28)),
+    ("julianae", :fixed(2, 16)),
+  ]
+  for (spellings, named) in feast.feasts { saints.push((spellings.cut('|').0, named)) }
+  for (name, named) in saints {
+    day = named.days(used, 1699)[0]
+    for size in 3..=name.size {
+      for form in [
+        "am Tage Sancti # 1699",
+        "Sancti # 1699",
+        "am Tage # 1699",
+        "an # Tag 1699",
+        "den {used.date_of(day).day}., am Tage # 1699",
+        "zwischen Neujahr 1699 und Sancti # 1699",
+      ] {
+        expect may_mean(form.replace("#", "{name[..size]}."), used, day)
+      }
+
+      expect may_mean("vor dem Tage {name[..size]}. 1699", used, day - 1)
+    }
+  }
+}
+
+test "no time of day turns a date into a limit" (day: WritingDay, used: Calendar) {
+  year = used.date_of(day).year
+  michaelmas = Feast.fixed(9, 29).days(used, year)[0]
+  for hour in ["vor Tage", "Vor Tag,", "vor dem Tage,", "vor dem Tage am", "Vor.,", "nach Tage"] {
+    for words in by_month(used, day) + ["den {used.date_of(day).day}.{used.date_of(day).month}."] {
+      expect may_mean("{hour} {words} {year}", used, day)
+    }
+
+    for words in ["Michaelis", "Sancti Michaelis", "am Tage Michaelis"] {
+      expect may_mean("{hour} {words} {year}", used, michaelmas)
+    }
+  }
+}
+
 test "no mark that an editor makes in a date turns it into another" (
   day: WritingDay,
   used: Calendar,
@@ -250,6 +316,7 @@ test "no mark that an editor makes in a date turns it into another" (
   date = used.date_of(day)
   for whole in [
     "{date.day}.{date.month}.{date.year}",
+    "{date.day}.{date.month.zero_pad(2)}.",
     "den {date.day}ten {drawing.month_names[date.month - 1]} {date.year}",
   ] {
     for (at, c) in unicode.char_indices(whole) {
@@ -258,7 +325,11 @@ test "no mark that an editor makes in a date turns it into another" (
         expect may_mean("{whole[..at]}{gap}{whole[end..]}", used, day)
       }
 
-      for note in ["¹", "²", "⁽³⁾", "₁", "①", "⑴", "*", "†", "(?)", "[1]"] {
+      for bracketed in ["(.)", "( )", "()", " (.) ", "(,)", "(.", "({c})"] {
+        expect may_mean("{whole[..at]}{bracketed}{whole[end..]}", used, day)
+      }
+
+      for note in ["¹", "²", "⁽³⁾", "₁", "①", "⑴", "*", "†", "(?)", "[1]", "(1)", "1)"] {
         expect may_mean("{whole[..end]}{note}{whole[end..]}", used, day)
       }
     }
