@@ -25,9 +25,13 @@
 - Half of a double date that leaves out its month takes the other half's, and a single year is that of the half that it stands beside. So "28./7. Juni 1699" is flagged as impossible, and the translator gives a reading.
 - Nothing is guessed. A date with an unknown word, a mark of doubt, a row of dots or a raised digit is unreadable, and may mean any day. So an empty reading sets aside a date that's known to be wrong.
 - A date is also unreadable if its words may mean something else where they stand: a number straight ahead of a weekday ("3. Sonntag im Mai"), a numbered month ahead of its day ("des 3. Monats am 5."), or a calendar's name ahead of a feast ("n. St. Michaelis").
+- So is one whose month may be a saint: it has no feast, but has "Sancti", or a "Tag" that isn't the numbered day's ("am Tage Mart.").
+- So is one whose day may be its year, since it stands beside an "Anno", a "Domini" or a "Jahr" that has no year of its own ("im Jahr 02, im Mai", "im 2. Jahre im Mai"). A four-digit year that ends otherwise settles it, as in "Anno 13. Mai 1699".
+- So is one whose "vor" may mean something else, even after a weekday: "vor Tage", "vor Jahr", and "vor dem Tage" unless a feast, "Sancti", "des" or "der" comes next. The same goes for the other limits' words, and for a limit that has a comma ahead of its date.
+- Round brackets are ignored if they're in pairs and around whole words. A date is unreadable if one stands alone, splits a number ("(2)3"), or has a dot or a blank where a digit may be missing ("1(.).", "(1 ).").
 - A date that has a four-digit year takes nothing from the correspondence's years, so "25. Dec. 99/4. Jan. 1700" and "25. Dec. 1699/4. Jan." are unreadable.
 - A double date without a year may number its month, as in "10./20.3.", if the day ahead of that is over 12. Otherwise it may be a day, a month and a short year, as in "1/11 02".
-- A short year has just two digits and no ending. After "Anno" it comes at once. After a day and its month, a weekday, a calendar's name or words such as "im Jahr" may come between.
+- A short year has just two digits, and no ending or "Tag" after them. After "Anno" it comes at once. After a day and its month, a weekday, a calendar's name or words such as "im Jahr" may come between.
 - A missing year is the one that the writer would have put, in their own calendar. `year_uncertain` gives those that any reading leaves open, unless they all come to the same day.
 - A date without a year is `calendar_uncertain` if its place switched between two of its open years.
 - "vor", "nach" or "zwischen" has to be a limit's first word, so "am Tage nach Ostern 1699" is unreadable. So is a limit that's only a year, or that names a calendar anywhere but at its end.

@@ -53,7 +53,9 @@ pub fn parse(tokens: [Token]) -> Dateline? {
 fn may_have_other_sense(token: Token, following: [Token]) -> Bool {
   match token {
     // It counts weeks in "3. Sonntag im Mai", and months in "des 3. Monats am 5. Tage".
-    :number(_) => following is [:weekday(_), ..] | [:word_for_month, :number(_), ..]
+    :number(_) => following is [:weekday(_), ..]
+      or following.filter(each => each is not :weekday(_) | :style(_))
+        is [:word_for_month, :number(_), ..]
     // Ahead of a feast, "n. St." may be "nach Sankt", and "S. v." may be "Sonntag vor".
     :style(_) => following.any(each => each is :feast(_))
     else => false

@@ -206,6 +206,7 @@ fn by_month(used: Calendar, day: Day) -> List<Text> {
     "des {date.month}. Monats am {date.day}. Tage",
     "des {date.month}. Monats am {weekday}, dem {date.day}. Tage",
     "des {date.month}. Monats {if used == :julian { "alten" } else { "neuen" }} Stils am {date.day}.",
+    "des {date.month}. Monats {month} am {date.day}. Tage",
     "{month} {date.day.zero_pad(2)}",
     "im {month}",
   ]
@@ -244,7 +245,7 @@ fn expect_every_wording_to_keep(day: Day, used: Calendar) {
   year = used.date_of(day).year
   by_feasts = [year - 1, year, year + 1].flat_map(near => by_feast(used, day, near))
   for words in by_month(used, day) + by_feasts {
-    for wording in ["{words} {year}", "Anno {year}, {words}"] {
+    for wording in ["{words} {year}", "Anno {year}, {words}", words] {
       expect may_mean(wording, used, day)
     }
   }
@@ -307,6 +308,8 @@ test "no time of day turns a date into a limit" (day: WritingDay, used: Calendar
       expect may_mean("{hour} {words} {year}", used, michaelmas)
     }
   }
+
+  expect may_mean("{weekday_name(michaelmas)} vor Tage, Michaelis {year}", used, michaelmas)
 }
 
 test "no mark that an editor makes in a date turns it into another" (
