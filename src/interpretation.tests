@@ -125,6 +125,15 @@ test "a numbered month isn't taken for the day, whatever stands between them" {
   expect is_unread("des 3. Monats {each("neuen Stils am", "am Donnerstag, dem")} 5. Tage 1699")
 }
 
+test "a weekday is counted from its feast across a switch" {
+  expect days_of("Dienstag nach Epiphaniae 1584", "Wien") == "1584-01-17"
+  expect days_of("Sonntag nach Michaelis 1583", "München") == "1583-10-16"
+  expect days_of("Freitag vor Galli 1583", "München") == "1583-10-14"
+  expect days_of("Montag nach Martini 1583", "Köln") == "1583-11-14"
+  expect days_of("Dienstag nach Epiphaniae", "Wien", Years { first: 1584, last: 1585 })
+    == "1584-01-17, 1585-01-08"
+}
+
 type NearReform = Int where reform_day - 1_000 <= it <= reform_day + 60_000
 
 test "a date that's written by the local calendar comes back as just its day" (day: NearReform) {

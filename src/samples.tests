@@ -28,6 +28,7 @@ pub fn empire() -> Gazetteer {
     (7, "Bad Karlshafen", "Carlshaven", days(first: "1717-01-01")),
     (8, "Hanover", "Hannover", all_time),
     (9, "Vienna", "Wien", all_time),
+    (10, "Cologne", "Köln", all_time),
   ] {
     known.add_name(name, Naming { place: Frozen.of(Place { id, label }), during })
   }
@@ -45,6 +46,7 @@ pub fn empire() -> Gazetteer {
     (7, Territory { id: 7, name: "Hesse", switch: none }, all_time),
     (8, switched(8, "Calenberg", "1700-02-18", "1700-03-01"), all_time),
     (9, switched(9, "Austria", "1584-01-06", "1584-01-17"), all_time),
+    (10, switched(10, "Cologne", "1583-11-02", "1583-11-13"), all_time),
   ] {
     known.add_control(place_id, Control { territory: Frozen.of(territory), during })
   }
