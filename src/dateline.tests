@@ -1,6 +1,6 @@
 import unicode
 import ./completion { meanings_of }
-import ./drawing
+import ./drawing { weekday_name }
 import ./years { Years }
 
 // Each meaning's calendar and Gregorian days, and its flaw if it has one.
@@ -184,12 +184,6 @@ fn may_mean(wording: Str, used: Calendar, day: Day) -> Bool {
       and days.first <= day <= days.last
   )
 }
-
-const weekday_names: [Str] = [
-  "Montag", "Dienstag", "Mittwoch", "Donnerstag", "Freitag", "Sonnabend", "Sonntag",
-]
-
-fn weekday_name(day: Day) -> Str { weekday_names[Int(weekday_of(day))] }
 
 // These wordings and the next have no year.
 fn by_month(used: Calendar, day: Day) -> List<Text> {

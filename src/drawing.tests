@@ -1,7 +1,7 @@
 // Draws a small gazetteer and an exchange of letters, in two months when calendars were changing.
 // A date without its year may also mean those months of the next year.
 import random { Rng }
-import ./calendar { Calendar, Date, Day, gregorian, reform_day }
+import ./calendar { Calendar, Date, Day, gregorian, reform_day, weekday_of }
 import ./gazetteer { Control, Gazetteer, Naming, Place, Switch, Territory }
 import ./letter { Letter, Notes, Original, Wording }
 import ./samples { days }
@@ -55,6 +55,12 @@ pub const month_names: List<Text> = [
   "Januar", "Februar", "März", "April", "Mai", "Juni", "Juli", "August", "September", "Oktober",
   "November", "Dezember",
 ]
+
+const weekday_names: [Str] = [
+  "Montag", "Dienstag", "Mittwoch", "Donnerstag", "Freitag", "Sonnabend", "Sonntag",
+]
+
+pub fn weekday_name(day: Day) -> Str { weekday_names[Int(weekday_of(day))] }
 
 pub fn draw(seed: u64) -> Exchange {
   var rng = random.new(seed)

@@ -1,4 +1,5 @@
-import ./drawing { draw }
+import ./drawing { draw, weekday_name }
+import ./feast
 import ./model
 import ./samples { empire }
 
@@ -150,5 +151,37 @@ test "the alternatives are just the model's, day by day" (seed: u64) {
     found = interpret(exchange.gazetteer(), letter.dates(), letter.places(), exchange.years)
     expect model.senses_shown(found.alternatives, exchange.window)
       == Set.of(model.senses(exchange, exchange.drafts[at]))
+  }
+}
+
+// Names, rulers and calendars all change in the drawn months, and the reform is among them.
+test "a counted day keeps each calendar that its place may have had then or on the feast" (
+  seed: u64,
+) {
+  exchange = draw(seed)
+  (known, place) = (exchange.gazetteer(), exchange.names[0].name)
+  year = calendar.gregorian(exchange.window.first).year
+  for (spellings, named) in feast.feasts {
+    kept = Calendar.all.map(used => (used, named.days(used, year)[0]))
+    if not kept.any(((_, day)) => 0 <= day - exchange.window.first < 72) { continue }
+    for step in (-7)..=7 {
+      if step == 0 { continue }
+      for (used, feast_day) in kept {
+        plain = "{weekday_name(feast_day + step)} {if step < 0 { "vor" } else { "nach" }} {spellings.cut('|').0} {year}"
+        for wording in [plain, "{plain} st. {if used == :julian { "v" } else { "n" }}."] {
+          counted = model.Sense {
+            day: feast_day + step,
+            date_wording: wording,
+            place_wording: place,
+            calendar: used,
+            is_calendar_stated: wording != plain,
+          }
+
+          shown = model.senses_shown(interpret(known, [wording], [place]).alternatives, all_time)
+          expect Set.of(shown.keys().filter(sense => sense.calendar == used))
+            == Set.of(model.counted_senses(exchange, counted, feast_day))
+        }
+      }
+    }
   }
 }

@@ -16,11 +16,11 @@ pub data Sense {
   place_wording: Text,
   calendar: Calendar,
   is_calendar_stated: Bool,
-  is_limit: Bool,
-  supplied_year: Int?,
-  place_id: Int?,
-  territory_id: Int?,
-  is_open: Bool,
+  is_limit: Bool = false,
+  supplied_year: Int? = none,
+  place_id: Int? = none,
+  territory_id: Int? = none,
+  is_open: Bool = false,
 }
 
 pub fn senses(exchange: Exchange, draft: Draft) -> List<Sense> {
@@ -57,6 +57,24 @@ pub fn senses(exchange: Exchange, draft: Draft) -> List<Sense> {
   }
 
   all
+}
+
+// A sense whose day is counted from a feast, at each place and under each ruler.
+pub fn counted_senses(exchange: Exchange, sense: Sense, feast: Day) -> List<Sense> {
+  on_the_day = rulers(exchange, sense.place_wording, sense.day)
+  on_the_day.map(((place_id, territory_id)) => {
+    // Another ruler that holds the place on the day has its own alternative.
+    on_the_feast = holders(exchange, place_id, feast)
+      .filter(id => id == territory_id or not on_the_day.has((place_id, id)))
+    is_open = if sense.is_calendar_stated {
+      existed(sense.calendar, max(sense.day, feast))
+    } else {
+      had_in_use(exchange, territory_id, sense.calendar, sense.day)
+        or on_the_feast.any(id => had_in_use(exchange, id, sense.calendar, feast))
+    }
+
+    Sense { ..sense, place_id, territory_id, is_open }
+  })
 }
 
 fn names(written: WrittenDate, years: Years?, calendar: Calendar, day: Day) -> Bool {
@@ -100,9 +118,13 @@ fn may_be_in(written: WrittenDate, years: Years?, year: Int) -> Bool {
 fn rulers(exchange: Exchange, name: Str, day: Day) -> List<(Int?, Int?)> {
   named = exchange.names.filter(each => each.name == name and is_in(day, each.during))
   or_unknown(named.map(each => each.place_id)).flat_map(place_id => {
-    held = exchange.control.filter(each => place_id == each.place_id and is_in(day, each.during))
-    or_unknown(held.map(each => each.territory_id)).map(territory_id => (place_id, territory_id))
+    holders(exchange, place_id, day).map(territory_id => (place_id, territory_id))
   })
+}
+
+fn holders(exchange: Exchange, place_id: Int?, day: Day) -> List<Int?> {
+  held = exchange.control.filter(each => place_id == each.place_id and is_in(day, each.during))
+  or_unknown(held.map(each => each.territory_id))
 }
 
 // The ids of the places that bore one of the letter's names on one of these days.
@@ -177,8 +199,8 @@ pub fn is_calendar_uncertain(exchange: Exchange, draft: Draft, open: [Sense]) ->
 }
 
 fn had_both(exchange: Exchange, draft: Draft, day: Day) -> Bool {
-  holders = draft.places.flat_map(name => rulers(exchange, name, day)).map(pair => pair.1)
-  Calendar.all.all(calendar => holders.any(id => had_in_use(exchange, id, calendar, day)))
+  ids = draft.places.flat_map(name => rulers(exchange, name, day)).map(pair => pair.1)
+  Calendar.all.all(calendar => ids.any(id => had_in_use(exchange, id, calendar, day)))
 }
 
 // ## References
