@@ -37,9 +37,11 @@
 - "vor", "nach" or "zwischen" has to be a limit's first word, so "am Tage nach Ostern 1699" is unreadable. So is a limit that's only a year, or that names a calendar anywhere but at its end.
 - "zwischen A und B" runs from A's first day to B's last, with both in the same calendar. If B is wholly before A, the reason given is `no_such_date`.
 - A limit's date need only exist in one calendar that it may be in. So "nach dem 29. Febr. 1700" at Wien begins on 1 March. With "st. n.", or with 30 February, it's impossible.
-- "st. n." doesn't keep a limit from reaching back before 1582-10-15, though it does any other date. So "vor Ostern 1699 st. n." has every earlier day.
+- "st. n." doesn't keep a limit from reaching back before 1582-10-15, though it does a plain date. So "vor Ostern 1699 st. n." has every earlier day.
 - A limit isn't `calendar_uncertain` once only one calendar's alternatives are open.
 - If New Year lies between a day and the feast that it's counted from, the written year may be either's. So "Freitag vor Neujahr 1650" has a day in December 1649 and one in December 1650.
+- For a day that's counted from a feast, a calendar stays open if the place may have used it on either of the two days. So "Mittwoch vor Galli 1582" may be Gregorian, with or without "st. n.", though that's before 1582-10-15.
+- Such a day's alternatives name the places and rulers of the day itself. On the feast, each counts its own ruler if that held the place then, and any that held it on the feast but not on the day.
 - Gregorian feasts that hang on Easter have two possible days in 1724 and 1744, when the Protestant Easter was a week early.
 - A written place is matched against places' names, not their labels, ignoring case, spacing and punctuation. A name only counts during its period. Editors enter old spellings, such as "Muͤnchen" and "Muenchen" beside "München".
 - If a letter's date is missing, unreadable or impossible, its place is looked up for all the days that its references leave. Its doubts then say if that's unknown, or name the candidates if there are several.

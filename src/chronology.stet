@@ -46,7 +46,9 @@ spec fn could_have_happened(
 
 spec fn may_mean(known: Gazetteer, years: Years?, letter: Letter, day: Day) -> Bool {
   (any date in letter.dates() { is_unreadable(date, years) }) or any sense: Sense {
-    is_sense_of(known, years, letter, sense) and sense.is_plausible() and sense.situation.day == day
+    is_sense_of(known, years, letter, sense)
+      and sense.is_plausible(known)
+      and sense.situation.day == day
   }
 }
 
@@ -125,7 +127,7 @@ pub fn arrange(known: Gazetteer, letters: [Letter], years: Years? = none) -> Chr
 
 fn interpret_letter(known: Gazetteer, years: Years?, letter: Letter) -> Interpretation {
   claim every sense: Sense {
-    if is_sense_of(known, years, letter, sense) { accounts_for(result.alternatives, sense) }
+    if is_sense_of(known, years, letter, sense) { accounts_for(known, result.alternatives, sense) }
   }
 
   claim every day: Day {

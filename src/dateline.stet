@@ -110,6 +110,7 @@ pub data Meaning {
   days: Span?,
   flaw: Flaw?,
   supplied_year: Year? = none,  // if the date has none of its own
+  feast_day: Day? = none,       // if its one day is counted from a feast
 }
 
 // Whether the writer said which calendar they meant.
@@ -134,9 +135,12 @@ pub fn Dateline.impossible(self, flaw: Flaw) -> List<Meaning> {
 }
 
 fn Dateline.meanings_in(self, calendar: Calendar) -> List<Meaning> {
-  spans = @when.days_in(calendar)
-  if spans.is_empty() { return [@meaning(calendar, none, :no_such_date)] }
-  spans.map(days => @meaning(calendar, days, @weekday_flaw(weekday_of(days.first))))
+  found = @when.days_in(calendar)
+  if found.is_empty() { return [@meaning(calendar, none, :no_such_date)] }
+  found.map(((days, feast_day)) => Meaning {
+    ..@meaning(calendar, days, @weekday_flaw(weekday_of(days.first))),
+    feast_day,
+  })
 }
 
 fn Dateline.meaning(self, calendar: Calendar, days: Span?, flaw: Flaw?) -> Meaning {
@@ -147,7 +151,8 @@ fn Dateline.weekday_flaw(self, actual: Weekday) -> Flaw? {
   if @weekday is none or @weekday == actual { none } else { :wrong_weekday(actual) }
 }
 
-fn When.days_in(self, calendar: Calendar) -> List<Span> {
+// Each comes with the day of the feast that it's counted from, if it is.
+fn When.days_in(self, calendar: Calendar) -> List<(Span, Day?)> {
   (first, last) = match self {
     :year(year) => (Numbers { year, month: 1, day: 1 }, Numbers { year, month: 12, day: 31 })
     :month(year, month) => (
@@ -160,20 +165,15 @@ fn When.days_in(self, calendar: Calendar) -> List<Span> {
     } else {
       (gregorian, gregorian)
     }
-    :feast(year, named, shift) => {
-      days = if shift is some(by) {
-        by.days(named, calendar, year)
-      } else {
-        named.days(calendar, year)
-      }
-
-      return days.map(day => Span { first: day, last: day })
-    }
+    :feast(year, named, none) =>
+      return named.days(calendar, year).map(day => (Span.only(day), none))
+    :feast(year, named, some(shift)) => return shift.days(named, calendar, year)
+      .map(each => (Span.only(each.day), some(each.feast_day)))
   }
 
   first_day = first.day_in(calendar) else return []
   last_day = last.day_in(calendar) else return []
-  [Span { first: first_day, last: last_day }]
+  [(Span { first: first_day, last: last_day }, none)]
 }
 
 fn Numbers.day_in(self, calendar: Calendar) -> Day? {

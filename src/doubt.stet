@@ -2,6 +2,7 @@
 import json { Json }
 import unicode
 import ./calendar { Calendar, Year }
+import ./gazetteer { Setting }
 import ./interpretation { Alternative, Interpretation, Origin }
 import ./span { Span, all_time, merged, within }
 
@@ -115,6 +116,11 @@ fn ground_for(alternative: Alternative) -> Text {
   place = alternative.place else return "the place isn't known"
   ruler = alternative.territory else return "nobody has recorded who held {place.label} then"
   if ruler.switch is none { return "nobody has recorded when {ruler.name} switched" }
+  if alternative.days is some(days)
+      and Setting { days, territory: ruler }.days_using(alternative.calendar) is none {
+    return "{place.label} may have had the {alternative.calendar.title} calendar in use on the feast"
+  }
+
   "{ruler.name} held {place.label} and had the {alternative.calendar.title} calendar in use"
 }
 

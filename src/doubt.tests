@@ -59,6 +59,13 @@ test "a switch between two of the open years leaves the calendar uncertain" {
     == "The year may be 1700 or 1701."
 }
 
+test "a calendar that was only in use on the feast is explained by that" {
+  expect explained(["Dienstag nach Epiphaniae"], "Wien", Years { first: 1584, last: 1585 })
+    == "The year may be 1584 or 1585. {either} "
+      + "Vienna may have had the Julian calendar in use on the feast; "
+      + "Austria held Vienna and had the Gregorian calendar in use."
+}
+
 fn kinds(date: Str, place: Str) -> List<DoubtKind> {
   about(interpret(empire(), [date], [place])).map(each => each.kind)
 }

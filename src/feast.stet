@@ -61,12 +61,14 @@ pub fn Shift.from(self, day: Day) -> Day? {
   }
 }
 
+pub data Counted { day: Day, feast_day: Day }
+
 // New Year may lie between the day and its feast, and the year that's written may then be either's.
-pub fn Shift.days(self, named: Feast, calendar: Calendar, written: Year) -> List<Day> {
+pub fn Shift.days(self, named: Feast, calendar: Calendar, written: Year) -> List<Counted> {
   [written - 1, written, written + 1].filter_map(year => Year.of(year)).flat_map(year => {
     named.days(calendar, year)
-      .filter_map(kept => @from(kept))
-      .filter(day => year == written or calendar.date_of(day).year == written)
+      .filter_map(kept => Counted { day: try @from(kept), feast_day: kept })
+      .filter(counted => year == written or calendar.date_of(counted.day).year == written)
   })
 }
 

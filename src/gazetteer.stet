@@ -2,7 +2,7 @@
 import json { Json }
 import sql { Row }
 import unicode
-import ./calendar { Calendar, Date, first_day, last_day, reform_day }
+import ./calendar { Calendar, Date, Day, first_day, last_day, reform_day }
 import ./span { Span, all_time, allows, merged, within }
 
 // Each date is in its own calendar, as in "18 February 1700 was followed by 1 March". If the two
@@ -170,6 +170,27 @@ fn Gazetteer.settings_at(self, place: Frozen<Place>, days: Span) -> List<Setting
   })
 
   held + days.without(held.map(setting => setting.days)).map(gap => Setting { days: gap, place })
+}
+
+// `other` is the same place on another day, under a ruler that held it then. One that shares the
+// place with this situation's ruler doesn't count, since it has a situation of its own.
+pub spec fn Gazetteer.carries_over(self, situation: Situation, other: Situation) -> Bool {
+  other.place == situation.place and match situation.place {
+    some(place) => @bears_out_ruler(place.id, other)
+      and (other.territory == situation.territory
+        or not @bears_out_ruler(place.id, Situation { ..other, day: situation.day }))
+    none => other.territory is none
+  }
+}
+
+// What a setting of one day was or became on another.
+pub fn Gazetteer.carried_to(self, setting: Setting, day: Day) -> List<Setting> {
+  require setting.days.first == setting.days.last
+
+  place = setting.place else return [Setting { days: Span.only(day) }]
+  rulers = @settings_at(place, setting.days).map(each => each.territory)
+  @settings_at(place, Span.only(day))
+    .filter(other => other.territory == setting.territory or not rulers.has(other.territory))
 }
 
 // What isn't known rules nothing out.

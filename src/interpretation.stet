@@ -28,13 +28,17 @@ pub data Alternative {
   is_calendar_stated: Bool,
   is_limit: Bool = false,
   supplied_year: Year? = none,
+  feast_day: Day? = none,
   days: Span? = none,
   place: Frozen<Place>? = none,
   territory: Frozen<Territory>? = none,
   ruled_out: Objection? = none,
 }
 
-pub Alternative is Json { skip is_limit }
+pub Alternative is Json {
+  skip is_limit
+  skip feast_day
+}
 
 pub fn Alternative.open_days(self) -> Span? {
   if @ruled_out is none { @days } else { none }
@@ -47,6 +51,7 @@ pub spec data Sense {
   calendar: Calendar,
   is_calendar_stated: Bool,
   is_limit: Bool,
+  feast_day: Day?,
   situation: Situation,
 }
 
@@ -57,6 +62,7 @@ spec fn Alternative.sense_on(self, day: Day) -> Sense {
     calendar: @calendar,
     is_calendar_stated: @is_calendar_stated,
     is_limit: @is_limit,
+    feast_day: @feast_day,
     situation: Situation { day, place: @place, territory: @territory },
   }
 }
@@ -67,6 +73,7 @@ spec fn Alternative.reads_as(self, sense: Sense) -> Bool {
     and @calendar == sense.calendar
     and @is_calendar_stated == sense.is_calendar_stated
     and @is_limit == sense.is_limit
+    and @feast_day == sense.feast_day
 }
 
 spec fn Alternative.has(self, sense: Sense) -> Bool {
@@ -87,9 +94,20 @@ pub spec fn leaves_open(alternatives: [Alternative], sense: Sense) -> Bool {
 
 // The calendar existed, and either the writer named it or the place may have used it. A limit
 // that names its calendar has its days whether or not that existed yet.
-pub spec fn Sense.is_plausible(self) -> Bool {
-  (@calendar == :julian or @situation.day >= reform_day or (@is_limit and @is_calendar_stated))
-    and (@is_calendar_stated or @situation.may_use(@calendar))
+spec fn Sense.suits(self, situation: Situation) -> Bool {
+  (@calendar == :julian or situation.day >= reform_day or (@is_limit and @is_calendar_stated))
+    and (@is_calendar_stated or situation.may_use(@calendar))
+}
+
+// Its calendar suits its own day, or the feast that the day is counted from.
+pub spec fn Sense.is_plausible(self, known: Gazetteer) -> Bool {
+  @suits(@situation) or @suits_feast(known)
+}
+
+spec fn Sense.suits_feast(self, known: Gazetteer) -> Bool {
+  @feast_day is some(day) and any feast: Situation {
+    feast.day == day and known.carries_over(@situation, feast) and @suits(feast)
+  }
 }
 
 // The date's wording can mean that day in that calendar, and the place's can mean that place.
@@ -117,6 +135,7 @@ spec fn Sense.is_day_of(self, meaning: Meaning) -> Bool {
   meaning.calendar == @calendar
     and meaning.is_calendar_stated == @is_calendar_stated
     and meaning.is_limit == @is_limit
+    and meaning.feast_day == @feast_day
     and meaning.flaw is none
     and meaning.days is some(days)
     and days.has(@situation.day)
@@ -233,14 +252,16 @@ pub fn interpret(
   }
 
   claim every sense: Sense {
-    if sense.is_meaning_of(known, dates, places, years) { accounts_for(result.alternatives, sense) }
+    if sense.is_meaning_of(known, dates, places, years) {
+      accounts_for(known, result.alternatives, sense)
+    }
   }
 
   // Nothing else is left open.
   claim every date in result.unreadable { dates.has(date) and is_unreadable(date, years) }
   claim every sense: Sense {
     if leaves_open(result.alternatives, sense) {
-      sense.is_meaning_of(known, dates, places, years) and sense.is_plausible()
+      sense.is_meaning_of(known, dates, places, years) and sense.is_plausible(known)
     }
   }
 
@@ -250,13 +271,13 @@ pub fn interpret(
   for at, date in dates {
     invariant every sense: Sense {
       if sense.is_meaning_of(known, dates[..at], places, years) {
-        accounts_for(found.alternatives, sense)
+        accounts_for(known, found.alternatives, sense)
       }
     }
 
     invariant every sense: Sense {
       if leaves_open(found.alternatives, sense) {
-        sense.is_meaning_of(known, dates, places, years) and sense.is_plausible()
+        sense.is_meaning_of(known, dates, places, years) and sense.is_plausible(known)
       }
     }
 
@@ -269,7 +290,9 @@ pub fn interpret(
     alternatives =
       meanings.flat_map(meaning => at_each_place(known, date_wording, meaning, lookups))
     prove every sense: Sense {
-      if sense.is_meaning_of(known, [date], places, years) { accounts_for(alternatives, sense) }
+      if sense.is_meaning_of(known, [date], places, years) {
+        accounts_for(known, alternatives, sense)
+      }
     }
 
     found.alternatives.append(alternatives)
@@ -284,8 +307,8 @@ pub fn interpret(
 }
 
 // It's visible, and isn't ruled out unless its calendar is.
-pub spec fn accounts_for(alternatives: [Alternative], sense: Sense) -> Bool {
-  shows(alternatives, sense) and if sense.is_plausible() { leaves_open(alternatives, sense) }
+pub spec fn accounts_for(known: Gazetteer, alternatives: [Alternative], sense: Sense) -> Bool {
+  shows(alternatives, sense) and if sense.is_plausible(known) { leaves_open(alternatives, sense) }
 }
 
 fn at_each_place(
@@ -300,7 +323,7 @@ fn at_each_place(
         and (any each in lookups {
           sense.place_wording == each.wording and known.bears_out(each.namings, sense.situation)
         }) {
-      accounts_for(result, sense)
+      accounts_for(known, result, sense)
     }
   }
 
@@ -308,7 +331,7 @@ fn at_each_place(
     if leaves_open(result, sense) {
       sense.date_wording == date_wording
         and sense.is_day_of(meaning)
-        and sense.is_plausible()
+        and sense.is_plausible(known)
         and any each in lookups {
           sense.place_wording == each.wording and known.bears_out(each.namings, sense.situation)
         }
@@ -323,6 +346,7 @@ fn at_each_place(
       is_calendar_stated: meaning.is_calendar_stated,
       is_limit: meaning.is_limit,
       supplied_year: meaning.supplied_year,
+      feast_day: meaning.feast_day,
       days: meaning.days,
       ruled_out: meaning.flaw.map(flaw => objection_to(flaw, meaning.calendar)),
     }
@@ -363,14 +387,14 @@ fn Alternative.in_each_setting(self, known: Gazetteer, namings: [Naming]) -> Lis
         and @open_days() is some(days)
         and days.has(sense.situation.day)
         and known.bears_out(namings, sense.situation) {
-      accounts_for(result, sense)
+      accounts_for(known, result, sense)
     }
   }
 
   claim every sense: Sense {
     if leaves_open(result, sense) {
       @reads_as(sense)
-        and sense.is_plausible()
+        and sense.is_plausible(known)
         and @open_days() is some(days)
         and days.has(sense.situation.day)
         and known.bears_out(namings, sense.situation)
@@ -379,37 +403,53 @@ fn Alternative.in_each_setting(self, known: Gazetteer, namings: [Naming]) -> Lis
 
   open_days = @open_days() else return [self]
   var parts = List<Alternative>()
-  for setting in known.settings(namings, open_days) { @divide_by_use(edit parts, setting) }
+  for setting in known.settings(namings, open_days) { @divide_by_use(edit parts, known, setting) }
   parts
 }
 
-fn Alternative.divide_by_use(self, edit parts: List<Alternative>, setting: Setting) {
+fn Alternative.divide_by_use(
+  self,
+  edit parts: List<Alternative>,
+  known: Gazetteer,
+  setting: Setting,
+) {
   require @ruled_out is none
   claim every sense: Sense {
-    if accounts_for(old parts, sense) or (@reads_as(sense) and setting.has(sense.situation)) {
-      accounts_for(parts, sense)
+    if accounts_for(known, old parts, sense)
+        or (@reads_as(sense) and setting.has(sense.situation)) {
+      accounts_for(known, parts, sense)
     }
   }
 
   claim every sense: Sense {
     if leaves_open(parts, sense) and not leaves_open(old parts, sense) {
-      @reads_as(sense) and setting.has(sense.situation) and sense.is_plausible()
+      @reads_as(sense) and setting.has(sense.situation) and sense.is_plausible(known)
     }
   }
 
   placed = Alternative { ..self, place: setting.place, territory: setting.territory }
-  usable = @usable_days(setting)
+  usable: List<Span> = if @is_usable_on_feast(known, setting) {
+    [setting.days]
+  } else {
+    @usable_days(setting)
+  }
+
   for days in usable { parts.push(Alternative { ..placed, days }) }
   for days in setting.days.without(usable) {
     parts.push(Alternative { ..placed, days, ruled_out: placed.not_in_use(days) })
   }
 }
 
+fn Alternative.is_usable_on_feast(self, known: Gazetteer, setting: Setting) -> Bool {
+  day = @feast_day else return false
+  known.carried_to(setting, day).any(on_feast => not @usable_days(on_feast).is_empty())
+}
+
 // A writer who names the calendar is believed over the local custom, once that calendar exists.
 fn Alternative.usable_days(self, setting: Setting) -> List<Span> {
   claim every sense: Sense {
     if @reads_as(sense) and setting.has(sense.situation) {
-      allows(result, sense.situation.day) == sense.is_plausible()
+      allows(result, sense.situation.day) == sense.suits(sense.situation)
     }
   }
 

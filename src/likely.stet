@@ -62,7 +62,7 @@ fn too_early_for(nodes: [Node], likely_days: [Day?]) -> List<Size?> {
 // day.
 pub fn presumed_bounds(take nodes: List<Node>, opinions: [Opinion]) -> Bounds {
   for at, opinion in opinions {
-    if opinion is :followed(day) { nodes[at].days = [Span { first: day, last: day }] }
+    if opinion is :followed(day) { nodes[at].days = [Span.only(day)] }
   }
 
   narrow(nodes) else panic("likely days that can be true in pairs can all be true")

@@ -30,6 +30,8 @@ pub Span is Shown {
   }
 }
 
+pub fn Span.only(day: Day) -> Span { Span { first: day, last: day } }
+
 // Returns none if there are no such days.
 pub fn Span.of(first: Day, last: Day) -> Span? {
   if first <= last { Span { first, last } } else { none }
