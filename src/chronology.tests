@@ -504,6 +504,45 @@ test "in a circle, a reply doesn't wait for a likely day, just as it doesn't for
     == ["1 circular[2]", "2 circular[1]", "3 circular[4]", "4 circular[3]"]
 }
 
+// ## The letters between two that are flagged
+
+fn chain_of(dates: [Str]) -> List<Letter> { chained(from_wien(dates), dates.size) }
+
+test "a flag names the letter between that causes the clash" {
+  letters = chain_of(["10. Mai 1702", "den 2. Mai", "1. Juni 1702"])
+  expect listed_flags(letters) == ["1 too_late[3, 2]", "2", "3 too_early[1, 2]"]
+
+  entries = arrange(empire(), letters, decade).entries
+  expect entries[1].possible_days.size == 11
+  rest =
+    "by way of letter 2. These dates can't all be true, and any of them may be the mistaken one."
+  expect entries[0].flags[0].explanation.contains("it precedes letter 3, {rest}")
+  expect entries[2].flags[0].explanation.contains("it follows letter 1, {rest}")
+}
+
+test "two dates that clash by themselves name only each other" {
+  expect listed_flags(chain_of(["10. Mai 1702", each("", "den 2. Mai"), "1. Mai 1702"]))
+    == ["1 too_late[3]", "2", "3 too_early[1]"]
+}
+
+fn flag_across(between: [Str]) -> Text {
+  listed_flags(chain_of(["10. Mai 1702"] + between + ["1. Juni 1702"]))[0]
+}
+
+test "a flag names the dates that take part, alone or together, and no others" {
+  expect flag_across(["", "20. Mai", "2. Mai", "25. Mai"]) == "1 too_late[6, 4]"
+  expect flag_across(["12. Mai", "20. Mai", "im Mai", "15. Mai"]) == "1 too_late[6, 3, 5]"
+  expect flag_across(["2. Mai", "3. Mai"]) == "1 too_late[4, 2, 3]"
+}
+
+test "a flag names at most ten of the letters between" {
+  count = each(10, 11, 30)
+  letters = chain_of(["10. Mai 1702"] + List.filled(count, "2. Mai"[..]) + ["1. Juni 1702"])
+  told = arrange(empire(), letters, decade).entries[0].flags[0]
+  expect told.letters == [count + 2, 2, 3, 4, 5, 6, 7, 8, 9, 10, 11]
+  expect told.explanation.contains("10, 11 and others") == (count > 10)
+}
+
 // ## Drawn orders
 
 fn is_certainly_later(entry: Entry, other: Entry) -> Bool {
