@@ -602,10 +602,10 @@ test "drawn likely days are often followed, often impossible, and often clash" {
   expect named.count(each => each is [[_]]) >= 30
 }
 
-// Each letter's possible days, around those that are drawn in May 1699.
+const around_may = days("1699-04-27", "1699-06-02")
+
 fn days_by_id(listed: [Entry]) -> DaysById {
-  window = days("1699-04-27", "1699-06-02")
-  Map.of(listed, entry => (entry.letter.id, days_in(entry.possible_days, window)))
+  Map.of(listed, entry => (entry.letter.id, days_in(entry.possible_days, around_may)))
 }
 
 fn likely_flags(entry: Entry) -> List<flag.Flag> {
@@ -696,6 +696,59 @@ test "a likely day changes no letter's days, alternatives, or other flags and do
   for edit letter in plain { letter.notes.likely_day = none }
   expect findings(exchange.gazetteer(), exchange.letters(), exchange.years)
     == findings(exchange.gazetteer(), plain, exchange.years)
+}
+
+// ## Drawn clashes
+
+// Whether these letters' dates can all be true, if no other letter's is believed.
+fn can_all_be_true(ids: [Int], letters: [Letter]) -> Bool {
+  own = Map.of(
+    letters,
+    letter => (
+      letter.id,
+      days_in(interpret(empire(), letter.dates(), ["Wien"]).days(), around_may),
+    ),
+  )
+  narrowed(believing(own, around_may, id => ids.has(id)), Chains(letters)) is not none
+}
+
+fn is_each_needed_to_clash(ids: [Int], letters: [Letter]) -> Bool {
+  not can_all_be_true(ids, letters)
+    and ids.all(mistaken => can_all_be_true(ids.filter(id => id != mistaken), letters))
+}
+
+fn clash_flags(entry: Entry) -> List<flag.Flag> {
+  entry.flags.filter(each => each.kind is :too_early | :too_late)
+}
+
+test "the dates that a flag names can't all be true, and each has a part in that" (seed: u64) {
+  letters = draw_scattered(seed)
+  chains = Chains(letters)
+  for entry in all_entries(letters) {
+    for told in clash_flags(entry) {
+      (own, other, between) = (entry.letter.id, told.letters[0], told.letters[1..])
+      ends: List<Int> = if told.kind == :too_late { [own, other] } else { [other, own] }
+      expect not can_all_be_true(ends + between, letters)
+      for id in letters.map(letter => letter.id) {
+        is_between = chains.follows(id, ends[0]) and chains.follows(ends[1], id)
+        if between.has(id) {
+          expect is_between
+          expect subsets(between)
+            .any(part => part.has(id) and is_each_needed_to_clash(ends + part, letters))
+        } else {
+          expect not (is_between and is_each_needed_to_clash(ends + [id], letters))
+        }
+      }
+    }
+  }
+}
+
+test "drawn clashes often involve one letter between, or several" {
+  sizes = List
+    .filled_by(200, seed => all_entries(draw_scattered(u64(seed))))
+    .flat_map(listed => listed.flat_map(entry => clash_flags(entry)))
+    .map(told => min(told.letters.size, 3))
+  for size in 1..=3 { expect sizes.count(each => each == size) >= 10 }
 }
 
 // ## Against every history
@@ -861,10 +914,15 @@ fn flagged_for(entry: Entry, kind: flag.FlagKind) -> List<Int> {
   entry.flags.filter(each => each.kind == kind).flat_map(each => copy each.letters)
 }
 
+// The other flagged letter is the first that a flag names.
+fn flagged_with(entry: Entry, kind: flag.FlagKind) -> List<Int> {
+  entry.flags.filter(each => each.kind == kind).map(each => each.letters[0])
+}
+
 // Each is (later, earlier).
 fn Trial.flagged_pairs(self) -> List<(Int, Int)> {
   @listed
-    .flat_map(entry => flagged_for(entry, :too_early).map(id => (entry.letter.id, id)))
+    .flat_map(entry => flagged_with(entry, :too_early).map(id => (entry.letter.id, id)))
     .sorted()
 }
 
@@ -906,7 +964,7 @@ test "the letters that are flagged are just those that the rule names" (seed: u6
   for entry in trial.listed {
     id = entry.letter.id
     expect entry.flags.any(each => each.kind == :impossible_date) == trial.own[id].is_empty()
-    expect flagged_for(entry, :too_late).sorted()
+    expect flagged_with(entry, :too_late).sorted()
       == flagged.filter(pair => pair.1 == id).map(pair => pair.0)
   }
 
