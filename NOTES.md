@@ -61,6 +61,9 @@
   - Going forward through the references, each letter takes its first day that isn't before the days taken by those it directly follows. One that has no such day is flagged `too_early`, and takes its own first day. The nearest letter whose own first day set that limit is flagged `too_late`, or one of them if several tie.
   - The same is done going backward, with last days. Then the flagged dates are set aside, and all this is repeated while a contradiction is left.
   - So a reply that's dated wholly before the letter that it answers is always flagged, along with that letter, unless they share a circle. But in a chain dated 20, 1 and 5 May, only the first two are flagged.
+- A `too_early` or `too_late` flag names the other flagged letter first. If the two dates alone could both be true, up to ten letters between them follow, in the order of the references.
+  - Each of those belongs to a group of dates that leaves the two no room, but would without any one of them. So an undated letter is never named, though one that's flagged itself may be.
+  - Up to the ten, every date that does so alone is named. Of groups that overlap, only one may be.
 - A date that's flagged as impossible, too early or too late is set aside. It narrows nothing, and its letter's possible days come from its references alone. Its alternatives still show what it says.
 - Letters are listed as they would be if each likely day that isn't flagged were its letter's only day, and narrowed the others. A date that's set aside stays so.
 - A letter is listed by its earliest possible day. One that has only a last day is listed as though that were its earliest, whether its date, a reading or its references gave it. One that has neither is at the end.

@@ -21,14 +21,30 @@ pub fn impossible_date() -> Flag {
   }
 }
 
-pub fn too_early(for_id: Int) -> Flag {
-  explanation = "By the references it follows letter {for_id}, but it's dated too early for that."
-  Flag { kind: :too_early, explanation: "{explanation} {set_aside}", letters: [for_id] }
+pub const max_named_between = 10
+
+// `between` has the letters between the two whose dates take part in the clash.
+pub fn too_early(for_id: Int, between: [Int]) -> Flag {
+  out_of_order(:too_early, "follows", "early", for_id, between)
 }
 
-pub fn too_late(for_id: Int) -> Flag {
-  explanation = "By the references it precedes letter {for_id}, but it's dated too late for that."
-  Flag { kind: :too_late, explanation: "{explanation} {set_aside}", letters: [for_id] }
+pub fn too_late(for_id: Int, between: [Int]) -> Flag {
+  out_of_order(:too_late, "precedes", "late", for_id, between)
+}
+
+fn out_of_order(kind: FlagKind, relation: Str, fault: Str, for_id: Int, between: [Int]) -> Flag {
+  named = between.first_items(max_named_between)
+  var explanation = "By the references it {relation} letter {for_id}, "
+  if named.is_empty() {
+    explanation.add("but it's dated too {fault} for that.")
+  } else {
+    noun: Str = if named.size == 1 { "letter" } else { "letters" }
+    explanation.add("by way of {noun} {named.map(id => "{id}").join(", ")}")
+    if named.size < between.size { explanation.add(" and others") }
+    explanation.add(". These dates can't all be true, and any of them may be the mistaken one.")
+  }
+
+  Flag { kind, explanation: "{explanation} {set_aside}", letters: [for_id] + named }
 }
 
 pub fn circular(take through_ids: List<Int>) -> Flag {

@@ -1,5 +1,6 @@
 // Says what the rest of the exchange shows about each letter, in a reader's words.
 import bitset { BitSet }
+import ./between { taking_part }
 import ./calendar { Day, first_day, gregorian, last_day }
 import ./contradictions { Clash, Settlement, is_in_order, is_set_aside }
 import ./doubt { Doubt }
@@ -50,10 +51,14 @@ pub fn verdicts_on(
   Settlement { bounds, clashes, .. } = settled
   order_doubts = doubt_order(links, bounds, listing.placed + listing.unplaced)
   later = referrers(nodes)
+  ids_between = Map.of(clashes, clash => {
+    (clash, taking_part(nodes, clash, flag.max_named_between).map(at => links[at].letter.id))
+  })
+
   List.filled_by(nodes.size, at => Verdict {
     window: Span { first: bounds.earliest[at], last: bounds.latest[at] },
     limits: limits_on(links, bounds, nodes[at].earlier, later[at]),
-    clash_flags: clash_flags(links, clashes, at),
+    clash_flags: clash_flags(links, clashes, ids_between, at),
     likely_flag: likely_flag(links, opinions[at]),
     order_doubt: order_doubts[at],
   })
@@ -96,16 +101,16 @@ fn preceding(id: Int, last: Day) -> Limit {
   }
 }
 
-fn clash_flags(links: [Link], clashes: [Clash], at: Int) -> List<Flag> {
+fn clash_flags(links: [Link], clashes: [Clash], ids_between: Map<Clash, List<Int>>, at: Int) -> List<Flag> {
   claim result.is_empty() != is_set_aside(clashes, at)
   claim every each in result { each.kind.sets_date_aside }
 
   clashes
     .filter(clash => clash.earlier == at or clash.later == at)
     .map(clash => if clash.later == at {
-      flag.too_early(links[clash.earlier].letter.id)
+      flag.too_early(links[clash.earlier].letter.id, ids_between[clash])
     } else {
-      flag.too_late(links[clash.later].letter.id)
+      flag.too_late(links[clash.later].letter.id, ids_between[clash])
     })
 }
 
