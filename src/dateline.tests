@@ -55,6 +55,18 @@ test "a double date whose writer missed the eleventh day keeps both halves in vi
     == "julian 1701-03-21 halves_differ; gregorian 1701-03-20 halves_differ"
 }
 
+test "a calendar that's named in a double date's first half is that half's" {
+  expect meant(each("20. März st. v./10. März 1699", "10. März st. n./20. März 1699"))
+    == "julian 1699-03-30 halves_differ; gregorian 1699-03-10 halves_differ"
+  for wording in [
+    "10. März st. v./20. März 1699",
+    "20. st. n./10. März 1699",
+    "st. n. 10./20. März 1699",
+  ] {
+    expect meant(wording) == "gregorian 1699-03-20"
+  }
+}
+
 test "a weekday tells the calendars apart" {
   expect meant("Sonnabend, den 14. October 1648")
     == "julian 1648-10-24; gregorian 1648-10-14 wrong_weekday(wednesday)"
