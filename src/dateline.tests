@@ -257,6 +257,19 @@ fn expect_every_wording_to_keep(day: Day, used: Calendar) {
   }
 }
 
+test "a first half that names its calendar isn't taken for another day" (
+  day: WritingDay,
+  used: Calendar,
+) {
+  style: Str = if used == :julian { "st. v." } else { "st. n." }
+  for other in day - 12..=day + 12 {
+    meanings = meanings_of("{used.date_of(day)} {style}/{used.date_of(other)}", none)
+      else panic("it's readable")
+    expect meanings.any(meaning => meaning.days?.first == day)
+    expect meanings.all(meaning => meaning.days?.first == day or meaning.flaw is not none)
+  }
+}
+
 // Its last digits could be a day of the month.
 type EarlyYear = Int where 1701 <= it <= 1731
 
