@@ -21,7 +21,7 @@
 - Years begin on 1 January. For a writer who began them at Christmas or on 25 March, the translator gives a reading with the modern year.
 - A letter that's mentioned was already written, so a mention orders two letters just as an answer does.
 - A calendar that the writer names outranks the place's. A weekday doesn't: if it only fits a calendar that the place wasn't using, the date is flagged as impossible.
-- A double date is impossible if its halves aren't the same day, or if that day is before 1582-10-15.
+- A double date is impossible if its halves aren't the same day, or if that day is before 1582-10-15. Its lower date is the Julian one, unless a calendar is named between its first number and the slash.
 - Half of a double date that leaves out its month takes the other half's, and a single year is that of the half that it stands beside. So "28./7. Juni 1699" is flagged as impossible, and the translator gives a reading.
 - Nothing is guessed. A date with an unknown word, a mark of doubt, a row of dots or a raised digit is unreadable, and may mean any day. So an empty reading sets aside a date that's known to be wrong.
 - A date is also unreadable if its words may mean something else where they stand: a number straight ahead of a weekday ("3. Sonntag im Mai"), a numbered month ahead of its day ("des 3. Monats am 5."), or a calendar's name ahead of a feast ("n. St. Michaelis").

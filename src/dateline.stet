@@ -19,12 +19,15 @@ pub type Dateline { when: When, style: Calendar?, weekday: Weekday? }
 
 // Returns none unless the words are understood in full, and have a year.
 pub fn parse(tokens: [Token]) -> Dateline? {
-  var style: Calendar? = none, weekday: Weekday? = none, rest = List<Token>()
+  var style: Calendar? = none, style_at = 0, weekday: Weekday? = none, rest = List<Token>()
   for at, token in tokens {
     if may_have_other_sense(token, tokens[at + 1..]) { return none }
     match token {
       :word_for_month => {}
-      :style(named) if style is none => style = named
+      :style(named) if style is none => {
+        style = named
+        style_at = rest.size
+      }
       :weekday(named) if weekday is none => weekday = named
       else => rest.push(token)
     }
@@ -40,7 +43,7 @@ pub fn parse(tokens: [Token]) -> Dateline? {
       :feast(year, named, shift)
     }
     else => if rest.find(:slash) is some(at) {
-      try double_date(rest[..at], rest[at + 1..])
+      try double_date(rest[..at], if 0 < style_at <= at { style } else { none }, rest[at + 1..])
     } else {
       :day(try full_date(rest))
     }
@@ -72,8 +75,9 @@ fn full_date(tokens: [Token]) -> Numbers? {
   }
 }
 
-// The first half takes what it leaves out from the second. Either may be the Julian one.
-fn double_date(first_half: [Token], second_half: [Token]) -> When? {
+// The first half takes what it leaves out from the second. Unless it names its calendar, the
+// lower date is the Julian one.
+fn double_date(first_half: [Token], first_style: Calendar?, second_half: [Token]) -> When? {
   second = try full_date(second_half)
   first = match first_half {
     [:number(day)] => Numbers { ..second, day }
@@ -91,7 +95,8 @@ fn double_date(first_half: [Token], second_half: [Token]) -> When? {
     else => try full_date(first_half)
   }
 
-  if first < second { :double(first, second) } else { :double(second, first) }
+  is_first_julian = if first_style is some(named) { named == :julian } else { first < second }
+  if is_first_julian { :double(first, second) } else { :double(second, first) }
 }
 
 // Why a date can't have been meant in some calendar, wherever it was written.

@@ -101,7 +101,12 @@ fn preceding(id: Int, last: Day) -> Limit {
   }
 }
 
-fn clash_flags(links: [Link], clashes: [Clash], ids_between: Map<Clash, List<Int>>, at: Int) -> List<Flag> {
+fn clash_flags(
+  links: [Link],
+  clashes: [Clash],
+  ids_between: Map<Clash, List<Int>>,
+  at: Int,
+) -> List<Flag> {
   claim result.is_empty() != is_set_aside(clashes, at)
   claim every each in result { each.kind.sets_date_aside }
 
