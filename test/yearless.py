@@ -8,6 +8,13 @@ LETTERS, YEARS, PAGE, SECONDS = 2000, 100, 100, 10
 CENTURY = {"first": 1650, "last": 1650 + YEARS - 1}
 
 
+def read_in_time(path):
+    started = time.monotonic()
+    entries = read_page(path, 0)["entries"]
+    assert time.monotonic() - started < SECONDS
+    return entries
+
+
 def check_chain(day_of, is_possible):
     """Each letter answers the last. Its place is unknown, so both calendars stay open."""
     path = f"/correspondences/{add('/correspondences', {'title': 'Yearless', 'years': CENTURY})}"
@@ -16,9 +23,7 @@ def check_chain(day_of, is_possible):
         original = {"date": f"den {day_of(n)}. Mai", "place": "Atlantis"}
         ids.append(add(f"{path}/letters", {"original": original, "notes": {"answers": ids[-1:]}}))
 
-    started = time.monotonic()
-    entries = read_page(path, 0)["entries"]
-    assert time.monotonic() - started < SECONDS
+    entries = read_in_time(path)
     assert [entry["letter"]["id"] for entry in entries] == ids[:PAGE]
     assert all(entry["flags"] == [] for entry in entries) == is_possible
     assert all(len(entry["alternatives"]) == 2 * YEARS for entry in entries)
@@ -34,9 +39,7 @@ def check_likely_days():
         letter = {"original": original, "notes": {"likely_day": day}}
         listed.append((day, add(f"{path}/letters", letter)))
 
-    started = time.monotonic()
-    entries = read_page(path, 0)["entries"]
-    assert time.monotonic() - started < SECONDS
+    entries = read_in_time(path)
     assert [entry["letter"]["id"] for entry in entries] == [id for _, id in sorted(listed)[:PAGE]]
 
     # A likely day that isn't possible doesn't pass a letter that's certainly earlier.
@@ -45,6 +48,37 @@ def check_likely_days():
     redated = {"date_readings": ["1600"], "likely_day": None}
     call("PATCH", f"/letters/{second}/notes", redated, status=204)
     assert [entry["letter"]["id"] for entry in read_page(path, 0)["entries"][:2]] == [second, first]
+
+
+def add_chain(title, dates):
+    path = f"/correspondences/{add('/correspondences', {'title': title, 'years': CENTURY})}"
+    ids = []
+    for date in dates:
+        original = {"date": f"{date} st. n.", "place": "Atlantis"}
+        ids.append(add(f"{path}/letters", {"original": original, "notes": {"answers": ids[-1:]}}))
+    return path, ids
+
+
+def check_waiting_replies():
+    """One likely day holds back a whole chain, until it clashes with one at the other end."""
+    path, ids = add_chain("Waiting", ["2. Mai"] * (LETTERS - 1))
+    other = add(f"{path}/letters", {"original": {"date": "1. Mai 1699", "place": "Atlantis"}})
+    call("PATCH", f"/letters/{ids[0]}/notes", {"likely_day": "1702-05-02"}, status=204)
+    assert [entry["letter"]["id"] for entry in read_in_time(path)] == [other] + ids[:PAGE - 1]
+
+    call("PATCH", f"/letters/{ids[-1]}/notes", {"likely_day": "1701-05-02"}, status=204)
+    [flag] = read_in_time(path)[0]["flags"]
+    assert (flag["kind"], flag["letters"]) == ("impossible_likely_day", ids[-1:])
+
+
+def check_letters_between():
+    """The first quarter clashes with the last, because of one letter among the half between."""
+    quarter = LETTERS // 4
+    between = ["20. Mai"] * (2 * quarter - 1) + ["2. Mai"]
+    dates = ["10. Mai 1702"] * quarter + between + ["1. Juni 1702"] * quarter
+    path, ids = add_chain("Between", dates)
+    for entry in read_in_time(path):
+        assert [flag["letters"][1:] for flag in entry["flags"]] == [[ids[dates.index("2. Mai")]]]
 
 
 def check_namesakes(namesakes):
@@ -62,4 +96,6 @@ with running_server():
     # With the days in reverse, the century soon runs out.
     check_chain(lambda n: 28 - n % 28, is_possible=False)
     check_likely_days()
+    check_waiting_replies()
+    check_letters_between()
     check_namesakes(1000)
