@@ -2,7 +2,7 @@
 import json { Json }
 import ./calendar { Day, first_day }
 import ./dated { Dated, date_letters, is_credible, respects }
-import ./entry { Entry, is_chronological }
+import ./entry { Entry, follows_likely_days, is_chronological }
 import ./gazetteer { Gazetteer }
 import ./interpretation { Interpretation, Sense, accounts_for, interpret, is_unreadable, shows }
 import ./letter { Letter }
@@ -71,7 +71,7 @@ spec fn is_borne_out(entry: Entry, known: Gazetteer, years: Years?) -> Bool {
 }
 
 spec fn accepts(entry: Entry, truth: Map<Int, Day>) -> Bool {
-  entry.flags.is_empty()
+  (every each in entry.flags { each.kind == :impossible_likely_day })
     and truth.get(entry.letter.id) is some(day)
     and allows(entry.possible_days, day)
 }
@@ -83,6 +83,7 @@ pub fn arrange(known: Gazetteer, letters: [Letter], years: Years? = none) -> Chr
 
   // With a circle these are only tested, since they rest on the search that finds them.
   claim if result.unplaced.is_empty() { is_chronological(result.entries) }
+  claim if result.unplaced.is_empty() { follows_likely_days(result.entries) }
 
   // Each letter is listed once, just as it was given, and with all its alternatives.
   claim is_permutation(result.listed().map(entry => entry.letter), letters)
@@ -91,7 +92,7 @@ pub fn arrange(known: Gazetteer, letters: [Letter], years: Years? = none) -> Chr
   // A date that never happened there is flagged, and no other is given a day that it can't mean.
   claim every entry in result.listed() { entry.is_set_aside() or is_borne_out(entry, known, years) }
 
-  // What could have happened isn't flagged, and none of its days is dropped.
+  // If the dates could all be true, only a likely day can be flagged, and no true day is dropped.
   claim every truth: Map<Int, Day> {
     if result.unplaced.is_empty() and could_have_happened(known, years, letters, truth) {
       every entry in result.listed() { accepts(entry, truth) }
@@ -116,7 +117,6 @@ pub fn arrange(known: Gazetteer, letters: [Letter], years: Years? = none) -> Chr
     prove is_credible(links, found, dated.entries, days)
     prove every at in 0..links.size { accepts(dated.entries[at], truth) } by {
       prove dated.entries[at].is_for(links[at]) and not dated.entries[at].is_set_aside()
-      prove dated.entries[at].flags.first() is none
     }
   }
 

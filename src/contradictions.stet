@@ -71,6 +71,11 @@ pub fn settle(nodes: [Node]) -> Settlement {
   claim is_history_without(nodes, result.clashes, result.bounds.earliest)
   claim is_history_without(nodes, result.clashes, result.bounds.latest)
 
+  claim is_trusted(nodes, result.clashes, result.trusted)
+  claim every days: List<Day> {
+    is_history(result.trusted, days) == is_history_without(nodes, result.clashes, days)
+  }
+
   // If it all could have happened, nothing is flagged.
   claim every truth: List<Day> {
     if is_history(nodes, truth) { result.clashes.is_empty() }

@@ -1,7 +1,7 @@
 // Dates the letters of an exchange together, from each one's own date and those that it follows.
 import ./calendar { Day }
 import ./contradictions { is_history_without, is_in_order, is_set_aside, settle, suits_around }
-import ./entry { Entry, is_chronological }
+import ./entry { Entry, follows_likely_days, is_chronological }
 import ./interpretation { Interpretation }
 import ./likely { presumed_bounds }
 import ./listing { Listing }
@@ -66,6 +66,10 @@ pub fn date_letters(links: [Link], take interpreted: List<Interpretation>) -> Da
     is_chronological(result.listing.placed.map(at => result.entries[at]))
   }
 
+  claim if result.listing.unplaced.is_empty() {
+    follows_likely_days(result.listing.placed.map(at => result.entries[at]))
+  }
+
   // The dates that aren't flagged can all be true.
   claim any days: List<Day> { is_credible(links, found, result.entries, days) }
 
@@ -92,6 +96,22 @@ pub fn date_letters(links: [Link], take interpreted: List<Interpretation>) -> Da
     }
   }
 
+  // The likely days that aren't flagged can all be true, along with those dates.
+  claim any days: List<Day> {
+    is_credible(links, found, result.entries, days)
+      and every at in 0..links.size { result.entries[at].is_presumed_on(days[at]) }
+  }
+
+  // If every likely day can be, none is flagged.
+  claim every truth: List<Day> {
+    if is_credible(links, found, result.entries, truth)
+        and (every at in 0..links.size {
+          (links[at].letter.likely_day() else truth[at]) == truth[at]
+        }) {
+      every entry in result.entries { not entry.is_likely_day_flagged() }
+    }
+  }
+
   // A letter's possible days neither begin nor end before those of one that it follows.
   claim every at in 0..links.size {
     every before in links[at].earlier {
@@ -106,7 +126,8 @@ pub fn date_letters(links: [Link], take interpreted: List<Interpretation>) -> Da
   nodes = nodes_of(links, interpreted)
   settled = settle(nodes)
   opinions = likely.weigh(links.map(link => link.letter.likely_day()), settled)
-  listing = Listing(links, presumed_bounds(settled.trusted, opinions))
+  presumed = presumed_bounds(settled.trusted, opinions)
+  listing = Listing(links, presumed)
   verdicts = verdicts_on(links, nodes, settled, opinions, listing)
   entries = entries_of(links, interpreted, verdicts)
 
@@ -117,6 +138,11 @@ pub fn date_letters(links: [Link], take interpreted: List<Interpretation>) -> Da
 
   prove every at in 0..links.size {
     runs_between(entries[at].possible_days, settled.bounds.earliest[at], settled.bounds.latest[at])
+  }
+
+  prove every at in 0..links.size {
+    entries[at].is_presumed_on(presumed.earliest[at])
+      and entries[at].is_presumed_on(presumed.latest[at])
   }
 
   Dated { entries, listing }

@@ -24,6 +24,16 @@ pub spec fn Entry.is_set_aside(self) -> Bool {
   any each in @flags { each.kind.sets_date_aside }
 }
 
+pub spec fn Entry.is_likely_day_flagged(self) -> Bool {
+  any each in @flags { each.kind == :impossible_likely_day }
+}
+
+// Its likely day, or its possible days if it has none or that's flagged.
+pub spec fn Entry.is_presumed_on(self, day: Day) -> Bool {
+  allows(@possible_days, day)
+    and (@is_likely_day_flagged() or (@letter.likely_day() else day) == day)
+}
+
 pub spec fn Entry.is_for(self, link: Link) -> Bool {
   @letter == link.letter
     and (every id in link.in_circle { @is_in_circle_with(id) })
@@ -57,6 +67,7 @@ pub spec fn Entry.shows_all_of(self, found: Interpretation) -> Bool {
 pub spec fn Entry.reflects(self, link: Link, found: Interpretation, verdict: Verdict) -> Bool {
   @is_for(link)
     and @shows_all_of(found)
+    and @is_likely_day_flagged() == (verdict.likely_flag is not none)
     and @is_set_aside() == (not verdict.clash_flags.is_empty() or found.is_impossible())
     and every day: Day {
       if verdict.window.has(day) and (@is_set_aside() or found.has(day)) {
@@ -72,6 +83,22 @@ pub spec fn is_chronological(entries: [Entry]) -> Bool {
   every above in 0..entries.size {
     every below in above..entries.size {
       not is_wholly_before(entries[below].possible_days, entries[above].possible_days)
+    }
+  }
+}
+
+// Nor is one if each likely day that isn't flagged is taken as its letter's only day. Such a day is
+// always a possible one.
+pub spec fn follows_likely_days(entries: [Entry]) -> Bool {
+  every above in 0..entries.size {
+    every below in above..entries.size {
+      any sooner: Day {
+        any later: Day {
+          entries[above].is_presumed_on(sooner)
+            and entries[below].is_presumed_on(later)
+            and sooner <= later
+        }
+      }
     }
   }
 }
@@ -106,13 +133,31 @@ pub fn Entry.new(link: Link, take found: Interpretation, verdict: Verdict) -> En
   var doubts = doubt.about(found, verdict.window)
   if verdict.order_doubt is some(about_order) { doubts.push(about_order) }
 
-  // A circle is a fault of the references, so its flag doesn't set the letter's date aside.
-  if not link.in_circle.is_empty() {
-    flags.push(flag.circular(link.in_circle))
-  } else if not link.is_placed() {
+  if link.in_circle.is_empty() and not link.is_placed() {
     doubts.push(doubt.about_references(link.unplaced))
   }
 
-  if verdict.likely_flag is some(about_likely_day) { flags.push(about_likely_day) }
+  flags.append(flags_on_notes(link, verdict))
+  prove if not verdict.clash_flags.is_empty() or own_days.is_empty() {
+    flags[0].kind.sets_date_aside
+  }
+
   Entry { letter: link.letter, possible_days, flags, doubts, alternatives: found.alternatives }
+}
+
+// A circle or a wrong likely day is a fault of the notes, so these don't set the date aside.
+fn flags_on_notes(link: Link, verdict: Verdict) -> List<Flag> {
+  proved require verdict.is_coherent()
+  claim every each in result { not each.kind.sets_date_aside }
+  claim (any each in result { each.kind == :impossible_likely_day })
+    == (verdict.likely_flag is not none)
+  claim (any each in result { each.kind == :circular }) == not link.in_circle.is_empty()
+  claim every each in result {
+    if each.kind == :circular { each.letters == link.in_circle }
+  }
+
+  var flags = List<Flag>()
+  if not link.in_circle.is_empty() { flags.push(flag.circular(link.in_circle)) }
+  if verdict.likely_flag is some(about_likely_day) { flags.push(about_likely_day) }
+  flags
 }

@@ -62,6 +62,10 @@ pub spec fn Setting.has(self, situation: Situation) -> Bool {
   @days.has(situation.day) and @place == situation.place and @territory == situation.territory
 }
 
+pub spec fn Setting.on_first_day(self) -> Situation {
+  Situation { day: @days.first, place: @place, territory: @territory }
+}
+
 pub spec fn covers(settings: [Setting], situation: Situation) -> Bool {
   any setting in settings { setting.has(situation) }
 }
@@ -186,11 +190,29 @@ pub spec fn Gazetteer.carries_over(self, situation: Situation, other: Situation)
 // What a setting of one day was or became on another.
 pub fn Gazetteer.carried_to(self, setting: Setting, day: Day) -> List<Setting> {
   require setting.days.first == setting.days.last
+  claim every situation: Situation {
+    every other: Situation {
+      if setting.has(situation) {
+        covers(result, other) == (other.day == day and @carries_over(situation, other))
+      }
+    }
+  }
 
   place = setting.place else return [Setting { days: Span.only(day) }]
-  rulers = @settings_at(place, setting.days).map(each => each.territory)
-  @settings_at(place, Span.only(day))
-    .filter(other => other.territory == setting.territory or not rulers.has(other.territory))
+  @settings_at(place, Span.only(day)).filter(
+    other => other.territory == setting.territory
+      or not @is_ruler(other.territory, place, setting.days.first)
+  )
+}
+
+fn Gazetteer.is_ruler(self, territory: Frozen<Territory>?, place: Frozen<Place>, day: Day) -> Bool {
+  claim result == @bears_out_ruler(place.id, Situation { day, place, territory })
+
+  settings = @settings_at(place, Span.only(day))
+  prove every each in settings { covers(settings, each.on_first_day()) }
+  prove covers(settings, Situation { day, place, territory })
+    == settings.any(each => each.territory == territory)
+  settings.any(each => each.territory == territory)
 }
 
 // What isn't known rules nothing out.

@@ -441,15 +441,26 @@ fn Alternative.divide_by_use(
 }
 
 fn Alternative.is_usable_on_feast(self, known: Gazetteer, setting: Setting) -> Bool {
+  claim every sense: Sense {
+    if @reads_as(sense) and setting.has(sense.situation) { result == sense.suits_feast(known) }
+  }
+
   day = @feast_day else return false
-  known.carried_to(setting, day).any(on_feast => not @usable_days(on_feast).is_empty())
+  on_feast = known.carried_to(setting, day)
+  prove every each in on_feast {
+    every days in @usable_days(each) { covers(on_feast, Setting { ..each, days }.on_first_day()) }
+  }
+
+  on_feast.any(each => not @usable_days(each).is_empty())
 }
 
 // A writer who names the calendar is believed over the local custom, once that calendar exists.
 fn Alternative.usable_days(self, setting: Setting) -> List<Span> {
   claim every sense: Sense {
-    if @reads_as(sense) and setting.has(sense.situation) {
-      allows(result, sense.situation.day) == sense.suits(sense.situation)
+    every situation: Situation {
+      if @reads_as(sense) and setting.has(situation) {
+        allows(result, situation.day) == sense.suits(situation)
+      }
     }
   }
 

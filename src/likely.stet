@@ -1,26 +1,51 @@
 // Weighs the translator's likely days against the possible days, and against each other.
 import ./calendar { Day, first_day }
-import ./contradictions { Settlement, mirrored, reflected_day }
-import ./narrowing { Bounds, Node, first_from, narrow }
-import ./span { Span }
+import ./contradictions { Settlement, is_mirror, mirror_has_history, mirrored, reflected_day }
+import ./narrowing { Bounds, Node, first_from, is_history, narrow, refer_backward }
+import ./span { Span, allows }
 
 // What became of a letter's likely day. A clash has the position of one other letter.
 pub type Opinion = absent | followed(Day) | impossible | clashes_with(Size)
 
-pub fn weigh(likely_days: [Day?], settled: Settlement) -> List<Opinion> {
-  possible = List.filled_by(likely_days.size, at => if_possible(likely_days[at], settled, at))
-  forward = too_early_for(settled.trusted, possible)
-  backward = too_early_for(
-    mirrored(settled.trusted),
-    possible.reversed().map(likely => likely.map(day => reflected_day(day))),
-  )
+pub spec fn is_possible(day: Day, settled: Settlement, at: Int) -> Bool {
+  settled.trusted.get(at) is some(node)
+    and settled.bounds.earliest.get(at) is some(first)
+    and settled.bounds.latest.get(at) is some(last)
+    and allows(node.days, day)
+    and first <= day <= last
+}
 
-  last = likely_days.size - 1
-  List.filled_by(likely_days.size, at => match (possible[at], forward[at], backward[last - at]) {
-    (none, _, _) => if likely_days[at] is none { Opinion.absent } else { Opinion.impossible }
-    (_, some(other), _) => Opinion.clashes_with(other)
-    (_, _, some(other)) => Opinion.clashes_with(last - other)
-    (some(day), none, none) => Opinion.followed(day)
+// Both letters have a likely day, and no history has them both on it.
+pub spec fn clash(nodes: [Node], likely_days: [Day?], one: Int, other: Int) -> Bool {
+  0 <= one < likely_days.size
+    and 0 <= other < likely_days.size
+    and likely_days.size == nodes.size
+    and likely_days[one] is some(day)
+    and likely_days[other] is some(other_day)
+    and every days: List<Day> {
+      not (is_history(nodes, days) and days[one] == day and days[other] == other_day)
+    }
+}
+
+pub fn weigh(likely_days: [Day?], settled: Settlement) -> List<Opinion> {
+  proved require refer_backward(settled.trusted), likely_days.size == settled.trusted.size
+  claim result.size == likely_days.size
+  claim every at in 0..result.size {
+    match result[at] {
+      :absent => likely_days[at] is none
+      :followed(day) => likely_days[at] == day and is_possible(day, settled, at)
+      :impossible => likely_days[at] is some(day) and not is_possible(day, settled, at)
+      :clashes_with(other) => clash(settled.trusted, likely_days, at, other)
+    }
+  }
+
+  possible = List.filled_by(likely_days.size, at => if_possible(likely_days[at], settled, at))
+  (earlier, later) =
+    (too_early_for(settled.trusted, possible), too_late_for(settled.trusted, possible))
+  List.filled_by(likely_days.size, at => match (possible[at], earlier[at] else later[at]) {
+    (none, _) => if likely_days[at] is none { Opinion.absent } else { Opinion.impossible }
+    (_, some(other)) => Opinion.clashes_with(other)
+    (some(day), none) => Opinion.followed(day)
   })
 }
 
@@ -33,11 +58,34 @@ fn if_possible(likely: Day?, settled: Settlement, at: Size) -> Day? {
 // The earliest day that the likely days so far leave a letter, and whose likely day says so.
 data Floor { day: Day, source: Size }
 
+spec fn Floor.holds(self, nodes: [Node], likely_days: [Day?], at: Int) -> Bool {
+  @day == first_day
+    or (0 <= at < nodes.size
+      and @source < nodes.size
+      and @source < likely_days.size
+      and likely_days[@source] is some(likely)
+      and every days: List<Day> {
+        if is_history(nodes, days) and days[@source] == likely { days[at] >= @day }
+      })
+}
+
+spec fn are_rivals(nodes: [Node], likely_days: [Day?], rivals: [Size?]) -> Bool {
+  every at in 0..rivals.size {
+    if rivals[at] is some(other) { clash(nodes, likely_days, at, other) }
+  }
+}
+
 // For each letter, one that it follows and whose likely day leaves its own too early, if there is
 // one. Each of the likely days has to be possible by itself.
 fn too_early_for(nodes: [Node], likely_days: [Day?]) -> List<Size?> {
+  proved require refer_backward(nodes), likely_days.size == nodes.size
+  claim result.size == nodes.size, are_rivals(nodes, likely_days, result)
+
   var floors = List<Floor>(), rivals = List<Size?>()
   for at, node in nodes {
+    invariant every done in 0..at { floors[done].holds(nodes, likely_days, done) }
+    invariant are_rivals(nodes, likely_days, rivals)
+
     var floor = Floor { day: likely_days[at] else first_day, source: at }, rival: Size? = none
     if node.earlier.max_by(each => floors[each].day) is some(before)
         and floors[before].day > floor.day {
@@ -58,9 +106,38 @@ fn too_early_for(nodes: [Node], likely_days: [Day?]) -> List<Size?> {
   rivals
 }
 
+// The same, with time running backward.
+fn too_late_for(nodes: [Node], likely_days: [Day?]) -> List<Size?> {
+  proved require refer_backward(nodes), likely_days.size == nodes.size
+  claim result.size == nodes.size, are_rivals(nodes, likely_days, result)
+
+  (mirror, last) = (mirrored(nodes), nodes.size - 1)
+  reflected =
+    List.filled_by(nodes.size, at => likely_days[last - at].map(day => reflected_day(day)))
+  rivals = too_early_for(mirror, reflected)
+  prove every days: List<Day> {
+    if is_history(nodes, days) { is_history(mirror, contradictions.reflected_days(days)) }
+  } by {
+    mirror_has_history(nodes, mirror, days)
+  }
+
+  List.filled_by(nodes.size, at => rivals[last - at].map(other => Size(last - other)))
+}
+
 // The bounds to list the letters by, as if each likely day that's followed were its letter's only
 // day.
 pub fn presumed_bounds(take nodes: List<Node>, opinions: [Opinion]) -> Bounds {
+  require opinions.size == nodes.size
+  proved require every at in 0..nodes.size {
+    if opinions[at] is :followed(day) { allows(nodes[at].days, day) }
+  }
+
+  claim is_history(old nodes, result.earliest), is_history(old nodes, result.latest)
+  claim every at in 0..opinions.size { result.earliest[at] <= result.latest[at] }
+  claim every at in 0..opinions.size {
+    if opinions[at] is :followed(day) { result.earliest[at] == day and result.latest[at] == day }
+  }
+
   for at, opinion in opinions {
     if opinion is :followed(day) { nodes[at].days = [Span.only(day)] }
   }

@@ -40,12 +40,14 @@ pub fn verdicts_on(
 ) -> List<Verdict> {
   proved require is_in_order(nodes, settled.bounds.earliest),
     is_in_order(nodes, settled.bounds.latest)
+  require opinions.size == nodes.size
   claim result.size == nodes.size
   claim every at in 0..nodes.size {
     result[at].is_coherent()
       and result[at].window.first == settled.bounds.earliest[at]
       and result[at].window.last == settled.bounds.latest[at]
       and result[at].clash_flags.is_empty() != is_set_aside(settled.clashes, at)
+      and (result[at].likely_flag is none) == (opinions[at] is :absent | :followed(_))
   }
 
   Settlement { bounds, clashes, .. } = settled
