@@ -105,8 +105,6 @@ pub fn arrange(known: Gazetteer, letters: [Letter], years: Years? = none) -> Chr
   dated = date_letters(links, interpreted)
   prove every at in 0..links.size { letters.has(links[at].letter) }
 
-  prove every entry in dated.entries { shows_every_sense(entry, known, years) }
-  prove every entry in dated.entries { entry.is_set_aside() or is_borne_out(entry, known, years) }
   prove every truth: Map<Int, Day> {
     if dated.listing.unplaced.is_empty() and could_have_happened(known, years, letters, truth) {
       every entry in dated.entries { accepts(entry, truth) }

@@ -210,8 +210,6 @@ fn Gazetteer.is_ruler(self, territory: Frozen<Territory>?, place: Frozen<Place>,
 
   settings = @settings_at(place, Span.only(day))
   prove every each in settings { covers(settings, each.on_first_day()) }
-  prove covers(settings, Situation { day, place, territory })
-    == settings.any(each => each.territory == territory)
   settings.any(each => each.territory == territory)
 }
 

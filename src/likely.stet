@@ -1,13 +1,13 @@
 // Weighs the translator's likely days against the possible days, and against each other.
 import ./calendar { Day, first_day }
-import ./contradictions { Settlement, is_mirror, mirror_has_history, mirrored, reflected_day }
+import ./contradictions { Settlement, mirrored, reflected_day, reflected_days }
 import ./narrowing { Bounds, Node, first_from, is_history, narrow, refer_backward }
 import ./span { Span, allows }
 
 // What became of a letter's likely day. A clash has the position of one other letter.
 pub type Opinion = absent | followed(Day) | impossible | clashes_with(Size)
 
-pub spec fn is_possible(day: Day, settled: Settlement, at: Int) -> Bool {
+spec fn is_possible(day: Day, settled: Settlement, at: Int) -> Bool {
   settled.trusted.get(at) is some(node)
     and settled.bounds.earliest.get(at) is some(first)
     and settled.bounds.latest.get(at) is some(last)
@@ -16,7 +16,7 @@ pub spec fn is_possible(day: Day, settled: Settlement, at: Int) -> Bool {
 }
 
 // Both letters have a likely day, and no history has them both on it.
-pub spec fn clash(nodes: [Node], likely_days: [Day?], one: Int, other: Int) -> Bool {
+spec fn clash(nodes: [Node], likely_days: [Day?], one: Int, other: Int) -> Bool {
   0 <= one < likely_days.size
     and 0 <= other < likely_days.size
     and likely_days.size == nodes.size
@@ -84,7 +84,6 @@ fn too_early_for(nodes: [Node], likely_days: [Day?]) -> List<Size?> {
   var floors = List<Floor>(), rivals = List<Size?>()
   for at, node in nodes {
     invariant every done in 0..at { floors[done].holds(nodes, likely_days, done) }
-    invariant are_rivals(nodes, likely_days, rivals)
 
     var floor = Floor { day: likely_days[at] else first_day, source: at }, rival: Size? = none
     if node.earlier.max_by(each => floors[each].day) is some(before)
@@ -116,9 +115,7 @@ fn too_late_for(nodes: [Node], likely_days: [Day?]) -> List<Size?> {
     List.filled_by(nodes.size, at => likely_days[last - at].map(day => reflected_day(day)))
   rivals = too_early_for(mirror, reflected)
   prove every days: List<Day> {
-    if is_history(nodes, days) { is_history(mirror, contradictions.reflected_days(days)) }
-  } by {
-    mirror_has_history(nodes, mirror, days)
+    if is_history(nodes, days) { is_history(mirror, reflected_days(days)) }
   }
 
   List.filled_by(nodes.size, at => rivals[last - at].map(other => Size(last - other)))

@@ -17,7 +17,7 @@ proof fn chains_join(nodes: [Node], from: Int, through: Int, to: Int) {
 
 // ## Setting dates aside
 
-pub spec fn is_trusted(nodes: [Node], clashes: [Clash], trusted: [Node]) -> Bool {
+spec fn is_trusted(nodes: [Node], clashes: [Clash], trusted: [Node]) -> Bool {
   trusted.size == nodes.size and every at in 0..nodes.size {
     trusted[at].earlier == nodes[at].earlier
       and if is_set_aside(clashes, at) {
@@ -130,7 +130,7 @@ proof fn can_be_as_late(nodes: [Node], settled: Settlement, truth: [Day], letter
 
 // ## Time running backward
 
-pub spec fn is_mirror(nodes: [Node], mirror: [Node]) -> Bool {
+spec fn is_mirror(nodes: [Node], mirror: [Node]) -> Bool {
   last = nodes.size - 1
   mirror.size == nodes.size
     and (every at in 0..nodes.size {
@@ -183,11 +183,6 @@ pub spec fn reflected_days(days: [Day]) -> List<Day> {
   claim every at in 0..days.size { result[at] == ends - days[days.size - 1 - at] }
 
   days.reversed().map(day => Day(ends - day))
-}
-
-pub proof fn mirror_has_history(nodes: [Node], mirror: [Node], days: [Day]) {
-  require is_mirror(nodes, mirror), is_history(nodes, days)
-  claim is_history(mirror, reflected_days(days))
 }
 
 proof fn mirror_contradicts(nodes: [Node], mirror: [Node], earlier: Int, later: Int) {
