@@ -26,8 +26,8 @@
 - Nothing is guessed. A date with an unknown word, a mark of doubt, a row of dots or a raised digit is unreadable, and may mean any day. So an empty reading sets aside a date that's known to be wrong.
 - A date is also unreadable if its words may mean something else where they stand: a number straight ahead of a weekday ("3. Sonntag im Mai"), a numbered month ahead of its day ("des 3. Monats am 5."), or a calendar's name ahead of a feast ("n. St. Michaelis").
 - So is one whose month may be a saint: it has no feast, but has "Sancti", or a "Tag" that isn't the numbered day's ("am Tage Mart.").
-- So is one whose day may be its year, since it stands beside an "Anno", a "Domini" or a "Jahr" that has no year of its own ("im Jahr 02, im Mai", "im 2. Jahre im Mai"). A four-digit year that ends otherwise settles it, as in "Anno 13. Mai 1699".
-- So is one whose "vor" may mean something else, even after a weekday: "vor Tage", "vor Jahr", and "vor dem Tage" unless a feast, "Sancti", "des" or "der" comes next. The same goes for the other limits' words, and for a limit that has a comma ahead of its date.
+- So is one whose day may be its year, since it stands beside an "Anno", a "Domini" or a "Jahr" that has no year of its own ("im Jahr 02, im Mai", "im 2. Jahre im Mai"). A "den" or an "am" between them settles it, and so does a four-digit year that ends otherwise, as in "Anno 13. Mai 1699".
+- So is one whose "vor" may mean something else, even after a weekday: "vor Tage", "vor Jahr", and "vor dem Tage" unless a feast, "Sancti", "des" or "der" comes next. The same goes for a limit's "nach", and for any limit that has a comma ahead of its date.
 - Round brackets are ignored if they're in pairs and around whole words. A date is unreadable if one stands alone, splits a number ("(2)3"), or has a dot or a blank where a digit may be missing ("1(.).", "(1 ).").
 - A date that has a four-digit year takes nothing from the correspondence's years, so "25. Dec. 99/4. Jan. 1700" and "25. Dec. 1699/4. Jan." are unreadable.
 - A double date without a year may number its month, as in "10./20.3.", if the day ahead of that is over 12. Otherwise it may be a day, a month and a short year, as in "1/11 02".

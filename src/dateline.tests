@@ -174,6 +174,11 @@ test "any wording has a meaning or is unreadable" (picks: List<u8>, noise: Text)
     "und",
     "Ostern",
     "st. v.",
+    "Anno",
+    "Tage",
+    ",",
+    "(",
+    ")",
     noise[..],
   ]
   expect not meant(picks.map(pick => words[pick % words.size]).join(" ")).is_empty()
@@ -281,7 +286,12 @@ test "however a short year is worded, it isn't taken for a day" (year: EarlyYear
     ] {
       called = form.replace("#", digits)
       for words in by_month(:julian, day) {
-        for wording in ["{called}, {words}", "{words}, {called}", "{called}, {words} {year}"] {
+        for wording in [
+          "{called}, {words}",
+          "{words}, {called}",
+          "{called}, {words} {year}",
+          "{year}, {called}, {words}",
+        ] {
           expect may_mean(wording, :julian, day)
         }
       }

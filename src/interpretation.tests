@@ -98,6 +98,8 @@ test "the time before daybreak isn't taken for a limit" {
   expect is_unread(each("vor Tage, den 3. Mai 1699", "Vor Tag, am 3. Mai 1699"))
   expect days_of(each("vor dem 3. Mai 1699", "vor dem Tage des 3. Mai, 1699"), "Wien", decade)
     == "0001-01-01 to 1699-05-02"
+  expect days_of("zwischen Tag Galli 1699 und Tag Martini 1699", "Wien")
+    == "1699-10-16 to 1699-11-11"
   expect days_of("vor dem Tage Michaelis 1699", "Wien", decade) == "0001-01-01 to 1699-09-28"
 }
 
@@ -109,6 +111,7 @@ test "a number that's called a year isn't taken for a day" {
     expect days_of(date, "Wien", decade) == "1702-05-03"
   }
 
+  expect days_of("Anno Domini, den 2. Mai", "Wien", decade) == days_of("2. Mai", "Wien", decade)
   expect days_of("im 1703. Jahr, den 3. Mai", "Wien") == "1703-05-03"
   expect days_of("Anno Domini 3. Mai 1704", "Wien") == "1704-05-03"
 }

@@ -27,7 +27,8 @@ pub table SmallWord | spellings: Str {
   day               | "tag|tage"
   saint             | "sancti"
   of_the            | "der|des"
-  filler            | "den|d|dem|am|an|im|datum|geben|gegeben"
+  on_the            | "den|am"
+  filler            | "d|dem|an|im|datum|geben|gegeben"
 }
 
 // Each line lists one word's spellings, as `words_of` leaves them. Bars separate them.
@@ -229,7 +230,7 @@ fn may_take_year_for_day(tokens: [Token]) -> Bool {
 
   any at in 0..words.size {
     words[at] is :small_word(:year) and match (words.get(at - 1), words.get(at + 1)) {
-      (some(:year(_) | :short_year(_)), _) | (_, some(:year(_) | :short_year(_))) => false
+      (_, some(:year(_) | :short_year(_))) => false
       (_, some(:number(digits))) =>
         not words.any(word => word is :year(year) and year % 100 != digits)
       (ahead, _) => ahead is some(:number(_))
@@ -244,7 +245,7 @@ fn is_changed_by(token: Token, following: [Token]) -> Bool {
     :short_year(_) => following is [:small_word(:day), ..]
     // "vor Jahr" is a year ago, and "vor Tage" is before daybreak. So is "vor dem Tage", unless it
     // goes on to say whose day that is.
-    :limit(_) | :shift(:before(_)) => match following {
+    :limit(:before | :after) | :shift(:before(_)) => match following {
       [:small_word(:day | :year), ..] => true
       [:small_word(_), :small_word(:day), next, ..] =>
         next is not :feast(_) | :small_word(:saint | :of_the)
