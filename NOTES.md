@@ -2,6 +2,7 @@
 
 ## Open questions about the spec
 - **Should a reply in a circle wait for a likely day in that circle?** It doesn't, since it wouldn't for a date either. So if "den 2. Junij" has the likely day 1702-06-02, and mentions "den 9. Junij", which answers it, both are listed in 1695 in `unplaced`. Their only flag is `circular`.
+- **Does a flag's "ten at most" count the other flagged letter?** It counts only the letters between the two, so `letters` may have eleven.
 
 ## Rules that must always hold
 1. Converting a valid date to the other calendar and back gives the same date, and both name the same day.

@@ -1,5 +1,7 @@
 # Reviews
 
+Each describes the program at its commit. All the bugs below have since been fixed, and the owner has settled the questions.
+
 ## 2027-01-08, at bc1efb6
 
 Everything here was seen through HTTP, on Postgres. Unless it says otherwise, letters are from Wien, whose ruler has the last Julian day 1584-01-06 and the first Gregorian day 1584-01-17, and the years are 1695 to 1705.
