@@ -1,9 +1,5 @@
 # Notes
 
-## Open questions about the spec
-- **Should a reply in a circle wait for a likely day in that circle?** It doesn't, since it wouldn't for a date either. So if "den 2. Junij" has the likely day 1702-06-02, and mentions "den 9. Junij", which answers it, both are listed in 1695 in `unplaced`. Their only flag is `circular`.
-- **Does a flag's "ten at most" count the other flagged letter?** It counts only the letters between the two, so `letters` may have eleven.
-
 ## Rules that must always hold
 1. Converting a valid date to the other calendar and back gives the same date, and both name the same day.
 2. A reply is never placed before the letter that it answers.
@@ -62,7 +58,7 @@
   - Going forward through the references, each letter takes its first day that isn't before the days taken by those it directly follows. One that has no such day is flagged `too_early`, and takes its own first day. The nearest letter whose own first day set that limit is flagged `too_late`, or one of them if several tie.
   - The same is done going backward, with last days. Then the flagged dates are set aside, and all this is repeated while a contradiction is left.
   - So a reply that's dated wholly before the letter that it answers is always flagged, along with that letter, unless they share a circle. But in a chain dated 20, 1 and 5 May, only the first two are flagged.
-- A `too_early` or `too_late` flag names the other flagged letter first. If the two dates alone could both be true, up to ten letters between them follow, in the order of the references.
+- A `too_early` or `too_late` flag names the other flagged letter first. If the two dates alone could both be true, up to ten letters between them follow, in the order of the references, so it may name eleven in all.
   - Each of those belongs to a group of dates that leaves the two no room, but would without any one of them. So an undated letter is never named, though one that's flagged itself may be.
   - Up to the ten, every date that does so alone is named. Of groups that overlap, only one may be.
 - A date that's flagged as impossible, too early or too late is set aside. It narrows nothing, and its letter's possible days come from its references alone. Its alternatives still show what it says.
@@ -71,6 +67,7 @@
 - If the first letter that refers to it would then come sooner, it's listed by that one's day instead, and ahead of it. That holds even if the one that refers to it is unplaced.
 - Unplaced letters are ordered among themselves in the same way.
 - A letter in a circle may be listed sooner than its earliest day, to stay ahead of one in its circle that refers to it, since the two don't narrow each other. So if "vor Ostern 1699" answers a letter of 1705 that mentions it, both are listed by 1699-04-18 in `unplaced`, just as with a reply dated that day.
+- A reply doesn't wait for a likely day in its own circle, just as it doesn't for a date. So if "den 2. Junij" has the likely day 1702-06-02, and mentions "den 9. Junij", which answers it, both are listed in 1695 in `unplaced`, with only the flag `circular`.
 - A likely day is flagged `impossible_likely_day` if it isn't among its letter's possible days. That flag names no letter, and that day clashes with no other.
 - Two possible likely days are both flagged if they can't both be true, given the references and the possible days of the letters between. Every such pair counts, but a letter gets one flag, which names one of those that it clashes with. Letters of one circle don't clash.
 - A flagged likely day is still saved and shown, and has no effect on the order. The flag doesn't set the letter's date aside.

@@ -156,4 +156,4 @@ In src/, chronology puts together the steps that a letter goes through, none of 
 - interpretation finds what its date can mean, with completion, limit, dateline, vocabulary, feast and gazetteer.
 - dated weighs those together, with contradictions and narrowing. likely weighs the likely days, and listing orders the letters. verdict and entry say what a reader is told, with between, flag and doubt.
 
-The routes are in accounts, conversions, territories, places, correspondences, letters and dating. access says who may do what, and database has the tables. src/proofs/ has lemmas. NOTES.md has the open questions and the smaller rules.
+The routes are in accounts, conversions, territories, places, correspondences, letters and dating. access says who may do what, and database has the tables. src/proofs/ has lemmas. NOTES.md has the smaller rules.
