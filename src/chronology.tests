@@ -164,6 +164,15 @@ test "the order is in doubt unless the days or the references fix it" {
     ]
 }
 
+test "a doubt about the order counts all the letters ahead, and names the nearest ten" {
+  letters = from_wien(List.filled(13, "3. Mai 1699"[..]))
+  told = arrange(empire(), letters, decade).entries[12].doubts
+  expect told.map(each => each.kind) == [:order_uncertain]
+  expect told[0].explanation
+    == "It may have been written before 12 of the letters listed ahead of it."
+  expect told[0].letters == [3, 4, 5, 6, 7, 8, 9, 10, 11, 12]
+}
+
 test "the years that the references leave are in doubt, and the others stay visible" {
   years = Years { first: 1695, last: 1705 }
   letters = [

@@ -116,6 +116,14 @@ test "a number that's called a year isn't taken for a day" {
   expect days_of("Anno Domini 3. Mai 1704", "Wien") == "1704-05-03"
 }
 
+test "a small word makes a date unreadable only where it may change the sense" {
+  expect is_unread(each("vor Tage Michaelis 1699", "vor dem Tage, Michaelis 1699"))
+  expect is_unread(each("vor Jahr, den 3. Mai 1699", "Anno 03. Mai 1703", "im 2. Jahre im Mai"))
+  expect days_of("Anno 13. Mai 1699", "Wien", decade) == "1699-05-13"
+  expect days_of("Anno 1703, den 03. Mai", "Wien", decade) == "1703-05-03"
+  expect days_of("nach dem Tage Sancti Martini 1699", "Wien", decade) == "1699-11-12 to 9999-12-31"
+}
+
 test "a mark in round brackets isn't dropped" {
   expect is_unread(each("1(.). Mai 1699", "1( ). Mai 1699", "(.)3. Mai 1699", "(2)3.05."))
   for date in ["3. Mai (1699)", "(3.) Mai 1699", "(3). Mai( 1699 )", "(3.(5.)1699)"] {

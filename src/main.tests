@@ -176,6 +176,20 @@ test "a name or a period of control has to make sense" {
   })
 }
 
+test "a list is read a page at a time" {
+  with_server(() => {
+    for label in ["Ulm", "Hall", "Wien"] {
+      _ = admin().post("/places", json.object().put("label", label).finish())
+    }
+
+    first = admin().get("/places?limit=2")
+    expect first.json_at("items") == `[{"id":1,"label":"Ulm"},{"id":2,"label":"Hall"}]`
+    expect admin().get("/places?limit=2&after={first.text_at("next")}").body
+      == `{"items":[{"id":3,"label":"Wien"}]}`
+    expect admin().get("/places?after=x").status() == 400
+  })
+}
+
 // ## Letters
 
 // Returns the translator of a new correspondence. In each test, the first has the id 1.
@@ -228,6 +242,18 @@ test "wording that can't be kept exactly is refused" {
     tom = begin_correspondence("tom")
     expect enter(tom, "1699\u{0}", "Ulm").status() == 400
     expect enter(tom, "1699", "ü".repeat(201)).status() == 400
+  })
+}
+
+test "a reading that's given twice comes back twice, and a sixth is refused" {
+  with_server(() => {
+    tom = begin_correspondence("tom")
+    twice = `["3. Mai 1699","3. Mai 1699"]`
+    _ = enter(tom, "", "Wien", "\{\"date_readings\":{twice}}")
+
+    six = json.object().put("date_readings", List.filled_by(6, n => "{n + 1}. Mai 1699"))
+    expect tom.patch("/letters/1/notes", six.finish()).status() == 400
+    expect tom.get("/letters/1").json_at("notes.date_readings") == twice
   })
 }
 
@@ -599,6 +625,25 @@ fn entry_summaries(page: Reply) -> List<Text> {
     }
 
     parts.join(", ")
+  })
+}
+
+test "a letter has both calendars once its ruler's switch or its place is removed" {
+  with_server(() => {
+    add_town("Hannover", territory_body("Calenberg", "1700-02-18", "1700-03-01"))
+    tom = begin_correspondence("tom")
+    _ = tom.put(years_path, years_body(1695, 1705))
+    _ = enter(tom, "3. Mai 1699", "Hannover[?]")
+    path = "/correspondences/1/chronology"
+    expect entry_summaries(tom.get(path)) == ["1699-05-13 to 1699-05-13"]
+
+    both = "1699-05-03 to 1699-05-03, 1699-05-13 to 1699-05-13"
+    expect admin().put("/territories/1", `{"name":"Calenberg"}`).status() == 204
+    expect entry_summaries(tom.get(path)) == ["{both}, calendar_uncertain"]
+    expect tom.get(path).contains("nobody has recorded when Calenberg switched")
+
+    expect admin().delete("/places/1").status() == 204
+    expect entry_summaries(tom.get(path)) == ["{both}, place_unknown, calendar_uncertain"]
   })
 }
 
