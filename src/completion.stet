@@ -2,21 +2,22 @@
 import ./calendar { Year }
 import ./dateline { Dateline, Meaning }
 import ./limit
+import ./tokenizer { has_full_year, tokens_of }
 import ./vocabulary { Token }
 import ./years { Years }
 
 // What the wording could mean before the place is considered, or none if it's unreadable.
 pub fn meanings_of(wording: Str, years: Years?) -> List<Meaning>? {
-  tokens = try vocabulary.tokens_of(wording)
+  tokens = try tokens_of(wording)
   if tokens is [:limit(_), ..] { return limit.meanings_of(tokens) }
-  if vocabulary.has_full_year(tokens) { return dateline.parse(tokens)?.meanings() }
+  if has_full_year(tokens) { return dateline.parse(tokens)?.meanings() }
   if tokens.any(token => token is :short_year(_)) { return with_century(tokens, try years) }
   in_each_year(tokens, try years)
 }
 
 // The years change no date that has a four-digit year, and no limit.
 pub proof fn only_supplies_what_is_missing(wording: Str, years: Years) {
-  require vocabulary.tokens_of(wording) is some(tokens)
+  require tokens_of(wording) is some(tokens)
     and (tokens is [:limit(_), ..] or tokens.any(token => token is :year(_)))
 
   claim meanings_of(wording, years) == meanings_of(wording, none)
