@@ -17,8 +17,9 @@ pub fn meanings_of(wording: Str, years: Years?) -> List<Meaning>? {
 
 // The years change no date that has a four-digit year, and no limit.
 pub proof fn only_supplies_what_is_missing(wording: Str, years: Years) {
-  require tokens_of(wording) is some(tokens)
-    and (tokens is [:limit(_), ..] or tokens.any(token => token is :year(_)))
+  require if tokens_of(wording) is some(tokens) {
+    tokens is [:limit(_), ..] or tokens.any(token => token is :year(_))
+  }
 
   claim meanings_of(wording, years) == meanings_of(wording, none)
 }
@@ -54,7 +55,6 @@ fn in_each_year(tokens: [Token], years: Years) -> List<Meaning>? {
     }
   }
 
-  if not may_lack_year(tokens) { return none }
   var meanings = List<Meaning>()
   for year in years.first..years.last + 1 {
     written = try with_year(tokens, year)
@@ -62,13 +62,4 @@ fn in_each_year(tokens: [Token], years: Years) -> List<Meaning>? {
   }
 
   meanings
-}
-
-// Numbers alone may not be a day and a month, unless they're a double date.
-fn may_lack_year(tokens: [Token]) -> Bool {
-  if tokens.any(token => token is :month(_) | :feast(_)) { return true }
-
-  // "1/11 02" may be 1 November of a short year, and not 1/11 February. "3/13 99" has no month.
-  slash = tokens.find(:slash) else return false
-  tokens[slash + 1..] is [:number(13..=31), :number(1..=12), ..]
 }

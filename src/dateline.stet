@@ -20,8 +20,7 @@ pub type Dateline { when: When, style: Calendar?, weekday: Weekday? }
 // Returns none unless the words are understood in full, and have a year.
 pub fn parse(tokens: [Token]) -> Dateline? {
   var style: Calendar? = none, style_at = 0, weekday: Weekday? = none, rest = List<Token>()
-  for at, token in tokens {
-    if may_have_other_sense(token, tokens[at + 1..]) { return none }
+  for token in tokens {
     match token {
       :word_for_month => {}
       :style(named) if style is none => {
@@ -50,19 +49,6 @@ pub fn parse(tokens: [Token]) -> Dateline? {
   }
 
   Dateline { when, style, weekday }
-}
-
-// Whether the words that follow could give this one a sense that the vocabulary doesn't have.
-fn may_have_other_sense(token: Token, following: [Token]) -> Bool {
-  match token {
-    // It counts weeks in "3. Sonntag im Mai", and months in "des 3. Monats am 5. Tage".
-    :number(_) => following is [:weekday(_), ..]
-      or following.filter(each => each is not :weekday(_) | :style(_))
-        is [:word_for_month, :number(_), ..]
-    // Ahead of a feast, "n. St." may be "nach Sankt", and "S. v." may be "Sonntag vor".
-    :style(_) => following.any(each => each is :feast(_))
-    else => false
-  }
 }
 
 fn full_date(tokens: [Token]) -> Numbers? {

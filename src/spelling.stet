@@ -1,15 +1,32 @@
 // Cleans up a wording's type, and splits it into words.
 import unicode
 
-// Evens out what writers varied freely: case, long s, raised letters, umlauts, and y or ij for i.
-// Marks of doubt, such as ? and [ ], stay in their words, so that those aren't recognized.
-// Returns none for the marks that this would lose: a row of dots, which stands for something
-// illegible, a raised or circled digit, which may be a footnote's, and one in round brackets.
-pub fn words_of(wording: Str) -> List<Text>? {
-  var plain = unicode.lower(unicode.nfkc(wording))
-  if has_row_of_dots(plain) or digit_count(plain) > digit_count(wording) { return none }
-  if has_bracketed_mark(plain) { return none }
+pub data Spelling {
+  plain: Text,  // in lower case, and without long s, raised letters or other special type
+  words: List<Text>,
+  ahead_of_comma: Size?,  // how many words precede the first comma, unless that's in brackets
+}
 
+pub fn Spelling.new(wording: Str) -> Spelling {
+  (head, tail) = wording.cut(',')
+  opening = in_plain_type(head)
+  words = words_of(opening)
+  rest = in_plain_type(tail else return Spelling { plain: opening, words, ahead_of_comma: none })
+  Spelling {
+    plain: "{opening},{rest}",
+    ahead_of_comma: if has_brackets_in_pairs(opening) { words.size } else { none },
+    words: words + words_of(rest),
+  }
+}
+
+fn in_plain_type(text: Str) -> Text { unicode.lower(unicode.nfkc(text)) }
+
+pub fn has_brackets_in_pairs(text: Str) -> Bool { text.count("(") == text.count(")") }
+
+// Evens out what writers varied freely, such as umlauts, and y or ij for i. Marks of doubt, such as
+// ? and [ ], stay in their words, so that those aren't recognized.
+fn words_of(plain: Str) -> List<Text> {
+  var text = copy plain
   for (written, meant) in [
     ("ä", "ae"),
     ("\u{364}", "e"),
@@ -19,42 +36,11 @@ pub fn words_of(wording: Str) -> List<Text>? {
     ("ij", "ii"),
     ("/", " / "),
   ] {
-    plain = plain.replace(written, meant)
+    if text.contains(written) { text = text.replace(written, meant) }
   }
 
   unicode
-    .split_where(plain, c => c.is_space() or c is '.' | ',' | ':' | ';' | '(' | ')')
+    .split_where(text, c => c.is_space() or c is '.' | ',' | ':' | ';' | '(' | ')')
     .filter(word => not word.is_empty())
     .map(word => copy word)
 }
-
-fn has_row_of_dots(text: Str) -> Bool {
-  unicode.split_where(text, c => c.is_space()).join("").contains("..")
-}
-
-// Round brackets are only harmless in pairs, and around whole words.
-fn has_bracketed_mark(text: Str) -> Bool {
-  if text.count("(") != text.count(")") { return true }
-  text.has('(')
-    and (text.split('(').list()[1..].any(rest => has_gap_inside(rest)) or has_split_number(text))
-}
-
-// Takes what follows an opening bracket. A dot or a blank may stand for a digit, as in "1(.)." or
-// "(1 ).".
-fn has_gap_inside(rest: Str) -> Bool {
-  (inside, after) = rest.cut(')')
-  first = inside.trim().get(0) else return true
-  if not first.is_digit() { return first is '.' | ',' | ':' | ';' }
-  digit_count(inside) == 1
-    and (inside != inside.trim() or (inside[1..] == "." and after?.get(0) == '.'))
-}
-
-// As in "(2)3".
-fn has_split_number(text: Str) -> Bool {
-  parts = unicode.split_where(text, c => c is '(' | ')').filter(each => not each.is_empty())
-  any at in 1..parts.size {
-    parts[at - 1].bytes.last() is some('0'..='9') and parts[at][0].is_digit()
-  }
-}
-
-fn digit_count(text: Str) -> Int { text.char_list().count(c => unicode.is_digit(c)) }

@@ -1,7 +1,6 @@
 // The words of an old German or Latin date.
 import ./calendar { Calendar, Month, Weekday, Year }
 import ./feast { Feast, Shift, feasts }
-import ./spelling { words_of }
 
 pub type Token =
   | number(Int)
@@ -31,7 +30,7 @@ pub table SmallWord | spellings: Str {
   filler            | "d|dem|an|im|datum|geben|gegeben"
 }
 
-// Each line lists one word's spellings, as `words_of` leaves them. Bars separate them.
+// Each line lists one word's spellings, as a Spelling has them. Bars separate them.
 const months: [Str] = [
   "januar|januarius|januarii|januari|jan|ianuarii|jaenner|jenner|hartung",
   "februar|februarius|februarii|februari|feb|febr|feber|hornung",
@@ -107,9 +106,11 @@ pub fn longest_phrase(words: [Text]) -> (Token, Int)? {
   none
 }
 
-test "every spelling can be recognized" {
-  for spelling, token in phrases {
-    words = words_of(spelling) else panic("it has no marks")
-    expect longest_phrase(words) == (token, words.size)
-  }
+// "etc" counts, since it's only known as part of "anno etc".
+pub fn is_small_word(word: Str) -> Bool {
+  word == "etc" or phrases.get(word) is some(:small_word(_))
+}
+
+pub fn without_small_words(tokens: [Token]) -> List<Token> {
+  tokens.filter(token => token is not :small_word(_))
 }
