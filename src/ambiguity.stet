@@ -34,18 +34,29 @@ fn has_raised_digit(wording: Str, plain: Str) -> Bool { digit_count(plain) > dig
 // Round brackets are only harmless in pairs, and around whole words.
 fn has_bracketed_mark(text: Str) -> Bool {
   if not has_brackets_in_pairs(text) { return true }
-  text.has('(')
-    and (text.split('(').list()[1..].any(rest => has_gap_inside(rest)) or has_split_number(text))
+  text.has('(') and (has_gap_in_brackets(text) or has_split_number(text))
 }
 
-// Takes what follows an opening bracket. A dot or a blank may stand for a digit, as in "1(.)." or
-// "(1 ).".
-fn has_gap_inside(rest: Str) -> Bool {
-  (inside, after) = rest.cut(')')
+// Inside brackets, a dot or a blank may stand for a digit that's illegible.
+fn has_gap_in_brackets(text: Str) -> Bool {
+  text.split('(').list()[1..].any(opened => {
+    (inside, after) = opened.cut(')')
+    begins_with_gap(inside) or is_digit_beside_gap(inside, after else "")
+  })
+}
+
+// As in "1( ).", "1(.)." and "(.3).".
+fn begins_with_gap(inside: Str) -> Bool {
   first = inside.trim().get(0) else return true
-  if not first.is_digit() { return first is '.' | ',' | ':' | ';' }
-  digit_count(inside) == 1
-    and (inside != inside.trim() or (inside[1..] == "." and after?.get(0) == '.'))
+  first is '.' | ',' | ':' | ';'
+}
+
+// As in "(1 )." and "( 3).". In "(1.).", the day's own dot is outside, so the other is a gap.
+fn is_digit_beside_gap(inside: Str, after: Str) -> Bool {
+  is_lone_digit = inside.trim().get(0) is some('0'..='9') and digit_count(inside) == 1
+  has_blank = inside != inside.trim()
+  has_spare_dot = inside.bytes is [_, '.'] and after.starts_with(".")
+  is_lone_digit and (has_blank or has_spare_dot)
 }
 
 // As in "(2)3".
@@ -101,21 +112,30 @@ fn may_name_saint(date: [Token]) -> Bool {
   date.get(at + 1) is some(:month(_)) or not date.any(token => token is :number(_))
 }
 
-// Whether a number that would be read as a day may be the year, as in "im Jahr 02, im Mai".
+// Whether a number that would be read as a day may belong to a word for "year" beside it.
 fn may_take_year_for_day(tokens: [Token]) -> Bool {
-  var words = tokens
-    .filter(token => token is not :small_word(:of_the | :filler))
-    .map(token => if token is :small_word(:anno) { Token.small_word(:year) } else { token })
-  words.dedup()
-
-  any at in 0..words.size {
-    words[at] is :small_word(:year) and match (words.get(at - 1), words.get(at + 1)) {
-      (_, some(:year(_) | :short_year(_))) => false
-      (_, some(:number(digits))) =>
-        not words.any(word => word is :year(year) and year % 100 != digits)
-      (ahead, _) => ahead is some(:number(_))
+  for at, token in tokens {
+    if token is not :small_word(:anno | :year) { continue }
+    previous = tokens[..at].last_where(each => not may_join_year_to_number(each))
+    next = tokens[at + 1..].first_where(each => not may_join_year_to_number(each))
+    is_doubtful = match next {
+      // The word has its year.
+      some(:year(_) | :short_year(_)) => false
+      // As in "im Jahr 02, im Mai". But in "Anno 13. Mai 1699", the year can't be 13.
+      some(:number(digits)) => not tokens.any(each => each is :year(year) and year % 100 != digits)
+      // As in "im 2. Jahre im Mai".
+      else => previous is some(:number(_))
     }
+
+    if is_doubtful { return true }
   }
+
+  false
+}
+
+// As in "Anno etc. im 2.". A "den" or an "am" doesn't, since it marks the number as a day.
+fn may_join_year_to_number(token: Token) -> Bool {
+  token is :small_word(:anno | :year | :of_the | :filler)
 }
 
 // It may then be one day, as in "am Tage nach Ostern".

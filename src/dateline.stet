@@ -19,14 +19,11 @@ pub type Dateline { when: When, style: Calendar?, weekday: Weekday? }
 
 // Returns none unless the words are understood in full, and have a year.
 pub fn parse(tokens: [Token]) -> Dateline? {
-  var style: Calendar? = none, style_at = 0, weekday: Weekday? = none, rest = List<Token>()
+  var style: Calendar? = none, weekday: Weekday? = none, rest = List<Token>()
   for token in tokens {
     match token {
       :word_for_month => {}
-      :style(named) if style is none => {
-        style = named
-        style_at = rest.size
-      }
+      :style(named) if style is none => style = named
       :weekday(named) if weekday is none => weekday = named
       else => rest.push(token)
     }
@@ -42,7 +39,7 @@ pub fn parse(tokens: [Token]) -> Dateline? {
       :feast(year, named, shift)
     }
     else => if rest.find(:slash) is some(at) {
-      try double_date(rest[..at], if 0 < style_at <= at { style } else { none }, rest[at + 1..])
+      try double_date(rest[..at], style_of_first_half(tokens), rest[at + 1..])
     } else {
       :day(try full_date(rest))
     }
@@ -59,6 +56,14 @@ fn full_date(tokens: [Token]) -> Numbers? {
     [:year(year), :month(month), :number(day)] => Numbers { year, month, day }
     else => none
   }
+}
+
+// The calendar that a double date names between its first number and its slash. One that's named
+// ahead of that number is the whole date's.
+fn style_of_first_half(tokens: [Token]) -> Calendar? {
+  first_half = tokens[..try tokens.find(:slash)]
+  start = try first_half.find_where(token => token is :number(_) | :year(_))
+  Calendar.all.first_where(each => first_half[start..].has(:style(each)))
 }
 
 // The first half takes what it leaves out from the second. Unless it names its calendar, the
