@@ -1,32 +1,19 @@
+import ./arranging {
+  Arranged, arranged, chain, doubts_of, flags_of, from_wien, ids_of, ids_set_aside, named_by,
+  summaries_of, written,
+}
 import ./doubt
 import ./drawing { draw, draw_open_ended, draw_scattered, draw_with_likely_days }
 import ./flag
 import ./letter { Notes, Original }
 import ./model { Chains, DaysById, Direction, believing, days_in, narrowed }
-import ./samples { days, empire }
+import ./samples { days, decade, empire }
 import ./span { Span, all_time }
-
-fn written(id: Int, date: Str, place: Str, answers: [Int] = []) -> Letter {
-  Letter { id, correspondence_id: 1, original: Original { date, place }, notes: Notes { answers } }
-}
-
-fn flags_of(entry: Entry) -> Text {
-  entry.flags.map(each => " {each.kind}{each.letters}").join("")
-}
-
-// The letter's id, its possible days and its flags.
-fn summary(entry: Entry) -> Text {
-  "{entry.letter.id}: {entry.possible_days.map(span => "{span}").join(", ")}{flags_of(entry)}"
-}
-
-fn summaries(letters: [Letter], years: Years? = none) -> List<Text> {
-  arrange(empire(), letters, years).entries.map(entry => summary(entry))
-}
 
 test "a reply settles which calendar was meant, and the other stays visible" {
   letters = [written(1, "3. Mai 1699", "Erfurt"), written(2, "8. Mai 1699", "München", [1])]
-  expect summaries(letters) == ["1: 1699-05-03", "2: 1699-05-08"]
-  expect arrange(empire(), letters).entries[0].alternatives
+  expect summaries_of(arranged(letters).entries) == ["1: 1699-05-03", "2: 1699-05-08"]
+  expect arranged(letters).entries[0].alternatives
       .filter_map(each => copy each.ruled_out?.explanation)
     == [
       "Mainz wasn't using the Julian calendar then.",
@@ -36,63 +23,64 @@ test "a reply settles which calendar was meant, and the other stays visible" {
 }
 
 test "a letter with a vague date, or none, lies between its neighbors" {
-  expect summaries([
+  letters = [
     written(1, "20. Mai 1699", "München", [2]),
     written(2, each("", "Mai 1699", "1699"), "München", [3]),
     written(3, "3. Mai 1699", "München"),
-  ]) == ["3: 1699-05-03", "2: 1699-05-03 to 1699-05-20", "1: 1699-05-20"]
+  ]
+  expect summaries_of(arranged(letters).entries)
+    == ["3: 1699-05-03", "2: 1699-05-03 to 1699-05-20", "1: 1699-05-20"]
 }
 
 test "a date that never happened is flagged, and its letter is still placed" {
-  expect summaries([
+  letters = [
     written(1, "20. Febr. 1700", "München"),
     written(2, "24. Febr. 1700", "Leipzig", [1]),
     written(3, "20. März 1700", "München", [2]),
-  ])[1] == "2: 1700-02-20 to 1700-03-20 impossible_date[]"
+  ]
+  expect summaries_of(arranged(letters).entries)[1]
+    == "2: 1700-02-20 to 1700-03-20 impossible_date[]"
 }
 
 test "a reply that's too early in every calendar is flagged, and still comes second" {
-  expect summaries([
+  letters = [
     written(1, "8. Mai 1699", "München", [2]),
     written(2, "3. Mai 1699", "Leipzig", [4]),
     written(3, "1. Juni 1699", "München", [1]),
     written(4, "1. April 1699", "München"),
-  ])
-    == [
-      "4: 1699-04-01",
-      "2: 1699-04-01 to 1699-06-01 too_late[1]",
-      "1: 1699-04-01 to 1699-06-01 too_early[2]",
-      "3: 1699-06-01",
-    ]
+  ]
+  expect summaries_of(arranged(letters).entries) == [
+    "4: 1699-04-01",
+    "2: 1699-04-01 to 1699-06-01 too_late[1]",
+    "1: 1699-04-01 to 1699-06-01 too_early[2]",
+    "3: 1699-06-01",
+  ]
 }
 
 test "a date that only contradicts one that's been set aside isn't flagged" {
-  expect summaries([
+  letters = [
     written(1, "20. Mai 1699 st. n.", "Leipzig"),
     written(2, "1. Mai 1699 st. n.", "Leipzig", [1]),
     written(3, "5. Mai 1699 st. n.", "Leipzig", [2]),
-  ])
-    == [
-      "1: 0001-01-01 to 1699-05-05 too_late[2]",
-      "2: 0001-01-01 to 1699-05-05 too_early[1]",
-      "3: 1699-05-05",
-    ]
+  ]
+  expect summaries_of(arranged(letters).entries) == [
+    "1: 0001-01-01 to 1699-05-05 too_late[2]",
+    "2: 0001-01-01 to 1699-05-05 too_early[1]",
+    "3: 1699-05-05",
+  ]
 }
 
 test "a short year that isn't among the years is flagged" {
-  expect summaries([written(1, "3. May 84", "Hannover")], Years { first: 1695, last: 1705 })
+  expect summaries_of(arranged([written(1, "3. May 84", "Hannover")], decade).entries)
     == ["1: {all_time} impossible_date[]"]
 }
 
 test "a reply without a year is in the next one, or else too early" {
   letters = [written(1, "10. Mai 1699", "Wien"), written(2, "1. Mai", "Wien", [1])]
-  expect summaries(letters, Years { first: 1699, last: 1700 }) == ["1: 1699-05-10", "2: 1700-05-01"]
-  expect summaries(letters, Years { first: 1699, last: 1699 })
+  expect summaries_of(arranged(letters, Years { first: 1699, last: 1700 }).entries)
+    == ["1: 1699-05-10", "2: 1700-05-01"]
+  expect summaries_of(arranged(letters, Years { first: 1699, last: 1699 }).entries)
     == ["1: {all_time} too_late[2]", "2: {all_time} too_early[1]"]
-}
-
-fn unplaced_summaries(letters: [Letter]) -> List<Text> {
-  arrange(empire(), letters).unplaced.map(entry => summary(entry))
 }
 
 test "letters that answer each other are flagged and not placed, and a reply waits behind them" {
@@ -102,35 +90,29 @@ test "letters that answer each other are flagged and not placed, and a reply wai
     written(3, "9. Mai 1699", "München", [2]),
     written(4, "20. Mai 1699", "München"),
   ]
-  expect summaries(letters) == ["4: 1699-05-20"]
-  expect unplaced_summaries(letters)[..2].sorted()
+  expect summaries_of(arranged(letters).entries) == ["4: 1699-05-20"]
+  expect summaries_of(arranged(letters).unplaced)[..2].sorted()
     == ["1: 1699-05-03 circular[2]", "2: 1699-05-03 circular[1]"]
-  expect unplaced_summaries(letters)[2..] == ["3: 1699-05-09"]
+  expect summaries_of(arranged(letters).unplaced)[2..] == ["3: 1699-05-09"]
 }
 
-// Each of the four answers the one before, and the second also mentions the third.
-fn chain_through_circle(dates: [Str; 4]) -> List<Letter> {
-  var letters = [
-    written(1, dates[0], "München"),
-    written(2, dates[1], "München", [1]),
-    written(3, dates[2], "München", [2]),
-    written(4, dates[3], "München", [3]),
-  ]
+// The second letter also mentions the third. They're given in either order.
+fn with_circle(take letters: List<Letter>) -> List<Letter> {
   letters[1].notes.mentions = [3]
   if each(false, true) { letters.reversed() } else { letters }
 }
 
 test "a contradiction is found through a circle, whose answers keep their order" {
-  letters = chain_through_circle(["20. Mai 1699", "", "", "1. Mai 1699"])
-  expect summaries(letters) == ["1: {all_time} too_late[4]"]
-  expect unplaced_summaries(letters)
+  letters = with_circle(chain(["20. Mai 1699", "", "", "1. Mai 1699"]))
+  expect summaries_of(arranged(letters).entries) == ["1: {all_time} too_late[4]"]
+  expect summaries_of(arranged(letters).unplaced)
     == ["2: {all_time} circular[3]", "3: {all_time} circular[2]", "4: {all_time} too_early[1]"]
 }
 
 test "days are narrowed through a circle" {
-  letters = chain_through_circle(["20. Mai 1699", "", "", "Mai 1699"])
-  expect summaries(letters) == ["1: 1699-05-20"]
-  expect unplaced_summaries(letters) == [
+  letters = with_circle(chain(["20. Mai 1699", "", "", "Mai 1699"]))
+  expect summaries_of(arranged(letters).entries) == ["1: 1699-05-20"]
+  expect summaries_of(arranged(letters).unplaced) == [
     "2: 1699-05-20 to 1699-05-31 circular[3]",
     "3: 1699-05-20 to 1699-05-31 circular[2]",
     "4: 1699-05-20 to 1699-05-31",
@@ -138,35 +120,30 @@ test "days are narrowed through a circle" {
 }
 
 test "the letters of a circle keep their dates, which only other letters can contradict" {
-  dated = chain_through_circle(["1. Mai 1699", "5. Mai 1699", "9. Mai 1699", "7. Mai 1699"])
-  expect unplaced_summaries(dated) == [
+  dated = with_circle(chain(["1. Mai 1699", "5. Mai 1699", "9. Mai 1699", "7. Mai 1699"]))
+  expect summaries_of(arranged(dated).unplaced) == [
     "2: 1699-05-05 circular[3]",
     "3: 1699-05-01 to 9999-12-31 too_late[4] circular[2]",
     "4: 1699-05-05 to 9999-12-31 too_early[3]",
   ]
 }
 
-fn doubts_of(letters: [Letter], years: Years? = none) -> List<Text> {
-  Chronology { entries, unplaced } = arrange(empire(), letters, years)
-  (entries + unplaced).map(entry => entry.doubts.map(each => "{each.kind}{each.letters}").join(" "))
-}
-
 test "the order is in doubt unless the days or the references fix it" {
-  expect doubts_of([
+  letters = [
     written(1, "3. Mai 1699", "Erfurt"),
     written(2, "8. Mai 1699", "München"),
     written(3, "8. Mai 1699", "München", [2]),
     written(4, "8. Mai 1699", "München", [3]),
     written(5, "14. Mai 1699", "München"),
-  ])
-    == [
-      "calendar_uncertain[]", "order_uncertain[1]", "order_uncertain[1]", "order_uncertain[1]", "",
-    ]
+  ]
+  expect doubts_of(arranged(letters).all) == [
+    "calendar_uncertain[]", "order_uncertain[1]", "order_uncertain[1]", "order_uncertain[1]", "",
+  ]
 }
 
 test "a doubt about the order counts all the letters ahead, and names the nearest ten" {
   letters = from_wien(List.filled(13, "3. Mai 1699"[..]))
-  told = arrange(empire(), letters, decade).entries[12].doubts
+  told = arranged(letters, decade).entries[12].doubts
   expect told.map(each => each.kind) == [:order_uncertain]
   expect told[0].explanation
     == "It may have been written before 12 of the letters listed ahead of it."
@@ -174,15 +151,14 @@ test "a doubt about the order counts all the letters ahead, and names the neares
 }
 
 test "the years that the references leave are in doubt, and the others stay visible" {
-  years = Years { first: 1695, last: 1705 }
   letters = [
     written(1, "10. Mai 1699", "Wien"),
     written(2, "9. May 1699", "Hannover", [1]),
     written(3, "den 2. Junij", "Wien", [2]),
   ]
-  expect doubts_of(letters, years) == ["", "", "year_uncertain[]"]
+  expect doubts_of(arranged(letters, decade).all) == ["", "", "year_uncertain[]"]
 
-  third = arrange(empire(), letters, years).entries[2]
+  third = arranged(letters, decade).entries[2]
   expect third.possible_days == List.filled_by(7, n => second_of_june(1699 + n))
   expect third.doubts[0].explanation
     == "The year may be 1699 or 1700 or 1701 or 1702 or 1703 or 1704 or 1705."
@@ -195,78 +171,66 @@ test "the years that the references leave are in doubt, and the others stay visi
 fn second_of_june(year: Int) -> Span { days("{year}-06-02", "{year}-06-02") }
 
 test "two years that come to the same day are no doubt" {
-  expect doubts_of(
-    [
-      written(1, "1. Dec. 1650", "Wien"),
-      written(2, "Freitag vor Neujahr", "Wien", [1]),
-      written(3, "1. Febr. 1651", "Wien", [2]),
-    ],
-    Years { first: 1650, last: 1651 },
-  ) == ["", "", ""]
+  letters = chain(["1. Dec. 1650", "Freitag vor Neujahr", "1. Febr. 1651"])
+  expect doubts_of(arranged(letters, Years { first: 1650, last: 1651 }).all) == ["", "", ""]
 }
 
 test "a limit's doubts are about the days that its references leave" {
   limited = written(2, "nach Mai 1699", "Erfurt", [1])  // It had two calendars until 1700.
-  expect doubts_of([written(1, "3. Jan. 1700", "Wien"), limited])[1]
+  expect doubts_of(arranged([written(1, "3. Jan. 1700", "Wien"), limited]).all)[1]
     == "date_imprecise[] calendar_uncertain[]"
-  expect doubts_of([written(1, "3. Mai 1700", "Wien"), limited])[1] == "date_imprecise[]"
-  expect doubts_of([
-    written(1, "3. Mai 1700", "Wien"),
-    limited,
-    written(3, "3. Mai 1700", "Wien", [2]),
-  ]) == ["", "", ""]
+  expect doubts_of(arranged([written(1, "3. Mai 1700", "Wien"), limited]).all)[1]
+    == "date_imprecise[]"
+  letters = [written(1, "3. Mai 1700", "Wien"), limited, written(3, "3. Mai 1700", "Wien", [2])]
+  expect doubts_of(arranged(letters).all) == ["", "", ""]
 }
 
 test "a doubtful place is explained even if the date is no help" {
-  expect doubts_of([written(1, "", "Franckfurt")]) == ["date_missing[] place_ambiguous[]"]
-  expect doubts_of([written(1, "im Lenz", "Atlantis")]) == ["date_unreadable[] place_unknown[]"]
-  expect doubts_of([written(1, "30. Febr. 1699", "Franckfurt")]) == ["place_ambiguous[]"]
+  expect doubts_of(arranged([written(1, "", "Franckfurt")]).all)
+    == ["date_missing[] place_ambiguous[]"]
+  expect doubts_of(arranged([written(1, "im Lenz", "Atlantis")]).all)
+    == ["date_unreadable[] place_unknown[]"]
+  expect doubts_of(arranged([written(1, "30. Febr. 1699", "Franckfurt")]).all)
+    == ["place_ambiguous[]"]
 }
 
 test "an undated letter's place is looked up for the days that its references leave" {
   undated = written(2, "", "Carlshaven", [1])  // It had that name from 1717.
-  expect doubts_of([written(1, "3. Mai 1716", "München"), undated])[1]
+  expect doubts_of(arranged([written(1, "3. Mai 1716", "München"), undated]).all)[1]
     == "date_missing[] place_unknown[]"
-  expect doubts_of([written(1, "3. Mai 1717", "München"), undated])[1] == "date_missing[]"
+  expect doubts_of(arranged([written(1, "3. Mai 1717", "München"), undated]).all)[1]
+    == "date_missing[]"
 }
 
 test "a reply to an unplaced letter says so" {
-  expect doubts_of([
+  letters = [
     written(1, "", "", [2]),
     written(2, "", "", [1]),
     written(3, "9. Mai 1699", "München", [2]),
-  ])[2] == "reference_unplaced[2]"
+  ]
+  expect doubts_of(arranged(letters).all)[2] == "reference_unplaced[2]"
 }
 
 // ## Letters that have no earliest day
 
-// They're numbered from 1.
-fn from_wien(dates: [Str]) -> List<Letter> {
-  List.filled_by(dates.size, at => written(at + 1, dates[at], "Wien"))
-}
-
-fn listed_ids(letters: [Letter], years: Years? = none) -> List<Int> {
-  arrange(empire(), letters, years).entries.map(entry => entry.letter.id)
-}
-
 test "a letter that has only a last day is listed by it, and its doubt about the order follows" {
   letters = from_wien(["vor Ostern 1699", "1. Jan. 1699", "1. Mai 1705", "1. Mai 1716"])
-  expect summaries(letters)
+  expect summaries_of(arranged(letters).entries)
     == ["2: 1699-01-01", "1: 0001-01-01 to 1699-04-18", "3: 1705-05-01", "4: 1716-05-01"]
-  expect doubts_of(letters) == ["", "date_imprecise[] order_uncertain[2]", "", ""]
+  expect doubts_of(arranged(letters).all) == ["", "date_imprecise[] order_uncertain[2]", "", ""]
 }
 
 test "a later mention doesn't hold a letter back from its last day" {
   var letters = from_wien(["vor Ostern 1699", "1. Mai 1705", "1. Mai 1716"])
   letters[2].notes.mentions = [1]
-  expect listed_ids(letters) == [1, 2, 3]
-  expect doubts_of(letters) == ["date_imprecise[]", "", ""]
+  expect ids_of(arranged(letters).entries) == [1, 2, 3]
+  expect doubts_of(arranged(letters).all) == ["date_imprecise[]", "", ""]
 }
 
 test "a letter is listed by the last day that a reading gives it" {
   var undated = written(3, "", "Hannover")
   undated.notes.date_readings = ["vor dem 3. Mai 1699"]
-  expect summaries(from_wien(["13. Mai 1699", "11. Mai 1699"]) + [undated])
+  expect summaries_of(arranged(from_wien(["13. Mai 1699", "11. Mai 1699"]) + [undated]).entries)
     == ["2: 1699-05-11", "3: 0001-01-01 to 1699-05-12", "1: 1699-05-13"]
 }
 
@@ -274,23 +238,25 @@ test "a letter is listed by the last day that a reply leaves it, and one with no
   no_help = each("", "im Lenz", "30. Febr. 1699")
   var letters = from_wien([no_help, "vor Ostern 1699", "1. Jan. 1699", "1. Mai 1705", ""])
   letters[1].notes.answers = [1]
-  expect listed_ids(letters) == [3, 1, 2, 4, 5]
+  expect ids_of(arranged(letters).entries) == [3, 1, 2, 4, 5]
 }
 
 test "a letter goes ahead of a reply that's listed before its last day" {
   var letters = from_wien(["vor Juni 1699", "im Mai 1699", "10. Mai 1699"])
   letters[1].notes.answers = [1]
-  expect listed_ids(letters) == [1, 2, 3]
+  expect ids_of(arranged(letters).entries) == [1, 2, 3]
 }
 
 test "a limit that gets an earliest day from its references is listed by that" {
   var letters = from_wien(["1. Jan. 1699", "vor Ostern 1699", "1. März 1699"])
   letters[1].notes.answers = [1]
-  expect summaries(letters) == ["1: 1699-01-01", "2: 1699-01-01 to 1699-04-18", "3: 1699-03-01"]
+  expect summaries_of(arranged(letters).entries)
+    == ["1: 1699-01-01", "2: 1699-01-01 to 1699-04-18", "3: 1699-03-01"]
 }
 
 test "a last day ties with an earliest day as two earliest days do" {
-  expect listed_ids(from_wien(["18. April 1699", "vor Ostern 1699", "18. April 1699"])) == [1, 2, 3]
+  letters = from_wien(["18. April 1699", "vor Ostern 1699", "18. April 1699"])
+  expect ids_of(arranged(letters).entries) == [1, 2, 3]
 }
 
 test "an unplaced letter is listed by its last day too" {
@@ -301,7 +267,7 @@ test "an unplaced letter is listed by its last day too" {
     written(4, "1. Mai 1705", "Wien", [2]),
     written(5, "1. Jan. 1699", "Wien", [2]),
   ]
-  expect unplaced_summaries(letters)[2..]
+  expect summaries_of(arranged(letters).unplaced)[2..]
     == ["5: 1699-01-01", "3: 0001-01-01 to 1699-04-18", "4: 1705-05-01"]
 }
 
@@ -313,7 +279,7 @@ test "in a circle, a letter stays ahead of a reply that's listed by its last day
     written(4, "1. Mai 1705", "Wien"),
   ]
   letters[3].notes.mentions = [3]
-  expect unplaced_summaries(letters)[..2]
+  expect summaries_of(arranged(letters).unplaced)[..2]
     == ["4: 1705-05-01 circular[3]", "3: 0001-01-01 to 1699-04-18 circular[4]"]
 }
 
@@ -323,52 +289,55 @@ fn Letter.likely_on(take self, day: Str) -> Letter {
   Letter { ..self, notes: Notes { ..@notes, likely_day: samples.date(day) } }
 }
 
-const decade = Years { first: 1695, last: 1705 }
-
 test "a letter is listed by its likely day, and keeps its days and its doubts" {
   var letters = from_wien(["den 2. Junij", "1. Mai 1699", "1. Mai 1704"])
   letters[0] = letters[0].likely_on("1702-06-02")
-  expect listed_ids(letters, decade) == [2, 1, 3]
-  expect doubts_of(letters, decade)
+  expect ids_of(arranged(letters, decade).entries) == [2, 1, 3]
+  expect doubts_of(arranged(letters, decade).all)
     == ["", "year_uncertain[] order_uncertain[2]", "order_uncertain[1]"]
-  expect arrange(empire(), letters, decade).entries[1].possible_days
+  expect arranged(letters, decade).entries[1].possible_days
     == List.filled_by(11, n => second_of_june(1695 + n))
 }
 
 test "an undated letter that has a likely day doesn't wait at the end" {
   var letters = from_wien(["", "1. Mai 1699", "1. Mai 1704"])
   letters[0] = letters[0].likely_on("1700-01-01")
-  expect summaries(letters) == ["2: 1699-05-01", "1: {all_time}", "3: 1704-05-01"]
-  expect doubts_of(letters)[1] == "date_missing[] order_uncertain[2]"
+  expect summaries_of(arranged(letters).entries)
+    == ["2: 1699-05-01", "1: {all_time}", "3: 1704-05-01"]
+  expect doubts_of(arranged(letters).all)[1] == "date_missing[] order_uncertain[2]"
 }
 
 test "a likely day places a letter among the days that its references leave" {
-  expect summaries([
+  letters = [
     written(1, "10. Mai 1699", "Wien"),
     written(2, "", "Wien", [1]).likely_on("1699-06-20"),
     written(3, "1. Juli 1699", "Wien", [2]),
     written(4, "1. Juni 1699", "Wien"),
-  ]) == ["1: 1699-05-10", "4: 1699-06-01", "2: 1699-05-10 to 1699-07-01", "3: 1699-07-01"]
+  ]
+  expect summaries_of(arranged(letters).entries)
+    == ["1: 1699-05-10", "4: 1699-06-01", "2: 1699-05-10 to 1699-07-01", "3: 1699-07-01"]
 }
 
 test "a likely day is Gregorian, whatever calendar the writer used" {
-  expect summaries([
+  letters = [
     written(1, "im Mai 1699", "Hannover").likely_on("1699-05-20"),
     written(2, "15. Mai 1699", "Wien"),
     written(3, "25. Mai 1699", "Wien"),
-  ]) == ["2: 1699-05-15", "1: 1699-05-11 to 1699-06-10", "3: 1699-05-25"]
+  ]
+  expect summaries_of(arranged(letters).entries)
+    == ["2: 1699-05-15", "1: 1699-05-11 to 1699-06-10", "3: 1699-05-25"]
 }
 
 test "a likely day takes the place of a last day" {
   var letters = from_wien(["vor Ostern 1699", "1. Jan. 1699", "1. Mai 1698"])
   letters[0] = letters[0].likely_on("1698-10-01")
-  expect listed_ids(letters) == [3, 1, 2]
+  expect ids_of(arranged(letters).entries) == [3, 1, 2]
 }
 
 test "a likely day ties with an earliest day as two earliest days do" {
   var letters = from_wien(["18. April 1699", "", "18. April 1699"])
   letters[1] = letters[1].likely_on("1699-04-18")
-  expect listed_ids(letters) == [1, 2, 3]
+  expect ids_of(arranged(letters).entries) == [1, 2, 3]
 }
 
 test "an unplaced letter is listed by its likely day too" {
@@ -379,64 +348,54 @@ test "an unplaced letter is listed by its likely day too" {
     written(4, "1. Mai 1705", "Wien", [2]),
     written(5, "1. Jan. 1699", "Wien", [2]),
   ]
-  expect unplaced_summaries(letters)[2..] == ["5: 1699-01-01", "3: {all_time}", "4: 1705-05-01"]
+  expect summaries_of(arranged(letters).unplaced)[2..]
+    == ["5: 1699-01-01", "3: {all_time}", "4: 1705-05-01"]
 }
 
 test "a reply waits for a likely day, unless its own contradicts that" {
   var letters = from_wien(["den 2. Junij", "den 9. Junij", "1. Mai 1699"])
   letters[0] = letters[0].likely_on("1702-06-02")
   letters[1].notes.answers = [1]
-  expect listed_ids(letters, decade) == [3, 1, 2]
+  expect ids_of(arranged(letters, decade).entries) == [3, 1, 2]
 
   letters[1] = letters[1].likely_on("1702-06-09")
-  expect listed_ids(letters, decade) == [3, 1, 2]
+  expect ids_of(arranged(letters, decade).entries) == [3, 1, 2]
 
   letters[1] = letters[1].likely_on("1700-06-09")
-  expect listed_flags(letters) == ["1 impossible_likely_day[2]", "2 impossible_likely_day[1]", "3"]
+  expect flags_of(arranged(letters, decade).all)
+    == ["1 impossible_likely_day[2]", "2 impossible_likely_day[1]", "3"]
 }
 
 test "a likely day that isn't possible is ignored, even if it would pass no letter that it can't" {
   var letters = from_wien(["1. Mai 1699", "nach Mai 1698", "1. Mai 1704"])
   letters[0] = letters[0].likely_on("1698-01-01")
-  expect listed_ids(letters) == [2, 1, 3]
+  expect ids_of(arranged(letters).entries) == [2, 1, 3]
 
   letters[0] = letters[0].likely_on("1703-01-01")
   letters[1] = letters[1].likely_on("1702-01-01")
-  expect listed_ids(letters) == [1, 2, 3]
+  expect ids_of(arranged(letters).entries) == [1, 2, 3]
 }
 
 test "a likely day that would pass a certainly later or earlier letter is ignored, and no other is" {
   var letters = from_wien(["1. Mai 1695", "1699", "1. Mai 1699", "1. Mai 1704", ""])
   letters[4] = letters[4].likely_on("1702-01-01")
   letters[1] = letters[1].likely_on("1710-01-01")
-  expect listed_ids(letters) == [1, 2, 3, 5, 4]
+  expect ids_of(arranged(letters).entries) == [1, 2, 3, 5, 4]
 
   letters[1] = letters[1].likely_on("1690-01-01")
-  expect listed_ids(letters) == [1, 2, 3, 5, 4]
+  expect ids_of(arranged(letters).entries) == [1, 2, 3, 5, 4]
 }
 
 test "a reply's likely day doesn't pull a letter ahead of one that's certainly earlier" {
   var letters = from_wien(["10. Mai 1699", "", "1. Mai 1695"])
   letters[1] = letters[1].likely_on("1690-01-01")
   letters[1].notes.answers = [1]
-  expect listed_ids(letters) == [3, 1, 2]
+  expect ids_of(arranged(letters).entries) == [3, 1, 2]
 
   // Nor does it if the reply is unplaced.
   letters[1].notes.mentions = [4]
   letters.push(written(4, "", "Wien", [2]))
-  expect listed_ids(letters) == [3, 1]
-}
-
-// Each letter answers the one before, up to the one that has this id.
-fn chained(take letters: List<Letter>, last_id: Int) -> List<Letter> {
-  for at in 1..last_id { letters[at].notes.answers = [at] }
-  letters
-}
-
-// Each letter's id and its flags, in the listed order.
-fn listed_flags(letters: [Letter], years: Years = decade) -> List<Text> {
-  Chronology { entries, unplaced } = arrange(empire(), letters, years)
-  (entries + unplaced).map(entry => "{entry.letter.id}{flags_of(entry)}")
+  expect ids_of(arranged(letters).entries) == [3, 1]
 }
 
 test "a likely day that isn't possible is flagged, and moves no letter" {
@@ -451,34 +410,34 @@ test "a likely day that isn't possible is flagged, and moves no letter" {
     "3: 1720-05-01 impossible_likely_day[]",
     "4: 1725-05-01",
   ]
-  expect summaries(letters[..2], decade) == expected[..2]
-  expect summaries(letters[..4], decade) == expected
-  expect listed_flags(letters)[0] == "5 impossible_likely_day[]"
+  expect summaries_of(arranged(letters[..2], decade).entries) == expected[..2]
+  expect summaries_of(arranged(letters[..4], decade).entries) == expected
+  expect flags_of(arranged(letters, decade).all)[0] == "5 impossible_likely_day[]"
 
   letters[4] = letters[4].likely_on("1702-06-02")
-  expect listed_flags(letters)[2] == "5"
+  expect flags_of(arranged(letters, decade).all)[2] == "5"
 }
 
 test "two likely days that leave no day for a letter between them are both flagged" {
-  plain = chained(from_wien(["2. Juni", "1. Mai", "1. Juli", "1. Mai 1699"]), 3)
+  plain = chain(["2. Juni", "1. Mai", "1. Juli"], others: ["1. Mai 1699"])
   var letters = copy plain
   letters[0] = letters[0].likely_on("1702-06-02")
   letters[2] = letters[2].likely_on(each("1702-07-01", "1701-07-01"))
-  expect listed_flags(letters)
+  expect flags_of(arranged(letters, decade).all)
     == ["1 impossible_likely_day[3]", "2", "3 impossible_likely_day[1]", "4"]
   expect findings(empire(), letters, decade) == findings(empire(), plain, decade)
 
   letters[2] = letters[2].likely_on("1703-07-01")
-  expect listed_flags(letters) == ["4", "1", "2", "3"]
+  expect flags_of(arranged(letters, decade).all) == ["4", "1", "2", "3"]
   expect findings(empire(), letters, decade) == findings(empire(), plain, decade)
 }
 
 test "an unplaced letter's likely day is flagged too, and doesn't move it" {
-  var letters = chained(from_wien(["1. Mai 1690", "2. Mai 1690", "1. Mai 1699", "1. Mai 1704"]), 3)
+  var letters = chain(["1. Mai 1690", "2. Mai 1690", "1. Mai 1699"], others: ["1. Mai 1704"])
   letters[0].notes.mentions = [2]
   letters[2] = letters[2].likely_on("1710-01-01")
   letters[3].notes.answers = [2]
-  expect unplaced_summaries(letters) == [
+  expect summaries_of(arranged(letters).unplaced) == [
     "1: 1690-05-01 circular[2]",
     "2: 1690-05-02 circular[1]",
     "3: 1699-05-01 impossible_likely_day[]",
@@ -487,41 +446,37 @@ test "an unplaced letter's likely day is flagged too, and doesn't move it" {
 }
 
 test "replies wait for a likely day, and keep all their possible days" {
-  var letters =
-    chained(from_wien(["2. März", "2. April", "2. Mai", "1. Mai 1699", "15. April 1702"]), 3)
+  var letters = chain(["2. März", "2. April", "2. Mai"], others: ["1. Mai 1699", "15. April 1702"])
   letters[0] = letters[0].likely_on("1702-03-02")
-  expect listed_flags(letters) == ["4", "1", "2", "5", "3"]
-  expect arrange(empire(), letters, decade).entries.map(entry => entry.possible_days.size)
+  expect flags_of(arranged(letters, decade).all) == ["4", "1", "2", "5", "3"]
+  expect arranged(letters, decade).entries.map(entry => entry.possible_days.size)
     == [1, 11, 11, 1, 11]
 }
 
 test "an undated reply waits for a likely day too" {
-  var letters = chained(from_wien(["den 2. Junij", "", "1. Juli 1702", "1. Mai 1699"]), 3)
+  var letters = chain(["den 2. Junij", "", "1. Juli 1702"], others: ["1. Mai 1699"])
   letters[0] = letters[0].likely_on("1702-06-02")
-  expect listed_flags(letters) == ["4", "1", "2", "3"]
-  expect summaries(letters, decade)[2] == "2: 1695-06-02 to 1702-07-01"
+  expect flags_of(arranged(letters, decade).all) == ["4", "1", "2", "3"]
+  expect summaries_of(arranged(letters, decade).entries)[2] == "2: 1695-06-02 to 1702-07-01"
 }
 
 test "in a circle, a reply doesn't wait for a likely day, just as it doesn't for a date" {
-  var letters =
-    chained(from_wien(["den 2. Junij", "den 9. Junij", "1. Mai 1699", "2. Mai 1699"]), 2)
+  var letters = chain(["den 2. Junij", "den 9. Junij"], others: ["1. Mai 1699", "2. Mai 1699"])
   letters[0] = letters[0].likely_on("1702-06-02")
   letters[0].notes.mentions = [2]
   letters[2].notes.mentions = [4]
   letters[3].notes.answers = [3]
-  expect listed_flags(letters)
+  expect flags_of(arranged(letters, decade).all)
     == ["1 circular[2]", "2 circular[1]", "3 circular[4]", "4 circular[3]"]
 }
 
 // ## The letters between two that are flagged
 
-fn chain_of(dates: [Str]) -> List<Letter> { chained(from_wien(dates), dates.size) }
-
 test "a flag names the letter between that causes the clash" {
-  letters = chain_of(["10. Mai 1702", "den 2. Mai", "1. Juni 1702"])
-  expect listed_flags(letters) == ["1 too_late[3, 2]", "2", "3 too_early[1, 2]"]
+  letters = chain(["10. Mai 1702", "den 2. Mai", "1. Juni 1702"])
+  expect flags_of(arranged(letters, decade).all) == ["1 too_late[3, 2]", "2", "3 too_early[1, 2]"]
 
-  entries = arrange(empire(), letters, decade).entries
+  entries = arranged(letters, decade).entries
   expect entries[1].possible_days.size == 11
   rest =
     "by way of letter 2. These dates can't all be true, and any of them may be the mistaken one."
@@ -530,12 +485,12 @@ test "a flag names the letter between that causes the clash" {
 }
 
 test "two dates that clash by themselves name only each other" {
-  expect listed_flags(chain_of(["10. Mai 1702", each("", "den 2. Mai"), "1. Mai 1702"]))
-    == ["1 too_late[3]", "2", "3 too_early[1]"]
+  letters = chain(["10. Mai 1702", each("", "den 2. Mai"), "1. Mai 1702"])
+  expect flags_of(arranged(letters, decade).all) == ["1 too_late[3]", "2", "3 too_early[1]"]
 }
 
 fn flag_across(between: [Str]) -> Text {
-  listed_flags(chain_of(["10. Mai 1702"] + between + ["1. Juni 1702"]))[0]
+  flags_of(arranged(chain(["10. Mai 1702"] + between + ["1. Juni 1702"]), decade).all)[0]
 }
 
 test "a flag names the dates that take part, alone or together, and no others" {
@@ -546,8 +501,8 @@ test "a flag names the dates that take part, alone or together, and no others" {
 
 test "a flag names at most ten of the letters between" {
   count = each(10, 11, 30)
-  letters = chain_of(["10. Mai 1702"] + List.filled(count, "2. Mai"[..]) + ["1. Juni 1702"])
-  told = arrange(empire(), letters, decade).entries[0].flags[0]
+  letters = chain(["10. Mai 1702"] + List.filled(count, "2. Mai"[..]) + ["1. Juni 1702"])
+  told = arranged(letters, decade).entries[0].flags[0]
   expect told.letters == [count + 2, 2, 3, 4, 5, 6, 7, 8, 9, 10, 11]
   expect told.explanation.contains("10, 11 and others") == (count > 10)
 }
@@ -561,7 +516,7 @@ fn is_certainly_later(entry: Entry, other: Entry) -> Bool {
 // This says what would mislead a reader, whatever the rule is.
 test "no entry is listed behind one whose days all come after its own" (seed: u64) {
   for letters in [draw_open_ended(seed), draw_with_likely_days(seed), draw_scattered(seed)] {
-    entries = arrange(empire(), letters).entries
+    entries = arranged(letters).entries
     for at, entry in entries {
       for ahead in entries[..at] { expect not is_certainly_later(ahead, entry) }
     }
@@ -595,15 +550,15 @@ fn days_listed_by(listed: [Entry]) -> List<Int> {
 test "a letter is listed by its earliest day or else its last, unless a reply is sooner" (
   seed: u64,
 ) {
-  Chronology { entries, unplaced } = arrange(empire(), draw_open_ended(seed))
-  listed_by = days_listed_by(entries + unplaced)
+  Arranged { entries, all, .. } = arranged(draw_open_ended(seed))
+  listed_by = days_listed_by(all)
   expect listed_by[..entries.size].is_sorted()
   expect listed_by[entries.size..].is_sorted()
 }
 
 test "drawn likely days are often followed, often impossible, and often clash" {
   named = List
-    .filled_by(100, seed => all_entries(draw_scattered(u64(seed))))
+    .filled_by(100, seed => arranged(draw_scattered(u64(seed))).all)
     .flat_map(listed => listed.filter(entry => entry.letter.notes.likely_day is not none))
     .map(entry => likely_flags(entry).map(each => copy each.letters))
   expect named.count(each => each is []) >= 30
@@ -621,14 +576,9 @@ fn likely_flags(entry: Entry) -> List<flag.Flag> {
   entry.flags.filter(each => each.kind == :impossible_likely_day)
 }
 
-fn all_entries(letters: [Letter]) -> List<Entry> {
-  Chronology { entries, unplaced } = arrange(empire(), letters)
-  entries + unplaced
-}
-
 test "a likely day is flagged just if it can't be true, alone or with another" (seed: u64) {
   for letters in [draw_with_likely_days(seed), draw_scattered(seed)] {
-    listed = all_entries(letters)
+    listed = arranged(letters).all
     (possible, chains) = (days_by_id(listed), Chains(letters))
     credible = letters.filter(letter => model.can_be_as_likely([letter], possible, chains))
     for entry in listed {
@@ -646,11 +596,9 @@ test "a likely day is flagged just if it can't be true, alone or with another" (
   }
 }
 
-fn all_ids(letters: [Letter]) -> List<Int> { all_entries(letters).map(entry => entry.letter.id) }
-
 test "a likely day that isn't possible, or is flagged, has no effect on the order" (seed: u64) {
   for letters in [draw_with_likely_days(seed), draw_scattered(seed)] {
-    listed = all_entries(letters)
+    listed = arranged(letters).all
     (possible, chains) = (days_by_id(listed), Chains(letters))
     var without = copy letters
     for entry in listed {
@@ -659,7 +607,7 @@ test "a likely day that isn't possible, or is flagged, has no effect on the orde
       }
     }
 
-    expect all_ids(letters) == all_ids(without)
+    expect ids_of(arranged(letters).all) == ids_of(arranged(without).all)
   }
 }
 
@@ -676,17 +624,16 @@ fn redated(entry: Entry) -> Letter {
 
 test "letters are listed as if each unflagged likely day were its letter's date" (seed: u64) {
   for letters in [draw_with_likely_days(seed), draw_scattered(seed)] {
-    dated = all_entries(letters).map(entry => redated(entry)).sorted_by(letter => letter.id)
-    expect ids_set_aside(all_entries(dated)) == []
-    expect all_ids(letters) == all_ids(dated)
+    dated = arranged(letters).all.map(entry => redated(entry)).sorted_by(letter => letter.id)
+    expect ids_set_aside(arranged(dated).all) == []
+    expect ids_of(arranged(letters).all) == ids_of(arranged(dated).all)
   }
 }
 
 // All that's said of each letter, but for its likely day, that day's flag and the doubt about
 // order.
 fn findings(known: Gazetteer, letters: [Letter], years: Years? = none) -> List<Entry> {
-  Chronology { entries, unplaced } = arrange(known, letters, years)
-  var listed = (entries + unplaced).sorted_by(entry => entry.letter.id)
+  var listed = arranged(letters, years, known).all.sorted_by(entry => entry.letter.id)
   for edit entry in listed {
     entry.letter.notes.likely_day = none
     entry.flags.retain(each => each.kind != :impossible_likely_day)
@@ -733,7 +680,7 @@ fn clash_flags(entry: Entry) -> List<flag.Flag> {
 test "the dates that a flag names can't all be true, and each has a part in that" (seed: u64) {
   letters = draw_scattered(seed)
   chains = Chains(letters)
-  for entry in all_entries(letters) {
+  for entry in arranged(letters).all {
     for told in clash_flags(entry) {
       (own, other, between) = (entry.letter.id, told.letters[0], told.letters[1..])
       ends: List<Int> = if told.kind == :too_late { [own, other] } else { [other, own] }
@@ -754,7 +701,7 @@ test "the dates that a flag names can't all be true, and each has a part in that
 
 test "drawn clashes often involve one letter between, or several" {
   sizes = List
-    .filled_by(200, seed => all_entries(draw_scattered(u64(seed))))
+    .filled_by(200, seed => arranged(draw_scattered(u64(seed))).all)
     .flat_map(listed => listed.flat_map(entry => clash_flags(entry)))
     .map(told => min(told.letters.size, 3))
   for size in 1..=3 { expect sizes.count(each => each == size) >= 10 }
@@ -819,27 +766,14 @@ fn all_histories(drafts: Drafts, set_aside: [Int] = []) -> List<List<Int>> {
   histories
 }
 
-fn ids_set_aside(listed: [Entry]) -> List<Int> {
-  listed
-    .filter(
-      entry => entry.flags.any(each => each.kind is :impossible_date | :too_early | :too_late)
-    )
-    .map(entry => entry.letter.id)
-}
-
-fn named_by(entry: Entry, kind: doubt.DoubtKind) -> List<Int> {
-  entry.doubts.filter(each => each.kind == kind).flat_map(each => copy each.letters)
-}
-
 fn has_day_of_may(spans: [Span], day: Int) -> Bool {
   wanted = days("1699-05-0{day}").first
   spans.any(span => span.first <= wanted <= span.last)
 }
 
 test "each letter is shown once, and a reply never ahead of what it answers" (drafts: Drafts) {
-  Chronology { entries, unplaced } = arrange(empire(), letters_of(drafts))
-  expect (entries + unplaced).map(entry => copy entry.letter).sorted_by(letter => letter.id)
-    == letters_of(drafts)
+  Arranged { entries, all, .. } = arranged(letters_of(drafts))
+  expect all.map(entry => copy entry.letter).sorted_by(letter => letter.id) == letters_of(drafts)
   for at, reply in entries {
     for id in reply.letter.notes.answers + reply.letter.notes.mentions {
       answered = entries.find_where(entry => entry.letter.id == id) else entries.size
@@ -848,14 +782,14 @@ test "each letter is shown once, and a reply never ahead of what it answers" (dr
     }
   }
 
-  for entry in entries + unplaced {
+  for entry in all {
     shown = entry.alternatives.filter_map(alternative => alternative.days)
     expect drafts[entry.letter.id].days.all(day => has_day_of_may(shown, day))
   }
 }
 
 test "flags, possible days and doubts about the order are just the model's" (drafts: Drafts) {
-  Chronology { entries, unplaced } = arrange(empire(), letters_of(drafts))
+  Arranged { unplaced, all: listed, .. } = arranged(letters_of(drafts))
 
   // Take away each letter whose references have all been taken. Only a circle leaves some over.
   var left = letters_of(drafts)
@@ -864,9 +798,8 @@ test "flags, possible days and doubts about the order are just the model's" (dra
     left.retain(letter => (letter.notes.answers + letter.notes.mentions).any(id => ids.has(id)))
   }
 
-  expect unplaced.map(entry => entry.letter.id).sorted() == left.map(letter => letter.id)
+  expect ids_of(unplaced).sorted() == left.map(letter => letter.id)
 
-  listed = entries + unplaced
   set_aside = ids_set_aside(listed)
   expect set_aside.is_empty() == not all_histories(drafts).is_empty()
 
@@ -908,10 +841,9 @@ data Trial {
 
 fn Trial.new(seed: u64) -> Trial {
   exchange = draw(seed)
-  Chronology { entries, unplaced } =
-    arrange(exchange.gazetteer(), exchange.letters(), exchange.years)
+  Arranged { entries, all, .. } = arranged(exchange.letters(), exchange.years, exchange.gazetteer())
   (own, chains) = (model.own_days(exchange), Chains(exchange.letters()))
-  Trial { exchange, own, chains, listed: entries + unplaced, placed_count: entries.size }
+  Trial { exchange, own, chains, listed: all, placed_count: entries.size }
 }
 
 // Each letter's days, with the dates of these letters set aside, and any that never happened.

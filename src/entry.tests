@@ -1,14 +1,13 @@
 // What a reader is told about a letter that's alone in its correspondence.
-import ./chronology { arrange }
-import ./letter { Notes, Original, Readings }
-import ./samples { empire }
+import ./arranging { arranged, written }
+import ./letter { Readings }
+import ./samples { decade }
 import ./span { all_time }
-import ./years { Years }
 
 fn alone(date: Str, place: Str = "Wien", date_readings: Readings = []) -> Entry {
-  original = Original { date, place }
-  letter = Letter { id: 1, correspondence_id: 1, original, notes: Notes { date_readings } }
-  arrange(empire(), [letter], Years { first: 1695, last: 1705 }).entries[0]
+  var letter = written(1, date, place)
+  letter.notes.date_readings = date_readings
+  arranged([letter], decade).entries[0]
 }
 
 // Its possible days, and the kinds of its flags and doubts.

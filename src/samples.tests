@@ -3,6 +3,7 @@ import ./calendar { Date, Day, reform_day }
 import ./gazetteer { Control, Gazetteer, Naming, Place, Switch, Territory }
 import ./narrowing { Node }
 import ./span { Period, Span, all_time }
+import ./years { Years }
 
 pub fn date(text: Str) -> Date { Date.read(text) else panic("the test's date is well formed") }
 
@@ -10,6 +11,8 @@ pub fn date(text: Str) -> Date { Date.read(text) else panic("the test's date is 
 pub fn days(first: Str = "0001-01-01", last: Str = "9999-12-31") -> Span {
   Period { first: date(first), last: date(last) }.span()
 }
+
+pub const decade = Years { first: 1695, last: 1705 }
 
 fn switched(id: Int, name: Str, last_julian: Str, first_gregorian: Str) -> Territory {
   switch = Switch { last_julian: date(last_julian), first_gregorian: date(first_gregorian) }
