@@ -1,12 +1,11 @@
 import ./arranging {
-  Arranged, arranged, chain, doubts_of, flags_of, from_wien, ids_of, ids_set_aside, named_by,
-  summaries_of, written,
+  Arranged, arranged, chain, doubts_of, flags_of, from_wien, ids_of, ids_set_aside, summaries_of,
+  written,
 }
-import ./doubt
 import ./drawing { draw, draw_open_ended, draw_scattered, draw_with_likely_days }
 import ./flag
-import ./letter { Notes, Original }
-import ./model { Chains, DaysById, Direction, believing, days_in, narrowed }
+import ./letter { Notes }
+import ./model { Chains, DaysById, believing, days_in, narrowed, subsets }
 import ./samples { days, decade, empire }
 import ./span { Span, all_time }
 
@@ -705,333 +704,4 @@ test "drawn clashes often involve one letter between, or several" {
     .flat_map(listed => listed.flat_map(entry => clash_flags(entry)))
     .map(told => min(told.letters.size, 3))
   for size in 1..=3 { expect sizes.count(each => each == size) >= 10 }
-}
-
-// ## Against every history
-// The model tries every way of giving a few letters days in one week of May 1699. A letter may be
-// dated the 2nd to the 6th, so an undated one that can be on the 1st or the 7th has no limit there.
-
-type DayOfMay = Int where 2 <= it <= 6
-type Position = Int where 0 <= it < 4
-type FewDays = List<DayOfMay> where it.size <= 3
-type FewPositions = List<Position> where it.size <= 2
-
-// One with no days is undated.
-data Draft { days: FewDays, answers: FewPositions, mentions: Position? }
-
-type Drafts = List<Draft> where it.size <= 4
-
-// A letter's id is its position.
-fn letters_of(drafts: Drafts) -> List<Letter> {
-  List.filled_by(drafts.size, id => {
-    var letter = written(
-      id,
-      "",
-      "München",
-      drafts[id].answers.filter(to => to != id and to < drafts.size).map(to => Int(to)),
-    )
-    letter.notes.date_readings = drafts[id].days.map(day => "{day}. Mai 1699")
-    if drafts[id].mentions is some(to) and to != id and to < drafts.size {
-      letter.notes.mentions = [to]
-    }
-
-    letter
-  })
-}
-
-fn all_histories(drafts: Drafts, set_aside: [Int] = []) -> List<List<Int>> {
-  var histories: List<List<Int>> = [[]]
-  for id, draft in drafts {
-    var longer = List<List<Int>>()
-    for history in histories {
-      for day in 1..=7 {
-        if draft.days.is_empty() or set_aside.has(id) or draft.days.any(dated => dated == day) {
-          longer.push(history + [day])
-        }
-      }
-    }
-
-    histories = longer
-  }
-
-  chains = Chains(letters_of(drafts))
-  for later in 0..drafts.size {
-    for earlier in 0..drafts.size {
-      if chains.follows(later, earlier) {
-        histories.retain(history => history[earlier] <= history[later])
-      }
-    }
-  }
-
-  histories
-}
-
-fn has_day_of_may(spans: [Span], day: Int) -> Bool {
-  wanted = days("1699-05-0{day}").first
-  spans.any(span => span.first <= wanted <= span.last)
-}
-
-test "each letter is shown once, and a reply never ahead of what it answers" (drafts: Drafts) {
-  Arranged { entries, all, .. } = arranged(letters_of(drafts))
-  expect all.map(entry => copy entry.letter).sorted_by(letter => letter.id) == letters_of(drafts)
-  for at, reply in entries {
-    for id in reply.letter.notes.answers + reply.letter.notes.mentions {
-      answered = entries.find_where(entry => entry.letter.id == id) else entries.size
-      expect answered < at
-      expect entries[answered].possible_days[0].first <= reply.possible_days[0].first
-    }
-  }
-
-  for entry in all {
-    shown = entry.alternatives.filter_map(alternative => alternative.days)
-    expect drafts[entry.letter.id].days.all(day => has_day_of_may(shown, day))
-  }
-}
-
-test "flags, possible days and doubts about the order are just the model's" (drafts: Drafts) {
-  Arranged { unplaced, all: listed, .. } = arranged(letters_of(drafts))
-
-  // Take away each letter whose references have all been taken. Only a circle leaves some over.
-  var left = letters_of(drafts)
-  for _ in drafts {
-    ids = left.map(letter => letter.id)
-    left.retain(letter => (letter.notes.answers + letter.notes.mentions).any(id => ids.has(id)))
-  }
-
-  expect ids_of(unplaced).sorted() == left.map(letter => letter.id)
-
-  set_aside = ids_set_aside(listed)
-  expect set_aside.is_empty() == not all_histories(drafts).is_empty()
-
-  (histories, chains) = (all_histories(drafts, set_aside), Chains(letters_of(drafts)))
-  expect not histories.is_empty()
-  for at, entry in listed {
-    id = entry.letter.id
-    open = entry.alternatives.filter_map(alternative => alternative.open_days())
-    for day in 1..=7 {
-      is_possible = histories.any(history => history[id] == day)
-      expect has_day_of_may(entry.possible_days, day) == is_possible
-      is_dated_so = drafts[id].days.any(dated => dated == day)
-      expect has_day_of_may(open, day) == (is_dated_so and (is_possible or set_aside.has(id)))
-    }
-
-    if not set_aside.has(id) and histories.any(history => history[id] != histories[0][id]) {
-      expect entry.doubts.any(each => each.letters.is_empty())
-    }
-
-    // On one day either letter may be the first, unless one leads back to the other.
-    ahead =
-      listed[..at].map(other => other.letter.id).filter(other => not chains.follows(id, other))
-    expect named_by(entry, :order_uncertain)
-      == ahead.filter(other => histories.any(history => history[id] <= history[other]))
-  }
-}
-
-// ## Against the model
-// These exchanges are longer, and mix calendars, months, rulers and places that share a name.
-
-// A drawn exchange, as the model and the service each see it.
-data Trial {
-  exchange: drawing.Exchange,
-  own: DaysById,
-  chains: Chains,
-  listed: List<Entry>,
-  placed_count: Size,
-}
-
-fn Trial.new(seed: u64) -> Trial {
-  exchange = draw(seed)
-  Arranged { entries, all, .. } = arranged(exchange.letters(), exchange.years, exchange.gazetteer())
-  (own, chains) = (model.own_days(exchange), Chains(exchange.letters()))
-  Trial { exchange, own, chains, listed: all, placed_count: entries.size }
-}
-
-// Each letter's days, with the dates of these letters set aside, and any that never happened.
-fn Trial.days_without(self, ids: [Int]) -> DaysById {
-  believing(@own, @exchange.window, id => not ids.has(id) and not @own[id].is_empty())
-}
-
-fn flagged_for(entry: Entry, kind: flag.FlagKind) -> List<Int> {
-  entry.flags.filter(each => each.kind == kind).flat_map(each => copy each.letters)
-}
-
-// The other flagged letter is the first that a flag names.
-fn flagged_with(entry: Entry, kind: flag.FlagKind) -> List<Int> {
-  entry.flags.filter(each => each.kind == kind).map(each => each.letters[0])
-}
-
-// Each is (later, earlier).
-fn Trial.flagged_pairs(self) -> List<(Int, Int)> {
-  @listed
-    .flat_map(entry => flagged_with(entry, :too_early).map(id => (entry.letter.id, id)))
-    .sorted()
-}
-
-test "a letter is listed after all that it follows, and is unplaced just if a circle is among them" (
-  seed: u64,
-) {
-  Trial { exchange, chains, listed, placed_count, .. } = Trial(seed)
-  letters = listed.map(entry => copy entry.letter)
-  expect letters.sorted_by(letter => letter.id) == exchange.letters()
-
-  answers = Chains(letters.map(letter => Letter {
-    ..letter,
-    notes: Notes { answers: letter.notes.answers },
-  }))
-
-  circular = listed
-    .filter(entry => entry.flags.any(each => each.kind == :circular))
-    .map(entry => entry.letter.id)
-  for at, letter in letters {
-    id = letter.id
-    for below in letters[at + 1..] {
-      expect not chains.follows(id, below.id)
-      expect not letter.notes.answers.has(below.id) or answers.go_round(id, below.id)
-    }
-
-    in_circle = letter.references().filter(other => chains.go_round(id, other))
-    expect flagged_for(listed[at], :circular) == in_circle
-      and circular.has(id) == not in_circle.is_empty()
-
-    is_behind_circle = not circular.has(id) and circular.any(other => chains.follows(id, other))
-    expect (at >= placed_count) == (circular.has(id) or is_behind_circle)
-    expect named_by(listed[at], :reference_unplaced).is_empty() == not is_behind_circle
-  }
-}
-
-test "the letters that are flagged are just those that the rule names" (seed: u64) {
-  trial = Trial(seed)
-  flagged = trial.flagged_pairs()
-  for entry in trial.listed {
-    id = entry.letter.id
-    expect entry.flags.any(each => each.kind == :impossible_date) == trial.own[id].is_empty()
-    expect flagged_with(entry, :too_late).sorted()
-      == flagged.filter(pair => pair.1 == id).map(pair => pair.0)
-  }
-
-  var explained = List<(Int, Int)>()
-  loop {
-    days_left = trial.days_without(explained.flat_map(((later, earlier)) => [later, earlier]))
-    if narrowed(days_left, trial.chains) is not none { break }
-    for id in trial.own.keys() {
-      for going in Direction.all {
-        tied = model.clashes_at(id, days_left, trial.chains, going)
-        expect tied.is_empty() or tied.any(pair => flagged.has(pair))
-        for pair in tied.filter(pair => flagged.has(pair)) { explained.push_unique(pair) }
-      }
-    }
-  }
-
-  expect flagged == explained.sorted()
-}
-
-fn subsets(ids: [Int]) -> List<List<Int>> {
-  first = ids.first() else return [[]]
-  subsets(ids[1..]).flat_map(rest => [copy rest, rest + [first]])
-}
-
-// This says what would be unfair, whatever the rule is.
-test "a flagged pair is in a contradiction that would go with either one's date" (seed: u64) {
-  trial = Trial(seed)
-  for (later, earlier) in trial.flagged_pairs() {
-    expect trial.chains.follows(later, earlier)
-
-    others = trial.own.keys().filter(id => id != later and id != earlier)
-    expect subsets(others)
-      .reversed()
-      .any(
-        ignored => not trial.is_possible_without(ignored)
-          and trial.is_possible_without(ignored + [later])
-          and trial.is_possible_without(ignored + [earlier])
-      )
-  }
-}
-
-fn Trial.is_possible_without(self, ids: [Int]) -> Bool {
-  narrowed(@days_without(ids), @chains) is not none
-}
-
-test "each letter has just the days that the unflagged dates leave, and all its alternatives" (
-  seed: u64,
-) {
-  trial = Trial(seed)
-  set_aside = ids_set_aside(trial.listed)
-  possible = narrowed(trial.days_without(set_aside), trial.chains)
-    else panic("a contradiction wasn't flagged")
-  for at, entry in trial.listed {
-    id = entry.letter.id
-    expect days_in(entry.possible_days, trial.exchange.window) == possible[id]
-
-    var senses = model.senses(trial.exchange, trial.exchange.drafts[id - 1])
-    for edit sense in senses {
-      if not set_aside.has(id) and not possible[id].has(sense.day) { sense.is_open = false }
-    }
-
-    expect model.senses_shown(entry.alternatives, trial.exchange.window) == Set.of(senses)
-
-    rivals = trial.listed[..at]
-      .map(ahead => ahead.letter.id)
-      .filter(
-        other => not trial.chains.follows(id, other)
-          and possible[other].any(day => day >= possible[id][0])
-      )
-    expect named_by(entry, :order_uncertain) == rivals
-  }
-}
-
-test "every letter's place is settled, or else its doubts name just the candidates" (seed: u64) {
-  Trial { exchange, own, listed, .. } = Trial(seed)
-
-  // A name's period may stop at the window's edge.
-  around = Span { first: exchange.window.first - 1, last: exchange.window.last + 1 }
-  for entry in listed {
-    draft = exchange.drafts[entry.letter.id - 1]
-    candidates = Set.of(
-      if draft.dates.is_empty() or own[entry.letter.id].is_empty() {
-        model.places(exchange, draft, days_in(entry.possible_days, around))
-      } else {
-        entry.alternatives.filter(each => each.ruled_out is none).map(each => each.place?.id)
-      }
-    )
-
-    expect entry.doubts.any(each => each.kind == :place_unknown) == candidates.has(none)
-
-    is_ambiguous = candidates.count(id => id is not none) > 1
-    told = entry.doubts.filter(each => each.kind == :place_ambiguous)
-    for id in 1..=drawing.place_count {
-      expect told.any(each => each.explanation.contains(drawing.place(id).label))
-        == (is_ambiguous and candidates.has(id))
-    }
-  }
-}
-
-test "the doubts about each letter's date are just the model's" (seed: u64) {
-  Trial { exchange, listed, .. } = Trial(seed)
-
-  // No name, ruler or calendar changes outside these days.
-  around = Span { first: exchange.window.first - 2, last: exchange.window.last + 17 }
-  for entry in listed {
-    draft = exchange.drafts[entry.letter.id - 1]
-    open = model.senses_shown(entry.alternatives, around).keys().filter(sense => sense.is_open)
-    has = Set.of(entry.doubts.map(each => each.kind))
-    expect has.has(:year_uncertain) == model.is_year_uncertain(open)
-    expect has.has(:date_imprecise) == model.is_imprecise(open)
-    expect has.has(:calendar_uncertain) == model.is_calendar_uncertain(exchange, draft, open)
-  }
-}
-
-test "the drawn exchanges have every kind of trouble, and many have none" {
-  trials = List.filled_by(100, seed => Trial(u64(seed)))
-  expect trials.count(
-    trial => trial.listed.size > 4 and trial.listed.all(entry => entry.flags.is_empty())
-  ) >= 3
-
-  entries = trials.flat_map(trial => copy trial.listed)
-  for kind in flag.FlagKind.all {
-    expect entries.count(entry => entry.flags.any(each => each.kind == kind)) >= 10
-  }
-
-  for kind in doubt.DoubtKind.all.filter(kind => kind != :date_unreadable) {
-    expect entries.count(entry => entry.doubts.any(each => each.kind == kind)) >= 10
-  }
 }

@@ -289,6 +289,11 @@ pub fn can_be_as_likely(letters: [Letter], take possible: DaysById, chains: Chai
 
 // ## Which letters are flagged
 
+pub fn subsets(ids: [Int]) -> List<List<Int>> {
+  first = ids.first() else return [[]]
+  subsets(ids[1..]).flat_map(rest => [copy rest, rest + [first]])
+}
+
 // Going backward is going forward with the days negated.
 pub table Direction | sign: Int {
   forward           | 1
