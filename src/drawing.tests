@@ -190,6 +190,9 @@ fn draw_limit(edit rng: Rng, window: Span) -> Limit {
   one_of(edit rng, [Limit.before, Limit.after, Limit.until(end.month, end.day)])
 }
 
+// It has every day that the next three draws can name, and at least one more at each end.
+pub const around_may = days("1699-04-27", "1699-06-02")
+
 // Letters from Wien in one week. Many lack an earliest or a last day, and they have so few
 // references that most of their order is left to their days.
 pub fn draw_open_ended(seed: u64) -> List<Letter> {

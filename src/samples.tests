@@ -12,6 +12,8 @@ pub fn days(first: Str = "0001-01-01", last: Str = "9999-12-31") -> Span {
   Period { first: date(first), last: date(last) }.span()
 }
 
+pub fn second_of_june(year: Int) -> Span { days("{year}-06-02", "{year}-06-02") }
+
 pub const decade = Years { first: 1695, last: 1705 }
 
 fn switched(id: Int, name: Str, last_julian: Str, first_gregorian: Str) -> Territory {
