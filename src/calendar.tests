@@ -1,6 +1,5 @@
 import time
-
-fn date(text: Str) -> Date { Date.read(text) else panic("the test's date is well formed") }
+import ./samples { date }
 
 test "known days have their dates in both calendars" {
   (old_style, new_style) = each(

@@ -1,9 +1,8 @@
 import ./drawing { month_names }
 import ./feast
+import ./samples { decade }
 
-fn is_readable(wording: Str) -> Bool {
-  meanings_of(wording, Years { first: 1695, last: 1705 }) is not none
-}
+fn is_readable(wording: Str) -> Bool { meanings_of(wording, decade) is not none }
 
 test "only a named month, a double date or a feast may lack its year" {
   expect is_readable(each("Mai", "3. Mai st. v.", "10./20.3.", "Michaelis", "Freitag vor Ostern"))
@@ -93,7 +92,7 @@ fn wording_of(picks: FewPicks) -> Text { picks.map(pick => words[pick % words.si
 
 test "the years change no date that has a four-digit year" (before: FewPicks, after: FewPicks) {
   wording = "{wording_of(before)} 1699 {wording_of(after)}"
-  for known in [years_from(1695, 10), years_from(1750, 99)] {
+  for known in [decade, years_from(1750, 99)] {
     expect meanings_of(wording, known) == meanings_of(wording, none)
   }
 }

@@ -1,11 +1,7 @@
 import ./drawing { draw, weekday_name }
 import ./feast
 import ./model
-import ./samples { empire }
-
-fn days_of(date: Str, place: Str, years: Years? = none) -> Text {
-  interpret(empire(), [date], [place], years).days().map(days => "{days}").join(", ")
-}
+import ./samples { days_of, decade, empire }
 
 test "one date is different days in neighboring territories" {
   expect days_of("3. Mai 1699", "Leipzig") == "1699-05-13"
@@ -71,7 +67,7 @@ test "a short year is the one of the years that ends so" {
 
 test "a short year that none of the years ends in has no day" {
   date = each("3. May 84", "Ostern Anno 84", "25. Dec. 94/4. Jan. 95")
-  found = interpret(empire(), [date], ["Hannover"], Years { first: 1695, last: 1705 })
+  found = interpret(empire(), [date], ["Hannover"], decade)
   expect found.days() == []
   expect found.alternatives.map(each => each.ruled_out?.reason) == [:no_such_year, :no_such_year]
 }
@@ -80,8 +76,6 @@ test "a four-digit year needn't be among the years" {
   date = each("3. Mai 1720", "3. Mai Anno etc. 1720", "Anno 03. Mai 1720")
   expect at_hannover(date, 1695, 1705) == "1720-05-03" and days_of(date, "Hannover") == "1720-05-03"
 }
-
-const decade = Years { first: 1695, last: 1705 }
 
 fn is_unread(date: Str) -> Bool {
   interpret(empire(), [date], ["Wien"], decade).unreadable == [date]

@@ -1,6 +1,7 @@
 // Samples for tests. The gazetteer is simplified, and is no source for historians.
 import ./calendar { Date, Day, reform_day }
 import ./gazetteer { Control, Gazetteer, Naming, Place, Switch, Territory }
+import ./interpretation { interpret }
 import ./narrowing { Node }
 import ./span { Period, Span, all_time }
 import ./years { Years }
@@ -57,6 +58,13 @@ pub fn empire() -> Gazetteer {
   }
 
   known
+}
+
+// The days that a date can mean at one of the empire's places.
+pub fn days_of(wording: Str, place: Str, years: Years? = none) -> Text {
+  found = interpret(empire(), [wording], [place], years)
+  if not found.unreadable.is_empty() { return "unreadable" }
+  found.days().map(span => "{span}").join(", ")
 }
 
 // Days are counted from an arbitrary one, where only their order matters.
