@@ -1,8 +1,9 @@
 // Finds the letters whose dates contradict the order of replies. Nothing shows which of two such
 // dates is wrong, so both are set aside, and neither narrows any other letter.
-import ./calendar { Day, first_day, last_day }
-import ./narrowing { Bounds, Node, first_from, is_history, narrow, refer_backward, referrers }
-import ./span { Span, all_time, allows, is_wholly_before }
+import ./calendar { Day, first_day }
+import ./mirror { is_mirror, mirrored, reflected_days }
+import ./narrowing { Bounds, Node, first_from, is_history, narrow, refer_backward }
+import ./span { all_time, allows, is_wholly_before }
 
 part proofs/contradictions
 
@@ -239,24 +240,4 @@ fn too_early(nodes: [Node]) -> List<Clash> {
   }
 
   clashes
-}
-
-// The same exchange with time running backward.
-pub fn mirrored(nodes: [Node]) -> List<Node> {
-  proved require refer_backward(nodes)
-  claim is_mirror(nodes, result)
-
-  (later, last) = (referrers(nodes), nodes.size - 1)
-  List.filled_by(nodes.size, at => Node {
-    days: nodes[last - at].days.map(span => reflected(span)),
-    earlier: later[last - at].map(after => Size(last - after)),
-  })
-}
-
-const ends = first_day + last_day
-
-pub fn reflected_day(day: Day) -> Day { ends - day }
-
-fn reflected(span: Span) -> Span {
-  Span { first: reflected_day(span.last), last: reflected_day(span.first) }
 }

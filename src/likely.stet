@@ -1,6 +1,7 @@
 // Weighs the translator's likely days against the possible days, and against each other.
 import ./calendar { Day, first_day }
-import ./contradictions { Settlement, mirrored, reflected_day, reflected_days }
+import ./contradictions { Settlement }
+import ./mirror { mirrored, reflected_day, reflected_days }
 import ./narrowing { Bounds, Node, first_from, is_history, narrow, refer_backward }
 import ./span { Span, allows }
 

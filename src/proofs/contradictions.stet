@@ -130,24 +130,6 @@ proof fn can_be_as_late(nodes: [Node], settled: Settlement, truth: [Day], letter
 
 // ## Time running backward
 
-spec fn is_mirror(nodes: [Node], mirror: [Node]) -> Bool {
-  last = nodes.size - 1
-  mirror.size == nodes.size
-    and (every at in 0..nodes.size {
-      mirror[at].days == nodes[last - at].days.map(span => reflected(span))
-    })
-    and (every at in 0..nodes.size {
-      every before in nodes[at].earlier {
-        before < at and any other in mirror[last - before].earlier { other == last - at }
-      }
-    })
-    and every at in 0..nodes.size {
-      every before in mirror[at].earlier {
-        before < at and any other in nodes[last - before].earlier { other == last - at }
-      }
-    }
-}
-
 proof fn mirror_leads_back(nodes: [Node], mirror: [Node], from: Int, to: Int) {
   require is_mirror(nodes, mirror), leads_to(mirror, from, to)
   decreases from
@@ -176,13 +158,6 @@ proof fn mirror_suits(nodes: [Node], mirror: [Node], days: [Day], earlier: Int, 
     mirror_leads_back(nodes, mirror, later, at)
     mirror_leads_back(nodes, mirror, at, earlier)
   }
-}
-
-pub spec fn reflected_days(days: [Day]) -> List<Day> {
-  claim result.size == days.size
-  claim every at in 0..days.size { result[at] == ends - days[days.size - 1 - at] }
-
-  days.reversed().map(day => Day(ends - day))
 }
 
 proof fn mirror_contradicts(nodes: [Node], mirror: [Node], earlier: Int, later: Int) {
