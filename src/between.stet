@@ -6,9 +6,10 @@ import ./contradictions { Clash }
 import ./narrowing { Node }
 import ./span { Span }
 
-// A letter's earliest day, and the letter whose date says so. Unless that's the earlier flagged
-// one, it only does because of the floor that `previous` set.
-data Floor { day: Day, letter: Size, previous: Size? }
+// The date of the letter at this position holds back those that follow it until `day`. Unless it's
+// the earlier flagged letter, it only does so because `previous` held it back into one of its gaps.
+// So delays lead back through every letter that had a part, where a floor only names the first.
+data Delay { day: Day, letter: Size, previous: Size? }
 
 // Returns their positions, in order, and stops looking once it has more than are wanted. Each
 // letter's days have to be merged.
@@ -17,20 +18,20 @@ pub fn taking_part(nodes: [Node], clash: Clash, wanted: Size) -> List<Size> {
   last = nodes[clash.later].days.last()?.last else panic("each letter has a day")
   if first > last { return [] }
 
-  var floors: List<Floor?> = List.filled(clash.later, none), found = Set<Size>()
-  floors[clash.earlier] = Floor { day: first, letter: clash.earlier, previous: none }
+  var delays: List<Delay?> = List.filled(clash.later, none), found = Set<Size>()
+  delays[clash.earlier] = Delay { day: first, letter: clash.earlier, previous: none }
   for at in followed_by_later(nodes, clash) {
-    before = nodes[at].earlier.max_by(each => floors[each]?.day else 0) else continue
-    floor = floors[before] else continue
-    floors[at] = floor
-    gap = gap_around(nodes[at].days, floor.day) else continue
+    before = nodes[at].earlier.max_by(each => delays[each]?.day else 0) else continue
+    delay = delays[before] else continue
+    delays[at] = delay
+    gap = gap_around(nodes[at].days, delay.day) else continue
 
     // A date that overshoots is left out from here on, so that any others are found too.
-    previous = first_into(gap, floor, floors)
+    previous = first_into(gap, delay, delays)
     if gap.last < last {
-      floors[at] = Floor { day: gap.last + 1, letter: at, previous }
+      delays[at] = Delay { day: gap.last + 1, letter: at, previous }
     } else {
-      found.extend([at] + chain_to(previous, floors))
+      found.extend([at] + chain_to(previous, delays))
       if found.size > wanted { break }
     }
   }
@@ -58,21 +59,21 @@ fn gap_around(spans: [Span], day: Day) -> Span? {
   Span { first: spans[next - 1].last + 1, last: spans[next].first - 1 }
 }
 
-// Of the letters that led up to this floor, the first to take it into the gap. The dates after
-// that one make no difference.
-fn first_into(gap: Span, highest: Floor, floors: [Floor?]) -> Size {
-  var floor = highest
-  while floor.previous is some(at) and floors[at] is some(lower) and lower.day >= gap.first {
-    floor = lower
+// Of the letters that led up to this delay, the first to reach the gap. The dates after that one
+// make no difference.
+fn first_into(gap: Span, longest: Delay, delays: [Delay?]) -> Size {
+  var delay = longest
+  while delay.previous is some(at) and delays[at] is some(shorter) and shorter.day >= gap.first {
+    delay = shorter
   }
 
-  floor.letter
+  delay.letter
 }
 
-// This letter and those that its floor needs, but for the flagged one.
-fn chain_to(letter: Size, floors: [Floor?]) -> List<Size> {
+// This letter and those that its delay needs, but for the flagged one.
+fn chain_to(letter: Size, delays: [Delay?]) -> List<Size> {
   var chain = List<Size>(), at = letter
-  while floors[at]?.previous is some(previous) {
+  while delays[at]?.previous is some(previous) {
     chain.push(at)
     at = previous
   }

@@ -1,6 +1,7 @@
 // Finds the letters whose dates contradict the order of replies. Nothing shows which of two such
 // dates is wrong, so both are set aside, and neither narrows any other letter.
 import ./calendar { Day, first_day }
+import ./floor { Floor, higher_floor }
 import ./mirror { is_mirror, mirrored, reflected_days }
 import ./narrowing { Bounds, Node, first_from, is_history, narrow, refer_backward }
 import ./span { all_time, allows, is_wholly_before }
@@ -198,15 +199,14 @@ fn distinct(clashes: [Clash]) -> List<Clash> {
   Set.of(clashes).keys()
 }
 
-// A letter's earliest day, and the letter whose own date is the reason for it.
-data Floor { day: Day, source: Size }
-
-spec fn is_floor(nodes: [Node], at: Int, floor: Floor) -> Bool {
+// The dates from its source on leave the letter no sooner day.
+spec fn is_set_by_dates(nodes: [Node], at: Int, floor: Floor) -> Bool {
   leads_to(nodes, at, floor.source) and every days: List<Day> {
     if suits_between(nodes, days, floor.source, at) { days[at] >= floor.day }
   }
 }
 
+// A clash for each letter whose date has no day as late as the floor that it inherits.
 fn too_early(nodes: [Node]) -> List<Clash> {
   proved require refer_backward(nodes)
   claim every clash in result { contradict(nodes, clash.earlier, clash.later) }
@@ -218,7 +218,7 @@ fn too_early(nodes: [Node]) -> List<Clash> {
 
   var floors = List<Floor>(), clashes = List<Clash>()
   for at, node in nodes {
-    invariant every done in 0..at { is_floor(nodes, done, floors[done]) }
+    invariant every done in 0..at { is_set_by_dates(nodes, done, floors[done]) }
     invariant every done in 0..at { allows(nodes[done].days, floors[done].day) }
 
     var floor = Floor {
@@ -226,13 +226,11 @@ fn too_early(nodes: [Node]) -> List<Clash> {
       source: at,
     }
 
-    if node.earlier.max_by(each => floors[each].day) is some(before)
-        and floors[before].day > floor.day {
-      highest = floors[before]
-      match first_from(node.days, highest.day) {
-        some(day) => floor = Floor { day, source: highest.source }
-        // It keeps its own floor, so that one mistaken year doesn't flag every letter that follows.
-        none => clashes.push(Clash { earlier: highest.source, later: at })
+    if higher_floor(floor, node, floors) is some(higher) {
+      match higher.carried_to(node) {
+        some(carried) => floor = carried
+        // It keeps its own floor.
+        none => clashes.push(Clash { earlier: higher.source, later: at })
       }
     }
 

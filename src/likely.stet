@@ -1,6 +1,7 @@
 // Weighs the translator's likely days against the possible days, and against each other.
 import ./calendar { Day, first_day }
 import ./contradictions { Settlement }
+import ./floor { Floor, higher_floor }
 import ./mirror { mirrored, reflected_day, reflected_days }
 import ./narrowing { Bounds, Node, first_from, is_history, narrow, refer_backward }
 import ./span { Span, allows }
@@ -56,17 +57,16 @@ fn if_possible(likely: Day?, settled: Settlement, at: Size) -> Day? {
   if is_within and first_from(settled.trusted[at].days, day) == day { day } else { none }
 }
 
-// The earliest day that the likely days so far leave a letter, and whose likely day says so.
-data Floor { day: Day, source: Size }
-
-spec fn Floor.holds(self, nodes: [Node], likely_days: [Day?], at: Int) -> Bool {
-  @day == first_day
+// If its source was written on its likely day, the letter has no sooner day.
+spec fn is_set_by_likely_day(nodes: [Node], likely_days: [Day?], at: Int, floor: Floor) -> Bool {
+  Floor { day, source } = floor
+  day == first_day
     or (0 <= at < nodes.size
-      and @source < nodes.size
-      and @source < likely_days.size
-      and likely_days[@source] is some(likely)
+      and source < nodes.size
+      and source < likely_days.size
+      and likely_days[source] is some(likely)
       and every days: List<Day> {
-        if is_history(nodes, days) and days[@source] == likely { days[at] >= @day }
+        if is_history(nodes, days) and days[source] == likely { days[at] >= day }
       })
 }
 
@@ -84,19 +84,12 @@ fn too_early_for(nodes: [Node], likely_days: [Day?]) -> List<Size?> {
 
   var floors = List<Floor>(), rivals = List<Size?>()
   for at, node in nodes {
-    invariant every done in 0..at { floors[done].holds(nodes, likely_days, done) }
+    invariant every done in 0..at { is_set_by_likely_day(nodes, likely_days, done, floors[done]) }
 
     var floor = Floor { day: likely_days[at] else first_day, source: at }, rival: Size? = none
-    if node.earlier.max_by(each => floors[each].day) is some(before)
-        and floors[before].day > floor.day {
-      Floor { day, source } = floors[before]
-      if likely_days[at] is not none { rival = source }
-
-      // Unlike a date, a likely day that has clashed goes on to clash with every other that it can.
-      floor = Floor {
-        day: first_from(node.days, day) else panic("a possible day leaves each later letter one"),
-        source,
-      }
+    if higher_floor(floor, node, floors) is some(higher) {
+      if likely_days[at] is not none { rival = higher.source }
+      floor = higher.carried_to(node) else panic("a possible day leaves each later letter one")
     }
 
     floors.push(floor)
