@@ -114,7 +114,7 @@ pub fn Entry.new(link: Link, take found: Interpretation, verdict: Verdict) -> En
   // A flagged date's alternatives are left open, since the mistake may be another letter's.
   if flags.is_empty() {
     possible_days = within(own_days, verdict.window)
-    for limit in verdict.limits {
+    for cutoff in verdict.cutoffs {
       invariant every sense: Sense {
         shows(found.alternatives, sense) == shows((old found).alternatives, sense)
       }
@@ -126,7 +126,7 @@ pub fn Entry.new(link: Link, take found: Interpretation, verdict: Verdict) -> En
         }
       }
 
-      found.restrict(limit.allowed, limit.objection)
+      found.restrict(cutoff.allowed, cutoff.objection)
     }
   }
 

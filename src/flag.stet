@@ -59,7 +59,7 @@ pub fn impossible_likely_day() -> Flag {
   Flag { kind: :impossible_likely_day, explanation }
 }
 
-pub fn likely_days_clash(with_id: Int) -> Flag {
+pub fn likely_days_conflict(with_id: Int) -> Flag {
   explanation = "By the references, its likely day can't be true together with letter {with_id}'s."
   Flag { kind: :impossible_likely_day, explanation: "{explanation} {ignored}", letters: [with_id] }
 }

@@ -339,7 +339,7 @@ fn at_each_place(
   }
 
   lookups.flat_map(lookup => {
-    unplaced = Alternative {
+    anywhere = Alternative {
       date_wording,
       place_wording: lookup.wording,
       calendar: meaning.calendar,
@@ -351,7 +351,7 @@ fn at_each_place(
       ruled_out: meaning.flaw.map(flaw => objection_to(flaw, meaning.calendar)),
     }
 
-    unplaced.in_each_setting(known, lookup.namings)
+    anywhere.in_each_setting(known, lookup.namings)
   })
 }
 
@@ -427,16 +427,16 @@ fn Alternative.divide_by_use(
     }
   }
 
-  placed = Alternative { ..self, place: setting.place, territory: setting.territory }
+  here = Alternative { ..self, place: setting.place, territory: setting.territory }
   usable: List<Span> = if @is_usable_on_feast(known, setting) {
     [setting.days]
   } else {
     @usable_days(setting)
   }
 
-  for days in usable { parts.push(Alternative { ..placed, days }) }
+  for days in usable { parts.push(Alternative { ..here, days }) }
   for days in setting.days.without(usable) {
-    parts.push(Alternative { ..placed, days, ruled_out: placed.not_in_use(days) })
+    parts.push(Alternative { ..here, days, ruled_out: here.not_in_use(days) })
   }
 }
 

@@ -6,8 +6,8 @@ import ./mirror { mirrored, reflected_day, reflected_days }
 import ./narrowing { Bounds, Node, first_from, is_history, narrow, refer_backward }
 import ./span { Span, allows }
 
-// What became of a letter's likely day. A clash has the position of one other letter.
-pub type Opinion = absent | followed(Day) | impossible | clashes_with(Size)
+// What became of a letter's likely day. A conflict has the position of one other letter.
+pub type Opinion = absent | followed(Day) | impossible | conflicts_with(Size)
 
 spec fn is_possible(day: Day, settled: Settlement, at: Int) -> Bool {
   settled.trusted.get(at) is some(node)
@@ -18,7 +18,7 @@ spec fn is_possible(day: Day, settled: Settlement, at: Int) -> Bool {
 }
 
 // Both letters have a likely day, and no history has them both on it.
-spec fn clash(nodes: [Node], likely_days: [Day?], one: Int, other: Int) -> Bool {
+spec fn are_in_conflict(nodes: [Node], likely_days: [Day?], one: Int, other: Int) -> Bool {
   0 <= one < likely_days.size
     and 0 <= other < likely_days.size
     and likely_days.size == nodes.size
@@ -37,7 +37,7 @@ pub fn weigh(likely_days: [Day?], settled: Settlement) -> List<Opinion> {
       :absent => likely_days[at] is none
       :followed(day) => likely_days[at] == day and is_possible(day, settled, at)
       :impossible => likely_days[at] is some(day) and not is_possible(day, settled, at)
-      :clashes_with(other) => clash(settled.trusted, likely_days, at, other)
+      :conflicts_with(other) => are_in_conflict(settled.trusted, likely_days, at, other)
     }
   }
 
@@ -46,7 +46,7 @@ pub fn weigh(likely_days: [Day?], settled: Settlement) -> List<Opinion> {
     (too_early_for(settled.trusted, possible), too_late_for(settled.trusted, possible))
   List.filled_by(likely_days.size, at => match (possible[at], earlier[at] else later[at]) {
     (none, _) => if likely_days[at] is none { Opinion.absent } else { Opinion.impossible }
-    (_, some(other)) => Opinion.clashes_with(other)
+    (_, some(other)) => Opinion.conflicts_with(other)
     (some(day), none) => Opinion.followed(day)
   })
 }
@@ -70,9 +70,9 @@ spec fn is_set_by_likely_day(nodes: [Node], likely_days: [Day?], at: Int, floor:
       })
 }
 
-spec fn are_rivals(nodes: [Node], likely_days: [Day?], rivals: [Size?]) -> Bool {
-  every at in 0..rivals.size {
-    if rivals[at] is some(other) { clash(nodes, likely_days, at, other) }
+spec fn are_real_conflicts(nodes: [Node], likely_days: [Day?], conflicts: [Size?]) -> Bool {
+  every at in 0..conflicts.size {
+    if conflicts[at] is some(other) { are_in_conflict(nodes, likely_days, at, other) }
   }
 }
 
@@ -80,39 +80,39 @@ spec fn are_rivals(nodes: [Node], likely_days: [Day?], rivals: [Size?]) -> Bool 
 // one. Each of the likely days has to be possible by itself.
 fn too_early_for(nodes: [Node], likely_days: [Day?]) -> List<Size?> {
   proved require refer_backward(nodes), likely_days.size == nodes.size
-  claim result.size == nodes.size, are_rivals(nodes, likely_days, result)
+  claim result.size == nodes.size, are_real_conflicts(nodes, likely_days, result)
 
-  var floors = List<Floor>(), rivals = List<Size?>()
+  var floors = List<Floor>(), conflicts = List<Size?>()
   for at, node in nodes {
     invariant every done in 0..at { is_set_by_likely_day(nodes, likely_days, done, floors[done]) }
 
-    var floor = Floor { day: likely_days[at] else first_day, source: at }, rival: Size? = none
+    var floor = Floor { day: likely_days[at] else first_day, source: at }, conflict: Size? = none
     if higher_floor(floor, node, floors) is some(higher) {
-      if likely_days[at] is not none { rival = higher.source }
+      if likely_days[at] is not none { conflict = higher.source }
       floor = higher.carried_to(node) else panic("a possible day leaves each later letter one")
     }
 
     floors.push(floor)
-    rivals.push(rival)
+    conflicts.push(conflict)
   }
 
-  rivals
+  conflicts
 }
 
 // The same, with time running backward.
 fn too_late_for(nodes: [Node], likely_days: [Day?]) -> List<Size?> {
   proved require refer_backward(nodes), likely_days.size == nodes.size
-  claim result.size == nodes.size, are_rivals(nodes, likely_days, result)
+  claim result.size == nodes.size, are_real_conflicts(nodes, likely_days, result)
 
   (mirror, last) = (mirrored(nodes), nodes.size - 1)
   reflected =
     List.filled_by(nodes.size, at => likely_days[last - at].map(day => reflected_day(day)))
-  rivals = too_early_for(mirror, reflected)
+  conflicts = too_early_for(mirror, reflected)
   prove every days: List<Day> {
     if is_history(nodes, days) { is_history(mirror, reflected_days(days)) }
   }
 
-  List.filled_by(nodes.size, at => rivals[last - at].map(other => Size(last - other)))
+  List.filled_by(nodes.size, at => conflicts[last - at].map(other => Size(last - other)))
 }
 
 // The bounds to list the letters by, as if each likely day that's followed were its letter's only

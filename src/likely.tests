@@ -198,7 +198,7 @@ test "in a circle, a reply doesn't wait for a likely day, just as it doesn't for
 
 // ## Drawn likely days
 
-test "drawn likely days are often followed, often impossible, and often clash" {
+test "drawn likely days are often followed, often impossible, and often conflict" {
   named = List
     .filled_by(100, seed => arranged(draw_scattered(u64(seed))).all)
     .flat_map(listed => listed.filter(entry => entry.letter.notes.likely_day is not none))
@@ -228,10 +228,14 @@ test "a likely day is flagged just if it can't be true, alone or with another" (
         continue
       }
 
-      rivals = credible
+      conflicting = credible
         .filter(other => not model.can_be_as_likely([entry.letter, other], possible, chains))
         .map(other => other.id)
-      expect if rivals.is_empty() { named is [] } else { named is [[id]] and rivals.has(id) }
+      expect if conflicting.is_empty() {
+        named is []
+      } else {
+        named is [[id]] and conflicting.has(id)
+      }
     }
   }
 }

@@ -301,37 +301,37 @@ pub table Direction | sign: Int {
 }
 
 // A day, and the letters whose dates are to blame for it. There are several if they tie.
-data Limit { day: Int, causes: List<Int> }
+data Barrier { day: Int, causes: List<Int> }
 
 // The contradictions, each as (later, earlier), of which a pass has to report one at this letter.
 pub fn clashes_at(id: Int, days: DaysById, chains: Chains, going: Direction) -> List<(Int, Int)> {
-  limit = limit_on(id, days, chains, going) else return []
-  if days[id].any(day => going.sign * day >= limit.day) { return [] }
-  limit.causes.map(cause => if going == :forward { (id, cause) } else { (cause, id) })
+  barrier = barrier_on(id, days, chains, going) else return []
+  if days[id].any(day => going.sign * day >= barrier.day) { return [] }
+  barrier.causes.map(cause => if going == :forward { (id, cause) } else { (cause, id) })
 }
 
-fn limit_on(id: Int, days: DaysById, chains: Chains, going: Direction) -> Limit? {
-  limits = days.keys()
+fn barrier_on(id: Int, days: DaysById, chains: Chains, going: Direction) -> Barrier? {
+  barriers = days.keys()
     .filter(other => if going == :forward {
       chains.directly_follows(id, other)
     } else {
       chains.directly_follows(other, id)
     })
-    .map(other => limit_from(other, days, chains, going))
-  day = try limits.map(limit => limit.day).max()
-  Limit {
+    .map(other => barrier_from(other, days, chains, going))
+  day = try barriers.map(barrier => barrier.day).max()
+  Barrier {
     day,
-    causes: limits.filter(limit => limit.day == day).flat_map(limit => copy limit.causes),
+    causes: barriers.filter(barrier => barrier.day == day).flat_map(barrier => copy barrier.causes),
   }
 }
 
-fn limit_from(id: Int, days: DaysById, chains: Chains, going: Direction) -> Limit {
+fn barrier_from(id: Int, days: DaysById, chains: Chains, going: Direction) -> Barrier {
   own = days[id].map(day => going.sign * day).sorted()
-  if limit_on(id, days, chains, going) is some(limit) and own[0] < limit.day {
-    if own.first_where(day => day >= limit.day) is some(day) {
-      return Limit { day, causes: limit.causes }
+  if barrier_on(id, days, chains, going) is some(barrier) and own[0] < barrier.day {
+    if own.first_where(day => day >= barrier.day) is some(day) {
+      return Barrier { day, causes: barrier.causes }
     }
   }
 
-  Limit { day: own[0], causes: [id] }
+  Barrier { day: own[0], causes: [id] }
 }

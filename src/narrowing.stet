@@ -113,7 +113,7 @@ fn latest(nodes: [Node]) -> List<Day>? {
     }
   }
 
-  // Until a letter's turn comes, this has the limit that later letters have put on it.
+  // Until a letter's turn comes, this has the ceiling that later letters have put on it.
   var days: List<Day> = List.filled(nodes.size, last_day)
   for at in reverse 0..nodes.size {
     invariant every done in at..nodes.size {

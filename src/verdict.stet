@@ -15,19 +15,20 @@ import ./span { Span, all_time }
 // The window runs from the letter's first possible day to its last.
 pub data Verdict {
   window: Span,
-  limits: List<Limit>,
+  cutoffs: List<Cutoff>,
   clash_flags: List<Flag>,
   likely_flag: Flag?,
   order_doubt: Doubt?,
 }
 
-pub data Limit { allowed: Span, objection: Objection }
+// The days that one reference leaves a letter, and what to say of an alternative outside them.
+pub data Cutoff { allowed: Span, objection: Objection }
 
 pub spec fn Verdict.is_coherent(self) -> Bool {
   (every each in @clash_flags { each.kind.sets_date_aside })
     and (if @likely_flag is some(each) { each.kind == :impossible_likely_day })
-    and every limit in @limits {
-      limit.allowed.has(@window.first) and limit.allowed.has(@window.last)
+    and every cutoff in @cutoffs {
+      cutoff.allowed.has(@window.first) and cutoff.allowed.has(@window.last)
     }
 }
 
@@ -59,45 +60,45 @@ pub fn verdicts_on(
 
   List.filled_by(nodes.size, at => Verdict {
     window: Span { first: bounds.earliest[at], last: bounds.latest[at] },
-    limits: limits_on(links, bounds, nodes[at].earlier, later[at]),
+    cutoffs: cutoffs_on(links, bounds, nodes[at].earlier, later[at]),
     clash_flags: clash_flags(links, clashes, ids_between, at),
     likely_flag: likely_flag(links, opinions[at]),
     order_doubt: order_doubts[at],
   })
 }
 
-// An alternative that the order rules out names the letter that limits it most.
-fn limits_on(links: [Link], bounds: Bounds, earlier: [Size], later: [Size]) -> List<Limit> {
-  claim every limit in result {
-    (limit.allowed.first == first_day
-        or any before in earlier { bounds.earliest.get(before) == limit.allowed.first })
-      and (limit.allowed.last == last_day
-        or any after in later { bounds.latest.get(after) == limit.allowed.last })
+// An alternative that the order rules out names the letter that narrows it most.
+fn cutoffs_on(links: [Link], bounds: Bounds, earlier: [Size], later: [Size]) -> List<Cutoff> {
+  claim every cutoff in result {
+    (cutoff.allowed.first == first_day
+        or any before in earlier { bounds.earliest.get(before) == cutoff.allowed.first })
+      and (cutoff.allowed.last == last_day
+        or any after in later { bounds.latest.get(after) == cutoff.allowed.last })
   }
 
-  var limits = List<Limit>()
+  var cutoffs = List<Cutoff>()
   if earlier.max_by(each => bounds.earliest[each]) is some(before) {
-    limits.push(following(links[before].letter.id, bounds.earliest[before]))
+    cutoffs.push(following(links[before].letter.id, bounds.earliest[before]))
   }
 
   if later.min_by(each => bounds.latest[each]) is some(after) {
-    limits.push(preceding(links[after].letter.id, bounds.latest[after]))
+    cutoffs.push(preceding(links[after].letter.id, bounds.latest[after]))
   }
 
-  limits
+  cutoffs
 }
 
-fn following(id: Int, first: Day) -> Limit {
+fn following(id: Int, first: Day) -> Cutoff {
   explanation = "It follows letter {id}, which wasn't written before {gregorian(first)}."
-  Limit {
+  Cutoff {
     allowed: Span { ..all_time, first },
     objection: Objection { reason: :too_early, explanation },
   }
 }
 
-fn preceding(id: Int, last: Day) -> Limit {
+fn preceding(id: Int, last: Day) -> Cutoff {
   explanation = "It precedes letter {id}, which was written by {gregorian(last)}."
-  Limit {
+  Cutoff {
     allowed: Span { ..all_time, last },
     objection: Objection { reason: :too_late, explanation },
   }
@@ -125,7 +126,7 @@ fn likely_flag(links: [Link], opinion: Opinion) -> Flag? {
   match opinion {
     :absent | :followed(_) => none
     :impossible => flag.impossible_likely_day()
-    :clashes_with(other) => flag.likely_days_clash(links[other].letter.id)
+    :conflicts_with(other) => flag.likely_days_conflict(links[other].letter.id)
   }
 }
 
