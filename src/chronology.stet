@@ -4,9 +4,10 @@ import ./calendar { Day, first_day }
 import ./dated { Dated, date_letters, is_credible, respects }
 import ./entry { Entry, follows_likely_days, is_chronological }
 import ./gazetteer { Gazetteer }
-import ./interpretation { Interpretation, Sense, accounts_for, interpret, is_unreadable, shows }
+import ./interpretation { Interpretation, interpret }
 import ./letter { Letter }
 import ./precedence { Link, adds_nothing }
+import ./sense { Sense, accounts_for, is_unreadable, shows }
 import ./span { allows }
 import ./years { Years }
 

@@ -5,12 +5,13 @@ import json { Json }
 import server/db
 import server/http { SignedIn }
 import server/verbs { Verbs }
+import ./alternative { Alternative }
 import ./chronology { Chronology }
 import ./correspondences
 import ./doubt { Doubt }
 import ./entry { Entry }
 import ./gazetteer { name_key }
-import ./interpretation { Alternative, interpret }
+import ./interpretation { interpret }
 import ./letter { Wording }
 import ./letters
 import ./places

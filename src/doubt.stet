@@ -1,9 +1,10 @@
 // Explains why a letter's day, its place or its position isn't settled.
 import json { Json }
 import unicode
+import ./alternative { Alternative }
 import ./calendar { Calendar, Year }
 import ./gazetteer { Setting }
-import ./interpretation { Alternative, Interpretation, Origin }
+import ./interpretation { Interpretation, Origin }
 import ./span { Span, all_time, merged, within }
 
 pub type DoubtKind =

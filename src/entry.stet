@@ -1,10 +1,12 @@
 // What a reader is told about one letter.
+import ./alternative { Alternative }
 import ./calendar { Day }
 import ./doubt { Doubt }
 import ./flag { Flag }
-import ./interpretation { Alternative, Interpretation, Sense, leaves_open, shows }
+import ./interpretation { Interpretation }
 import ./letter { Letter }
 import ./precedence { Link }
+import ./sense { Sense, leaves_open, shows }
 import ./span { Span, allows, is_wholly_before, within }
 import ./verdict { Verdict }
 

@@ -1,145 +1,13 @@
 // Every way to understand a written date at a written place. Those that can't be right are kept,
 // with the reason.
-import json { Json }
-import ./calendar { Calendar, Day, Year, reform_day }
+import ./alternative { Alternative, Objection, objection_to }
+import ./calendar { Day, reform_day }
 import ./completion { meanings_of }
-import ./dateline { Flaw, Meaning }
-import ./gazetteer { Gazetteer, Naming, Place, Setting, Situation, Territory, covers }
+import ./dateline { Meaning }
+import ./gazetteer { Gazetteer, Naming, Place, Setting, Situation, covers }
+import ./sense { Sense, accounts_for, is_unreadable, leaves_open, sense_of, shows }
 import ./span { Span, all_time, allows, merged }
 import ./years { Years }
-
-pub type Reason =
-  | no_such_date
-  | no_such_year
-  | wrong_weekday
-  | halves_differ
-  | calendar_not_in_use
-  | too_early
-  | too_late
-
-pub data Objection { reason: Reason, explanation: Text }
-
-// One wording of the date, in one calendar, at one place and under one ruler. A correspondence
-// can have a great many of these, so they share their texts.
-pub data Alternative {
-  date_wording: Frozen<Text>,
-  place_wording: Frozen<Text>,
-  calendar: Calendar,
-  is_calendar_stated: Bool,
-  is_limit: Bool = false,
-  supplied_year: Year? = none,
-  feast_day: Day? = none,
-  days: Span? = none,
-  place: Frozen<Place>? = none,
-  territory: Frozen<Territory>? = none,
-  ruled_out: Objection? = none,
-}
-
-pub Alternative is Json {
-  skip is_limit
-  skip feast_day
-}
-
-pub fn Alternative.open_days(self) -> Span? {
-  if @ruled_out is none { @days } else { none }
-}
-
-// One day of an Alternative.
-pub spec data Sense {
-  date_wording: Frozen<Text>,
-  place_wording: Frozen<Text>,
-  calendar: Calendar,
-  is_calendar_stated: Bool,
-  is_limit: Bool,
-  feast_day: Day?,
-  situation: Situation,
-}
-
-spec fn Alternative.sense_on(self, day: Day) -> Sense {
-  Sense {
-    date_wording: @date_wording,
-    place_wording: @place_wording,
-    calendar: @calendar,
-    is_calendar_stated: @is_calendar_stated,
-    is_limit: @is_limit,
-    feast_day: @feast_day,
-    situation: Situation { day, place: @place, territory: @territory },
-  }
-}
-
-spec fn Alternative.reads_as(self, sense: Sense) -> Bool {
-  @date_wording == sense.date_wording
-    and @place_wording == sense.place_wording
-    and @calendar == sense.calendar
-    and @is_calendar_stated == sense.is_calendar_stated
-    and @is_limit == sense.is_limit
-    and @feast_day == sense.feast_day
-}
-
-spec fn Alternative.has(self, sense: Sense) -> Bool {
-  @reads_as(sense)
-    and @days is some(days)
-    and days.has(sense.situation.day)
-    and @place == sense.situation.place
-    and @territory == sense.situation.territory
-}
-
-pub spec fn shows(alternatives: [Alternative], sense: Sense) -> Bool {
-  any alternative in alternatives { alternative.has(sense) }
-}
-
-pub spec fn leaves_open(alternatives: [Alternative], sense: Sense) -> Bool {
-  any alternative in alternatives { alternative.has(sense) and alternative.ruled_out is none }
-}
-
-// The calendar existed, and either the writer named it or the place may have used it. A limit
-// that names its calendar has its days whether or not that existed yet.
-spec fn Sense.suits(self, situation: Situation) -> Bool {
-  (@calendar == :julian or situation.day >= reform_day or (@is_limit and @is_calendar_stated))
-    and (@is_calendar_stated or situation.may_use(@calendar))
-}
-
-// Its calendar suits its own day, or the feast that the day is counted from.
-pub spec fn Sense.is_plausible(self, known: Gazetteer) -> Bool {
-  @suits(@situation) or @suits_feast(known)
-}
-
-spec fn Sense.suits_feast(self, known: Gazetteer) -> Bool {
-  @feast_day is some(day) and any feast: Situation {
-    feast.day == day and known.carries_over(@situation, feast) and @suits(feast)
-  }
-}
-
-// The date's wording can mean that day in that calendar, and the place's can mean that place.
-pub spec fn Sense.is_meaning_of(
-  self,
-  known: Gazetteer,
-  dates: [Text],
-  places: [Text],
-  years: Years?,
-) -> Bool {
-  (any date in dates {
-    @date_wording.value == date and @is_meaning_of_date(date, years)
-  })
-    and any place in places {
-      @place_wording.value == place and known.bears_out(known.namings(place), @situation)
-    }
-}
-
-spec fn Sense.is_meaning_of_date(self, date: Str, years: Years?) -> Bool {
-  meanings = meanings_of(date, years) else return false
-  any meaning in meanings { @is_day_of(meaning) }
-}
-
-spec fn Sense.is_day_of(self, meaning: Meaning) -> Bool {
-  meaning.calendar == @calendar
-    and meaning.is_calendar_stated == @is_calendar_stated
-    and meaning.is_limit == @is_limit
-    and meaning.feast_day == @feast_day
-    and meaning.flaw is none
-    and meaning.days is some(days)
-    and days.has(@situation.day)
-}
 
 // A place's wording, and the places that have borne that name.
 pub data Lookup { wording: Frozen<Text>, namings: List<Naming> }
@@ -166,7 +34,7 @@ pub proof fn has_open_sense(found: Interpretation, day: Day) {
   }
 
   prove every each in found.alternatives {
-    if each.days is some(days) and days.has(day) { each.has(each.sense_on(day)) }
+    if each.days is some(days) and days.has(day) { sense_of(each, day).is_in(each) }
   }
 }
 
@@ -213,33 +81,31 @@ pub fn Interpretation.restrict(edit self, allowed: Span, objection: Objection) {
   }
 
   for alternative in replace(edit @alternatives, []) {
-    alternative.divide_into(edit @alternatives, allowed, objection)
+    divide_into(alternative, edit @alternatives, allowed, objection)
   }
 }
 
-fn Alternative.divide_into(
-  self,
+fn divide_into(
+  whole: Alternative,
   edit parts: List<Alternative>,
   allowed: Span,
   objection: Objection,
 ) {
   claim every sense: Sense {
-    shows(parts, sense) == (shows(old parts, sense) or @has(sense))
+    shows(parts, sense) == (shows(old parts, sense) or sense.is_in(whole))
   }
 
   claim every sense: Sense {
     leaves_open(parts, sense)
       == (leaves_open(old parts, sense)
-        or (@has(sense) and @ruled_out is none and allowed.has(sense.situation.day)))
+        or (sense.is_in(whole) and whole.ruled_out is none and allowed.has(sense.situation.day)))
   }
 
-  open_days = @open_days() else return parts.push(self)
-  if open_days.overlap(allowed) is some(days) { parts.push(Alternative { ..self, days }) }
+  open_days = whole.open_days() else return parts.push(whole)
+  if open_days.overlap(allowed) is some(days) { parts.push(Alternative { ..whole, days }) }
   parts.append(open_days.without([allowed])
-    .map(days => Alternative { ..self, days, ruled_out: objection }))
+    .map(days => Alternative { ..whole, days, ruled_out: objection }))
 }
-
-pub spec fn is_unreadable(date: Str, years: Years?) -> Bool { meanings_of(date, years) is none }
 
 pub fn interpret(
   known: Gazetteer,
@@ -306,11 +172,6 @@ pub fn interpret(
   found
 }
 
-// It's visible, and isn't ruled out unless its calendar is.
-pub spec fn accounts_for(known: Gazetteer, alternatives: [Alternative], sense: Sense) -> Bool {
-  shows(alternatives, sense) and if sense.is_plausible(known) { leaves_open(alternatives, sense) }
-}
-
 fn at_each_place(
   known: Gazetteer,
   date_wording: Frozen<Text>,
@@ -351,40 +212,15 @@ fn at_each_place(
       ruled_out: meaning.flaw.map(flaw => objection_to(flaw, meaning.calendar)),
     }
 
-    anywhere.in_each_setting(known, lookup.namings)
+    in_each_setting(anywhere, known, lookup.namings)
   })
 }
 
-fn objection_to(flaw: Flaw, calendar: Calendar) -> Objection {
-  match flaw {
-    :no_such_date => Objection {
-      reason: :no_such_date,
-      explanation: "The {calendar.title} calendar has no such date.",
-    }
-    :no_such_year => Objection {
-      reason: :no_such_year,
-      explanation: "None of the correspondence's years ends in those two digits.",
-    }
-    :wrong_weekday(actual) => Objection {
-      reason: :wrong_weekday,
-      explanation: "In the {calendar.title} calendar, that date is a {actual.title}.",
-    }
-    :halves_differ => Objection {
-      reason: :halves_differ,
-      explanation: "The two halves of the double date aren't the same day.",
-    }
-    :empty_limit => Objection {
-      reason: :no_such_date,
-      explanation: "In the {calendar.title} calendar, no day lies within those limits.",
-    }
-  }
-}
-
 // Divides its days by place, by ruler, and by whether its calendar was in use.
-fn Alternative.in_each_setting(self, known: Gazetteer, namings: [Naming]) -> List<Alternative> {
+fn in_each_setting(whole: Alternative, known: Gazetteer, namings: [Naming]) -> List<Alternative> {
   claim every sense: Sense {
-    if @reads_as(sense)
-        and @open_days() is some(days)
+    if sense.reads_as(whole)
+        and whole.open_days() is some(days)
         and days.has(sense.situation.day)
         and known.bears_out(namings, sense.situation) {
       accounts_for(known, result, sense)
@@ -393,45 +229,48 @@ fn Alternative.in_each_setting(self, known: Gazetteer, namings: [Naming]) -> Lis
 
   claim every sense: Sense {
     if leaves_open(result, sense) {
-      @reads_as(sense)
+      sense.reads_as(whole)
         and sense.is_plausible(known)
-        and @open_days() is some(days)
+        and whole.open_days() is some(days)
         and days.has(sense.situation.day)
         and known.bears_out(namings, sense.situation)
     }
   }
 
-  open_days = @open_days() else return [self]
+  open_days = whole.open_days() else return [whole]
   var parts = List<Alternative>()
-  for setting in known.settings(namings, open_days) { @divide_by_use(edit parts, known, setting) }
+  for setting in known.settings(namings, open_days) {
+    divide_by_use(whole, edit parts, known, setting)
+  }
+
   parts
 }
 
-fn Alternative.divide_by_use(
-  self,
+fn divide_by_use(
+  whole: Alternative,
   edit parts: List<Alternative>,
   known: Gazetteer,
   setting: Setting,
 ) {
-  require @ruled_out is none
+  require whole.ruled_out is none
   claim every sense: Sense {
     if accounts_for(known, old parts, sense)
-        or (@reads_as(sense) and setting.has(sense.situation)) {
+        or (sense.reads_as(whole) and setting.has(sense.situation)) {
       accounts_for(known, parts, sense)
     }
   }
 
   claim every sense: Sense {
     if leaves_open(parts, sense) and not leaves_open(old parts, sense) {
-      @reads_as(sense) and setting.has(sense.situation) and sense.is_plausible(known)
+      sense.reads_as(whole) and setting.has(sense.situation) and sense.is_plausible(known)
     }
   }
 
-  here = Alternative { ..self, place: setting.place, territory: setting.territory }
-  usable: List<Span> = if @is_usable_on_feast(known, setting) {
+  here = Alternative { ..whole, place: setting.place, territory: setting.territory }
+  usable: List<Span> = if is_usable_on_feast(whole, known, setting) {
     [setting.days]
   } else {
-    @usable_days(setting)
+    usable_days(whole, setting)
   }
 
   for days in usable { parts.push(Alternative { ..here, days }) }
@@ -440,43 +279,45 @@ fn Alternative.divide_by_use(
   }
 }
 
-fn Alternative.is_usable_on_feast(self, known: Gazetteer, setting: Setting) -> Bool {
+fn is_usable_on_feast(whole: Alternative, known: Gazetteer, setting: Setting) -> Bool {
   claim every sense: Sense {
-    if @reads_as(sense) and setting.has(sense.situation) { result == sense.suits_feast(known) }
+    if sense.reads_as(whole) and setting.has(sense.situation) { result == sense.suits_feast(known) }
   }
 
-  day = @feast_day else return false
+  day = whole.feast_day else return false
   on_feast = known.carried_to(setting, day)
   prove every each in on_feast {
-    every days in @usable_days(each) { covers(on_feast, Setting { ..each, days }.on_first_day()) }
+    every days in usable_days(whole, each) {
+      covers(on_feast, Setting { ..each, days }.on_first_day())
+    }
   }
 
-  on_feast.any(each => not @usable_days(each).is_empty())
+  on_feast.any(each => not usable_days(whole, each).is_empty())
 }
 
 // A writer who names the calendar is believed over the local custom, once that calendar exists.
-fn Alternative.usable_days(self, setting: Setting) -> List<Span> {
+fn usable_days(whole: Alternative, setting: Setting) -> List<Span> {
   claim every sense: Sense {
     every situation: Situation {
-      if @reads_as(sense) and setting.has(situation) {
+      if sense.reads_as(whole) and setting.has(situation) {
         allows(result, situation.day) == sense.suits(situation)
       }
     }
   }
 
   // In a limit, the calendar only says which days the ends are.
-  if @is_limit and @is_calendar_stated { return [setting.days] }
-  existing = if @calendar == :gregorian { Span { ..all_time, first: reform_day } } else { all_time }
-  customary = if @is_calendar_stated { some(setting.days) } else { setting.days_using(@calendar) }
-  if customary?.overlap(existing) is some(days) { [days] } else { [] }
-}
-
-fn Alternative.not_in_use(self, days: Span) -> Objection {
-  explanation: Text = if @territory is some(ruler) and days.last >= reform_day {
-    "{ruler.name} wasn't using the {@calendar.title} calendar then."
+  if whole.is_limit and whole.is_calendar_stated { return [setting.days] }
+  existing = if whole.calendar == :gregorian {
+    Span { ..all_time, first: reform_day }
   } else {
-    "The Gregorian calendar didn't exist before 1582-10-15."
+    all_time
   }
 
-  Objection { reason: :calendar_not_in_use, explanation }
+  customary = if whole.is_calendar_stated {
+    some(setting.days)
+  } else {
+    setting.days_using(whole.calendar)
+  }
+
+  if customary?.overlap(existing) is some(days) { [days] } else { [] }
 }

@@ -1,3 +1,4 @@
+import ./calendar { Calendar }
 import ./drawing { draw, weekday_name }
 import ./feast
 import ./model

@@ -1,8 +1,8 @@
 // A slow, plain account of NOTES.md's rules, for tests to compare the service with. It goes a day
 // at a time, and shares none of the service's code but the calendars.
+import ./alternative { Alternative }
 import ./calendar { Calendar, Date, Day, reform_day }
 import ./drawing { Draft, Exchange, WrittenDate }
-import ./interpretation { Alternative }
 import ./letter { Letter }
 import ./span { Span }
 import ./years { Years }

@@ -1,11 +1,11 @@
 // Says what the rest of the exchange shows about each letter, in a reader's words.
 import bitset { BitSet }
+import ./alternative { Objection }
 import ./between { taking_part }
 import ./calendar { Day, first_day, gregorian, last_day }
 import ./contradictions { Clash, Settlement, is_in_order, is_set_aside }
 import ./doubt { Doubt }
 import ./flag { Flag }
-import ./interpretation { Objection }
 import ./likely { Opinion }
 import ./listing { Listing }
 import ./narrowing { Bounds, Node, referrers }
