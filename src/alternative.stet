@@ -1,6 +1,6 @@
 // One way to understand a letter's date and place, and the reasons for which it may be ruled out.
 import json { Json }
-import ./calendar { Calendar, Day, Year, reform_day }
+import ./calendar { Calendar, Year, reform_day }
 import ./dateline { Flaw }
 import ./gazetteer { Place, Territory }
 import ./span { Span }
@@ -16,6 +16,12 @@ pub type Reason =
 
 pub data Objection { reason: Reason, explanation: Text }
 
+// How it was decided whether a calendar was in use.
+pub type Judged =
+  | by_date     // on the days that the date names
+  | by_feast    // on the feast that the day is counted from, since it wasn't in use on the day
+  | day_by_day  // on each day of a period that may run on from one calendar into the other
+
 // One wording of the date, in one calendar, at one place and under one ruler. A correspondence
 // can have a great many of these, so they share their texts.
 pub data Alternative {
@@ -23,19 +29,16 @@ pub data Alternative {
   place_wording: Frozen<Text>,
   calendar: Calendar,
   is_calendar_stated: Bool,
-  is_limit: Bool = false,
   supplied_year: Year? = none,
-  feast_day: Day? = none,
   days: Span? = none,
   place: Frozen<Place>? = none,
   territory: Frozen<Territory>? = none,
   ruled_out: Objection? = none,
+  judged: Judged? = none,  // none if the date has a flaw, so that its place wasn't considered
 }
 
-pub Alternative is Json {
-  skip is_limit
-  skip feast_day
-}
+// A reader learns how it was judged from the doubts.
+pub Alternative is Json { skip judged }
 
 pub fn Alternative.open_days(self) -> Span? {
   if @ruled_out is none { @days } else { none }

@@ -7,7 +7,7 @@ import ./gazetteer { Gazetteer }
 import ./interpretation { Interpretation, interpret }
 import ./letter { Letter }
 import ./precedence { Link, adds_nothing }
-import ./sense { Sense, accounts_for, is_unreadable, shows }
+import ./sense { Sense, is_unreadable, leaves_open, shows }
 import ./span { allows }
 import ./years { Years }
 
@@ -47,15 +47,23 @@ spec fn could_have_happened(
 
 spec fn may_mean(known: Gazetteer, years: Years?, letter: Letter, day: Day) -> Bool {
   (any date in letter.dates() { is_unreadable(date, years) }) or any sense: Sense {
-    is_sense_of(known, years, letter, sense)
-      and sense.is_plausible(known)
-      and sense.situation.day == day
+    is_plausible_sense_of(known, years, letter, sense) and sense.situation.day == day
   }
 }
 
 spec fn is_sense_of(known: Gazetteer, years: Years?, letter: Letter, sense: Sense) -> Bool {
   opaque
   sense.is_meaning_of(known, letter.dates(), letter.places(), years)
+}
+
+spec fn is_plausible_sense_of(
+  known: Gazetteer,
+  years: Years?,
+  letter: Letter,
+  sense: Sense,
+) -> Bool {
+  opaque
+  sense.is_plausible_meaning_of(known, letter.dates(), letter.places(), years)
 }
 
 spec fn shows_every_sense(entry: Entry, known: Gazetteer, years: Years?) -> Bool {
@@ -126,7 +134,13 @@ pub fn arrange(known: Gazetteer, letters: [Letter], years: Years? = none) -> Chr
 
 fn interpret_letter(known: Gazetteer, years: Years?, letter: Letter) -> Interpretation {
   claim every sense: Sense {
-    if is_sense_of(known, years, letter, sense) { accounts_for(known, result.alternatives, sense) }
+    if is_sense_of(known, years, letter, sense) { shows(result.alternatives, sense) }
+  }
+
+  claim every sense: Sense {
+    if is_plausible_sense_of(known, years, letter, sense) {
+      leaves_open(result.alternatives, sense)
+    }
   }
 
   claim every day: Day {

@@ -98,15 +98,17 @@ pub type Flaw =
   | halves_differ
   | empty_limit
 
+// How a date gives its days. calendar_use.stet has all that this changes once the place is known.
+pub type Form = outright | counted_from(feast_day: Day) | limit
+
 // The date, taken in one calendar. It has no days if there's no such date.
 pub data Meaning {
   calendar: Calendar,
   is_calendar_stated: Bool,
-  is_limit: Bool = false,
+  form: Form = :outright,
   days: Span?,
   flaw: Flaw?,
   supplied_year: Year? = none,  // if the date has none of its own
-  feast_day: Day? = none,       // if its one day is counted from a feast
 }
 
 // Whether the writer said which calendar they meant.
@@ -133,9 +135,9 @@ pub fn Dateline.impossible(self, flaw: Flaw) -> List<Meaning> {
 fn Dateline.meanings_in(self, calendar: Calendar) -> List<Meaning> {
   found = @when.days_in(calendar)
   if found.is_empty() { return [@meaning(calendar, none, :no_such_date)] }
-  found.map(((days, feast_day)) => Meaning {
+  found.map(((days, form)) => Meaning {
     ..@meaning(calendar, days, @weekday_flaw(weekday_of(days.first))),
-    feast_day,
+    form,
   })
 }
 
@@ -147,8 +149,7 @@ fn Dateline.weekday_flaw(self, actual: Weekday) -> Flaw? {
   if @weekday is none or @weekday == actual { none } else { :wrong_weekday(actual) }
 }
 
-// Each comes with the day of the feast that it's counted from, if it is.
-fn When.days_in(self, calendar: Calendar) -> List<(Span, Day?)> {
+fn When.days_in(self, calendar: Calendar) -> List<(Span, Form)> {
   (first, last) = match self {
     :year(year) => (Numbers { year, month: 1, day: 1 }, Numbers { year, month: 12, day: 31 })
     :month(year, month) => (
@@ -162,14 +163,14 @@ fn When.days_in(self, calendar: Calendar) -> List<(Span, Day?)> {
       (gregorian, gregorian)
     }
     :feast(year, named, none) =>
-      return named.days(calendar, year).map(day => (Span.only(day), none))
+      return named.days(calendar, year).map(day => (Span.only(day), Form.outright))
     :feast(year, named, some(shift)) => return shift.days(named, calendar, year)
-      .map(each => (Span.only(each.day), some(each.feast_day)))
+      .map(each => (Span.only(each.day), Form.counted_from(each.feast_day)))
   }
 
   first_day = first.day_in(calendar) else return []
   last_day = last.day_in(calendar) else return []
-  [(Span { first: first_day, last: last_day }, none)]
+  [(Span { first: first_day, last: last_day }, :outright)]
 }
 
 fn Numbers.day_in(self, calendar: Calendar) -> Day? {

@@ -3,9 +3,9 @@ import json { Json }
 import unicode
 import ./alternative { Alternative }
 import ./calendar { Calendar, Year }
-import ./gazetteer { Setting }
+import ./calendar_use { chosen_calendar, guesses }
 import ./interpretation { Interpretation, Origin }
-import ./span { Span, all_time, merged, within }
+import ./span { Span, all_time }
 
 pub type DoubtKind =
   | date_missing
@@ -32,7 +32,7 @@ pub fn about(found: Interpretation, window: Span = all_time) -> List<Doubt> {
     + about_wording(open)
     + about_year(open)
     + about_place(found.origins(window))
-    + about_calendar(open, found.days_with_both_calendars)
+    + about_calendar(guesses(found.alternatives))
 }
 
 fn differ_in<K: Equal>(open: [Alternative], key: fn(Alternative) -> K) -> Bool {
@@ -59,11 +59,9 @@ fn about_wording(open: [Alternative]) -> List<Doubt> {
   doubts
 }
 
-// Days that differ only by calendar or year have their own doubts. But a limit may run on from one
-// calendar into the other, so all its days count together.
+// Days that differ only by calendar or year have their own doubts.
 fn understanding(alternative: Alternative) -> (Frozen<Text>, Calendar?, Year?) {
-  calendar: Calendar? = if alternative.is_limit { none } else { alternative.calendar }
-  (alternative.date_wording, calendar, alternative.supplied_year)
+  (alternative.date_wording, chosen_calendar(alternative), alternative.supplied_year)
 }
 
 // Two years can come to the same day, if it's counted from a feast across New Year.
@@ -98,17 +96,9 @@ fn about_place(origins: [Origin]) -> List<Doubt> {
   doubts
 }
 
-fn about_calendar(open: [Alternative], days_with_both: [Span]) -> List<Doubt> {
-  var inferred = open.filter(each => not each.is_calendar_stated)
-
-  // A clean switch within a limit's period is no doubt.
-  limit_days = inferred.filter(each => each.is_limit).filter_map(each => each.days)
-  if merged(limit_days).all(days => within(days_with_both, days).is_empty()) {
-    inferred.retain(each => not each.is_limit)
-  }
-
-  if not differ_in(inferred, each => each.calendar) { return [] }
-  grounds = Set.of(inferred.map(each => ground_for(each))).keys()
+fn about_calendar(guessed: [Alternative]) -> List<Doubt> {
+  if not differ_in(guessed, each => each.calendar) { return [] }
+  grounds = Set.of(guessed.map(each => ground_for(each))).keys()
   [Doubt(:calendar_uncertain, "The date may be Julian or Gregorian: {grounds.join("; ")}.")]
 }
 
@@ -117,8 +107,7 @@ fn ground_for(alternative: Alternative) -> Text {
   place = alternative.place else return "the place isn't known"
   ruler = alternative.territory else return "nobody has recorded who held {place.label} then"
   if ruler.switch is none { return "nobody has recorded when {ruler.name} switched" }
-  if alternative.days is some(days)
-      and Setting { days, territory: ruler }.days_using(alternative.calendar) is none {
+  if alternative.judged == :by_feast {
     return "{place.label} may have had the {alternative.calendar.title} calendar in use on the feast"
   }
 

@@ -1,10 +1,11 @@
 // Every way to understand a written date at a written place. Those that can't be right are kept,
 // with the reason.
 import ./alternative { Alternative, Objection, objection_to }
-import ./calendar { Day, reform_day }
+import ./calendar { Day }
+import ./calendar_use { Use, use_in }
 import ./completion { meanings_of }
 import ./dateline { Meaning }
-import ./gazetteer { Gazetteer, Naming, Place, Setting, Situation, covers }
+import ./gazetteer { Gazetteer, Naming, Place, Setting }
 import ./sense { Sense, accounts_for, is_unreadable, leaves_open, sense_of, shows }
 import ./span { Span, all_time, allows, merged }
 import ./years { Years }
@@ -16,8 +17,6 @@ pub data Interpretation {
   lookups: List<Lookup>,
   alternatives: List<Alternative> = [],
   unreadable: List<Text> = [],
-  // When its places may have used either calendar. Only a limit needs this, so others have none.
-  days_with_both_calendars: List<Span> = [],
 }
 
 // A date that couldn't be read might mean any day.
@@ -117,18 +116,16 @@ pub fn interpret(
     if is_unreadable(date, years) { result.unreadable.has(date) }
   }
 
+  claim every date in result.unreadable { dates.has(date) and is_unreadable(date, years) }
+
+  // Every meaning is visible, and just those whose calendar is plausible are left open.
   claim every sense: Sense {
-    if sense.is_meaning_of(known, dates, places, years) {
-      accounts_for(known, result.alternatives, sense)
-    }
+    if sense.is_meaning_of(known, dates, places, years) { shows(result.alternatives, sense) }
   }
 
-  // Nothing else is left open.
-  claim every date in result.unreadable { dates.has(date) and is_unreadable(date, years) }
   claim every sense: Sense {
-    if leaves_open(result.alternatives, sense) {
-      sense.is_meaning_of(known, dates, places, years) and sense.is_plausible(known)
-    }
+    leaves_open(result.alternatives, sense)
+      == sense.is_plausible_meaning_of(known, dates, places, years)
   }
 
   lookups =
@@ -136,15 +133,12 @@ pub fn interpret(
   var found = Interpretation { lookups }
   for at, date in dates {
     invariant every sense: Sense {
-      if sense.is_meaning_of(known, dates[..at], places, years) {
-        accounts_for(known, found.alternatives, sense)
-      }
+      if sense.is_meaning_of(known, dates[..at], places, years) { shows(found.alternatives, sense) }
     }
 
     invariant every sense: Sense {
-      if leaves_open(found.alternatives, sense) {
-        sense.is_meaning_of(known, dates, places, years) and sense.is_plausible(known)
-      }
+      leaves_open(found.alternatives, sense)
+        == sense.is_plausible_meaning_of(known, dates[..at], places, years)
     }
 
     meanings = meanings_of(date, years) else {
@@ -156,17 +150,15 @@ pub fn interpret(
     alternatives =
       meanings.flat_map(meaning => at_each_place(known, date_wording, meaning, lookups))
     prove every sense: Sense {
-      if sense.is_meaning_of(known, [date], places, years) {
-        accounts_for(known, alternatives, sense)
-      }
+      if sense.is_meaning_of(known, [date], places, years) { shows(alternatives, sense) }
+    }
+
+    prove every sense: Sense {
+      leaves_open(alternatives, sense)
+        == sense.is_plausible_meaning_of(known, [date], places, years)
     }
 
     found.alternatives.append(alternatives)
-  }
-
-  if found.alternatives.any(each => each.is_limit) {
-    settings = lookups.flat_map(lookup => known.settings(lookup.namings, all_time))
-    found.days_with_both_calendars = gazetteer.days_with_both_calendars(settings)
   }
 
   found
@@ -184,18 +176,9 @@ fn at_each_place(
         and (any each in lookups {
           sense.place_wording == each.wording and known.bears_out(each.namings, sense.situation)
         }) {
-      accounts_for(known, result, sense)
-    }
-  }
-
-  claim every sense: Sense {
-    if leaves_open(result, sense) {
-      sense.date_wording == date_wording
-        and sense.is_day_of(meaning)
-        and sense.is_plausible(known)
-        and any each in lookups {
-          sense.place_wording == each.wording and known.bears_out(each.namings, sense.situation)
-        }
+      accounts_for(known, meaning, result, sense)
+    } else {
+      not leaves_open(result, sense)
     }
   }
 
@@ -205,119 +188,68 @@ fn at_each_place(
       place_wording: lookup.wording,
       calendar: meaning.calendar,
       is_calendar_stated: meaning.is_calendar_stated,
-      is_limit: meaning.is_limit,
       supplied_year: meaning.supplied_year,
-      feast_day: meaning.feast_day,
       days: meaning.days,
       ruled_out: meaning.flaw.map(flaw => objection_to(flaw, meaning.calendar)),
     }
 
-    in_each_setting(anywhere, known, lookup.namings)
+    in_each_setting(anywhere, known, meaning, lookup.namings)
   })
 }
 
 // Divides its days by place, by ruler, and by whether its calendar was in use.
-fn in_each_setting(whole: Alternative, known: Gazetteer, namings: [Naming]) -> List<Alternative> {
+fn in_each_setting(
+  whole: Alternative,
+  known: Gazetteer,
+  meaning: Meaning,
+  namings: [Naming],
+) -> List<Alternative> {
   claim every sense: Sense {
     if sense.reads_as(whole)
         and whole.open_days() is some(days)
         and days.has(sense.situation.day)
         and known.bears_out(namings, sense.situation) {
-      accounts_for(known, result, sense)
-    }
-  }
-
-  claim every sense: Sense {
-    if leaves_open(result, sense) {
-      sense.reads_as(whole)
-        and sense.is_plausible(known)
-        and whole.open_days() is some(days)
-        and days.has(sense.situation.day)
-        and known.bears_out(namings, sense.situation)
+      accounts_for(known, meaning, result, sense)
+    } else {
+      not leaves_open(result, sense)
     }
   }
 
   open_days = whole.open_days() else return [whole]
   var parts = List<Alternative>()
   for setting in known.settings(namings, open_days) {
-    divide_by_use(whole, edit parts, known, setting)
+    divide_by_use(whole, edit parts, setting, use_in(setting, known, meaning))
   }
 
   parts
 }
 
-fn divide_by_use(
-  whole: Alternative,
-  edit parts: List<Alternative>,
-  known: Gazetteer,
-  setting: Setting,
-) {
+fn divide_by_use(whole: Alternative, edit parts: List<Alternative>, setting: Setting, usable: Use) {
   require whole.ruled_out is none
   claim every sense: Sense {
-    if accounts_for(known, old parts, sense)
-        or (sense.reads_as(whole) and setting.has(sense.situation)) {
-      accounts_for(known, parts, sense)
+    if shows(old parts, sense) or (sense.reads_as(whole) and setting.has(sense.situation)) {
+      shows(parts, sense)
     }
   }
 
   claim every sense: Sense {
-    if leaves_open(parts, sense) and not leaves_open(old parts, sense) {
-      sense.reads_as(whole) and setting.has(sense.situation) and sense.is_plausible(known)
-    }
+    leaves_open(parts, sense)
+      == (leaves_open(old parts, sense)
+        or (sense.reads_as(whole)
+          and sense.situation.place == setting.place
+          and sense.situation.territory == setting.territory
+          and allows(usable.days, sense.situation.day)))
   }
 
-  here = Alternative { ..whole, place: setting.place, territory: setting.territory }
-  usable: List<Span> = if is_usable_on_feast(whole, known, setting) {
-    [setting.days]
-  } else {
-    usable_days(whole, setting)
+  here = Alternative {
+    ..whole,
+    place: setting.place,
+    territory: setting.territory,
+    judged: usable.judged,
   }
 
-  for days in usable { parts.push(Alternative { ..here, days }) }
-  for days in setting.days.without(usable) {
+  for days in usable.days { parts.push(Alternative { ..here, days }) }
+  for days in setting.days.without(usable.days) {
     parts.push(Alternative { ..here, days, ruled_out: here.not_in_use(days) })
   }
-}
-
-fn is_usable_on_feast(whole: Alternative, known: Gazetteer, setting: Setting) -> Bool {
-  claim every sense: Sense {
-    if sense.reads_as(whole) and setting.has(sense.situation) { result == sense.suits_feast(known) }
-  }
-
-  day = whole.feast_day else return false
-  on_feast = known.carried_to(setting, day)
-  prove every each in on_feast {
-    every days in usable_days(whole, each) {
-      covers(on_feast, Setting { ..each, days }.on_first_day())
-    }
-  }
-
-  on_feast.any(each => not usable_days(whole, each).is_empty())
-}
-
-// A writer who names the calendar is believed over the local custom, once that calendar exists.
-fn usable_days(whole: Alternative, setting: Setting) -> List<Span> {
-  claim every sense: Sense {
-    every situation: Situation {
-      if sense.reads_as(whole) and setting.has(situation) {
-        allows(result, situation.day) == sense.suits(situation)
-      }
-    }
-  }
-
-  // In a limit, the calendar only says which days the ends are.
-  if whole.is_limit and whole.is_calendar_stated { return [setting.days] }
-  existing = if whole.calendar == :gregorian {
-    Span { ..all_time, first: reform_day }
-  } else {
-    all_time
-  }
-
-  customary = if whole.is_calendar_stated {
-    some(setting.days)
-  } else {
-    setting.days_using(whole.calendar)
-  }
-
-  if customary?.overlap(existing) is some(days) { [days] } else { [] }
 }

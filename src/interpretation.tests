@@ -1,4 +1,4 @@
-import ./calendar { Calendar }
+import ./calendar { Calendar, reform_day }
 import ./drawing { draw, weekday_name }
 import ./feast
 import ./model

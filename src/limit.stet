@@ -23,7 +23,7 @@ pub fn meanings_of(tokens: [Token]) -> List<Meaning>? {
       none
     }
 
-    Meaning { calendar, is_calendar_stated: style is not none, is_limit: true, days, flaw }
+    Meaning { calendar, is_calendar_stated: style is not none, form: :limit, days, flaw }
   })
 }
 

@@ -153,7 +153,8 @@ fn had_in_use(exchange: Exchange, territory_id: Int?, calendar: Calendar, day: D
 pub fn senses_shown(alternatives: [Alternative], window: Span) -> Set<Sense> {
   var shown = Set<Sense>()
   for each in alternatives {
-    days = (if each.is_limit { each.days?.overlap(window) } else { each.days }) else continue
+    is_limit = each.judged == :day_by_day
+    days = (if is_limit { each.days?.overlap(window) } else { each.days }) else continue
     for day in days.first..=days.last {
       shown.add(Sense {
         day,
@@ -161,7 +162,7 @@ pub fn senses_shown(alternatives: [Alternative], window: Span) -> Set<Sense> {
         place_wording: "{each.place_wording}",
         calendar: each.calendar,
         is_calendar_stated: each.is_calendar_stated,
-        is_limit: each.is_limit,
+        is_limit,
         supplied_year: each.supplied_year,
         place_id: each.place?.id,
         territory_id: each.territory?.id,

@@ -12,8 +12,6 @@ pub spec data Sense {
   place_wording: Frozen<Text>,
   calendar: Calendar,
   is_calendar_stated: Bool,
-  is_limit: Bool,
-  feast_day: Day?,
   situation: Situation,
 }
 
@@ -23,8 +21,6 @@ pub spec fn sense_of(alternative: Alternative, day: Day) -> Sense {
     place_wording: alternative.place_wording,
     calendar: alternative.calendar,
     is_calendar_stated: alternative.is_calendar_stated,
-    is_limit: alternative.is_limit,
-    feast_day: alternative.feast_day,
     situation: Situation { day, place: alternative.place, territory: alternative.territory },
   }
 }
@@ -34,8 +30,6 @@ pub spec fn Sense.reads_as(self, alternative: Alternative) -> Bool {
     and @place_wording == alternative.place_wording
     and @calendar == alternative.calendar
     and @is_calendar_stated == alternative.is_calendar_stated
-    and @is_limit == alternative.is_limit
-    and @feast_day == alternative.feast_day
 }
 
 pub spec fn Sense.is_in(self, alternative: Alternative) -> Bool {
@@ -56,20 +50,23 @@ pub spec fn leaves_open(alternatives: [Alternative], sense: Sense) -> Bool {
 
 // The calendar existed, and either the writer named it or the place may have used it. A limit
 // that names its calendar has its days whether or not that existed yet.
-pub spec fn Sense.suits(self, situation: Situation) -> Bool {
-  (@calendar == :julian or situation.day >= reform_day or (@is_limit and @is_calendar_stated))
-    and (@is_calendar_stated or situation.may_use(@calendar))
+pub spec fn suits(meaning: Meaning, situation: Situation) -> Bool {
+  Meaning { calendar, is_calendar_stated, form, .. } = meaning
+  (calendar == :julian or situation.day >= reform_day or (form is :limit and is_calendar_stated))
+    and (is_calendar_stated or situation.may_use(calendar))
+}
+
+// The same holds on another day, at that place.
+pub spec fn suits_on(day: Day, known: Gazetteer, meaning: Meaning, situation: Situation) -> Bool {
+  any other: Situation {
+    other.day == day and known.carries_over(situation, other) and suits(meaning, other)
+  }
 }
 
 // Its calendar suits its own day, or the feast that the day is counted from.
-pub spec fn Sense.is_plausible(self, known: Gazetteer) -> Bool {
-  @suits(@situation) or @suits_feast(known)
-}
-
-pub spec fn Sense.suits_feast(self, known: Gazetteer) -> Bool {
-  @feast_day is some(day) and any feast: Situation {
-    feast.day == day and known.carries_over(@situation, feast) and @suits(feast)
-  }
+pub spec fn is_plausible(known: Gazetteer, meaning: Meaning, situation: Situation) -> Bool {
+  suits(meaning, situation)
+    or (meaning.form is :counted_from(feast_day) and suits_on(feast_day, known, meaning, situation))
 }
 
 // The date's wording can mean that day in that calendar, and the place's can mean that place.
@@ -80,32 +77,53 @@ pub spec fn Sense.is_meaning_of(
   places: [Text],
   years: Years?,
 ) -> Bool {
-  (any date in dates {
-    @date_wording.value == date and @is_meaning_of_date(date, years)
-  })
-    and any place in places {
-      @place_wording.value == place and known.bears_out(known.namings(place), @situation)
-    }
+  @is_at_one_of(known, places) and any date in dates {
+    @date_wording.value == date
+      and meanings_of(date, years) is some(meanings)
+      and any meaning in meanings { @is_day_of(meaning) }
+  }
 }
 
-spec fn Sense.is_meaning_of_date(self, date: Str, years: Years?) -> Bool {
-  meanings = meanings_of(date, years) else return false
-  any meaning in meanings { @is_day_of(meaning) }
+// It's such a meaning, and its calendar is plausible there.
+pub spec fn Sense.is_plausible_meaning_of(
+  self,
+  known: Gazetteer,
+  dates: [Text],
+  places: [Text],
+  years: Years?,
+) -> Bool {
+  @is_at_one_of(known, places) and any date in dates {
+    @date_wording.value == date
+      and meanings_of(date, years) is some(meanings)
+      and any meaning in meanings {
+        @is_day_of(meaning) and is_plausible(known, meaning, @situation)
+      }
+  }
+}
+
+spec fn Sense.is_at_one_of(self, known: Gazetteer, places: [Text]) -> Bool {
+  any place in places {
+    @place_wording.value == place and known.bears_out(known.namings(place), @situation)
+  }
 }
 
 pub spec fn Sense.is_day_of(self, meaning: Meaning) -> Bool {
   meaning.calendar == @calendar
     and meaning.is_calendar_stated == @is_calendar_stated
-    and meaning.is_limit == @is_limit
-    and meaning.feast_day == @feast_day
     and meaning.flaw is none
     and meaning.days is some(days)
     and days.has(@situation.day)
 }
 
-// It's visible, and isn't ruled out unless its calendar is.
-pub spec fn accounts_for(known: Gazetteer, alternatives: [Alternative], sense: Sense) -> Bool {
-  shows(alternatives, sense) and if sense.is_plausible(known) { leaves_open(alternatives, sense) }
+// It's visible, and is ruled out just if its calendar is.
+pub spec fn accounts_for(
+  known: Gazetteer,
+  meaning: Meaning,
+  alternatives: [Alternative],
+  sense: Sense,
+) -> Bool {
+  shows(alternatives, sense)
+    and leaves_open(alternatives, sense) == is_plausible(known, meaning, sense.situation)
 }
 
 pub spec fn is_unreadable(date: Str, years: Years?) -> Bool { meanings_of(date, years) is none }
