@@ -2,7 +2,17 @@ import ./arranging { Arranged, arranged, doubts_of, from_wien, ids_of, summaries
 import ./drawing { draw_open_ended, draw_scattered, draw_with_likely_days }
 import ./entry { Entry }
 import ./model { Chains }
+import ./narrowing { Node, narrow }
+import ./samples { node }
 import ./span { all_time }
+
+test "an undated letter is shown just ahead of its reply, or else last" {
+  undated = Node { days: [all_time], earlier: [] }
+  nodes = [undated, undated, node([9], [1]), node([2])]
+  bounds = narrow(nodes) else panic("nothing contradicts")
+  days = List.filled_by(nodes.size, at => usual_day(bounds, at))
+  expect reading_order(nodes.map(each => copy each.earlier), days) == [3, 1, 2, 0]
+}
 
 // ## Letters that have no earliest day
 

@@ -93,7 +93,7 @@ fn earliest(nodes: [Node]) -> List<Day>? {
   days
 }
 
-fn lower_to(edit days: List<Day>, positions: [Size], ceiling: Day) {
+pub fn lower_to(edit days: List<Day>, positions: [Size], ceiling: Day) {
   require every at in positions { at < days.size }
   claim days.size == old days.size
   claim every at in 0..days.size {
@@ -138,28 +138,6 @@ fn latest(nodes: [Node]) -> List<Day>? {
 // Each letter's first and last possible day.
 pub data Bounds { earliest: List<Day>, latest: List<Day> }
 
-// Each letter has a day, and its days don't begin before those of one that it refers to.
-pub spec fn Bounds.suit(self, earlier: [List<Size>]) -> Bool {
-  @earliest.size == earlier.size and @latest.size == earlier.size and every at in 0..earlier.size {
-    @earliest[at] <= @latest[at]
-      and every before in earlier[at] { before < at and @earliest[before] <= @earliest[at] }
-  }
-}
-
-pub spec fn Bounds.enclose(self, days: [Day]) -> Bool {
-  @earliest.size == days.size
-    and @latest.size == days.size
-    and every at in 0..days.size { @earliest[at] <= days[at] <= @latest[at] }
-}
-
-// No letter is behind one whose first day is after its own last.
-pub spec fn Bounds.allow(self, order: [Int]) -> Bool {
-  (every at in order { 0 <= at < @earliest.size and at < @latest.size })
-    and every above in 0..order.size {
-      every below in above..order.size { @earliest[order[above]] <= @latest[order[below]] }
-    }
-}
-
 // Returns none if the dates and the references contradict each other.
 pub fn narrow(nodes: [Node]) -> Bounds? {
   require refer_backward(nodes)
@@ -178,43 +156,4 @@ pub fn narrow(nodes: [Node]) -> Bounds? {
   }
 
   Bounds { earliest: try earliest(nodes), latest: try latest(nodes) }
-}
-
-// The day to list a letter by: its earliest, or its last if it has no earliest, so one with neither
-// is at the end.
-pub fn Bounds.usual_day(self, at: Size) -> Day {
-  if @earliest[at] == first_day { @latest[at] } else { @earliest[at] }
-}
-
-// The order in which to show the letters: each by its day, but ahead of the first that refers to
-// it.
-pub fn reading_order(earlier: [List<Size>], days: [Day]) -> List<Int> {
-  require days.size == earlier.size
-  require every at in 0..earlier.size { earlier[at].all(before => before < at) }
-  claim is_permutation(result, range_list(0, earlier.size))
-
-  // No letter is shown before one that it refers to.
-  claim every above in 0..result.size {
-    every below in above..result.size { not earlier[result[above]].has(result[below]) }
-  }
-
-  // Nor is it shown behind one that's certainly later, if the days are within suitable bounds.
-  claim every bounds: Bounds {
-    if bounds.suit(earlier) and bounds.enclose(days) { bounds.allow(result) }
-  }
-
-  var keys = copy days
-  for at in reverse 0..earlier.size {
-    invariant every done in at..earlier.size {
-      every before in earlier[done] { keys[before] <= keys[done] }
-    }
-
-    invariant every bounds: Bounds {
-      if bounds.suit(earlier) and bounds.enclose(days) { bounds.enclose(keys) }
-    }
-
-    lower_to(edit keys, earlier[at], keys[at])
-  }
-
-  List.filled_by(earlier.size, at => at).sorted_by(at => (keys[at], at))
 }

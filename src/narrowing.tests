@@ -1,5 +1,4 @@
 import ./samples { node, nth_day }
-import ./span { all_time }
 
 fn bounds_of(nodes: [Node]) -> List<(Int, Int)>? {
   bounds = try narrow(nodes)
@@ -21,12 +20,4 @@ test "a settled calendar settles the next letter's" {
 test "a reply may be written on the same day, but not a day sooner" {
   expect narrow([node([8]), node([8], [0])]) is not none
   expect narrow([node([8]), node([7], [0])]) is none
-}
-
-test "an undated letter is shown just ahead of its reply, or else last" {
-  undated = Node { days: [all_time], earlier: [] }
-  nodes = [undated, undated, node([9], [1]), node([2])]
-  bounds = narrow(nodes) else panic("nothing contradicts")
-  days = List.filled_by(nodes.size, at => bounds.usual_day(at))
-  expect reading_order(nodes.map(each => copy each.earlier), days) == [3, 1, 2, 0]
 }
