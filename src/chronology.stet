@@ -1,14 +1,14 @@
 // Puts a correspondence in order, and says of each letter when it may have been written.
 import json { Json }
 import ./calendar { Day, first_day }
-import ./dated { Dated, date_letters, is_credible, respects }
-import ./entry { Entry, follows_likely_days, is_chronological }
+import ./dated { Dated, date_letters, follows_likely_days, is_credible, respects }
+import ./entry { Entry }
 import ./gazetteer { Gazetteer }
 import ./interpretation { Interpretation, interpret }
 import ./letter { Letter }
 import ./precedence { Link, adds_nothing }
 import ./sense { Sense, is_unreadable, leaves_open, shows }
-import ./span { allows }
+import ./span { allows, is_wholly_before }
 import ./years { Years }
 
 // Letters are `unplaced` if their references go round in a circle, since no order suits those, or
@@ -26,6 +26,15 @@ spec fn Chronology.keeps_replies_behind(self) -> Bool {
       if listed[above].letter.refers_to(listed[below].letter.id) {
         above >= @entries.size and listed[above].is_in_circle_with(listed[below].letter.id)
       }
+    }
+  }
+}
+
+// No letter is listed behind one whose possible days all come after its own.
+spec fn is_chronological(entries: [Entry]) -> Bool {
+  every above in 0..entries.size {
+    every below in above..entries.size {
+      not is_wholly_before(entries[below].possible_days, entries[above].possible_days)
     }
   }
 }
@@ -90,9 +99,11 @@ spec fn accepts(entry: Entry, truth: Map<Int, Day>) -> Bool {
 pub fn arrange(known: Gazetteer, letters: [Letter], years: Years? = none) -> Chronology {
   claim result.keeps_replies_behind()
 
-  // With a circle these are only tested, since they rest on the search that finds them.
-  claim if result.unplaced.is_empty() { is_chronological(result.entries) }
+  // Rules 11 and 10 of NOTES.md. The first comes from date_letters, and implies the second, since a
+  // presumed day is a possible one. Rule 10 is claimed too so that it doesn't depend on how likely
+  // days are defined. With a circle both are only tested, since they rest on the search for it.
   claim if result.unplaced.is_empty() { follows_likely_days(result.entries) }
+  claim if result.unplaced.is_empty() { is_chronological(result.entries) }
 
   // Each letter is listed once, just as it was given, and with all its alternatives.
   claim is_permutation(result.listed().map(entry => entry.letter), letters)

@@ -1,7 +1,7 @@
 // Dates the letters of an exchange together, from each one's own date and those that it follows.
 import ./calendar { Day }
 import ./contradictions { is_history_without, is_in_order, is_set_aside, settle, suits_around }
-import ./entry { Entry, follows_likely_days, is_chronological }
+import ./entry { Entry }
 import ./interpretation { Interpretation }
 import ./likely { presumed_bounds }
 import ./listing { Listing }
@@ -39,6 +39,22 @@ pub spec fn is_credible(
     and every at in 0..links.size { entries[at].is_set_aside() or interpreted[at].has(days[at]) }
 }
 
+// No letter is listed behind one that's certainly later, if each likely day that isn't flagged is
+// taken as its letter's only day. Such a day is always a possible one.
+pub spec fn follows_likely_days(entries: [Entry]) -> Bool {
+  every above in 0..entries.size {
+    every below in above..entries.size {
+      any sooner: Day {
+        any later: Day {
+          entries[above].is_presumed_on(sooner)
+            and entries[below].is_presumed_on(later)
+            and sooner <= later
+        }
+      }
+    }
+  }
+}
+
 spec fn keeps_pace(earlier: [Span], later: [Span]) -> Bool {
   (every day: Day {
     if allows(later, day) {
@@ -62,10 +78,6 @@ pub fn date_letters(links: [Link], take interpreted: List<Interpretation>) -> Da
   proved require keeps_references(links), adds_nothing(links), interpreted.size == links.size
   spec found = old interpreted
   claim result.is_for(links)
-  claim if result.listing.unplaced.is_empty() {
-    is_chronological(result.listing.placed.map(at => result.entries[at]))
-  }
-
   claim if result.listing.unplaced.is_empty() {
     follows_likely_days(result.listing.placed.map(at => result.entries[at]))
   }

@@ -7,7 +7,7 @@ import ./interpretation { Interpretation }
 import ./letter { Letter }
 import ./precedence { Link }
 import ./sense { Sense, leaves_open, shows }
-import ./span { Span, allows, is_wholly_before, within }
+import ./span { Span, allows, within }
 import ./verdict { Verdict }
 
 pub data Entry {
@@ -78,31 +78,6 @@ pub spec fn Entry.reflects(self, link: Link, found: Interpretation, verdict: Ver
         not allows(@possible_days, day)
       }
     }
-}
-
-// No letter is listed behind one whose possible days all come after its own.
-pub spec fn is_chronological(entries: [Entry]) -> Bool {
-  every above in 0..entries.size {
-    every below in above..entries.size {
-      not is_wholly_before(entries[below].possible_days, entries[above].possible_days)
-    }
-  }
-}
-
-// Nor is one if each likely day that isn't flagged is taken as its letter's only day. Such a day is
-// always a possible one.
-pub spec fn follows_likely_days(entries: [Entry]) -> Bool {
-  every above in 0..entries.size {
-    every below in above..entries.size {
-      any sooner: Day {
-        any later: Day {
-          entries[above].is_presumed_on(sooner)
-            and entries[below].is_presumed_on(later)
-            and sooner <= later
-        }
-      }
-    }
-  }
 }
 
 pub fn Entry.new(link: Link, take found: Interpretation, verdict: Verdict) -> Entry {
