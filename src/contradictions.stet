@@ -120,7 +120,7 @@ pub fn settle(nodes: [Node]) -> Settlement {
   }
 }
 
-pub spec fn keeps_true_days(nodes: [Node], settled: Settlement) -> Bool {
+spec fn keeps_true_days(nodes: [Node], settled: Settlement) -> Bool {
   Bounds { earliest, latest } = settled.bounds
   earliest.size == nodes.size and latest.size == nodes.size and every truth: List<Day> {
     if is_history_without(nodes, settled.clashes, truth) {

@@ -1,11 +1,11 @@
 // Dates the letters of an exchange together, from each one's own date and those that it follows.
 import ./calendar { Day }
-import ./contradictions { is_history_without, is_in_order, is_set_aside, settle, suits_around }
+import ./contradictions { is_history_without, settle, suits_around }
 import ./entry { Entry }
 import ./interpretation { Interpretation }
 import ./likely { presumed_bounds }
 import ./listing { Listing }
-import ./narrowing { Node, is_history }
+import ./narrowing { Node }
 import ./precedence { Link, adds_nothing, keeps_references }
 import ./span { Span, all_time, allows }
 import ./verdict { Verdict, verdicts_on }

@@ -2,12 +2,12 @@
 import error
 import json { Json }
 import sql { Row }
-import server/db { Page, Tx }
+import server/db { Tx }
 import server/http { Created, Patch, SignedIn }
 import server/row
 import server/verbs { Verbs }
 import ./access { Translator }
-import ./fields { Added, Paging }
+import ./fields { Added }
 import ./letter { Letter, Notes, Original }
 
 // A chronology is worked out whole, for each page of it.
