@@ -6,7 +6,7 @@ import ./calendar_use { Use, use_in }
 import ./completion { meanings_of }
 import ./dateline { Meaning }
 import ./gazetteer { Gazetteer, Naming, Place, Setting }
-import ./sense { Sense, accounts_for, is_unreadable, leaves_open, sense_of, shows }
+import ./sense { Sense, accounts_for, is_plausible, is_unreadable, leaves_open, sense_of, shows }
 import ./span { Span, all_time, allows, merged }
 import ./years { Years }
 
@@ -130,6 +130,10 @@ pub fn interpret(
 
   lookups =
     places.map(place => Lookup { wording: Frozen.of(copy place), namings: known.namings(place) })
+  prove every sense: Sense {
+    is_looked_up(known, lookups, sense) == sense.is_at_one_of(known, places)
+  }
+
   var found = Interpretation { lookups }
   for at, date in dates {
     invariant every sense: Sense {
@@ -146,22 +150,44 @@ pub fn interpret(
       continue
     }
 
-    date_wording = Frozen.of(copy date)
-    alternatives =
-      meanings.flat_map(meaning => at_each_place(known, date_wording, meaning, lookups))
-    prove every sense: Sense {
-      if sense.is_meaning_of(known, [date], places, years) { shows(alternatives, sense) }
-    }
-
-    prove every sense: Sense {
-      leaves_open(alternatives, sense)
-        == sense.is_plausible_meaning_of(known, [date], places, years)
-    }
-
-    found.alternatives.append(alternatives)
+    found.alternatives.append(alternatives_for(known, date, meanings, lookups))
   }
 
   found
+}
+
+// One of the place's wordings can mean the sense's place and ruler.
+spec fn is_looked_up(known: Gazetteer, lookups: [Lookup], sense: Sense) -> Bool {
+  any each in lookups {
+    sense.place_wording == each.wording and known.bears_out(each.namings, sense.situation)
+  }
+}
+
+fn alternatives_for(
+  known: Gazetteer,
+  date: Str,
+  meanings: [Meaning],
+  lookups: [Lookup],
+) -> List<Alternative> {
+  claim every sense: Sense {
+    if sense.date_wording.value == date
+        and is_looked_up(known, lookups, sense)
+        and (any each in meanings { sense.is_day_of(each) }) {
+      shows(result, sense)
+    }
+  }
+
+  claim every sense: Sense {
+    leaves_open(result, sense)
+      == (sense.date_wording.value == date
+        and is_looked_up(known, lookups, sense)
+        and any each in meanings {
+          sense.is_day_of(each) and is_plausible(known, each, sense.situation)
+        })
+  }
+
+  date_wording = Frozen.of(copy date)
+  meanings.flat_map(meaning => at_each_place(known, date_wording, meaning, lookups))
 }
 
 fn at_each_place(
@@ -173,9 +199,7 @@ fn at_each_place(
   claim every sense: Sense {
     if sense.date_wording == date_wording
         and sense.is_day_of(meaning)
-        and (any each in lookups {
-          sense.place_wording == each.wording and known.bears_out(each.namings, sense.situation)
-        }) {
+        and is_looked_up(known, lookups, sense) {
       accounts_for(known, meaning, result, sense)
     } else {
       not leaves_open(result, sense)

@@ -77,11 +77,14 @@ pub spec fn Sense.is_meaning_of(
   places: [Text],
   years: Years?,
 ) -> Bool {
-  @is_at_one_of(known, places) and any date in dates {
-    @date_wording.value == date
-      and meanings_of(date, years) is some(meanings)
-      and any meaning in meanings { @is_day_of(meaning) }
-  }
+  (any date in dates {
+    @date_wording.value == date and @is_meaning_of_date(date, years)
+  }) and @is_at_one_of(known, places)
+}
+
+spec fn Sense.is_meaning_of_date(self, date: Str, years: Years?) -> Bool {
+  meanings = meanings_of(date, years) else return false
+  any meaning in meanings { @is_day_of(meaning) }
 }
 
 // It's such a meaning, and its calendar is plausible there.
@@ -92,16 +95,19 @@ pub spec fn Sense.is_plausible_meaning_of(
   places: [Text],
   years: Years?,
 ) -> Bool {
-  @is_at_one_of(known, places) and any date in dates {
-    @date_wording.value == date
-      and meanings_of(date, years) is some(meanings)
-      and any meaning in meanings {
-        @is_day_of(meaning) and is_plausible(known, meaning, @situation)
-      }
+  (any date in dates {
+    @date_wording.value == date and @is_plausible_for_date(known, date, years)
+  }) and @is_at_one_of(known, places)
+}
+
+spec fn Sense.is_plausible_for_date(self, known: Gazetteer, date: Str, years: Years?) -> Bool {
+  meanings = meanings_of(date, years) else return false
+  any meaning in meanings {
+    @is_day_of(meaning) and is_plausible(known, meaning, @situation)
   }
 }
 
-spec fn Sense.is_at_one_of(self, known: Gazetteer, places: [Text]) -> Bool {
+pub spec fn Sense.is_at_one_of(self, known: Gazetteer, places: [Text]) -> Bool {
   any place in places {
     @place_wording.value == place and known.bears_out(known.namings(place), @situation)
   }
