@@ -119,6 +119,13 @@ test "a small word makes a date unreadable only where it may change the sense" {
   expect days_of("nach dem Tage Sancti Martini 1699", "Wien", decade) == "1699-11-12 to 9999-12-31"
 }
 
+test "only a limit's first comma can part it from its date, and not if that's in brackets" {
+  expect is_unread(each("vor, 3. Mai 1699", "vor Anno etc., 1699 Mai 3", "vor (dem), 3. Mai 1699"))
+  for date in ["vor dem 3., Mai 1699", ", vor, 3. Mai 1699", "vor (dem, 3.) Mai 1699"] {
+    expect days_of(date, "Wien") == "0001-01-01 to 1699-05-02"
+  }
+}
+
 test "a mark in round brackets isn't dropped" {
   expect is_unread(each("1(.). Mai 1699", "1( ). Mai 1699", "(.)3. Mai 1699", "(2)3.05."))
   for date in ["3. Mai (1699)", "(3.) Mai 1699", "(3). Mai( 1699 )", "(3.(5.)1699)"] {
