@@ -29,7 +29,9 @@ fn has_row_of_dots(text: Str) -> Bool {
 }
 
 // A raised or circled digit may be a footnote's. Plain type turns it into an ordinary one.
-fn has_raised_digit(wording: Str, plain: Str) -> Bool { digit_count(plain) > digit_count(wording) }
+fn has_raised_digit(wording: Str, plain: Str) -> Bool {
+  not wording.is_ascii() and digit_count(plain) > digit_count(wording)
+}
 
 // Round brackets are only harmless in pairs, and around whole words.
 fn has_bracketed_mark(text: Str) -> Bool {

@@ -74,20 +74,23 @@ pub fn chosen_calendar(alternative: Alternative) -> Calendar? {
 // switch needs none, so those count only if one of their days may have had either calendar.
 pub fn guesses(alternatives: [Alternative]) -> List<Alternative> {
   var inferred = alternatives.filter(each => each.ruled_out is none and not each.is_calendar_stated)
-  periods = merged(inferred.filter_map(each => period_of(each)?.days))
+  periods = merged(inferred.filter_map(each => period_of(each)))
   if periods.is_empty() { return inferred }
 
   // With those that are ruled out, the alternatives have every place and ruler of those days.
-  with_both = days_with_both_calendars(alternatives.filter_map(each => period_of(each)))
+  with_both = days_with_both_calendars(alternatives.filter_map(each => Setting {
+    days: try period_of(each),
+    territory: each.territory,
+  }))
+
   if periods.all(days => within(with_both, days).is_empty()) {
-    inferred.retain(each => each.judged != :day_by_day)
+    inferred.retain(each => period_of(each) is none)
   }
 
   inferred
 }
 
-// Returns none unless it was judged day by day.
-fn period_of(alternative: Alternative) -> Setting? {
-  if alternative.judged != :day_by_day { return none }
-  Setting { days: try alternative.days, territory: alternative.territory }
+// Its days, if it was judged day by day.
+fn period_of(alternative: Alternative) -> Span? {
+  if alternative.judged == :day_by_day { alternative.days } else { none }
 }
