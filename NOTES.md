@@ -14,66 +14,63 @@
 11. A likely day is either followed or flagged. It's only an opinion, and never changes any letter's possible days or alternatives.
 
 ## Other rules
-- No travel time is assumed: a reply may be written on the same day as the letter that it answers.
-- Years begin on 1 January. For a writer who began them at Christmas or on 25 March, the translator gives a reading with the modern year.
-- A letter that's mentioned was already written, so a mention orders two letters just as an answer does.
-- A calendar that the writer names outranks the place's. A weekday doesn't: if it only fits a calendar that the place wasn't using, the date is flagged as impossible.
-- A double date is impossible if its halves aren't the same day, or if that day is before 1582-10-15. Its lower date is the Julian one, unless a calendar is named between its first number and the slash.
-- Half of a double date that leaves out its month takes the other half's, and a single year is that of the half that it stands beside. So "28./7. Juni 1699" is flagged as impossible, and the translator gives a reading.
-- Nothing is guessed. A date with an unknown word, a mark of doubt, a row of dots or a raised digit is unreadable, and may mean any day. So an empty reading sets aside a date that's known to be wrong.
-- A date is also unreadable if its words may mean something else where they stand: a number straight ahead of a weekday ("3. Sonntag im Mai"), a numbered month ahead of its day ("des 3. Monats am 5."), or a calendar's name ahead of a feast ("n. St. Michaelis").
-- So is one whose month may be a saint: it has no feast, but has "Sancti", or a "Tag" that isn't the numbered day's ("am Tage Mart.").
-- So is one whose day may be its year, since it stands beside an "Anno", a "Domini" or a "Jahr" that has no year of its own ("im Jahr 02, im Mai", "im 2. Jahre im Mai"). A "den" or an "am" between them settles it, and so does a four-digit year that ends otherwise, as in "Anno 13. Mai 1699".
-- So is one whose "vor" may mean something else, even after a weekday: "vor Tage", "vor Jahr", and "vor dem Tage" unless a feast, "Sancti", "des" or "der" comes next. The same goes for a limit's "nach", and for any limit that has a comma ahead of its date.
-- Round brackets are ignored if they're in pairs and around whole words. A date is unreadable if one stands alone, splits a number ("(2)3"), or has a dot or a blank where a digit may be missing ("1(.).", "(1 ).").
-- A date that has a four-digit year takes nothing from the correspondence's years, so "25. Dec. 99/4. Jan. 1700" and "25. Dec. 1699/4. Jan." are unreadable.
-- A double date without a year may number its month, as in "10./20.3.", if the day ahead of that is over 12. Otherwise it may be a day, a month and a short year, as in "1/11 02".
-- A short year has just two digits, and no ending or "Tag" after them. After "Anno" it comes at once. After a day and its month, a weekday, a calendar's name or words such as "im Jahr" may come between.
-- A missing year is the one that the writer would have put, in their own calendar. `year_uncertain` gives those that any reading leaves open, unless they all come to the same day.
-- A date without a year is `calendar_uncertain` if its place switched between two of its open years.
-- "vor", "nach" or "zwischen" has to be a limit's first word, so "am Tage nach Ostern 1699" is unreadable. So is a limit that's only a year, or that names a calendar anywhere but at its end.
+
+### Wordings
+- Nothing is guessed. A date is unreadable if it has any of these, or is empty, so an empty reading sets aside a date that's known to be wrong.
+  - An unknown word, a mark of doubt, a row of dots or a raised digit.
+  - A round bracket that stands alone, splits a number ("(2)3"), or has a dot or a blank where a digit may be missing ("(1 )."). Others are ignored.
+  - A number straight ahead of a weekday ("3. Sonntag im Mai"), a numbered month ahead of its day ("des 3. Monats am 5."), or a calendar's name ahead of a feast ("n. St. Michaelis").
+  - A month that may be a saint: there's no feast, but there's a "Sancti", or a "Tag" that isn't the numbered day's ("am Tage Mart.").
+  - A day that may be the year, since it stands beside an "Anno", a "Domini" or a "Jahr" that has no year of its own ("im 2. Jahre im Mai"). A "den" or an "am" between them settles it, and so does a four-digit year that ends otherwise ("Anno 13. Mai 1699").
+  - A "vor", even after a weekday, or a limit's "nach" that may mean something else: "vor Tage", "vor Jahr", and "vor dem Tage" unless a feast, "Sancti", "des" or "der" comes next.
+  - A limit whose first comma stands between its word and its date, outside brackets ("vor dem Tage, Michaelis 1699").
+  - A short or missing year beside a four-digit one ("25. Dec. 99/4. Jan. 1700", "25. Dec. 1699/4. Jan.").
+  - A double date with no year and a numbered month, unless the day ahead of that is over 12 ("10./20.3."). "1/11 02" may be a day, a month and a short year.
+- A double date is impossible if its halves aren't the same day, or if that day is before 1582-10-15. Its lower date is the Julian one, unless a calendar is named between its first number and the slash. A half that leaves out its month takes the other's, so "28./7. Juni 1699" is impossible. A single year is that of the half that it stands beside.
+- A short year has no ending or "Tag" after it. After "Anno" it comes at once. After a day and its month, a weekday, a calendar's name or words such as "im Jahr" may come between.
+- Years begin on 1 January, and a missing one is the one that the writer would have put, in their own calendar. For a writer who began them at Christmas or on 25 March, the translator gives a reading with the modern year.
+- A date that reaches outside the Gregorian years 1 to 9999 counts as one that doesn't exist.
+- A reading that's repeated counts once. An impossible one beside a possible one causes no flag or doubt.
+
+### Limits and feasts
 - "zwischen A und B" runs from A's first day to B's last, with both in the same calendar. If B is wholly before A, the reason given is `no_such_date`.
 - A limit's date need only exist in one calendar that it may be in. So "nach dem 29. Febr. 1700" at Wien begins on 1 March. With "st. n.", or with 30 February, it's impossible.
-- "st. n." doesn't keep a limit from reaching back before 1582-10-15, though it does a plain date. So "vor Ostern 1699 st. n." has every earlier day.
-- A limit isn't `calendar_uncertain` once only one calendar's alternatives are open.
+- "st. n." doesn't keep a limit from reaching back before 1582-10-15, though it does a plain date.
 - If New Year lies between a day and the feast that it's counted from, the written year may be either's. So "Freitag vor Neujahr 1650" has a day in December 1649 and one in December 1650.
-- For a day that's counted from a feast, a calendar stays open if the place may have used it on either of the two days. So "Mittwoch vor Galli 1582" may be Gregorian, with or without "st. n.", though that's before 1582-10-15.
-- Such a day's alternatives name the places and rulers of the day itself. On the feast, each counts its own ruler if that held the place then, and any that held it on the feast but not on the day.
+- For a day that's counted from a feast, a calendar stays open if the place may have used it on either of the two days. So "Mittwoch vor Galli 1582" may be Gregorian, with or without "st. n.". Its alternatives name the places and rulers of the day itself. On the feast, each counts its own ruler if that held the place then, and any that held it on the feast but not on the day.
 - Gregorian feasts that hang on Easter have two possible days in 1724 and 1744, when the Protestant Easter was a week early.
+
+### Places and calendars
 - A written place is matched against places' names, not their labels, ignoring case, spacing and punctuation. A name only counts during its period. Editors enter old spellings, such as "Muͤnchen" and "Muenchen" beside "München".
-- If a letter's date is missing, unreadable or impossible, its place is looked up for all the days that its references leave. Its doubts then say if that's unknown, or name the candidates if there are several.
+- A calendar that the writer names outranks the place's. A weekday doesn't: if it only fits a calendar that the place wasn't using, the date is impossible.
 - Where the place, its ruler or the ruler's switch isn't recorded, both calendars stay possible, though never the Gregorian before 1582-10-15.
 - Periods of control may overlap, and each ruler is then an alternative.
 - A territory has one switch. Its two dates may overlap, for a gradual or uncertain switch, but can't leave a day with no calendar. A return to the Julian calendar is recorded as control by another territory.
-- Every account reads everything. A correspondence is changed by the translator who began it, or by an editor.
-- Every account is trusted, so there are no quotas or rates.
-- Replacing an account's token ends its access, though a write that began in the last few seconds may still be saved. No route lists accounts, changes a role or removes an account.
-- Account 1 is the first admin's. Its only token is `ADMIN_TOKEN`, so asking for a new one gets 409.
 - Territories' names and places' labels are unique.
-- References that contradict the dates, or go round in a circle, are accepted and flagged. One to the letter itself, or outside its correspondence, is refused.
-- A letter follows every letter that its references lead to, unless that one's lead back to it. So a chain through a circle narrows and contradicts like any other. The letters of a circle keep their own dates, and don't narrow or contradict each other.
-- A reply to a letter in a circle is unplaced too, with its days and no flag, and so is all that follows it.
-- Within a circle, a reply is still listed after the letter that it answers, unless the answers alone go round.
+
+### References and order
+- A mention orders two letters just as an answer does. No travel time is assumed, so both may be of the same day.
+- A reference to the letter itself, or outside its correspondence, is refused. One that contradicts the dates, or goes round in a circle, is accepted.
+- A letter follows every letter that its references lead to, unless that one's lead back to it, which puts the two in a circle.
+  - The letters of a circle don't narrow or contradict each other, by their dates or by their likely days. So a reply doesn't wait for a likely day in its own circle. A chain through a circle narrows and contradicts like any other.
+  - Within a circle, a reply is still listed after the letter that it answers, unless the answers alone go round. A letter may then be listed sooner than its earliest or its likely day. So if "vor Ostern 1699" answers a letter of 1705 that mentions it, both are listed by 1699-04-18.
+  - A letter that only leads into a circle has its days, and no flag for that.
+- A letter with no earliest day is listed by its last, whether its date, a reading or its references gave that. If the first letter that refers to a letter would come sooner, both are listed by that one's day, even if that one is unplaced.
+- Two possible likely days conflict if the references and the possible days of the letters between leave no room for both. Every such pair counts, but a letter gets one flag. A likely day that isn't possible conflicts with no other.
 - Dates that contradict their order are flagged in pairs, and only until the remaining dates can all be true:
-  - Going forward through the references, each letter takes its first day that isn't before the days taken by those it directly follows. One that has no such day is flagged `too_early`, and takes its own first day. The nearest letter whose own first day set that limit is flagged `too_late`, or one of them if several tie.
-  - The same is done going backward, with last days. Then the flagged dates are set aside, and all this is repeated while a contradiction is left.
-  - So a reply that's dated wholly before the letter that it answers is always flagged, along with that letter, unless they share a circle. But in a chain dated 20, 1 and 5 May, only the first two are flagged.
-- A `too_early` or `too_late` flag names the other flagged letter first. If the two dates alone could both be true, up to ten letters between them follow, in the order of the references, so it may name eleven in all.
-  - Each of those belongs to a group of dates that leaves the two no room, but would without any one of them. So an undated letter is never named, though one that's flagged itself may be.
-  - Up to the ten, every date that does so alone is named. Of groups that overlap, only one may be.
-- A date that's flagged as impossible, too early or too late is set aside. It narrows nothing, and its letter's possible days come from its references alone. Its alternatives still show what it says.
-- Letters are listed as they would be if each likely day that isn't flagged were its letter's only day, and narrowed the others. A date that's set aside stays so.
-- A letter is listed by its earliest possible day. One that has only a last day is listed as though that were its earliest, whether its date, a reading or its references gave it. One that has neither is at the end.
-- If the first letter that refers to it would then come sooner, it's listed by that one's day instead, and ahead of it. That holds even if the one that refers to it is unplaced.
-- Unplaced letters are ordered among themselves in the same way.
-- A letter in a circle may be listed sooner than its earliest day, to stay ahead of one in its circle that refers to it, since the two don't narrow each other. So if "vor Ostern 1699" answers a letter of 1705 that mentions it, both are listed by 1699-04-18 in `unplaced`, just as with a reply dated that day.
-- A reply doesn't wait for a likely day in its own circle, just as it doesn't for a date. So if "den 2. Junij" has the likely day 1702-06-02, and mentions "den 9. Junij", which answers it, both are listed in 1695 in `unplaced`, with only the flag `circular`.
-- A likely day is flagged `impossible_likely_day` if it isn't among its letter's possible days. That flag names no letter, and that day clashes with no other.
-- Two possible likely days are both flagged if they can't both be true, given the references and the possible days of the letters between. Every such pair counts, but a letter gets one flag, which names one of those that it clashes with. Letters of one circle don't clash.
-- A flagged likely day is still saved and shown, and has no effect on the order. The flag doesn't set the letter's date aside.
-- A doubt about the order counts all the letters listed ahead that this one may precede, and names the nearest ten.
+  - Going forward through the references, each letter takes its first day that isn't before the days taken by those it directly follows. One that has no such day is flagged `too_early`, and takes its own first day. The nearest letter whose own first day set that floor is flagged `too_late`, or one of them if several tie.
+  - The same is done going backward, with last days. Then the flagged dates are set aside, and all this is repeated while a contradiction is left. So in a chain dated 20, 1 and 5 May, only the first two are flagged.
+- The ten letters that such a flag may name count only those between the two, so `letters` may have eleven. They come in the order of the references. Each belongs to a group of dates that leaves the two no room, but would without any one of them, so an undated letter is never named, though a flagged one may be. Up to the ten, every date that does so alone is named. Of groups that overlap, only one may be.
 - Each page of a chronology is worked out afresh, so a change shows at once, and may move letters between pages.
+
+### Doubts
+- `calendar_uncertain` is given if open alternatives that name no calendar are in both. That holds even if they come to the same day, or if a switch lies between their years or readings. A limit's alternatives only count if its place may have used either calendar on one of their days.
+- `year_uncertain` gives the years that any reading leaves open, unless they all come to the same day.
+- `order_uncertain` counts all the letters listed ahead that this one may precede, and names the nearest ten.
+- If a letter's date is missing, unreadable or impossible, its place is looked up for all the days that its references leave. Its doubts then say if that's unknown, or name the candidates if there are several.
+
+### Accounts and changes
+- Every account reads everything, and is trusted, so there are no quotas or rates. A correspondence is changed by the translator who began it, or by an editor.
+- After an account's token is replaced, a write that began in the last few seconds may still be saved. No route lists accounts, changes a role or removes an account.
+- Account 1 is the first admin's. Its only token is `ADMIN_TOKEN`, so asking for a new one gets 409.
 - To mend a mistyped original, enter the letter again and delete the old one. A letter can't be deleted while another refers to it.
-- A correspondence has at most 2,000 letters. A letter has at most 5 readings of its date and 5 of its place, answers at most 20 letters and mentions at most 20. A name or a wording has at most 200 characters, none of them NUL.
-- Nothing limits how many places share a name. A chronology or an interpretation gets 507 if its alternatives need over 1 GiB. On a busy server, a large one may get 429, 503 or 504.
-- A date that reaches outside the Gregorian years 1 to 9999 counts as one that doesn't exist.
