@@ -1,4 +1,4 @@
-"""Builds and times the largest correspondence over a whole century, for the scripts in this folder."""
+"""Builds and times the largest correspondence over a century, for the scripts in this folder."""
 import time
 
 from client import add, read_page

@@ -1,5 +1,5 @@
 #!/usr/bin/env python3
-"""Runs README.md's examples in order, and checks that each prints the JSON that's shown after it."""
+"""Runs the examples of README.md in order, and checks that each prints the JSON that it shows."""
 import json
 import os
 import pathlib
@@ -13,7 +13,7 @@ SEPARATOR = "--- next example ---"
 
 
 def examples():
-    """Returns each shell block after those that start the server, with its output if that's shown."""
+    """Returns each shell block that calls the server, with its output if README.md shows that."""
     readme = (pathlib.Path(__file__).resolve().parent.parent / "README.md").read_text("utf-8")
     section = readme[readme.index("## A first chronology"):]
     found = []
